@@ -11,10 +11,12 @@ import server/http
 import server/members
 import server/saved_state
 import ./routes/people
+import ./routes/sites
 import ./state { admin_role, database }
 
 fn add_routes(edit router: http.Router<Text>) {
   people.add_routes(edit router)
+  sites.add_routes(edit router)
   router.health("/healthz", () => true)
 }
 
@@ -26,7 +28,11 @@ pub fn main() {
   system.private_file_modes()  // so that this machine's other users can't read what it saves
   host = settings.host("HOST") else "127.0.0.1"
   port = settings.port("PORT") else 8080
-  http_config = http.Config { max_body: 65_536, staff_role: admin_role, logged_params: ["id"] }
+  http_config = http.Config {
+    max_body: 262_144,
+    staff_role: admin_role,
+    logged_params: ["id", "name"],
+  }
 
   // Check the settings first, since opening the data may upgrade it, and that can't be undone.
   http_config.validate(host)

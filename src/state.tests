@@ -10,3 +10,23 @@ fn is_allowed(before: State, user_id: Str, make_edit: fn(edit State)) -> Bool {
 test "people can't give themselves a duty" {
   expect not is_allowed(State {}, "ann", state => state.duties.put("ann", [:engineer]))
 }
+
+// Each person is named for their duty.
+fn staffed() -> State {
+  var state = State {}
+  for duty in Duty.all { state.duties.put(duty.name, [duty]) }
+  state
+}
+
+const pit = Site { kind: :pit, roster: [] }
+
+test "only an engineer defines sites" {
+  duty = each(Duty.all)
+  expect is_allowed(staffed(), duty.name, state => state.sites.put("a", pit)) == (duty is :engineer)
+}
+
+test "there are at most 1,000 sites" {
+  n = each(1_000, 1_001)
+  expect is_allowed(staffed(), "engineer", state => for i in 0..n { state.sites.put("{i}", pit) })
+    == (n == 1_000)
+}

@@ -1,0 +1,20 @@
+// Production days. They're numbers inside the program, and dates such as 2027-01-31 outside it.
+import time { Date, DayNumber }
+
+pub data Day { number: DayNumber }
+pub Day is Ordered
+
+pub Day is Shown, FromText {
+  misfit = "must be a date, such as 2027-01-31"
+  fn text(self) -> Text { "{@date()}" }
+  fn read(text: Str) -> Day? { Day.of(try Date.read(text)) }
+}
+
+pub fn Day.of(date: Date) -> Day { Day { number: date.day_number() } }
+pub fn Day.date(self) -> Date { Date.from_day_number(@number) }
+
+// The caller has to know that there's such a day.
+pub fn Day.plus(self, count: Int) -> Day { Day { number: @number + count } }
+
+test "a day reads back from its text" (day: Day) { expect Day.read("{day}") == day }
+expect Day.read(each("2027-02-29", "2027-1-1", "")) is none

@@ -1,0 +1,40 @@
+// The routes for pits and plants.
+import error
+import server/http { Request, Response, SignedIn }
+import server/verbs { Verbs }
+import /src/access
+import /src/names { Name }
+import /src/site { Site }
+import /src/state { database }
+
+pub fn add_routes(edit router: http.Router<Text>) {
+  router.read("GET /sites", list)
+  router.read("GET /sites/:name", show)
+
+  // allow(mass-assignment): the engineer sets every field of a definition.
+  router.write("PUT /sites/:name", define)
+  router.write("DELETE /sites/:name", remove)
+}
+
+fn list(_: SignedIn<Text>, request: Request) -> Map<Text, Site> {
+  database.read(request, state => state.sites.all().to_map())
+}
+
+fn show(_: SignedIn<Text>, name: Name) -> Site { error.found(database.state().sites.get(name)) }
+
+fn define(caller: SignedIn<Text>, request: Request, name: Name, site: Site) -> Response {
+  database.write(request, caller, (state, tx) => {
+    access.permit(state, tx, :engineer)
+    state.sites.put(name, site)
+    http.empty(204)
+  })
+}
+
+fn remove(caller: SignedIn<Text>, request: Request, name: Name) -> Response {
+  database.write(request, caller, (state, tx) => {
+    access.permit(state, tx, :engineer)
+    if not state.sites.has(name) { fail error.not_found() }
+    state.sites.remove(name)
+    http.empty(204)
+  })
+}

@@ -1,0 +1,65 @@
+// A pit or a plant, and the roster that says which shifts it works. A shift can only be known to be
+// missing because the roster has it.
+import json { Json }
+import ./days { Day }
+
+pub const max_shifts_a_day = 24
+pub type ShiftCount = Int where 0 <= it <= max_shifts_a_day
+
+// A night shift belongs to the production day that it starts on. A day's shifts count from 1.
+pub data Shift { day: Day, number: Int }
+
+// From this day until the next stretch, the site works this many shifts a day. 0 is a shutdown.
+pub data Stretch { from: Day, shifts: ShiftCount }
+
+pub type Roster = List<Stretch>
+  where it.size <= 2_000 and is_in_order(it), "must be up to 2,000 stretches, in order of date"
+
+pub type SiteKind = pit | plant
+pub data Site { kind: SiteKind, roster: Roster }
+pub Site is Json
+
+fn is_in_order(roster: [Stretch]) -> Bool {
+  every at in 1..roster.size { roster[at - 1].from.number < roster[at].from.number }
+}
+
+proof fn ordered_up_to(roster: [Stretch], end: Int) {
+  require is_in_order(roster), 0 <= end <= roster.size
+  claim every i in 0..end {
+    every j in i + 1..end { roster[i].from.number < roster[j].from.number }
+  }
+
+  if end > 0 { ordered_up_to(roster, end - 1) }
+}
+
+// How many stretches have begun by this day.
+fn Site.begun_by(self, day: Day) -> Size {
+  claim result <= @roster.size
+  claim every at in 0..@roster.size { (at < result) == (@roster[at].from.number <= day.number) }
+
+  proof ordered_up_to(@roster, @roster.size)
+  @roster.partition_point(stretch => stretch.from.number <= day.number)
+}
+
+pub fn Site.shifts_on(self, day: Day) -> ShiftCount {
+  begun = @begun_by(day)
+  if begun == 0 { 0 } else { @roster[begun - 1].shifts }
+}
+
+pub fn Site.works(self, shift: Shift) -> Bool { 1 <= shift.number <= @shifts_on(shift.day) }
+
+// The last shift that's worked by the end of this day, which in a shutdown is on an earlier one.
+pub fn Site.closing_shift(self, day: Day) -> Shift? {
+  claim if result is some(shift) { @works(shift) and shift.day.number <= day.number }
+  claim every other: Shift {
+    if @works(other) and other.day.number <= day.number {
+      result is some(shift) and (other.day.number, other.number) <= (shift.day.number, shift.number)
+    }
+  }
+
+  begun = @begun_by(day)
+  at = try @roster[..begun].find_last_where(stretch => stretch.shifts > 0)
+  last_day = if at + 1 < begun { @roster[at + 1].from.plus(-1) } else { day }
+  proof ordered_up_to(@roster, @roster.size)
+  Shift { day: last_day, number: @roster[at].shifts }
+}
