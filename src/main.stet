@@ -10,6 +10,7 @@ import server/config
 import server/http
 import server/members
 import server/saved_state
+import ./routes/measures
 import ./routes/people
 import ./routes/sites
 import ./state { admin_role, database }
@@ -17,6 +18,7 @@ import ./state { admin_role, database }
 fn add_routes(edit router: http.Router<Text>) {
   people.add_routes(edit router)
   sites.add_routes(edit router)
+  measures.add_routes(edit router)
   router.health("/healthz", () => true)
 }
 

@@ -2,6 +2,7 @@
 import json { Json }
 import server/saved_state { Tx }
 import server/store
+import ./measure { Formula, Measure, formula }
 import ./site { Site }
 
 pub type Duty = engineer | clerk | manager
@@ -16,6 +17,7 @@ const max_definitions = 1_000
 pub type State {
   pub duties: store.Table<Text, List<Duty>> = store.Table(),  // by member id
   pub sites: store.Table<Text, Site> = store.Table(),
+  pub measures: store.Table<Text, Measure> = store.Table(),
 }
 
 pub State is store.Tables
@@ -26,24 +28,58 @@ pub fn State.has_duty(self, member: Str, duty: Duty) -> Bool {
   @duties.get(member) is some(held) and held.has(duty)
 }
 
+pub fn State.has_sites(self, names: [Text]) -> Bool { names.all(name => @sites.has(name)) }
+
+// Returns none if there's no such measure. The rules keep one that's flawed from being saved.
+pub fn State.formula(self, name: Str) -> Formula? {
+  formula(name, try @measures.get(name), part => @measures.get(part)) catch _ { none }
+}
+
 pub State is saved_state.Stored {
   keeps_members = true
 
+  // A rule with a message is one that a request may break, which then gets 409 and that text.
   fn rules(before: State, after: State, edit tx: Tx) {
     // A new table won't compile until it's listed here.
-    State { duties, sites } = after
+    State { duties: _, sites, measures } = after
 
-    by_admin = duties.all_changes(before.duties, (_, _, _) => tx.role >= admin_role)
-    tx.guard_rule("only an admin gives out duties", by_admin)
-
-    is_engineer = before.has_duty(tx.user_id, :engineer)
-    by_engineer = sites.all_changes(before.sites, (_, _, _) => is_engineer)
-    tx.guard_rule("only an engineer defines sites", by_engineer)
-
+    guard_duties(before, after, edit tx)
+    guard_references(before, after, edit tx)
     tx.guard_rule(
       "definitions are limited",
-      sites.size() <= max_definitions,
+      [sites.size(), measures.size()].all(count => count <= max_definitions),
       message: "There can be at most 1,000 definitions of each kind.",
     )
   }
+}
+
+fn guard_duties(before: State, after: State, edit tx: Tx) {
+  by_admin = after.duties.all_changes(before.duties, (_, _, _) => tx.role >= admin_role)
+  tx.guard_rule("only an admin gives out duties", by_admin)
+
+  is_engineer = before.has_duty(tx.user_id, :engineer)
+  by_engineer = after.sites.all_changes(before.sites, (_, _, _) => is_engineer)
+    and after.measures.all_changes(before.measures, (_, _, _) => is_engineer)
+  tx.guard_rule("only an engineer defines sites and measures", by_engineer)
+}
+
+fn guard_references(before: State, after: State, edit tx: Tx) {
+  parts_fit = after.measures.all_changes(before.measures, (_, _, _) => false)
+    or after.measures.all().keys().all(name => after.formula(name) is not none)
+  tx.guard_rule(
+    "a ratio's parts fit together",
+    parts_fit,
+    message: "A ratio is made from this measure, and needs it as it is.",
+  )
+
+  sites_exist = after.measures.all_new_values(
+    before.measures,
+    it => it.sites(),
+    names => after.has_sites(names),
+  )
+    and after.sites.all_changes(before.sites, (name, _, site) => {
+      site is not none or not after.measures.all().any(row => row.value().sites().has(name))
+    })
+
+  tx.guard_rule("a site that's named exists", sites_exist, message: "This site is in use.")
 }

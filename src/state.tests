@@ -1,4 +1,5 @@
 // These tests break each rule in `State.rules` on purpose, since the routes never do.
+import ./measure { Quantity }
 
 fn is_allowed(before: State, user_id: Str, make_edit: fn(edit State)) -> Bool {
   var after = copy before, tx = saved_state.fake_tx(user_id, Moment.epoch())
@@ -19,9 +20,12 @@ fn staffed() -> State {
 }
 
 const pit = Site { kind: :pit, roster: [] }
+const flow: Measure = :flow(Quantity { unit: "t", places: 0, collected: Map() })
 
-test "only an engineer defines sites" {
+test "only an engineer defines sites and measures" {
   duty = each(Duty.all)
+  expect is_allowed(staffed(), duty.name, state => state.measures.put("a", flow))
+    == (duty is :engineer)
   expect is_allowed(staffed(), duty.name, state => state.sites.put("a", pit)) == (duty is :engineer)
 }
 

@@ -1,0 +1,145 @@
+// A measure is a figure that an engineer defines. Its kind says how it combines.
+import json { Json }
+import ./amounts { Amount, Places }
+import ./days { Day }
+import ./names { Label, Name }
+
+pub type Measure = flow(Quantity) | stock(Quantity) | ratio(Ratio) | weighted(Weighted)
+pub Measure is Json { tag = :member("kind") }
+
+// A flow or a stock. It's due from each site in `collected`, on the days that are given there.
+pub data Quantity is Json {
+  unit: Label,
+  places: Places,
+  min: Amount = 0,
+  max: Amount? = none,
+  collected: Map<Name, Collection>,
+}
+
+pub data Collection is Json { from: Day, through: Day? = none }
+
+// Worked out as scale × numerator ÷ weight, so nobody enters it.
+pub data Ratio is Json {
+  unit: Label,
+  places: Places,
+  numerator: Name,
+  weight: Name,
+  scale: Scale = 1,
+}
+
+pub type Scale = Amount where it > 0
+
+// A ratio that's entered, as an assay is, and counts for as much as its shift's weight.
+pub data Weighted is Json {
+  unit: Label,
+  places: Places,
+  weight: Name,
+  min: Amount = 0,
+  max: Amount? = none,
+}
+
+// The sites that its own definition names.
+pub fn Measure.sites(self) -> List<Text> {
+  match self {
+    :flow(quantity) | :stock(quantity) => quantity.collected.map((site, _) => Text(site))
+    :ratio(_) | :weighted(_) => []
+  }
+}
+
+// Which shifts of a period count: all of them, or just the last.
+pub type Timing = whole_period | period_end
+
+// What's read for each shift, by the measures' names.
+pub type Terms =
+  | quantity(Text)
+  | ratio(numerator: Text, weight: Text, scale: Amount)
+  | weighted(value: Text, weight: Text)
+
+// A measure whose parts have been looked up and found to fit together.
+pub type Formula {
+  pub readonly timing: Timing,
+  pub readonly terms: Terms,
+  pub readonly unit: Text,
+  pub readonly places: Places,
+  collections: List<Map<Name, Collection>>,
+}
+
+// A ratio is due wherever either of its parts is. So it's never shown for less rock than the copper
+// and the dry weight beside it cover.
+pub fn Formula.is_due(self, site: Str, day: Day) -> Bool {
+  @collections.any(collected => {
+    collected.get(site) is some(days) and days.from <= day and day <= (days.through else day)
+  })
+}
+
+pub table Flaw    | message: Literal {
+  unknown_part    | "a ratio's numerator and weight have to be flows or stocks that are defined"
+  mixed_parts     | "a ratio can't mix a flow with a stock"
+  negative_weight | "a ratio's weight can't have a min below 0"
+  empty_range     | "max is below min"
+  no_days         | "a collection ends before it begins"
+}
+
+pub fn formula(name: Str, measure: Measure, find: fn(Str) -> Measure?) -> Formula {
+  match measure {
+    :flow(quantity) => quantity_formula(name, :whole_period, quantity)
+    :stock(quantity) => quantity_formula(name, :period_end, quantity)
+    :ratio(ratio) => {
+      (timing, weight) = as_weight(find(ratio.weight))
+      (numerator_timing, numerator) = as_part(find(ratio.numerator))
+      if numerator_timing != timing { fail Flaw.mixed_parts }
+      Formula {
+        timing,
+        terms: :ratio(ratio.numerator, ratio.weight, ratio.scale),
+        unit: ratio.unit,
+        places: ratio.places,
+        collections: [numerator.collected, weight.collected],
+      }
+    }
+    :weighted(weighted) => {
+      (timing, weight) = as_weight(find(weighted.weight))
+      check_range(weighted.min, weighted.max)
+      Formula {
+        timing,
+        terms: :weighted(name, weighted.weight),
+        unit: weighted.unit,
+        places: weighted.places,
+        collections: [weight.collected],
+      }
+    }
+  }
+}
+
+fn quantity_formula(name: Str, timing: Timing, quantity: Quantity) -> Formula {
+  check_range(quantity.min, quantity.max)
+  for _, days in quantity.collected {
+    if days.through is some(last) and last < days.from { fail Flaw.no_days }
+  }
+
+  Formula {
+    timing,
+    terms: :quantity(name),
+    unit: quantity.unit,
+    places: quantity.places,
+    collections: [quantity.collected],
+  }
+}
+
+fn check_range(least: Amount, most: Amount?) {
+  if most is some(limit) and limit < least { fail Flaw.empty_range }
+}
+
+fn as_part(measure: Measure?) -> (Timing, Quantity) {
+  match measure {
+    some(:flow(quantity)) => (:whole_period, quantity)
+    some(:stock(quantity)) => (:period_end, quantity)
+    some(:ratio(_) | :weighted(_)) | none => fail Flaw.unknown_part
+  }
+}
+
+// Weights of both signs could cancel, and put a combined grade outside its shifts' grades.
+fn as_weight(measure: Measure?) -> (Timing, Quantity) {
+  (timing, quantity) = as_part(measure)
+  if quantity.min < 0 { fail Flaw.negative_weight }
+  (timing, quantity)
+}

@@ -1,0 +1,47 @@
+// The routes for measures.
+import error
+import server/http { Request, Response, SignedIn }
+import server/verbs { Verbs }
+import /src/access
+import /src/measure { Measure, formula }
+import /src/names { Name }
+import /src/state { database }
+
+pub fn add_routes(edit router: http.Router<Text>) {
+  router.read("GET /measures", list)
+  router.read("GET /measures/:name", show)
+
+  // allow(mass-assignment): the engineer sets every field of a definition.
+  router.write("PUT /measures/:name", define)
+  router.write("DELETE /measures/:name", remove)
+}
+
+fn list(_: SignedIn<Text>, request: Request) -> Map<Text, Measure> {
+  database.read(request, state => state.measures.all().to_map())
+}
+
+fn show(_: SignedIn<Text>, name: Name) -> Measure {
+  error.found(database.state().measures.get(name))
+}
+
+fn define(caller: SignedIn<Text>, request: Request, name: Name, measure: Measure) -> Response {
+  database.write(request, caller, (state, tx) => {
+    access.permit(state, tx, :engineer)
+    state.measures.put(name, measure)
+    _ = formula(name, measure, part => state.measures.get(part)) catch flaw {
+      fail error.bad_request("{flaw.message}", code: "{flaw}")
+    }
+
+    error.check(state.has_sites(measure.sites()), "there's no such site", code: "unknown_site")
+    http.empty(204)
+  })
+}
+
+fn remove(caller: SignedIn<Text>, request: Request, name: Name) -> Response {
+  database.write(request, caller, (state, tx) => {
+    access.permit(state, tx, :engineer)
+    if not state.measures.has(name) { fail error.not_found() }
+    state.measures.remove(name)
+    http.empty(204)
+  })
+}
