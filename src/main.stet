@@ -12,6 +12,7 @@ import server/members
 import server/saved_state
 import ./routes/measures
 import ./routes/people
+import ./routes/shifts
 import ./routes/sites
 import ./state { admin_role, database }
 
@@ -19,6 +20,7 @@ fn add_routes(edit router: http.Router<Text>) {
   people.add_routes(edit router)
   sites.add_routes(edit router)
   measures.add_routes(edit router)
+  shifts.add_routes(edit router)
   router.health("/healthz", () => true)
 }
 
@@ -33,7 +35,8 @@ pub fn main() {
   http_config = http.Config {
     max_body: 262_144,
     staff_role: admin_role,
-    logged_params: ["id", "name"],
+    logged_params: ["id", "name", "site", "day", "number"],
+    accepts_quoted_numbers: true,  // Figures are sent as text, so they may come back that way.
   }
 
   // Check the settings first, since opening the data may upgrade it, and that can't be undone.

@@ -46,6 +46,27 @@ pub fn Measure.sites(self) -> List<Text> {
   }
 }
 
+pub table Refusal | message: Literal {
+  unknown_measure | "isn't a measure"
+  not_due         | "isn't collected at this site on that day"
+  worked_out      | "is worked out from other measures, and can't be entered"
+  too_many_places | "has more decimal places than its measure"
+  out_of_range    | "is outside its measure's min and max"
+}
+
+// Why this value can't be entered, if it can't.
+pub fn Measure.refusal(self, value: Amount) -> Refusal? {
+  (places, least, most) = match self {
+    :flow(it) | :stock(it) => (it.places, it.min, it.max)
+    :weighted(it) => (it.places, it.min, it.max)
+    :ratio(_) => return :worked_out
+  }
+
+  if value.units % amounts.step(places) != 0 { return :too_many_places }
+  if value < least or value > (most else value) { return :out_of_range }
+  none
+}
+
 // Which shifts of a period count: all of them, or just the last.
 pub type Timing = whole_period | period_end
 

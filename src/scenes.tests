@@ -65,3 +65,9 @@ pub fn open_mine() -> Office {
   )
   Office { engineer, clerk: hire("cal", ["clerk"]), manager: hire("meg", ["manager"]) }
 }
+
+// `shift` is a day and a number, as in "2027-01-01/2".
+pub fn record(office: Office, site: Str, shift: Str, values: Str) {
+  reply = office.clerk.patch("/sites/{site}/shifts/{shift}", "\{\"values\":{values}\}")
+  expect (reply.status(), reply.body) == (204, "")
+}

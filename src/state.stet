@@ -2,8 +2,10 @@
 import json { Json }
 import server/saved_state { Tx }
 import server/store
-import ./measure { Formula, Measure, formula }
-import ./site { Site }
+import ./amounts { Amount }
+import ./days { Day }
+import ./measure { Formula, Measure, Refusal, formula }
+import ./site { Shift, Site }
 
 pub type Duty = engineer | clerk | manager
 pub Duty is Json
@@ -14,10 +16,19 @@ pub const admin_role = 1
 // How many definitions of each kind there may be.
 const max_definitions = 1_000
 
+// One measure's value for one shift. A shift that's missing has no row.
+pub data Reading { value: Amount, entered_by: Text, entered_at: Moment }
+pub type ReadingKey = (Text, Text, Day, Int)
+
+pub fn reading_key(measure: Str, site: Str, shift: Shift) -> ReadingKey {
+  (measure, site, shift.day, shift.number)
+}
+
 pub type State {
   pub duties: store.Table<Text, List<Duty>> = store.Table(),  // by member id
   pub sites: store.Table<Text, Site> = store.Table(),
   pub measures: store.Table<Text, Measure> = store.Table(),
+  pub readings: store.Table<ReadingKey, Reading> = store.Table(),
 }
 
 pub State is store.Tables
@@ -35,16 +46,24 @@ pub fn State.formula(self, name: Str) -> Formula? {
   formula(name, try @measures.get(name), part => @measures.get(part)) catch _ { none }
 }
 
+// Why this value can't be entered for a rostered shift, or taken back if it's none.
+pub fn State.refusal(self, name: Str, site: Str, shift: Shift, value: Amount?) -> Refusal? {
+  formula = @formula(name) else return :unknown_measure
+  if not formula.is_due(site, shift.day) { return :not_due }
+  @measures.get(name)?.refusal(try value)
+}
+
 pub State is saved_state.Stored {
   keeps_members = true
 
   // A rule with a message is one that a request may break, which then gets 409 and that text.
   fn rules(before: State, after: State, edit tx: Tx) {
     // A new table won't compile until it's listed here.
-    State { duties: _, sites, measures } = after
+    State { duties: _, sites, measures, readings: _ } = after
 
     guard_duties(before, after, edit tx)
     guard_references(before, after, edit tx)
+    guard_readings(before, after, edit tx)
     tx.guard_rule(
       "definitions are limited",
       [sites.size(), measures.size()].all(count => count <= max_definitions),
@@ -61,6 +80,10 @@ fn guard_duties(before: State, after: State, edit tx: Tx) {
   by_engineer = after.sites.all_changes(before.sites, (_, _, _) => is_engineer)
     and after.measures.all_changes(before.measures, (_, _, _) => is_engineer)
   tx.guard_rule("only an engineer defines sites and measures", by_engineer)
+
+  is_clerk = before.has_duty(tx.user_id, :clerk)
+  by_clerk = after.readings.all_changes(before.readings, (_, _, _) => is_clerk)
+  tx.guard_rule("only a clerk enters values", by_clerk)
 }
 
 fn guard_references(before: State, after: State, edit tx: Tx) {
@@ -82,4 +105,15 @@ fn guard_references(before: State, after: State, edit tx: Tx) {
     })
 
   tx.guard_rule("a site that's named exists", sites_exist, message: "This site is in use.")
+}
+
+fn guard_readings(before: State, after: State, edit tx: Tx) {
+  all_fit = after.readings.all_changes(before.readings, ((name, site, day, number), _, new) => {
+    reading = new else return true
+    shift = Shift { day, number }
+    after.sites.get(site)?.works(shift) == true
+      and after.refusal(name, site, shift, reading.value) is none
+  })
+
+  tx.guard_rule("a value fits its measure and a rostered shift", all_fit)
 }

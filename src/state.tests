@@ -1,5 +1,8 @@
 // These tests break each rule in `State.rules` on purpose, since the routes never do.
-import ./measure { Quantity }
+import ./measure { Collection, Quantity }
+import ./names { Name }
+import ./samples { day }
+import ./site { Stretch }
 
 fn is_allowed(before: State, user_id: Str, make_edit: fn(edit State)) -> Bool {
   var after = copy before, tx = saved_state.fake_tx(user_id, Moment.epoch())
@@ -33,4 +36,31 @@ test "there are at most 1,000 sites" {
   n = each(1_000, 1_001)
   expect is_allowed(staffed(), "engineer", state => for i in 0..n { state.sites.put("{i}", pit) })
     == (n == 1_000)
+}
+
+// Site "a" works one shift a day from day 1, and has whole-number measure "m" from day 2.
+fn producing() -> State {
+  var state = staffed(), collected = Map<Name, Collection>()
+  collected["a"] = Collection { from: day(2) }
+  state.sites.put("a", Site { kind: :pit, roster: [Stretch { from: day(1), shifts: 1 }] })
+  state.measures.put("m", :flow(Quantity { unit: "t", places: 0, collected }))
+  state
+}
+
+fn may_enter(user_id: Str, key: ReadingKey, value: Amount) -> Bool {
+  reading = Reading { value, entered_by: user_id, entered_at: Moment.epoch() }
+  is_allowed(producing(), user_id, state => state.readings.put(key, reading))
+}
+
+test "only a clerk enters values" {
+  duty = each(Duty.all)
+  expect may_enter(duty.name, ("m", "a", day(2), 1), 5) == (duty is :clerk)
+}
+
+test "a value fits its measure and a rostered shift" {
+  expect not may_enter("clerk", ("m", "a", day(2), 1), 5.5)
+  expect not may_enter("clerk", ("m", "a", day(2), 2), 5)
+  expect not may_enter("clerk", ("m", "a", day(1), 1), 5)
+  expect not may_enter("clerk", ("m", "b", day(2), 1), 5)
+  expect not may_enter("clerk", ("n", "a", day(2), 1), 5)
 }
