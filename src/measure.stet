@@ -46,6 +46,24 @@ pub fn Measure.sites(self) -> List<Text> {
   }
 }
 
+// Whether values that were entered for this measure mean the same under the other definition.
+pub fn Measure.means_the_same(self, other: Measure) -> Bool { @meaning() == other.meaning() }
+
+// The definition without the parts that only say what may be entered next.
+fn Measure.meaning(self) -> Measure {
+  match self {
+    :flow(it) => :flow(Quantity { ..it, max: none, collected: Map() })
+    :stock(it) => :stock(Quantity { ..it, max: none, collected: Map() })
+    :weighted(it) => :weighted(Weighted { ..it, max: none })
+    :ratio(_) => self
+  }
+}
+
+// A weighted ratio is due when and where its weight is.
+pub fn Measure.is_weighted_by(self, name: Str) -> Bool {
+  self is :weighted(it) and it.weight == name
+}
+
 pub table Refusal | message: Literal {
   unknown_measure | "isn't a measure"
   not_due         | "isn't collected at this site on that day"

@@ -24,11 +24,17 @@ pub fn reading_key(measure: Str, site: Str, shift: Shift) -> ReadingKey {
   (measure, site, shift.day, shift.number)
 }
 
+data ReadingIndexes { shift: store.Index<(Text, Day, Int)> }
+
+ReadingIndexes is store.Indexes<ReadingKey, Reading> {
+  fn add_keys(edit self, key: ReadingKey, _reading: Reading) { @shift.add((key.1, key.2, key.3)) }
+}
+
 pub type State {
   pub duties: store.Table<Text, List<Duty>> = store.Table(),  // by member id
   pub sites: store.Table<Text, Site> = store.Table(),
   pub measures: store.Table<Text, Measure> = store.Table(),
-  pub readings: store.Table<ReadingKey, Reading> = store.Table(),
+  pub readings: store.Table<ReadingKey, Reading, store.InMemory, ReadingIndexes> = store.Table(),
 }
 
 pub State is store.Tables
@@ -116,4 +122,58 @@ fn guard_readings(before: State, after: State, edit tx: Tx) {
   })
 
   tx.guard_rule("a value fits its measure and a rostered shift", all_fit)
+
+  still_rostered = after.sites.all_changes(before.sites, (name, _, site) => {
+    after.all_entered_shifts(name, shift => site?.works(shift) == true)
+  })
+
+  tx.guard_rule(
+    "a roster has every shift that has values",
+    still_rostered,
+    message: "Values were entered for a shift that this would drop.",
+  )
+
+  still_counted = after.measures.all_changes(before.measures, (changed, _, _) => {
+    before.measures.all().all(row => {
+      is_affected = row.key() == changed or row.value().is_weighted_by(changed)
+      not is_affected or keeps_values(before, after, row.key())
+    })
+  })
+
+  tx.guard_rule(
+    "a measure keeps its values and their meaning",
+    still_counted,
+    message: "Values were entered that this would drop, or give another meaning.",
+  )
+}
+
+// Tests each shift that has values at this site. It seeks from one shift to the next, so that the
+// work doesn't grow with the number of measures.
+fn State.all_entered_shifts(self, site: Str, test: fn(Shift) -> Bool) -> Bool {
+  var last: (Text, Day, Int)? = none
+  loop {
+    from_site = @readings.all_by(it => it.shift).under(site)
+    rest = if last is some(key) { from_site.after(key) } else { from_site }
+    [(_, _, day, number)] = rest.limit(1).keys() else return true
+    if not test(Shift { day, number }) { return false }
+    last = (site, day, number)
+  }
+}
+
+// Whether reports count this measure's values after a change as they did before it.
+fn keeps_values(before: State, after: State, name: Str) -> Bool {
+  if after.readings.count_under(name) == 0 { return true }
+  (was, now) = (before.measures.get(name), after.measures.get(name))
+  if not (was is some(earlier) and now is some(later) and earlier.means_the_same(later)) {
+    return false
+  }
+
+  formula = after.formula(name) else return false
+
+  // A measure that's entered is due for one run of days at each site, so its ends are enough.
+  before.formula(name)?.timing == formula.timing and before.sites.all().keys().all(site => {
+    first = after.readings.all().under((name, site)).limit(1).keys()
+    last = after.readings.all().under((name, site)).reversed().limit(1).keys()
+    (first + last).all(((_, _, day, _)) => formula.is_due(site, day))
+  })
 }

@@ -1,6 +1,6 @@
 import tasks
 import server/scenarios { kill, start }
-import /src/scenes { hire, open_mine, record, with_server }
+import /src/scenes { define, hire, open_mine, quantity, record, with_server }
 
 with scenarios
 
@@ -69,5 +69,77 @@ test "clerks who fill in one sheet at the same time don't undo each other" {
     bodies = [`{"values":{"rock":5}}`, `{"values":{"pile":6}}`]
     _ = simulate(only: [], () => tasks.map_index(2, i => clerks[i].patch(first_shift, bodies[i])))
     expect clerks[0].get(first_shift).json_at("missing") == `["assay","copper"]`
+  })
+}
+
+fn north_with(roster: Str) -> Text { `{"kind":"pit","roster":[` + roster + "]\}" }
+
+test "a roster can change, unless it would drop a shift that has values" {
+  with_server(() => {
+    office = open_mine()
+    record(office, "north", "2027-01-01/1", `{"rock":1,"pile":1}`)
+    record(office, "north", "2027-01-05/2", `{"rock":1}`)
+    record(office, "south", "2027-01-09/1", `{"rock":1}`)
+    two_shifts = `{"from":"2027-01-01","shifts":2}`
+    cases: List<(Text, Int)> = [
+      ("", 409),
+      (`{"from":"2027-01-02","shifts":2}`, 409),
+      (two_shifts + `,{"from":"2027-01-05","shifts":1}`, 409),
+      (two_shifts + `,{"from":"2027-01-06","shifts":0}`, 204),
+      (`{"from":"2027-01-01","shifts":1},{"from":"2027-01-05","shifts":3}`, 204),
+    ]
+
+    for (roster, status) in cases {
+      expect office.engineer.put("/sites/north", north_with(roster)).status() == status
+    }
+  })
+}
+
+test "a measure can be redefined until it has values, and then keeps them and their meaning" {
+  with_server(() => {
+    office = open_mine()
+    define(office.engineer, "/measures/pile", quantity("flow", 1))
+    for day in ["02", "04", "06"] { record(office, "north", "2027-01-{day}/1", `{"pile":1.5}`) }
+    cases: List<(Text, Int)> = [
+      (quantity("stock", 1), 409),
+      (quantity("flow", 0), 409),
+      (quantity("flow", 1).replace(`"t"`, `"kg"`), 409),
+      (quantity("flow", 1, `{"south":{"from":"2027-01-01"}}`), 409),
+      (quantity("flow", 1, `{"north":{"from":"2027-01-03"}}`), 409),
+      (quantity("flow", 1, `{"north":{"from":"2027-01-01","through":"2027-01-05"}}`), 409),
+      (quantity("flow", 1, `{"north":{"from":"2027-01-02","through":"2027-01-06"}}`), 204),
+    ]
+
+    for (body, status) in cases {
+      expect office.engineer.put("/measures/pile", body).status() == status
+    }
+
+    expect office.engineer.delete("/measures/pile").status() == 409
+  })
+}
+
+test "an assay isn't dropped or changed by way of its weight" {
+  with_server(() => {
+    office = open_mine()
+    expect office.engineer.delete("/measures/grade").status() == 204
+    record(office, "north", "2027-01-01/1", `{"assay":0.8}`)
+    later = quantity("flow", 0, `{"north":{"from":"2027-01-02"}}`)
+    expect office.engineer.put("/measures/rock", later).status() == 409
+    expect office.engineer.put("/measures/rock", quantity("stock", 0)).status() == 409
+  })
+}
+
+test "a value and a roster change that drops its shift are never both accepted" {
+  with_server(() => {
+    office = open_mine()
+    statuses = simulate(only: [], () => tasks.map_index(2, i => {
+      if i == 0 {
+        office.clerk.patch(first_shift, `{"values":{"rock":5}}`).status()
+      } else {
+        office.engineer.put("/sites/north", north_with("")).status()
+      }
+    }))
+
+    expect statuses == [204, 409] or statuses == [404, 204]
   })
 }
