@@ -1,0 +1,194 @@
+// How figures combine. Everything is combined as a tally of exact sums, and a ratio is only divided
+// out at the end, so there's never a ratio to add or average.
+import big { Integer }
+import ./amounts { Amount, Places, step }
+import ./measure { Timing }
+
+// What was entered for one shift. A none wasn't entered.
+pub type Sample =
+  | quantity(Amount?)
+  | ratio(numerator: Amount?, weight: Amount?, scale: Amount)
+  | weighted(value: Amount?, weight: Amount?)
+
+// A flow or a stock is `amount` millionths, and a ratio is `amount / weight` millionths. A missing
+// shift is only counted in `missing`.
+pub type Tally {
+  pub readonly amount: Integer = Integer.from_int(0),
+  pub readonly weight: Integer = Integer.from_int(0),
+  pub readonly reported: Int = 0,
+  pub readonly missing: Int = 0,
+}
+  claim @reported >= 0 and @missing >= 0
+
+pub spec fn amount_of(tally: Tally) -> Int { tally.amount.value() }
+pub spec fn weight_of(tally: Tally) -> Int { tally.weight.value() }
+
+// A shift that moved no rock has no grade to enter, and no grade could change what it adds.
+spec fn is_reported(sample: Sample) -> Bool {
+  match sample {
+    :quantity(value) => value is not none
+    :ratio(numerator, weight, _) => numerator is not none and weight is not none
+    :weighted(value, weight) => weight is some(rock) and (value is not none or rock.units == 0)
+  }
+}
+
+pub fn of_shift(sample: Sample) -> Tally {
+  claim result.reported == if is_reported(sample) { 1 } else { 0 }
+  claim result.missing == 1 - result.reported
+  claim match sample {
+    :quantity(some(value)) => amount_of(result) == value.units and weight_of(result) == 0
+    :ratio(some(copper), some(rock), scale) => {
+      amount_of(result) == copper.units * scale.units and weight_of(result) == rock.units
+    }
+    :weighted(some(grade), some(rock)) => {
+      amount_of(result) == grade.units * rock.units and weight_of(result) == rock.units
+    }
+    else => amount_of(result) == 0 and weight_of(result) == 0
+  }
+
+  match sample {
+    :quantity(some(value)) => Tally { amount: exact(value), reported: 1 }
+    :ratio(some(numerator), some(weight), scale) => {
+      Tally { amount: exact(numerator).mul(exact(scale)), weight: exact(weight), reported: 1 }
+    }
+    :weighted(some(value), some(weight)) => {
+      Tally { amount: exact(value).mul(exact(weight)), weight: exact(weight), reported: 1 }
+    }
+    :weighted(none, some(weight)) if weight == 0 => Tally { reported: 1 }
+    else => Tally { missing: 1 }
+  }
+}
+
+fn exact(amount: Amount) -> Integer { Integer.from_int(amount.units) }
+
+pub spec fn is_sum(total: Tally, parts: [Tally]) -> Bool {
+  amount_of(total) == parts.sum(amount_of)
+    and weight_of(total) == parts.sum(weight_of)
+    and total.reported == parts.sum(part => part.reported)
+    and total.missing == parts.sum(part => part.missing)
+}
+
+// Adds up the shifts of a day, or the sites of a group.
+pub fn sum(parts: [Tally]) -> Tally {
+  claim is_sum(result, parts)
+
+  var total = Tally {}
+  for done, part in parts {
+    invariant is_sum(total, parts[..done])
+
+    total = Tally {
+      amount: total.amount.add(part.amount),
+      weight: total.weight.add(part.weight),
+      reported: total.reported + part.reported,
+      missing: total.missing + part.missing,
+    }
+  }
+
+  total
+}
+
+// Combines one site's days into a period. Each day of a stock is its level as that day ends.
+pub fn over_time(timing: Timing, days: [Tally]) -> Tally {
+  require days.size > 0
+  claim if timing is :whole_period { is_sum(result, days) }
+  claim if timing is :period_end { result == days[days.size - 1] }
+
+  match timing {
+    :whole_period => sum(days)
+    :period_end => days[days.size - 1]
+  }
+}
+
+// What a report shows. Its numbers are counts of millionths.
+pub type Figure =
+  | complete(Integer)
+  | incomplete(partial: Integer?)  // what the reported shifts come to, if anything
+  | no_weight                      // a ratio of no rock
+  | not_due
+
+// A quantity is shown exactly, and a ratio is rounded once, to these places.
+pub type Display = quantity | ratio(Places)
+
+// The nearest multiple of the step to amount / weight.
+pub spec fn is_shown_as(shown: Int, tally: Tally, display: Display) -> Bool {
+  match display {
+    :quantity => shown == amount_of(tally)
+    :ratio(places) => {
+      shown % step(places) == 0
+        and 2 * (shown * weight_of(tally) - amount_of(tally)).abs()
+          <= step(places) * weight_of(tally).abs()
+    }
+  }
+}
+
+pub fn figure(tally: Tally, display: Display) -> Figure {
+  claim (result is :incomplete(_)) == (tally.missing > 0)
+  claim (result is :not_due) == (tally.missing == 0 and tally.reported == 0)
+  claim (result is :no_weight)
+    == (tally.missing == 0
+      and tally.reported > 0
+      and display is :ratio(_)
+      and weight_of(tally) == 0)
+  claim if result is :complete(shown) { is_shown_as(shown.value(), tally, display) }
+  claim if result is :incomplete(some(shown)) {
+    tally.reported > 0 and is_shown_as(shown.value(), tally, display)
+  }
+
+  if tally.reported == 0 {
+    return if tally.missing > 0 { :incomplete(none) } else { :not_due }
+  }
+
+  shown = match display {
+    :quantity => some(tally.amount)
+    :ratio(places) => rounded_ratio(tally, places)
+  }
+
+  if tally.missing > 0 { return :incomplete(shown) }
+  :complete(shown else return :no_weight)
+}
+
+// Halves are rounded away from zero, as in a spreadsheet.
+fn rounded_ratio(tally: Tally, places: Places) -> Integer? {
+  claim (result is none) == (weight_of(tally) == 0)
+  claim if result is some(shown) { is_shown_as(shown.value(), tally, :ratio(places)) }
+
+  steps = try tally.amount.div_rounded(tally.weight.mul_int(step(places)), :half_up)
+  steps.mul_int(step(places))
+}
+
+// The harms, which are stated without the rules above.
+
+// One missing shift anywhere leaves a total without a value.
+pub proof fn gap_reaches_the_total(parts: [Tally], at: Int, display: Display) {
+  require 0 <= at < parts.size
+  claim if figure(parts[at], display) is :incomplete(_) {
+    figure(sum(parts), display) is :incomplete(_)
+  }
+}
+
+// Blending can't make rock richer than its richest part, or poorer than its poorest.
+pub proof fn blend_is_between_its_parts(parts: [Tally], low: Int, high: Int) {
+  require every part in parts {
+    low * weight_of(part) <= amount_of(part) <= high * weight_of(part)
+  }
+
+  claim low * weight_of(sum(parts)) <= amount_of(sum(parts)) <= high * weight_of(sum(parts))
+
+  sums_stay_between(parts, low, high)
+}
+
+proof fn sums_stay_between(parts: [Tally], low: Int, high: Int) {
+  require every part in parts {
+    low * weight_of(part) <= amount_of(part) <= high * weight_of(part)
+  }
+
+  claim low * parts.sum(weight_of) <= parts.sum(amount_of) <= high * parts.sum(weight_of)
+
+  if parts.size > 0 { sums_stay_between(parts[..parts.size - 1], low, high) }
+}
+
+// A stock that stands still for a year doesn't grow.
+pub proof fn steady_stock_stays_put(days: [Tally], level: Int) {
+  require days.size > 0, every day in days { amount_of(day) == level }
+  claim amount_of(over_time(:period_end, days)) == level
+}
