@@ -10,6 +10,7 @@ import server/config
 import server/http
 import server/members
 import server/saved_state
+import ./routes/groupings
 import ./routes/measures
 import ./routes/people
 import ./routes/shifts
@@ -21,6 +22,7 @@ fn add_routes(edit router: http.Router<Text>) {
   sites.add_routes(edit router)
   measures.add_routes(edit router)
   shifts.add_routes(edit router)
+  groupings.add_routes(edit router)
   router.health("/healthz", () => true)
 }
 

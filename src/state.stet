@@ -4,6 +4,7 @@ import server/saved_state { Tx }
 import server/store
 import ./amounts { Amount }
 import ./days { Day }
+import ./grouping { Grouping }
 import ./measure { Formula, Measure, Refusal, formula }
 import ./site { Shift, Site }
 
@@ -35,6 +36,7 @@ pub type State {
   pub sites: store.Table<Text, Site> = store.Table(),
   pub measures: store.Table<Text, Measure> = store.Table(),
   pub readings: store.Table<ReadingKey, Reading, store.InMemory, ReadingIndexes> = store.Table(),
+  pub groupings: store.Table<Text, Grouping> = store.Table(),
 }
 
 pub State is store.Tables
@@ -65,14 +67,14 @@ pub State is saved_state.Stored {
   // A rule with a message is one that a request may break, which then gets 409 and that text.
   fn rules(before: State, after: State, edit tx: Tx) {
     // A new table won't compile until it's listed here.
-    State { duties: _, sites, measures, readings: _ } = after
+    State { duties: _, sites, measures, readings: _, groupings } = after
 
     guard_duties(before, after, edit tx)
     guard_references(before, after, edit tx)
     guard_readings(before, after, edit tx)
     tx.guard_rule(
       "definitions are limited",
-      [sites.size(), measures.size()].all(count => count <= max_definitions),
+      [sites.size(), measures.size(), groupings.size()].all(count => count <= max_definitions),
       message: "There can be at most 1,000 definitions of each kind.",
     )
   }
@@ -90,6 +92,10 @@ fn guard_duties(before: State, after: State, edit tx: Tx) {
   is_clerk = before.has_duty(tx.user_id, :clerk)
   by_clerk = after.readings.all_changes(before.readings, (_, _, _) => is_clerk)
   tx.guard_rule("only a clerk enters values", by_clerk)
+
+  is_manager = before.has_duty(tx.user_id, :manager)
+  by_manager = after.groupings.all_changes(before.groupings, (_, _, _) => is_manager)
+  tx.guard_rule("only a manager lays out reports", by_manager)
 }
 
 fn guard_references(before: State, after: State, edit tx: Tx) {
@@ -104,13 +110,23 @@ fn guard_references(before: State, after: State, edit tx: Tx) {
   sites_exist = after.measures.all_new_values(
     before.measures,
     it => it.sites(),
-    names => after.has_sites(names),
+    it => after.has_sites(it),
   )
-    and after.sites.all_changes(before.sites, (name, _, site) => {
-      site is not none or not after.measures.all().any(row => row.value().sites().has(name))
-    })
-
+    and after.groupings.all_new_values(
+      before.groupings,
+      it => it.sites(),
+      it => after.has_sites(it),
+    )
+    and after.sites.all_changes(
+      before.sites,
+      (name, _, site) => site is not none or not after.names_site(name),
+    )
   tx.guard_rule("a site that's named exists", sites_exist, message: "This site is in use.")
+}
+
+fn State.names_site(self, site: Str) -> Bool {
+  @measures.all().any(row => row.value().sites().has(site))
+    or @groupings.all().any(row => row.value().sites().has(site))
 }
 
 fn guard_readings(before: State, after: State, edit tx: Tx) {

@@ -64,3 +64,10 @@ test "a value fits its measure and a rostered shift" {
   expect not may_enter("clerk", ("m", "b", day(2), 1), 5)
   expect not may_enter("clerk", ("n", "a", day(2), 1), 5)
 }
+
+test "only a manager lays out reports" {
+  duty = each(Duty.all)
+  expect is_allowed(staffed(), duty.name, state => state.groupings.put("g", Grouping {
+    groups: [],
+  })) == (duty is :manager)
+}
