@@ -16,5 +16,12 @@ pub fn Day.date(self) -> Date { Date.from_day_number(@number) }
 // The caller has to know that there's such a day.
 pub fn Day.plus(self, count: Int) -> Day { Day { number: @number + count } }
 
+pub fn Day.checked_plus(self, count: Int) -> Day? {
+  Day { number: try DayNumber.of(@number + count) }
+}
+
+// A run of days, including both ends.
+pub data Span { from: Day, through: Day } where from.number <= through.number
+
 test "a day reads back from its text" (day: Day) { expect Day.read("{day}") == day }
 expect Day.read(each("2027-02-29", "2027-1-1", "")) is none

@@ -10,6 +10,7 @@ import server/config
 import server/http
 import server/members
 import server/saved_state
+import ./routes/calendars
 import ./routes/groupings
 import ./routes/measures
 import ./routes/people
@@ -23,6 +24,7 @@ fn add_routes(edit router: http.Router<Text>) {
   measures.add_routes(edit router)
   shifts.add_routes(edit router)
   groupings.add_routes(edit router)
+  calendars.add_routes(edit router)
   router.health("/healthz", () => true)
 }
 

@@ -3,6 +3,7 @@ import json { Json }
 import server/saved_state { Tx }
 import server/store
 import ./amounts { Amount }
+import ./calendar { Calendar }
 import ./days { Day }
 import ./grouping { Grouping }
 import ./measure { Formula, Measure, Refusal, formula }
@@ -37,6 +38,7 @@ pub type State {
   pub measures: store.Table<Text, Measure> = store.Table(),
   pub readings: store.Table<ReadingKey, Reading, store.InMemory, ReadingIndexes> = store.Table(),
   pub groupings: store.Table<Text, Grouping> = store.Table(),
+  pub calendars: store.Table<Text, Calendar> = store.Table(),
 }
 
 pub State is store.Tables
@@ -67,14 +69,16 @@ pub State is saved_state.Stored {
   // A rule with a message is one that a request may break, which then gets 409 and that text.
   fn rules(before: State, after: State, edit tx: Tx) {
     // A new table won't compile until it's listed here.
-    State { duties: _, sites, measures, readings: _, groupings } = after
+    State { duties: _, sites, measures, readings: _, groupings, calendars } = after
 
     guard_duties(before, after, edit tx)
     guard_references(before, after, edit tx)
     guard_readings(before, after, edit tx)
     tx.guard_rule(
       "definitions are limited",
-      [sites.size(), measures.size(), groupings.size()].all(count => count <= max_definitions),
+      [sites.size(), measures.size(), groupings.size(), calendars.size()].all(
+        count => count <= max_definitions
+      ),
       message: "There can be at most 1,000 definitions of each kind.",
     )
   }
@@ -95,6 +99,7 @@ fn guard_duties(before: State, after: State, edit tx: Tx) {
 
   is_manager = before.has_duty(tx.user_id, :manager)
   by_manager = after.groupings.all_changes(before.groupings, (_, _, _) => is_manager)
+    and after.calendars.all_changes(before.calendars, (_, _, _) => is_manager)
   tx.guard_rule("only a manager lays out reports", by_manager)
 }
 

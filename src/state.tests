@@ -1,4 +1,5 @@
 // These tests break each rule in `State.rules` on purpose, since the routes never do.
+import ./calendar { Cycle }
 import ./measure { Collection, Quantity }
 import ./names { Name }
 import ./samples { day }
@@ -67,7 +68,9 @@ test "a value fits its measure and a rostered shift" {
 
 test "only a manager lays out reports" {
   duty = each(Duty.all)
-  expect is_allowed(staffed(), duty.name, state => state.groupings.put("g", Grouping {
-    groups: [],
-  })) == (duty is :manager)
+  may = duty is :manager
+  grouping = Grouping { groups: [] }
+  calendar = Calendar.days(Cycle { start: day(1), length: 1 })
+  expect is_allowed(staffed(), duty.name, state => state.groupings.put("g", grouping)) == may
+  expect is_allowed(staffed(), duty.name, state => state.calendars.put("c", calendar)) == may
 }
