@@ -16,6 +16,7 @@ import ./routes/measures
 import ./routes/people
 import ./routes/shifts
 import ./routes/sites
+import ./routes/tables
 import ./state { admin_role, database }
 
 fn add_routes(edit router: http.Router<Text>) {
@@ -25,6 +26,7 @@ fn add_routes(edit router: http.Router<Text>) {
   shifts.add_routes(edit router)
   groupings.add_routes(edit router)
   calendars.add_routes(edit router)
+  tables.add_routes(edit router)
   router.health("/healthz", () => true)
 }
 

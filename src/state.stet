@@ -6,6 +6,7 @@ import ./amounts { Amount }
 import ./calendar { Calendar }
 import ./days { Day }
 import ./grouping { Grouping }
+import ./layout { Layout }
 import ./measure { Formula, Measure, Refusal, formula }
 import ./site { Shift, Site }
 
@@ -39,6 +40,7 @@ pub type State {
   pub readings: store.Table<ReadingKey, Reading, store.InMemory, ReadingIndexes> = store.Table(),
   pub groupings: store.Table<Text, Grouping> = store.Table(),
   pub calendars: store.Table<Text, Calendar> = store.Table(),
+  pub tables: store.Table<Text, Layout> = store.Table(),
 }
 
 pub State is store.Tables
@@ -50,6 +52,12 @@ pub fn State.has_duty(self, member: Str, duty: Duty) -> Bool {
 }
 
 pub fn State.has_sites(self, names: [Text]) -> Bool { names.all(name => @sites.has(name)) }
+
+pub fn State.has_parts_of(self, layout: Layout) -> Bool {
+  layout.measures.all(name => @measures.has(name))
+    and layout.groupings.all(name => @groupings.has(name))
+    and layout.calendars.all(name => @calendars.has(name))
+}
 
 // Returns none if there's no such measure. The rules keep one that's flawed from being saved.
 pub fn State.formula(self, name: Str) -> Formula? {
@@ -69,14 +77,14 @@ pub State is saved_state.Stored {
   // A rule with a message is one that a request may break, which then gets 409 and that text.
   fn rules(before: State, after: State, edit tx: Tx) {
     // A new table won't compile until it's listed here.
-    State { duties: _, sites, measures, readings: _, groupings, calendars } = after
+    State { duties: _, sites, measures, readings: _, groupings, calendars, tables } = after
 
     guard_duties(before, after, edit tx)
     guard_references(before, after, edit tx)
     guard_readings(before, after, edit tx)
     tx.guard_rule(
       "definitions are limited",
-      [sites.size(), measures.size(), groupings.size(), calendars.size()].all(
+      [sites.size(), measures.size(), groupings.size(), calendars.size(), tables.size()].all(
         count => count <= max_definitions
       ),
       message: "There can be at most 1,000 definitions of each kind.",
@@ -100,6 +108,7 @@ fn guard_duties(before: State, after: State, edit tx: Tx) {
   is_manager = before.has_duty(tx.user_id, :manager)
   by_manager = after.groupings.all_changes(before.groupings, (_, _, _) => is_manager)
     and after.calendars.all_changes(before.calendars, (_, _, _) => is_manager)
+    and after.tables.all_changes(before.tables, (_, _, _) => is_manager)
   tx.guard_rule("only a manager lays out reports", by_manager)
 }
 
@@ -127,6 +136,13 @@ fn guard_references(before: State, after: State, edit tx: Tx) {
       (name, _, site) => site is not none or not after.names_site(name),
     )
   tx.guard_rule("a site that's named exists", sites_exist, message: "This site is in use.")
+
+  none_removed = after.measures.all_changes(before.measures, (_, _, new) => new is not none)
+    and after.groupings.all_changes(before.groupings, (_, _, new) => new is not none)
+    and after.calendars.all_changes(before.calendars, (_, _, new) => new is not none)
+  tables_whole = after.tables.all_new_values(before.tables, it => it, it => after.has_parts_of(it))
+    and (none_removed or after.tables.all().all(row => after.has_parts_of(row.value())))
+  tx.guard_rule("a table's parts exist", tables_whole, message: "A table uses this.")
 }
 
 fn State.names_site(self, site: Str) -> Bool {

@@ -73,4 +73,7 @@ test "only a manager lays out reports" {
   calendar = Calendar.days(Cycle { start: day(1), length: 1 })
   expect is_allowed(staffed(), duty.name, state => state.groupings.put("g", grouping)) == may
   expect is_allowed(staffed(), duty.name, state => state.calendars.put("c", calendar)) == may
+  expect is_allowed(producing(), duty.name, state => state.tables.put("t", Layout {
+    measures: ["m"],
+  })) == may
 }

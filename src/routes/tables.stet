@@ -1,0 +1,45 @@
+// The routes for the tables that managers build.
+import error
+import server/http { Request, Response, SignedIn }
+import server/verbs { Verbs }
+import /src/access
+import /src/layout { Layout }
+import /src/names { Name }
+import /src/state { database }
+
+pub fn add_routes(edit router: http.Router<Text>) {
+  router.read("GET /tables", list)
+  router.read("GET /tables/:name", show)
+
+  // allow(mass-assignment): the manager sets every field of a definition.
+  router.write("PUT /tables/:name", define)
+  router.write("DELETE /tables/:name", remove)
+}
+
+fn list(_: SignedIn<Text>, request: Request) -> Map<Text, Layout> {
+  database.read(request, state => state.tables.all().to_map())
+}
+
+fn show(_: SignedIn<Text>, name: Name) -> Layout { error.found(database.state().tables.get(name)) }
+
+fn define(caller: SignedIn<Text>, request: Request, name: Name, layout: Layout) -> Response {
+  database.write(request, caller, (state, tx) => {
+    access.permit(state, tx, :manager)
+    error.check(
+      state.has_parts_of(layout),
+      "a measure, grouping or calendar isn't defined",
+      code: "unknown_part",
+    )
+    state.tables.put(name, layout)
+    http.empty(204)
+  })
+}
+
+fn remove(caller: SignedIn<Text>, request: Request, name: Name) -> Response {
+  database.write(request, caller, (state, tx) => {
+    access.permit(state, tx, :manager)
+    if not state.tables.has(name) { fail error.not_found() }
+    state.tables.remove(name)
+    http.empty(204)
+  })
+}
