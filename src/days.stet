@@ -23,5 +23,8 @@ pub fn Day.checked_plus(self, count: Int) -> Day? {
 // A run of days, including both ends.
 pub data Span { from: Day, through: Day } where from.number <= through.number
 
+pub fn Span.day_count(self) -> Int { @through.number - @from.number + 1 }
+pub fn Span.days(self) -> List<Day> { List.filled_by(@day_count(), at => @from.plus(at)) }
+
 test "a day reads back from its text" (day: Day) { expect Day.read("{day}") == day }
 expect Day.read(each("2027-02-29", "2027-1-1", "")) is none

@@ -3,13 +3,16 @@ import error
 import server/http { Request, Response, SignedIn }
 import server/verbs { Verbs }
 import /src/access
+import /src/days { Day, Span }
 import /src/layout { Layout }
 import /src/names { Name }
+import /src/report { Report, TooLarge }
 import /src/state { database }
 
 pub fn add_routes(edit router: http.Router<Text>) {
   router.read("GET /tables", list)
   router.read("GET /tables/:name", show)
+  router.read("GET /tables/:name/report", fill_in)
 
   // allow(mass-assignment): the manager sets every field of a definition.
   router.write("PUT /tables/:name", define)
@@ -41,5 +44,18 @@ fn remove(caller: SignedIn<Text>, request: Request, name: Name) -> Response {
     if not state.tables.has(name) { fail error.not_found() }
     state.tables.remove(name)
     http.empty(204)
+  })
+}
+
+data Dates is http.Query { from: Day, through: Day }
+
+fn fill_in(_: SignedIn<Text>, request: Request, name: Name, dates: Dates) -> Report {
+  error.check(dates.from.number <= dates.through.number, "through is before from", code: "no_days")
+  span = Span { from: dates.from, through: dates.through }
+  database.read(request, state => {
+    layout = error.found(state.tables.get(name))
+    report.build(state, layout, span) catch limit {
+      fail error.bad_request("{limit.message}", code: "{limit}")
+    }
   })
 }

@@ -1,5 +1,5 @@
-import server/scenarios
-import /src/scenes { Office, open_mine, with_server }
+import server/scenarios { Reply }
+import /src/scenes { Office, open_mine, record, with_server }
 
 with scenarios
 
@@ -51,5 +51,82 @@ test "a table is made of things that are defined" {
     ] {
       expect manager.put("/tables/other", body).status() == 400
     }
+  })
+}
+
+// The rows are the total, Pits, north, south, the ungrouped sites and the mill. The columns are the
+// total and the two days.
+const two_days = "/tables/daily/report?from=2027-01-01&through=2027-01-02"
+
+fn worked_two_days() -> Office {
+  office = mine_with_table()
+  record(office, "north", "2027-01-01/1", `{"rock":900,"copper":9,"assay":1,"pile":999}`)
+  record(office, "north", "2027-01-01/2", `{"rock":100,"copper":3,"assay":3,"pile":50}`)
+  record(office, "south", "2027-01-01/1", `{"rock":1000,"copper":5,"assay":0.5,"pile":7}`)
+  record(office, "north", "2027-01-02/1", `{"rock":0,"copper":0}`)
+  record(office, "north", "2027-01-02/2", `{"rock":0,"copper":0,"pile":40}`)
+  record(office, "south", "2027-01-02/1", `{"rock":500,"copper":10,"assay":2,"pile":8}`)
+  office
+}
+
+// Each cell's value, or its status if it has none.
+fn cells(reply: Reply, row: Int, measure: Str) -> List<Text> {
+  List.filled_by(reply.int_at("columns.size"), column => {
+    cell = "rows.{row}.cells.{measure}.{column}"
+    reply.text_at(
+      if reply.json_at("{cell}.value") == "null" { "{cell}.status" } else { "{cell}.value" }
+    )
+  })
+}
+
+test "flows add up, stocks are read at the end, and grades are weighed" {
+  with_server(() => {
+    reply = worked_two_days().manager.get(two_days)
+    expect cells(reply, 0, "rock") == ["2500", "2000", "500"]
+    expect cells(reply, 0, "pile") == ["48", "57", "48"]
+    for grade in ["grade", "assay"] {
+      expect cells(reply, 0, grade) == ["1.08", "0.85", "2.00"]
+      expect cells(reply, 2, grade) == ["1.20", "1.20", "no_weight"]
+    }
+
+    expect reply.json_at("rows.5.groups") == "[null]" and reply.text_at("rows.5.site") == "mill"
+    expect cells(reply, 5, "rock") == ["not_due", "not_due", "not_due"]
+    expect reply.text_at("units.grade") == "%"
+  })
+}
+
+test "a missing shift leaves each figure that needs it without a value" {
+  with_server(() => {
+    office = worked_two_days()
+    record(office, "north", "2027-01-01/2", `{"rock":null,"pile":null}`)
+    reply = office.manager.get(two_days)
+    expect cells(reply, 0, "rock") == ["incomplete", "incomplete", "500"]
+    expect cells(reply, 0, "grade") == ["incomplete", "incomplete", "2.00"]
+    expect cells(reply, 0, "pile") == ["48", "incomplete", "48"]
+    expect cells(reply, 3, "rock") == ["1500", "1000", "500"]
+    expect reply.json_at("rows.0.cells.grade.0")
+      == `{"status":"incomplete","value":null,"partial":"1.00","reported":5,"missing":1}`
+  })
+}
+
+test "in a shutdown nothing flows, and the stock stays where the last shift left it" {
+  with_server(() => {
+    office = worked_two_days()
+    roster = `[{"from":"2027-01-01","shifts":1},{"from":"2027-01-03","shifts":0}]`
+    scenes.define(office.engineer, "/sites/south", `{"kind":"pit","roster":` + "{roster}\}")
+    reply = office.manager.get("/tables/daily/report?from=2027-01-09&through=2027-01-09")
+    expect cells(reply, 3, "rock") == ["not_due", "not_due"]
+    expect cells(reply, 3, "pile") == ["8", "8"]
+  })
+}
+
+test "a report needs a table and a span of days that isn't too long" {
+  with_server(() => {
+    manager = mine_with_table().manager
+    expect manager.get(two_days.replace("daily", "other")).status() == 404
+    expect manager.get("/tables/daily/report?from=2027-01-01").status() == 400
+    expect manager.get(two_days.replace("2027-01-02", "2026-12-31")).text_at("error") == "no_days"
+    expect manager.get(two_days.replace("2027-01-02", "9999-12-31")).text_at("error")
+      == "too_many_days"
   })
 }

@@ -1,0 +1,115 @@
+// Fills in a table for a span of days.
+import json { Json }
+import ./amounts { Places }
+import ./days { Day, Span }
+import ./layout { Layout }
+import ./measure { Formula }
+import ./series { Series }
+import ./state { State }
+import ./tally { Display, Tally }
+
+pub type Status = complete | incomplete | no_weight | not_due
+
+// Figures are text, since many JSON readers would round a long number.
+pub data Cell {
+  status: Status,
+  value: Text? = none,
+  partial: Text? = none,
+  reported: Int,
+  missing: Int,
+}
+
+pub data Column { periods: List<Text?>, from: Day, through: Day }
+
+// Each measure has a cell for each column.
+pub data Row { groups: List<Text?>, site: Text?, cells: Map<Text, List<Cell>> = Map() }
+
+pub data Report { units: Map<Text, Text> = Map(), columns: List<Column>, rows: List<Row> }
+
+pub Cell is Json { writes_null = true }
+pub Row is Json { writes_null = true }
+pub Report is Json
+
+pub table TooLarge | message: Literal {
+  too_many_days    | "a report can cover at most 3,660 days"
+  too_many_cells   | "a report can have at most 200,000 cells"
+  too_many_shifts  | "a report can read at most 2,000,000 shifts, counting each measure's apart"
+}
+
+const max_days = 3_660
+const max_cells = 200_000
+const max_shifts = 2_000_000
+
+pub fn build(state: State, table: Layout, span: Span) -> Report {
+  if span.day_count() > max_days { fail TooLarge.too_many_days }
+
+  sites = state.sites.all().to_map()
+  groupings =
+    table.groupings.map(name => state.groupings.get(name) else panic("a table's parts exist"))
+  calendars =
+    table.calendars.map(name => state.calendars.get(name) else panic("a table's parts exist"))
+  (rows, columns) = (layout.rows(sites.keys(), groupings), layout.columns(span, calendars))
+  if rows.size * columns.size * table.measures.size > max_cells { fail TooLarge.too_many_cells }
+
+  shifts_a_day = sites.values().sum(site => max(site.most_shifts(), 1))
+  if shifts_a_day * span.day_count() * table.measures.size > max_shifts {
+    fail TooLarge.too_many_shifts
+  }
+
+  var report = Report {
+    columns: columns.map(it => Column {
+      periods: it.periods,
+      from: it.span.from,
+      through: it.span.through,
+    }),
+    rows: rows.map(row => Row { groups: row.groups, site: row.site }),
+  }
+
+  periods = columns.map(column => column.span)
+  for name in table.measures {
+    formula = state.formula(name) else panic("a table's parts exist")
+    report.units[name] = formula.unit
+
+    // Each site is combined over time first, so that a group's stock adds up closing levels.
+    var by_site = Map<Text, List<Tally>>()
+    for site_name, site in sites {
+      by_site[site_name] = Series { state, formula, site_name, site }.tallies(span, periods)
+    }
+
+    for at, row in rows {
+      report.rows[at].cells[name] = List.filled_by(periods.size, column => {
+        cell(tally.sum(row.sites.map(site => by_site[site][column])), formula)
+      })
+    }
+  }
+
+  report
+}
+
+fn cell(total: Tally, formula: Formula) -> Cell {
+  claim if total.missing > 0 { result.status is :incomplete and result.value is none }
+  claim (result.value is not none) == (result.status is :complete)
+  claim result.missing == total.missing and result.reported == total.reported
+
+  places = formula.places
+  display: Display = if formula.terms is :quantity(_) { :quantity } else { :ratio(places) }
+  (reported, missing) = (total.reported, total.missing)
+  match tally.figure(total, display) {
+    :complete(value) => Cell {
+      status: :complete,
+      value: amounts.text(value, places),
+      reported,
+      missing,
+    }
+    :incomplete(so_far) => {
+      Cell {
+        status: :incomplete,
+        partial: so_far.map(it => amounts.text(it, places)),
+        reported,
+        missing,
+      }
+    }
+    :no_weight => Cell { status: :no_weight, reported, missing }
+    :not_due => Cell { status: :not_due, reported, missing }
+  }
+}
