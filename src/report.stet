@@ -5,6 +5,7 @@ import ./days { Day, Span }
 import ./layout { Layout }
 import ./measure { Formula }
 import ./series { Series }
+import ./site { Shift }
 import ./state { State }
 import ./tally { Display, Tally }
 
@@ -24,7 +25,16 @@ pub data Column { periods: List<Text?>, from: Day, through: Day }
 // Each measure has a cell for each column.
 pub data Row { groups: List<Text?>, site: Text?, cells: Map<Text, List<Cell>> = Map() }
 
-pub data Report { units: Map<Text, Text> = Map(), columns: List<Column>, rows: List<Row> }
+pub data MissingShift { measure: Text, site: Text, day: Day, shift: Int }
+
+// `more_missing` is true if `missing` was cut short. The cells' counts never are.
+pub data Report {
+  units: Map<Text, Text> = Map(),
+  columns: List<Column>,
+  rows: List<Row>,
+  missing: List<MissingShift> = [],
+  more_missing: Bool = false,
+}
 
 pub Cell is Json { writes_null = true }
 pub Row is Json { writes_null = true }
@@ -39,6 +49,7 @@ pub table TooLarge | message: Literal {
 const max_days = 3_660
 const max_cells = 200_000
 const max_shifts = 2_000_000
+const max_listed_missing = 10_000
 
 pub fn build(state: State, table: Layout, span: Span) -> Report {
   if span.day_count() > max_days { fail TooLarge.too_many_days }
@@ -73,7 +84,13 @@ pub fn build(state: State, table: Layout, span: Span) -> Report {
     // Each site is combined over time first, so that a group's stock adds up closing levels.
     var by_site = Map<Text, List<Tally>>()
     for site_name, site in sites {
-      by_site[site_name] = Series { state, formula, site_name, site }.tallies(span, periods)
+      series = Series { state, formula, site_name, site }
+      tallies = series.tallies(span, periods)
+      if not report.more_missing and tallies.any(it => it.missing > 0) {
+        report.mark_missing(name, site_name, series.missing_shifts(span, periods))
+      }
+
+      by_site[site_name] = tallies
     }
 
     for at, row in rows {
@@ -84,6 +101,17 @@ pub fn build(state: State, table: Layout, span: Span) -> Report {
   }
 
   report
+}
+
+fn Report.mark_missing(edit self, measure: Str, site: Str, shifts: [Shift]) {
+  for shift in shifts {
+    if @missing.size == max_listed_missing {
+      @more_missing = true
+      return
+    }
+
+    @missing.push(MissingShift { measure, site, day: shift.day, shift: shift.number })
+  }
 }
 
 fn cell(total: Tally, formula: Formula) -> Cell {

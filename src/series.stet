@@ -44,3 +44,15 @@ pub fn Series.tallies(self, whole: Span, periods: [Span]) -> List<Tally> {
     )
   })
 }
+
+// The missing shifts that those tallies need, in order. A stock only needs each period's last.
+pub fn Series.missing_shifts(self, whole: Span, periods: [Span]) -> List<Shift> {
+  days = match @formula.timing {
+    :whole_period => whole.days()
+    :period_end => periods.map(period => period.through).sorted()
+  }
+
+  var shifts = days.flat_map(day => @shifts_for(day))
+  shifts.dedup()
+  shifts.filter(shift => @shift_tally(shift).missing > 0)
+}

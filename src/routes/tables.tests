@@ -109,6 +109,32 @@ test "a missing shift leaves each figure that needs it without a value" {
   })
 }
 
+test "a report lists the missing shifts that its figures need" {
+  with_server(() => {
+    office = worked_two_days()
+    expect office.manager.get(two_days).json_at("missing") == "[]"
+
+    record(office, "north", "2027-01-01/1", `{"copper":null,"pile":null}`)
+    record(office, "south", "2027-01-02/1", `{"pile":null}`)
+    reply = office.manager.get(two_days)
+    expect reply.int_at("missing.size") == 2 and reply.json_at("more_missing") == "false"
+    expect reply.json_at("missing.0")
+      == `{"measure":"grade","site":"north","day":"2027-01-01","shift":1}`
+    expect reply.json_at("missing.1")
+      == `{"measure":"pile","site":"south","day":"2027-01-02","shift":1}`
+  })
+}
+
+test "a long list of missing shifts is cut short, and its count isn't" {
+  with_server(() => {
+    manager = open_mine().manager
+    scenes.define(manager, "/tables/plain", `{"measures":["rock"]}`)
+    reply = manager.get("/tables/plain/report?from=2027-01-01&through=2036-12-31")
+    expect reply.int_at("missing.size") == 10_000 and reply.json_at("more_missing") == "true"
+    expect reply.int_at("rows.0.cells.rock.0.missing") == 3 * 3_653
+  })
+}
+
 test "in a shutdown nothing flows, and the stock stays where the last shift left it" {
   with_server(() => {
     office = worked_two_days()
