@@ -45,8 +45,7 @@ pub fn quantity(kind: Str, places: Int, collected: Str = from_new_year) -> Text 
 
 // A mine with a north pit on two shifts a day, a south pit on one and a mill on three. Its
 // measures are all collected at the two pits.
-pub fn open_mine() -> Office {
-  engineer = hire("eve", ["engineer"])
+pub fn define_mine(engineer: TestClient) {
   define(engineer, "/sites/north", `{"kind":"pit","roster":[{"from":"2027-01-01","shifts":2}]}`)
   define(engineer, "/sites/south", `{"kind":"pit","roster":[{"from":"2027-01-01","shifts":1}]}`)
   define(engineer, "/sites/mill", `{"kind":"plant","roster":[{"from":"2027-01-01","shifts":3}]}`)
@@ -63,6 +62,11 @@ pub fn open_mine() -> Office {
     "/measures/assay",
     `{"kind":"weighted","unit":"%","places":2,"weight":"rock","max":100}`,
   )
+}
+
+pub fn open_mine() -> Office {
+  engineer = hire("eve", ["engineer"])
+  define_mine(engineer)
   Office { engineer, clerk: hire("cal", ["clerk"]), manager: hire("meg", ["manager"]) }
 }
 
