@@ -114,7 +114,7 @@ fn Report.mark_missing(edit self, measure: Str, site: Str, shifts: [Shift]) {
   }
 }
 
-fn cell(total: Tally, formula: Formula) -> Cell {
+pub fn cell(total: Tally, formula: Formula) -> Cell {
   claim if total.missing > 0 { result.status is :incomplete and result.value is none }
   claim (result.value is not none) == (result.status is :complete)
   claim result.missing == total.missing and result.reported == total.reported

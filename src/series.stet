@@ -22,7 +22,7 @@ fn Series.entered(self, measure: Str, shift: Shift) -> Amount? {
   @state.readings.read(reading_key(measure, @site_name, shift), reading => reading.value)
 }
 
-fn Series.shift_tally(self, shift: Shift) -> Tally {
+pub fn Series.shift_tally(self, shift: Shift) -> Tally {
   sample: Sample = match @formula.terms {
     :quantity(name) => :quantity(@entered(name, shift))
     :ratio(numerator, weight, scale) =>

@@ -4,12 +4,15 @@ import error
 import json { Json }
 import time
 import server/http { Request, Response, SignedIn }
+import server/members
 import server/verbs { Verbs }
 import /src/access
 import /src/amounts { Amount }
 import /src/days { Day }
 import /src/names { Name }
-import /src/site { Shift }
+import /src/report { Cell }
+import /src/series { Series }
+import /src/site { Shift, Site }
 import /src/state { database, Reading, State, reading_key }
 
 pub fn add_routes(edit router: http.Router<Text>) {
@@ -17,37 +20,61 @@ pub fn add_routes(edit router: http.Router<Text>) {
   router.write("PATCH /sites/:site/shifts/:day/:number", enter)
 }
 
-fn check_rostered(state: State, site: Str, shift: Shift) {
-  if not error.found(state.sites.get(site)).works(shift) {
+fn site_that_works(state: State, name: Str, shift: Shift) -> Site {
+  site = error.found(state.sites.get(name))
+  if not site.works(shift) {
     fail error.new(404, "the site's roster has no such shift", code: "not_rostered")
   }
+
+  site
 }
 
 data Entry { value: Text, entered_by: Text, entered_at: Moment }
-data Sheet is Json { values: Map<Text, Entry> = Map(), missing: List<Text> = [] }
+
+// `missing` is what's left to enter, and `ratios` are worked out from `values`.
+data Sheet is Json {
+  values: Map<Text, Entry> = Map(),
+  missing: List<Text> = [],
+  ratios: Map<Text, Cell> = Map(),
+}
 
 fn show(_: SignedIn<Text>, request: Request, site: Name, day: Day, number: Int) -> Sheet {
-  (shift, people) = (Shift { day, number }, database.members())
-  database.read(request, state => {
-    check_rostered(state, site, shift)
-    var sheet = Sheet {}
-    for name in state.measures.all().keys() {
-      formula = state.formula(name) else panic("a saved measure has a formula")
-      if formula.terms is :ratio(_, _, _) or not formula.is_due(site, day) { continue }
-      reading = state.readings.get(reading_key(name, site, shift)) else {
-        sheet.missing.push(name)
-        continue
+  database
+    .read(request, state => {
+      shift = Shift { day, number }
+      found = site_that_works(state, site, shift)
+      var sheet = Sheet {}
+      for name in state.measures.all().keys() {
+        formula = state.formula(name) else panic("a saved measure has a formula")
+        if not formula.is_due(site, day) { continue }
+        tally = Series { state, formula, site_name: site, site: found }.shift_tally(shift)
+        if formula.terms is :ratio(_, _, _) {
+          sheet.ratios[name] = report.cell(tally, formula)
+        } else if state.readings.get(reading_key(name, site, shift)) is some(reading) {
+          sheet.values[name] = Entry {
+            value: amounts.text(big.Integer.from_int(reading.value.units), formula.places),
+            entered_by: reading.entered_by,
+            entered_at: reading.entered_at,
+          }
+        } else if tally.missing > 0 {
+          sheet.missing.push(name)
+        }
       }
 
-      sheet.values[name] = Entry {
-        value: amounts.text(big.Integer.from_int(reading.value.units), formula.places),
-        entered_by: people.get(reading.entered_by)?.name else panic("people aren't removed"),
-        entered_at: reading.entered_at,
-      }
-    }
+      sheet
+    })
+    .with_names(database.members())
+}
 
-    sheet
-  })
+// Replaces each clerk's id by their name. `people` has to be read after the values, or it could
+// lack a clerk who has just been added.
+fn Sheet.with_names(take self, people: members.Members) -> Sheet {
+  var named = self
+  for _, edit entry in named.values {
+    entry.entered_by = people.get(entry.entered_by)?.name else panic("people aren't removed")
+  }
+
+  named
 }
 
 // A null takes a value back, so that it's missing again.
@@ -64,7 +91,7 @@ fn enter(
   shift = Shift { day, number }
   database.write(request, caller, (state, tx) => {
     access.permit(state, tx, :clerk)
-    check_rostered(state, site, shift)
+    _ = site_that_works(state, site, shift)
 
     // The mine's date may be a day ahead of UTC's.
     has_begun = day.number <= time.date(tx.now).day_number() + 1

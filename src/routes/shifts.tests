@@ -22,6 +22,20 @@ test "a clerk enters, corrects and takes back values, which outlast a crash" {
   })
 }
 
+test "a sheet works out its ratios, and asks for no assay of no rock" {
+  with_server(() => {
+    office = open_mine()
+    expect office.clerk.get(first_shift).text_at("ratios.grade.status") == "incomplete"
+    record(office, "north", "2027-01-01/1", `{"rock":900,"copper":9}`)
+    expect office.clerk.get(first_shift).text_at("ratios.grade.value") == "1.00"
+
+    record(office, "north", "2027-01-01/1", `{"rock":0,"copper":0}`)
+    sheet = office.clerk.get(first_shift)
+    expect sheet.text_at("ratios.grade.status") == "no_weight"
+    expect sheet.json_at("missing") == `["pile"]`
+  })
+}
+
 test "only a clerk enters values, and only for a rostered shift that has begun" {
   with_server(() => {
     (office, body) = (open_mine(), `{"values":{"rock":1}}`)
