@@ -21,12 +21,17 @@ import ./state { admin_role, database }
 
 fn add_routes(edit router: http.Router<Text>) {
   people.add_routes(edit router)
-  sites.add_routes(edit router)
-  measures.add_routes(edit router)
-  shifts.add_routes(edit router)
-  groupings.add_routes(edit router)
-  calendars.add_routes(edit router)
-  tables.add_routes(edit router)
+
+  // A definition may name every site, and a list or a report may come to tens of megabytes.
+  router.with(http.Options { max_body: 262_144, memory: 2 << 30, cpu: 3s }, group => {
+    sites.add_routes(edit group)
+    measures.add_routes(edit group)
+    shifts.add_routes(edit group)
+    groupings.add_routes(edit group)
+    calendars.add_routes(edit group)
+    tables.add_routes(edit group)
+  })
+
   router.health("/healthz", () => true)
 }
 
@@ -39,7 +44,7 @@ pub fn main() {
   host = settings.host("HOST") else "127.0.0.1"
   port = settings.port("PORT") else 8080
   http_config = http.Config {
-    max_body: 262_144,
+    max_body: 65_536,
     staff_role: admin_role,
     logged_params: ["id", "name", "site", "day", "number"],
     accepts_quoted_numbers: true,  // Figures are sent as text, so they may come back that way.
