@@ -13,3 +13,24 @@
 4. A missing shift is never treated as zero.
 5. A value that was accepted is never lost, and no change to a site or a measure hides it or changes what it means.
 6. Only engineers define sites and measures, only clerks enter values, and only managers build tables.
+
+## Other rules
+- A shift is a production day and a number from 1. The service knows no shift times or time zone.
+- A shift that's due counts as missing until it's entered, even if it's in the future. For a month to date, end the report today.
+- Values can't be entered for a day later than tomorrow in UTC.
+- A correction replaces the value, and the last one wins. Only its clerk and time are kept, and no history.
+- Any clerk may enter values for any site, and any manager may change any table.
+- A stock that wasn't read at the closing shift is missing, and an earlier reading never stands in. Readings at other shifts are kept, but no report needs them.
+- In a shutdown, a stock stays at the level of the last shift worked, until its collection ends.
+- A `ratio` is due wherever either of its parts is, and a `weighted` ratio wherever its weight is. So one that's defined late shows its earlier shifts as missing.
+- A shift counts toward a ratio only if it has both parts. But one whose weight was entered as 0 needs no `weighted` value.
+- A weight can't have a `min` below 0.
+- A ratio is rounded once, with halves away from zero. A value with more places than its measure is refused, and never rounded.
+- Once a measure has values, only its `collected` and `max` may change, and it can't be removed. A new `max` only applies to new entries.
+- A roster or a collection can't drop a shift that has values, until a clerk takes them back.
+- Every table covers every site, and a group with no sites has no row.
+- A report's first and last periods are cut to its dates, and an inner calendar's periods are cut where an outer one's end.
+- A repeating calendar's periods are named by their first day. Months that start on a day that a month lacks start on its last day.
+- Reports use today's definitions and values, so an old one changes after a correction.
+- An admin sets a person's first password and can replace it, so an admin could act as anyone. People are disabled, and never removed.
+- Sizes: values up to 10^12 either side of zero, 24 shifts a day, 2,000 stretches in a roster, 256 KiB in a definition, and 1,000 definitions of each kind. A report may have 3,660 days, 200,000 cells and 2,000,000 shifts over all of its measures.

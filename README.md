@@ -1,3 +1,108 @@
 # Mine Production Measures
 
-An HTTP service where a copper mine defines its own shift figures and how each combines.
+An HTTP service where a copper mine defines its own shift figures and how each combines. Engineers define sites and measures, clerks enter each shift's values, and managers build tables. The service works out every subtotal, and marks the shifts that are missing.
+
+## Running it
+
+    stet build
+    ADMIN_NAME=root ADMIN_PASSWORD='a long password' tmp/main
+
+It listens on `HOST` and `PORT` (127.0.0.1:8080), and keeps its data in the folder `DATA` (data/). The two `ADMIN_` settings add the first admin.
+
+## An example
+
+```sh
+api() { curl -sS -X "$1" "127.0.0.1:8080$2" -H "Authorization: Bearer $TOKEN" ${3:+--json "$3"}; }
+token() { curl -sS 127.0.0.1:8080/login --json "$1" | sed 's/.*"token":"\([^"]*\)".*/\1/'; }
+
+TOKEN=$(token '{"name": "root", "password": "a long password"}')
+api POST /people '{"name": "ann", "password": "another password", "duties": ["engineer", "clerk", "manager"]}'
+TOKEN=$(token '{"name": "ann", "password": "another password"}')
+
+# The engineer
+api PUT /sites/north '{"kind": "pit", "roster": [{"from": "2027-01-01", "shifts": 2}]}'
+api PUT /measures/rock '{"kind": "flow", "unit": "t", "places": 0, "collected": {"north": {"from": "2027-01-01"}}}'
+api PUT /measures/grade '{"kind": "weighted", "unit": "%", "places": 2, "weight": "rock", "max": 100}'
+
+# The clerk
+api PATCH /sites/north/shifts/2027-01-01/1 '{"values": {"rock": 900, "grade": 1}}'
+api PATCH /sites/north/shifts/2027-01-01/2 '{"values": {"rock": 100, "grade": 3}}'
+
+# The manager
+api PUT /groupings/kind '{"groups": [{"name": "Pits", "sites": ["north"]}]}'
+api PUT /calendars/daily '{"kind": "days", "start": "2027-01-01", "length": 1}'
+api PUT /tables/output '{"measures": ["rock", "grade"], "groupings": ["kind"], "calendars": ["daily"]}'
+api GET '/tables/output/report?from=2027-01-01&through=2027-01-02'
+```
+
+January 1 has 1000 t at a grade of 1.20, and not 2.00. January 2 is missing its two shifts, so the total for both days has no value:
+
+    {"status":"incomplete","value":null,"partial":"1000","reported":2,"missing":2}
+
+## Routes
+
+Anyone who is signed in may read, apart from `/people`. A refusal has an `error` code and a `message`.
+
+| Route | Who may change it | Body |
+|-|-|-|
+| `/sites/:name` | engineer | `kind` (`pit` or `plant`), and a `roster` of `{from, shifts}`. Each gives the shifts a day until the next, and 0 is a shutdown |
+| `/measures/:name` | engineer | See Measures |
+| `/groupings/:name` | manager | `groups`, a list of `{name, sites}`. No site may be listed twice |
+| `/calendars/:name` | manager | `kind` `days` or `months`, with a `start` and a `length`. Or `kind` `listed`, with `periods` of `{name, from, through}` |
+| `/tables/:name` | manager | `measures`, and up to four each of `groupings` and `calendars`, outermost first |
+
+Each of those takes `PUT`, `GET` and `DELETE`, and a `GET` without the name lists them all. A name is up to 64 of a-z, 0-9, `_` and `-`.
+
+| Route | Who | What it does |
+|-|-|-|
+| `PATCH /sites/:site/shifts/:day/:number` | clerk | Enters or corrects `values`, all or none. A null takes one back |
+| `GET /sites/:site/shifts/:day/:number` | anyone | The shift's `values` and who entered them, its `ratios`, and what's `missing` |
+| `GET /tables/:name/report?from=&through=` | anyone | See Reports |
+| `POST /login`, `POST /logout` | anyone | `name` and `password` get a bearer `token` |
+| `POST /password` | anyone | `password` and `new_password` get a new `token` |
+| `GET /people`, `POST /people` | admin | `name`, `password` and `duties` |
+| `PUT /people/:id`, `PUT /people/:id/password` | admin | `duties` and `disabled`, or a new `password` |
+
+### Measures
+
+Each has a `kind`, a `unit` and 0 to 6 decimal `places`. One that's entered may have a `min` (0 by default) and a `max`.
+
+| Kind | Also has | Over time | Across sites |
+|-|-|-|-|
+| `flow` | `collected`: a `from` and an optional `through` for each site | Added | Added |
+| `stock` | The same | Read at the period's last shift | Added |
+| `ratio` | A `numerator`, a `weight` and a `scale` (100 for percent). It isn't entered | scale × total numerator ÷ total weight | The same |
+| `weighted` | A `weight`. It's entered for each shift, as an assay is | Total of value × weight ÷ total weight | The same |
+
+A ratio's parts are flows or stocks, and not one of each. A ratio of stocks, such as a stockpile's grade, is read at the period's end too.
+
+### Reports
+
+`columns` has the whole span and then each period, and `rows` has the total, each group and each site. A subtotal comes before its parts. Sites in no group, and days in no period, are gathered under a null name. A row's `cells` has a list for each measure, with a cell for each column. Figures are exact decimals, sent as text.
+
+| A cell's `status` | Means |
+|-|-|
+| `complete` | `value` is the figure |
+| `incomplete` | `missing` shifts weren't entered, so `value` is null. `partial` is what the `reported` ones come to |
+| `no_weight` | It's a ratio whose weights add up to zero |
+| `not_due` | No shift was due |
+
+The report's own `missing` names those shifts. It stops at 10,000, and then `more_missing` is true.
+
+## What's proved, and what's tested
+
+Proved, for every input, of the functions that do the arithmetic:
+- A combined grade is total copper over total dry weight, to within half of its last decimal place. Before that one rounding, it lies between the grades of its parts, if each has one.
+- A site's stock for a period is its level on the last day. A day's closing shift is the last one that the roster has by then.
+- Flows are added exactly, and however sites are grouped or days are cut into periods, the parts add up to the whole.
+- A missing shift adds nothing to a sum or to its weight, and a cell that counts one has no value.
+
+Only tested:
+- Finding the shifts that are due and their values, nesting rows and columns, and putting the proved steps together into a report. Reports on generated mines are compared with a separate, plain model.
+- Which group a site falls in, where a calendar's periods begin, and writing numbers as text.
+- That an accepted value outlasts a crash, a power cut or a full disk.
+
+Checked on every change as the service runs, and tested:
+- Only someone with the right duty makes it.
+- A value fits its measure and a rostered shift.
+- No change to a site or a measure hides a value or changes its meaning, and nothing that's in use is removed.
