@@ -109,7 +109,5 @@ proof fn run_adds_up(periods: [Period], first: Int, end: Int, amount: fn(Int) ->
   if periods.last() is some(last) {
     cut = last.span.from.number
     run_adds_up(periods[..periods.size - 1], first, cut, amount)
-    prove range_list(first, end) == range_list(first, cut) + range_list(cut, end)
-    sum_join(range_list(first, cut), range_list(cut, end), amount)
   }
 }

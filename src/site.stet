@@ -23,21 +23,11 @@ fn is_in_order(roster: [Stretch]) -> Bool {
   every at in 1..roster.size { roster[at - 1].from.number < roster[at].from.number }
 }
 
-proof fn ordered_up_to(roster: [Stretch], end: Int) {
-  require is_in_order(roster), 0 <= end <= roster.size
-  claim every i in 0..end {
-    every j in i + 1..end { roster[i].from.number < roster[j].from.number }
-  }
-
-  if end > 0 { ordered_up_to(roster, end - 1) }
-}
-
 // How many stretches have begun by this day.
 fn Site.begun_by(self, day: Day) -> Size {
   claim result <= @roster.size
   claim every at in 0..@roster.size { (at < result) == (@roster[at].from.number <= day.number) }
 
-  proof ordered_up_to(@roster, @roster.size)
   @roster.partition_point(stretch => stretch.from.number <= day.number)
 }
 
@@ -62,6 +52,5 @@ pub fn Site.closing_shift(self, day: Day) -> Shift? {
   begun = @begun_by(day)
   at = try @roster[..begun].find_last_where(stretch => stretch.shifts > 0)
   last_day = if at + 1 < begun { @roster[at + 1].from.plus(-1) } else { day }
-  proof ordered_up_to(@roster, @roster.size)
   Shift { day: last_day, number: @roster[at].shifts }
 }

@@ -73,9 +73,7 @@ pub fn sum(parts: [Tally]) -> Tally {
   claim is_sum(result, parts)
 
   var total = Tally {}
-  for done, part in parts {
-    invariant is_sum(total, parts[..done])
-
+  for part in parts {
     total = Tally {
       amount: total.amount.add(part.amount),
       weight: total.weight.add(part.weight),
