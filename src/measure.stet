@@ -103,12 +103,53 @@ pub type Formula {
   collections: List<Map<Name, Collection>>,
 }
 
+// Whether it reads what this definition names, and shows the result as the definition says.
+pub spec fn Formula.follows(self, name: Str, measure: Measure) -> Bool {
+  match measure {
+    :flow(it) | :stock(it) => {
+      @terms is :quantity(own) and own == name and @unit == it.unit and @places == it.places
+    }
+    :ratio(it) => {
+      @terms is :ratio(numerator, weight, scale)
+        and numerator == it.numerator
+        and weight == it.weight
+        and scale == it.scale
+        and @unit == it.unit
+        and @places == it.places
+    }
+    :weighted(it) => {
+      @terms is :weighted(own, weight)
+        and own == name
+        and weight == it.weight
+        and @unit == it.unit
+        and @places == it.places
+    }
+  }
+}
+
 // A ratio is due wherever either of its parts is. So it's never shown for less rock than the copper
 // and the dry weight beside it cover.
 pub fn Formula.is_due(self, site: Str, day: Day) -> Bool {
+  claim result == @covers(site, day)
+
   @collections.any(collected => {
     collected.get(site) is some(days) and days.from <= day and day <= (days.through else day)
   })
+}
+
+pub spec fn Formula.covers(self, site: Str, day: Day) -> Bool {
+  any collected in @collections { has_day(collected, site, day) }
+}
+
+spec fn has_day(collected: Map<Name, Collection>, site: Str, day: Day) -> Bool {
+  collected.get(site) is some(days)
+    and days.from.number <= day.number
+    and if days.through is some(last) { day.number <= last.number }
+}
+
+// Whether this is a flow or a stock that's collected at the site on that day.
+pub spec fn is_collected(measure: Measure?, site: Str, day: Day) -> Bool {
+  measure is some(:flow(it) | :stock(it)) and has_day(it.collected, site, day)
 }
 
 pub table Flaw    | message: Literal {

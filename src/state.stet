@@ -7,7 +7,7 @@ import ./calendar { Calendar }
 import ./days { Day }
 import ./grouping { Grouping }
 import ./layout { Layout }
-import ./measure { Formula, Measure, Refusal, formula }
+import ./measure { Formula, Measure, Refusal, formula, is_collected }
 import ./site { Shift, Site }
 
 pub type Duty = engineer | clerk | manager
@@ -61,7 +61,58 @@ pub fn State.has_parts_of(self, layout: Layout) -> Bool {
 
 // Returns none if there's no such measure. The rules keep one that's flawed from being saved.
 pub fn State.formula(self, name: Str) -> Formula? {
+  claim (result is not none) == @is_sound(name)
+
+  // A stock, or a ratio of stocks, is read at a period's end, and anything else covers all of it.
+  claim if result is some(found) {
+    every part in @parts_of(name) {
+      match found.timing {
+        :whole_period => @measures.row(part) is some(:flow(_))
+        :period_end => @measures.row(part) is some(:stock(_))
+      }
+    }
+  }
+
+  // It reads the values that its definition names, each in its place.
+  claim if result is some(found) {
+    @measures.row(name) is some(measure) and found.follows(name, measure)
+  }
+
+  // It's due wherever one of its parts is collected.
+  claim every site: Text, day: Day {
+    if result is some(found) {
+      found.covers(site, day)
+        == any part in @parts_of(name) { is_collected(@measures.row(part), site, day) }
+    }
+  }
+
   formula(name, try @measures.get(name), part => @measures.get(part)) catch _ { none }
+}
+
+// Whether there's such a measure, and its definition makes sense.
+spec fn State.is_sound(self, name: Text) -> Bool {
+  match @measures.row(name) {
+    some(:flow(it) | :stock(it)) => it.min <= (it.max else it.min)
+      and every _, days in it.collected { days.from.number <= (days.through else days.from).number }
+    some(:ratio(it)) => match (@measures.row(it.numerator), @measures.row(it.weight)) {
+      (some(:flow(_)), some(:flow(weight))) | (some(:stock(_)), some(:stock(weight))) =>
+        weight.min >= 0
+      else => false
+    }
+    some(:weighted(it)) => it.min <= (it.max else it.min)
+      and @measures.row(it.weight) is some(:flow(weight) | :stock(weight))
+      and weight.min >= 0
+    none => false
+  }
+}
+
+// The flows or stocks that a measure is made from. A flow or a stock is its own only part.
+spec fn State.parts_of(self, name: Text) -> [Text] {
+  match @measures.row(name) {
+    some(:ratio(it)) => [it.numerator, it.weight]
+    some(:weighted(it)) => [it.weight]
+    some(:flow(_) | :stock(_)) | none => [name]
+  }
 }
 
 // Why this value can't be entered for a rostered shift, or taken back if it's none.
