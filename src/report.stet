@@ -1,13 +1,13 @@
 // Fills in a table for a span of days.
 import json { Json }
-import ./amounts { Places }
+import ./amounts { Places, is_numeral, millionths_in }
 import ./days { Day, Span }
 import ./layout { Layout }
 import ./measure { Formula }
 import ./series { Series }
 import ./site { Shift }
 import ./state { State }
-import ./tally { Display, Tally }
+import ./tally { Display, Sums, Tally, is_shown_as }
 
 pub type Status = complete | incomplete | no_weight | not_due
 
@@ -114,7 +114,33 @@ fn Report.mark_missing(edit self, measure: Str, site: Str, shifts: [Shift]) {
   }
 }
 
+// Whether the cell says just what these sums come to, by the table of statuses in README.md.
+pub spec fn Cell.shows(self, sums: Sums, formula: Formula) -> Bool {
+  display: Display = if formula.terms is :quantity(_) { :quantity } else { :ratio(formula.places) }
+  has_figure = sums.reported > 0 and (display is :quantity or sums.weight != 0)
+  status: Status = if sums.missing > 0 {
+    :incomplete
+  } else if has_figure {
+    :complete
+  } else if sums.reported > 0 {
+    :no_weight
+  } else {
+    :not_due
+  }
+
+  (figure, unused) = if sums.missing > 0 { (@partial, @value) } else { (@value, @partial) }
+  (@status, @reported, @missing) == (status, sums.reported, sums.missing)
+    and unused is none
+    and match figure {
+      some(text) => has_figure
+        and is_numeral(text, formula.places)
+        and is_shown_as(millionths_in(text), sums, display)
+      none => not has_figure
+    }
+}
+
 pub fn cell(total: Tally, formula: Formula) -> Cell {
+  claim result.shows(total.sums(), formula)
   claim if total.missing > 0 { result.status is :incomplete and result.value is none }
   claim (result.value is not none) == (result.status is :complete)
   claim result.missing == total.missing and result.reported == total.reported

@@ -23,6 +23,13 @@ pub type Tally {
 pub spec fn amount_of(tally: Tally) -> Int { tally.amount.value() }
 pub spec fn weight_of(tally: Tally) -> Int { tally.weight.value() }
 
+// A tally's four numbers, which claims can add up without limit.
+pub spec data Sums { amount: Int = 0, weight: Int = 0, reported: Int = 0, missing: Int = 0 }
+
+pub spec fn Tally.sums(self) -> Sums {
+  Sums { amount: amount_of(self), weight: weight_of(self), reported: @reported, missing: @missing }
+}
+
 // A shift that moved no rock has no grade to enter, and no grade could change what it adds.
 spec fn is_reported(sample: Sample) -> Bool {
   match sample {
@@ -107,14 +114,17 @@ pub type Figure =
 // A quantity is shown exactly, and a ratio is rounded once, to these places.
 pub type Display = quantity | ratio(Places)
 
-// The nearest multiple of the step to amount / weight.
-pub spec fn is_shown_as(shown: Int, tally: Tally, display: Display) -> Bool {
+// A ratio is the nearest multiple of the step to amount / weight, and a half goes away from zero.
+pub spec fn is_shown_as(shown: Int, sums: Sums, display: Display) -> Bool {
   match display {
-    :quantity => shown == amount_of(tally)
+    :quantity => shown == sums.amount
     :ratio(places) => {
-      shown % step(places) == 0
-        and 2 * (shown * weight_of(tally) - amount_of(tally)).abs()
-          <= step(places) * weight_of(tally).abs()
+      (error, limit) =
+        (2 * (shown * sums.weight - sums.amount).abs(), step(places) * sums.weight.abs())
+      sums.weight != 0
+        and shown % step(places) == 0
+        and error <= limit
+        and if error == limit { (shown * sums.weight).abs() > sums.amount.abs() }
     }
   }
 }
@@ -127,9 +137,13 @@ pub fn figure(tally: Tally, display: Display) -> Figure {
       and tally.reported > 0
       and display is :ratio(_)
       and weight_of(tally) == 0)
-  claim if result is :complete(shown) { is_shown_as(shown.value(), tally, display) }
+  claim if result is :complete(shown) { is_shown_as(shown.value(), tally.sums(), display) }
   claim if result is :incomplete(some(shown)) {
-    tally.reported > 0 and is_shown_as(shown.value(), tally, display)
+    tally.reported > 0 and is_shown_as(shown.value(), tally.sums(), display)
+  }
+
+  claim if result is :incomplete(none) {
+    tally.reported == 0 or (display is :ratio(_) and weight_of(tally) == 0)
   }
 
   if tally.reported == 0 {
@@ -148,7 +162,7 @@ pub fn figure(tally: Tally, display: Display) -> Figure {
 // Halves are rounded away from zero, as in a spreadsheet.
 fn rounded_ratio(tally: Tally, places: Places) -> Integer? {
   claim (result is none) == (weight_of(tally) == 0)
-  claim if result is some(shown) { is_shown_as(shown.value(), tally, :ratio(places)) }
+  claim if result is some(shown) { is_shown_as(shown.value(), tally.sums(), :ratio(places)) }
 
   steps = try tally.amount.div_rounded(tally.weight.mul_int(step(places)), :half_up)
   steps.mul_int(step(places))
