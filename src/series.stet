@@ -1,16 +1,51 @@
 // One measure at one site: which of its shifts count, and what was entered for them.
 import ./amounts { Amount }
-import ./days { Day, Span }
+import ./days { Day, Span, day_numbered }
 import ./measure { Formula }
-import ./site { Shift, Site }
+import ./site { Shift, ShiftCount, Site }
 import ./state { State, reading_key }
-import ./tally { Sample, Tally }
+import ./tally { Sample, Sums, Tally, added, added_alike }
 
 pub data Series { state: read State, formula: read Formula, site_name: Str, site: read Site }
+
+// What a site's figure for a period should be made of, straight from the stored values.
+pub spec fn Series.period_sums(self, period: Span) -> Sums {
+  match @formula.timing {
+    :whole_period => added(period.numbers(), number => @day_sums(day_numbered(number)))
+    :period_end => @day_sums(period.through)
+  }
+}
+
+pub spec fn Series.day_sums(self, day: Day) -> Sums {
+  added(@due_shifts(day), shift => @sample(shift).sums())
+}
+
+pub spec fn Series.due_shifts(self, day: Day) -> [Shift] {
+  if not @formula.covers(@site_name, day) { return [] }
+  match @formula.timing {
+    :whole_period => range_list(0, @site.shifts_on(day))
+      .map(at => Shift { day, number: ShiftCount.of(at + 1) else 0 })
+    :period_end => if @site.closing_shift(day) is some(shift) { [shift] } else { [] }
+  }
+}
+
+pub spec fn Series.sample(self, shift: Shift) -> Sample {
+  match @formula.terms {
+    :quantity(name) => :quantity(@stored(name, shift))
+    :ratio(copper, rock, scale) => :ratio(@stored(copper, shift), @stored(rock, shift), scale)
+    :weighted(grade, rock) => :weighted(@stored(grade, shift), @stored(rock, shift))
+  }
+}
+
+spec fn Series.stored(self, measure: Text, shift: Shift) -> Amount? {
+  @state.readings.row((measure, @site_name, shift.day, shift.number))?.value
+}
 
 // The shifts that a day's figure is made from. A stock that wasn't read at the day's closing shift
 // is missing, and an earlier reading never stands in for it.
 fn Series.shifts_for(self, day: Day) -> List<Shift> {
+  claim result == @due_shifts(day)
+
   if not @formula.is_due(@site_name, day) { return [] }
   match @formula.timing {
     :whole_period => List.filled_by(@site.shifts_on(day), at => Shift { day, number: at + 1 })
@@ -23,6 +58,8 @@ fn Series.entered(self, measure: Str, shift: Shift) -> Amount? {
 }
 
 pub fn Series.shift_tally(self, shift: Shift) -> Tally {
+  claim result.sums() == @sample(shift).sums()
+
   sample: Sample = match @formula.terms {
     :quantity(name) => :quantity(@entered(name, shift))
     :ratio(numerator, weight, scale) =>
@@ -33,26 +70,102 @@ pub fn Series.shift_tally(self, shift: Shift) -> Tally {
   tally.of_shift(sample)
 }
 
+fn Series.day_tally(self, day: Day) -> Tally {
+  claim result.sums() == @day_sums(day)
+
+  shifts = @shifts_for(day)
+  parts = shifts.map(shift => @shift_tally(shift))
+  proof added_alike(parts, part => part.sums(), shifts, shift => @sample(shift).sums())
+  tally.sum(parts)
+}
+
 // A tally for each period, all of which are within `whole`.
 pub fn Series.tallies(self, whole: Span, periods: [Span]) -> List<Tally> {
-  days = whole.days().map(day => tally.sum(@shifts_for(day).map(shift => @shift_tally(shift))))
+  claim result.size == periods.size
+  claim every at, period in periods { result[at].sums() == @period_sums(period) }
+
+  days = whole.days().map(day => @day_tally(day))
+  prove every at, day in days {
+    day.sums() == @day_sums(day_numbered(whole.from.number + at))
+  }
+
   first = whole.from.number
   periods.map(period => {
-    tally.over_time(
-      @formula.timing,
-      days[period.from.number - first..period.through.number - first + 1],
+    own = days[period.from.number - first..period.through.number - first + 1]
+    proof added_alike(
+      own,
+      day => day.sums(),
+      period.numbers(),
+      number => @day_sums(day_numbered(number)),
     )
+    tally.over_time(@formula.timing, own)
   })
+}
+
+// Whether a figure for this whole span, or for one of these periods, is made from that day's.
+pub spec fn Series.needs(self, whole: Span, periods: [Span], day: Day) -> Bool {
+  match @formula.timing {
+    :whole_period => whole.from.number <= day.number <= whole.through.number
+    :period_end => any period in periods { period.through == day }
+  }
 }
 
 // The missing shifts that those tallies need, in order. A stock only needs each period's last.
 pub fn Series.missing_shifts(self, whole: Span, periods: [Span]) -> List<Shift> {
+  claim every shift in result {
+    @sample(shift).sums().missing > 0
+      and any day: Day { @needs(whole, periods, day) and @due_shifts(day).has(shift) }
+  }
+
+  claim every day: Day {
+    every shift in @due_shifts(day) {
+      if @needs(whole, periods, day) and @sample(shift).sums().missing > 0 { result.has(shift) }
+    }
+  }
+
   days = match @formula.timing {
     :whole_period => whole.days()
     :period_end => periods.map(period => period.through).sorted()
   }
 
+  prove every day in days { @needs(whole, periods, day) }
+  prove every day: Day {
+    if @formula.timing is :whole_period and @needs(whole, periods, day) {
+      days[day.number - whole.from.number] == day
+    }
+  }
+
+  prove every day: Day {
+    if @needs(whole, periods, day) { days.has(day) }
+  }
+
   var shifts = days.flat_map(day => @shifts_for(day))
+  prove every shift in shifts {
+    any day in days { @due_shifts(day).has(shift) }
+  }
+
+  prove every day in days {
+    every shift in @due_shifts(day) { shifts.has(shift) }
+  }
+
+  spec repeated = shifts
   shifts.dedup()
-  shifts.filter(shift => @shift_tally(shift).missing > 0)
+  prove every shift in shifts { repeated.has(shift) }
+  prove every shift in repeated { shifts.has(shift) }
+  missing = shifts.filter(shift => @shift_tally(shift).missing > 0)
+  prove every shift in shifts {
+    if @sample(shift).sums().missing > 0 { missing.has(shift) }
+  }
+
+  prove every day in days {
+    every shift in @due_shifts(day) { shifts.has(shift) }
+  }
+
+  prove every day in days {
+    every shift in @due_shifts(day) {
+      if @sample(shift).sums().missing > 0 { missing.has(shift) }
+    }
+  }
+
+  missing
 }

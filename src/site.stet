@@ -32,6 +32,15 @@ fn Site.begun_by(self, day: Day) -> Size {
 }
 
 pub fn Site.shifts_on(self, day: Day) -> ShiftCount {
+  // It's what the latest stretch that has begun says, and 0 before the first.
+  claim if every stretch in @roster { day.number < stretch.from.number } { result == 0 }
+  claim every at, stretch in @roster {
+    if stretch.from.number <= day.number
+        and (at + 1 == @roster.size or day.number < @roster[at + 1].from.number) {
+      result == stretch.shifts
+    }
+  }
+
   begun = @begun_by(day)
   if begun == 0 { 0 } else { @roster[begun - 1].shifts }
 }

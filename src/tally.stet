@@ -30,28 +30,41 @@ pub spec fn Tally.sums(self) -> Sums {
   Sums { amount: amount_of(self), weight: weight_of(self), reported: @reported, missing: @missing }
 }
 
-// A shift that moved no rock has no grade to enter, and no grade could change what it adds.
-spec fn is_reported(sample: Sample) -> Bool {
-  match sample {
-    :quantity(value) => value is not none
-    :ratio(numerator, weight, _) => numerator is not none and weight is not none
-    :weighted(value, weight) => weight is some(rock) and (value is not none or rock.units == 0)
+pub spec fn added<T: Exact>(items: [T], sums: fn(T) -> Sums) -> Sums {
+  Sums {
+    amount: items.sum(item => sums(item).amount),
+    weight: items.sum(item => sums(item).weight),
+    reported: items.sum(item => sums(item).reported),
+    missing: items.sum(item => sums(item).missing),
+  }
+}
+
+// Lists that agree item by item add up to the same.
+pub proof fn added_alike<A: Exact, B: Exact>(a: [A], f: fn(A) -> Sums, b: [B], g: fn(B) -> Sums) {
+  require a.size == b.size, every at in 0..a.size { f(a[at]) == g(b[at]) }
+  claim added(a, f) == added(b, g)
+
+  if a.size > 0 { added_alike(a[..a.size - 1], f, b[..b.size - 1], g) }
+}
+
+// What one shift counts for.
+pub spec fn Sample.sums(self) -> Sums {
+  match self {
+    :quantity(some(value)) => Sums { amount: value.units, reported: 1 }
+    :ratio(some(copper), some(rock), scale) => {
+      Sums { amount: copper.units * scale.units, weight: rock.units, reported: 1 }
+    }
+    :weighted(some(grade), some(rock)) => {
+      Sums { amount: grade.units * rock.units, weight: rock.units, reported: 1 }
+    }
+    // A shift that moved no rock has no grade to enter, and no grade could change what it adds.
+    :weighted(none, some(rock)) if rock.units == 0 => Sums { reported: 1 }
+    else => Sums { missing: 1 }
   }
 }
 
 pub fn of_shift(sample: Sample) -> Tally {
-  claim result.reported == if is_reported(sample) { 1 } else { 0 }
-  claim result.missing == 1 - result.reported
-  claim match sample {
-    :quantity(some(value)) => amount_of(result) == value.units and weight_of(result) == 0
-    :ratio(some(copper), some(rock), scale) => {
-      amount_of(result) == copper.units * scale.units and weight_of(result) == rock.units
-    }
-    :weighted(some(grade), some(rock)) => {
-      amount_of(result) == grade.units * rock.units and weight_of(result) == rock.units
-    }
-    else => amount_of(result) == 0 and weight_of(result) == 0
-  }
+  claim result.sums() == sample.sums()
 
   match sample {
     :quantity(some(value)) => Tally { amount: exact(value), reported: 1 }
@@ -69,10 +82,7 @@ pub fn of_shift(sample: Sample) -> Tally {
 fn exact(amount: Amount) -> Integer { Integer.from_int(amount.units) }
 
 pub spec fn is_sum(total: Tally, parts: [Tally]) -> Bool {
-  amount_of(total) == parts.sum(amount_of)
-    and weight_of(total) == parts.sum(weight_of)
-    and total.reported == parts.sum(part => part.reported)
-    and total.missing == parts.sum(part => part.missing)
+  total.sums() == added(parts, part => part.sums())
 }
 
 // Adds up the shifts of a day, or the sites of a group.
