@@ -16,18 +16,70 @@ pub data Layout is Json { measures: MeasureNames, groupings: Levels = [], calend
 // The total, a group or a single site. `groups` names the groups that it's in, outermost first.
 pub data Row { groups: List<Text?>, site: Text? = none, sites: List<Text> }
 
+// The total's depth is 0, and each grouping adds one. The single sites are deepest.
+pub spec fn Row.depth(self) -> Int {
+  @groups.size + if @site is none { 0 } else { 1 }
+}
+
+// Whether the site belongs in this row, by the groupings from level `first` on.
+pub spec fn Row.heads(self, site: Text, groupings: [Grouping], first: Int) -> Bool {
+  (@site is none or @site == site) and every at, name in @groups {
+    at < first or (groupings.get(at - first) is some(grouping) and grouping.puts(site, name))
+  }
+}
+
+// How many times the rows at this depth count the site.
+pub spec fn times_counted(found: [Row], depth: Int, site: Text) -> Int {
+  found.sum(row => if row.depth() == depth { row.sites.count_of(site) } else { 0 })
+}
+
 // The total comes first, and each group comes before what's in it.
 pub fn rows(sites: [Text], groupings: [Grouping], groups: [Text?] = []) -> List<Row> {
   claim terminates
+  claim result.size > 0 and result[0] == Row { groups, sites }
+
+  // The rows at each depth have every site once between them.
+  claim every depth in groups.size..=groups.size + groupings.size + 1 {
+    every site: Text { times_counted(result, depth, site) == sites.count_of(site) }
+  }
+
+  // A row has just the sites that belong under its heading.
+  claim every row in result {
+    groups.is_prefix_of(row.groups)
+      and row.groups.size <= groups.size + groupings.size
+      and every site: Text {
+        row.sites.has(site) == (sites.has(site) and row.heads(site, groupings, groups.size))
+      }
+  }
 
   var found: List<Row> = [Row { groups, sites }]
   if groupings.first() is some(grouping) {
-    for part in grouping.split(sites) {
+    parts = grouping.split(sites)
+    for at, part in parts {
+      invariant every site: Text {
+        times_counted(found, groups.size, site) == sites.count_of(site)
+      }
+
+      invariant every depth in groups.size + 1..=groups.size + groupings.size + 1 {
+        every site: Text {
+          times_counted(found, depth, site) == parts[..at].sum(it => it.sites.count_of(site))
+        }
+      }
+
       // allow(deep-input): it goes one deeper for each of a Layout's few levels.
-      found.append(rows(part.sites, groupings[1..], groups + [part.name]))
+      inner = rows(part.sites, groupings[1..], groups + [part.name])
+      prove every site: Text { times_counted(inner, groups.size, site) == 0 }
+      found.append(inner)
     }
   } else {
-    for site in sites { found.push(Row { groups, site, sites: [site] }) }
+    for at, site in sites {
+      invariant every other: Text {
+        times_counted(found, groups.size, other) == sites.count_of(other)
+          and times_counted(found, groups.size + 1, other) == sites[..at].count_of(other)
+      }
+
+      found.push(Row { groups, site, sites: [site] })
+    }
   }
 
   found
@@ -36,15 +88,43 @@ pub fn rows(sites: [Text], groupings: [Grouping], groups: [Text?] = []) -> List<
 // The whole span, or a period. `periods` names it and those that it's in, outermost first.
 pub data Column { periods: List<Text?>, span: Span }
 
+pub spec fn days_at(found: [Column], depth: Int) -> [Int] {
+  found.flat_map(column => if column.periods.size == depth { column.span.numbers() } else { [] })
+}
+
 // In the same order as rows. A week that crosses the end of its month is cut in two there.
 pub fn columns(span: Span, calendars: [Calendar], periods: [Text?] = []) -> List<Column> {
   claim terminates
+  claim result.size > 0 and result[0] == Column { periods, span }
+  claim every column in result { column.periods.size >= periods.size }
+
+  // The columns at each depth have every day once between them, in order.
+  claim every depth in periods.size..=periods.size + calendars.size {
+    days_at(result, depth) == span.numbers()
+  }
 
   var found: List<Column> = [Column { periods, span }]
   if calendars.first() is some(calendar) {
-    for period in calendar.split(span) {
+    parts = calendar.split(span)
+    for at, period in parts {
+      invariant days_at(found, periods.size) == span.numbers()
+      invariant every depth in periods.size + 1..=periods.size + calendars.size {
+        days_at(found, depth) == range_list(
+          span.from.number,
+          if at == 0 { span.from.number } else { parts[at - 1].span.through.number + 1 },
+        )
+      }
+
+      invariant at == 0 or span.from.number <= parts[at - 1].span.through.number
+
       // allow(deep-input): it goes one deeper for each of a Layout's few levels.
-      found.append(columns(period.span, calendars[1..], periods + [period.name]))
+      inner = columns(period.span, calendars[1..], periods + [period.name])
+      prove days_at(inner, periods.size) == []
+      prove every depth: Int {
+        days_at(found + inner, depth) == days_at(found, depth) + days_at(inner, depth)
+      }
+
+      found.append(inner)
     }
   }
 
