@@ -1,13 +1,16 @@
 // Fills in a table for a span of days.
+part report_rules
+
 import json { Json }
 import ./amounts { Places, is_numeral, millionths_in }
 import ./days { Day, Span }
-import ./layout { Layout }
+import ./grouping { Grouping }
+import ./layout { Layout, days_at, times_counted }
 import ./measure { Formula }
 import ./series { Series }
 import ./site { Shift }
 import ./state { State }
-import ./tally { Display, Sums, Tally, is_shown_as }
+import ./tally { Display, Sums, Tally, added, added_alike, is_shown_as }
 
 pub type Status = complete | incomplete | no_weight | not_due
 
@@ -51,39 +54,65 @@ const max_cells = 200_000
 const max_shifts = 2_000_000
 const max_listed_missing = 10_000
 
-pub fn build(state: State, table: Layout, span: Span) -> Report {
-  if span.day_count() > max_days { fail TooLarge.too_many_days }
+// A report's rows and columns, before they have any figures.
+pub data Grid { rows: List<layout.Row>, columns: List<layout.Column> }
 
-  sites = state.sites.all().to_map()
+pub fn grid_for(state: State, table: Layout, span: Span) -> Grid {
+  claim result.is_laid_out(state, table, span)
+
+  sites = state.sites.all().keys()
   groupings =
     table.groupings.map(name => state.groupings.get(name) else panic("a table's parts exist"))
   calendars =
     table.calendars.map(name => state.calendars.get(name) else panic("a table's parts exist"))
-  (rows, columns) = (layout.rows(sites.keys(), groupings), layout.columns(span, calendars))
-  if rows.size * columns.size * table.measures.size > max_cells { fail TooLarge.too_many_cells }
+  Grid { rows: layout.rows(sites, groupings), columns: layout.columns(span, calendars) }
+}
 
+pub fn build(state: State, table: Layout, span: Span) -> Report {
+  claim if succeeds { result.has_headings(grid_for(state, table, span)) }
+  claim if succeeds {
+    every name in table.measures {
+      result.has_figures(grid_for(state, table, span), state, name)
+    }
+  }
+
+  if span.day_count() > max_days { fail TooLarge.too_many_days }
+
+  grid = grid_for(state, table, span)
+  if grid.rows.size * grid.columns.size * table.measures.size > max_cells {
+    fail TooLarge.too_many_cells
+  }
+
+  sites = state.sites.all().to_map()
   shifts_a_day = sites.values().sum(site => max(site.most_shifts(), 1))
   if shifts_a_day * span.day_count() * table.measures.size > max_shifts {
     fail TooLarge.too_many_shifts
   }
 
   var report = Report {
-    columns: columns.map(it => Column {
+    columns: grid.columns.map(it => Column {
       periods: it.periods,
       from: it.span.from,
       through: it.span.through,
     }),
-    rows: rows.map(row => Row { groups: row.groups, site: row.site }),
+    rows: grid.rows.map(row => Row { groups: row.groups, site: row.site }),
   }
 
-  periods = columns.map(column => column.span)
-  for name in table.measures {
+  periods = grid.columns.map(column => column.span)
+  for done, name in table.measures {
+    invariant report.has_headings(grid)
+    invariant every at in 0..done { report.has_figures(grid, state, table.measures[at]) }
+
     formula = state.formula(name) else panic("a table's parts exist")
     report.units[name] = formula.unit
 
     // Each site is combined over time first, so that a group's stock adds up closing levels.
     var by_site = Map<Text, List<Tally>>()
+    spec headed = report
     for site_name, site in sites {
+      invariant are_site_tallies(by_site, state, formula, periods)
+      invariant identical(report.rows, headed.rows) and identical(report.columns, headed.columns)
+
       series = Series { state, formula, site_name, site }
       tallies = series.tallies(span, periods)
       if not report.more_missing and tallies.any(it => it.missing > 0) {
@@ -93,14 +122,51 @@ pub fn build(state: State, table: Layout, span: Span) -> Report {
       by_site[site_name] = tallies
     }
 
-    for at, row in rows {
-      report.rows[at].cells[name] = List.filled_by(periods.size, column => {
-        cell(tally.sum(row.sites.map(site => by_site[site][column])), formula)
-      })
-    }
+    cells = grid.rows.map(row => row_cells(row.sites, periods, by_site, formula, state))
+    report.put_cells(name, cells)
   }
 
   report
+}
+
+// `_state` is only for the claims.
+fn row_cells(
+  sites: [Text],
+  periods: [Span],
+  by_site: Map<Text, List<Tally>>,
+  formula: Formula,
+  _state: State,
+) -> List<Cell> {
+  proved require are_site_tallies(by_site, _state, formula, periods)
+  claim are_figures(result, _state, formula, sites, periods)
+
+  List.filled_by(periods.size, column => {
+    parts = sites.map(site => by_site[site][column])
+    spec period = periods[column]
+    proof added_alike(
+      parts,
+      part => part.sums(),
+      sites,
+      site => site_sums(_state, formula, site, period),
+    )
+    cell(tally.sum(parts), formula)
+  })
+}
+
+// Gives each row its cells for this measure.
+fn Report.put_cells(edit self, name: Str, take cells: List<List<Cell>>) {
+  require cells.size == @rows.size
+  claim identical(@columns, old @columns) and @rows.size == old @rows.size
+  claim every at, row in @rows {
+    row.groups == (old @rows)[at].groups
+      and row.site == (old @rows)[at].site
+      and row.cells.get(name) == (old cells)[at]
+      and every other: Text {
+        other == name or row.cells.get(other) == (old @rows)[at].cells.get(other)
+      }
+  }
+
+  for at, own in take cells { @rows[at].cells[name] = own }
 }
 
 fn Report.mark_missing(edit self, measure: Str, site: Str, shifts: [Shift]) {
@@ -112,31 +178,6 @@ fn Report.mark_missing(edit self, measure: Str, site: Str, shifts: [Shift]) {
 
     @missing.push(MissingShift { measure, site, day: shift.day, shift: shift.number })
   }
-}
-
-// Whether the cell says just what these sums come to, by the table of statuses in README.md.
-pub spec fn Cell.shows(self, sums: Sums, formula: Formula) -> Bool {
-  display: Display = if formula.terms is :quantity(_) { :quantity } else { :ratio(formula.places) }
-  has_figure = sums.reported > 0 and (display is :quantity or sums.weight != 0)
-  status: Status = if sums.missing > 0 {
-    :incomplete
-  } else if has_figure {
-    :complete
-  } else if sums.reported > 0 {
-    :no_weight
-  } else {
-    :not_due
-  }
-
-  (figure, unused) = if sums.missing > 0 { (@partial, @value) } else { (@value, @partial) }
-  (@status, @reported, @missing) == (status, sums.reported, sums.missing)
-    and unused is none
-    and match figure {
-      some(text) => has_figure
-        and is_numeral(text, formula.places)
-        and is_shown_as(millionths_in(text), sums, display)
-      none => not has_figure
-    }
 }
 
 pub fn cell(total: Tally, formula: Formula) -> Cell {

@@ -224,3 +224,26 @@ test "a report agrees with the model, and its flows add up at every level" (seed
     }
   }
 }
+
+// Sites that work 24 shifts a day, and flows that aren't collected at any of them.
+fn build_sized(sites: Int, measures: Int, days: Int, calendars: List<Name>) -> Report {
+  var state = State {}
+  names = List.filled_by(measures, n => Name("m{n}"))
+  roster: List<Stretch> = [Stretch { from: day(0), shifts: 24 }]
+  for site in 0..sites { state.sites.put("{site}", Site { kind: :pit, roster }) }
+  for name in names {
+    state.measures.put(name, :flow(Quantity { unit: "t", places: 0, collected: Map() }))
+  }
+
+  state.calendars.put("daily", :days(Cycle { start: day(0), length: 1 }))
+  build(state, Layout { measures: names, calendars }, Span { from: day(1), through: day(days) })
+}
+
+test "a report is made at each of its limits, and refused just past it" {
+  expect build_sized(1, 1, 3_660, []) succeeds
+  expect build_sized(1, 1, 3_661, []) fails :too_many_days
+  expect build_sized(1, 100, 833, []) succeeds
+  expect build_sized(1, 100, 834, []) fails :too_many_shifts
+  expect build_sized(0, 100, 1_999, ["daily"]) succeeds
+  expect build_sized(0, 100, 2_000, ["daily"]) fails :too_many_cells
+}
