@@ -85,6 +85,37 @@ pub fn rows(sites: [Text], groupings: [Grouping], groups: [Text?] = []) -> List<
   found
 }
 
+// If the rows at a depth count each site as often as `sites` does, they add up to as much.
+pub proof fn rows_add_up(found: [Row], depth: Int, sites: [Text], amount: fn(Text) -> Int) {
+  require every site: Text { times_counted(found, depth, site) == sites.count_of(site) }
+  claim found.sum(row => if row.depth() == depth { row.sites.sum(amount) } else { 0 })
+    == sites.sum(amount)
+
+  sites_at_counts(found, depth)
+  sites_at_sums(found, depth, amount)
+  permutation_sum(sites_at(found, depth), sites, amount)
+}
+
+spec fn sites_at(found: [Row], depth: Int) -> [Text] {
+  last = found.last() else return []
+  sites_at(found[..found.size - 1], depth) + if last.depth() == depth { last.sites } else { [] }
+}
+
+proof fn sites_at_counts(found: [Row], depth: Int) {
+  claim every site: Text {
+    sites_at(found, depth).count_of(site) == times_counted(found, depth, site)
+  }
+
+  if found.size > 0 { sites_at_counts(found[..found.size - 1], depth) }
+}
+
+proof fn sites_at_sums(found: [Row], depth: Int, amount: fn(Text) -> Int) {
+  claim found.sum(row => if row.depth() == depth { row.sites.sum(amount) } else { 0 })
+    == sites_at(found, depth).sum(amount)
+
+  if found.size > 0 { sites_at_sums(found[..found.size - 1], depth, amount) }
+}
+
 // The whole span, or a period. `periods` names it and those that it's in, outermost first.
 pub data Column { periods: List<Text?>, span: Span }
 
@@ -129,4 +160,15 @@ pub fn columns(span: Span, calendars: [Calendar], periods: [Text?] = []) -> List
   }
 
   found
+}
+
+// The columns at a depth add up to as much as their days do.
+pub proof fn columns_add_up(found: [Column], depth: Int, amount: fn(Int) -> Int) {
+  claim found.sum(column => if column.periods.size == depth {
+    column.span.numbers().sum(amount)
+  } else {
+    0
+  }) == days_at(found, depth).sum(amount)
+
+  if found.size > 0 { columns_add_up(found[..found.size - 1], depth, amount) }
 }

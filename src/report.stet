@@ -1,16 +1,17 @@
 // Fills in a table for a span of days.
-part report_rules
+part report_rules, report_harms
 
 import json { Json }
 import ./amounts { Places, is_numeral, millionths_in }
-import ./days { Day, Span }
+import ./days { Day, Span, day_numbered }
 import ./grouping { Grouping }
 import ./layout { Layout, days_at, times_counted }
 import ./measure { Formula }
+import ./names { Name }
 import ./series { Series }
 import ./site { Shift }
 import ./state { State }
-import ./tally { Display, Sums, Tally, added, added_alike, is_shown_as }
+import ./tally { Display, Sums, Tally, added, added_alike, added_is_possible, is_shown_as }
 
 pub type Status = complete | incomplete | no_weight | not_due
 
@@ -69,6 +70,7 @@ pub fn grid_for(state: State, table: Layout, span: Span) -> Grid {
 }
 
 pub fn build(state: State, table: Layout, span: Span) -> Report {
+  claim if succeeds { grid_for(state, table, span) returns _ }
   claim if succeeds { result.has_headings(grid_for(state, table, span)) }
   claim if succeeds {
     every name in table.measures {

@@ -4,7 +4,6 @@ import random
 import ./calendar { Cycle }
 import ./grouping { Group, Grouping }
 import ./measure { Collection, Quantity, Ratio, Weighted }
-import ./names { Name }
 import ./samples { day }
 import ./site { Site, Stretch }
 import ./state { Reading }

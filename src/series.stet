@@ -4,12 +4,16 @@ import ./days { Day, Span, day_numbered }
 import ./measure { Formula }
 import ./site { Shift, ShiftCount, Site }
 import ./state { State, reading_key }
-import ./tally { Sample, Sums, Tally, added, added_alike }
+import ./tally { Sample, Sums, Tally, added, added_alike, added_is_possible }
 
 pub data Series { state: read State, formula: read Formula, site_name: Str, site: read Site }
 
 // What a site's figure for a period should be made of, straight from the stored values.
 pub spec fn Series.period_sums(self, period: Span) -> Sums {
+  claim result.is_possible()
+
+  proof added_is_possible(period.numbers(), number => @day_sums(day_numbered(number)))
+
   match @formula.timing {
     :whole_period => added(period.numbers(), number => @day_sums(day_numbered(number)))
     :period_end => @day_sums(period.through)
@@ -17,6 +21,10 @@ pub spec fn Series.period_sums(self, period: Span) -> Sums {
 }
 
 pub spec fn Series.day_sums(self, day: Day) -> Sums {
+  claim result.is_possible()
+
+  proof added_is_possible(@due_shifts(day), shift => @sample(shift).sums())
+
   added(@due_shifts(day), shift => @sample(shift).sums())
 }
 

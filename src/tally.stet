@@ -39,6 +39,19 @@ pub spec fn added<T: Exact>(items: [T], sums: fn(T) -> Sums) -> Sums {
   }
 }
 
+// No count is negative, and there's only an amount if some shift reported it.
+pub spec fn Sums.is_possible(self) -> Bool {
+  @reported >= 0 and @missing >= 0 and if @reported == 0 { @amount == 0 }
+}
+
+pub proof fn added_is_possible<T: Exact>(items: [T], sums: fn(T) -> Sums) {
+  require every item in items { sums(item).is_possible() }
+  claim added(items, sums).is_possible()
+  claim every item in items { sums(item).missing <= added(items, sums).missing }
+
+  if items.size > 0 { added_is_possible(items[..items.size - 1], sums) }
+}
+
 // Lists that agree item by item add up to the same.
 pub proof fn added_alike<A: Exact, B: Exact>(a: [A], f: fn(A) -> Sums, b: [B], g: fn(B) -> Sums) {
   require a.size == b.size, every at in 0..a.size { f(a[at]) == g(b[at]) }

@@ -1,0 +1,163 @@
+// The harms that SPEC.md names, as a reader of a whole report would see them.
+part of report
+
+// The number in a cell, in millionths. That's its value, or what has been reported so far.
+spec fn Report.number_at(self, name: Text, row: Int, column: Int) -> Int {
+  found = @rows.get(row)?.cells.get(name)?.get(column) else return 0
+  if (found.value else found.partial) is some(text) { millionths_in(text) } else { 0 }
+}
+
+// The sum of a measure's cells in the rows at one depth and the columns at one depth.
+spec fn Report.level_sum(self, name: Text, row_depth: Int, column_depth: Int) -> Int {
+  range_list(0, @rows.size).sum(row => {
+    if @rows.get(row) is some(it)
+        and it.groups.size + (if it.site is none { 0 } else { 1 }) == row_depth {
+      @row_sum(name, row, column_depth)
+    } else {
+      0
+    }
+  })
+}
+
+spec fn Report.row_sum(self, name: Text, row: Int, depth: Int) -> Int {
+  range_list(0, @columns.size).sum(column => {
+    if @columns.get(column)?.periods.size == depth { @number_at(name, row, column) } else { 0 }
+  })
+}
+
+// What the whole mine reported of a flow in a span. No table comes into it.
+spec fn mine_total(state: State, name: Text, span: Span) -> Int {
+  formula = state.formula(name) else return 0
+  amount_in(state, formula, site_names(state), span)
+}
+
+spec fn site_names(state: State) -> [Text] { state.sites.entries().map(entry => entry.0) }
+
+spec fn amount_in(state: State, formula: Formula, sites: [Text], period: Span) -> Int {
+  sites.sum(site => site_sums(state, formula, site, period).amount)
+}
+
+// In any table, a flow's cells at any depth of rows and of columns add up to the same total.
+pub proof fn flows_add_up(
+  state: State,
+  table: Layout,
+  span: Span,
+  name: Name,
+  row_depth: Int,
+  column_depth: Int,
+) {
+  require table.measures.has(name), state.measures.row(name) is some(:flow(_))
+  require 0 <= row_depth <= table.groupings.size + 1, 0 <= column_depth <= table.calendars.size
+  claim if build(state, table, span) returns report {
+    report.level_sum(name, row_depth, column_depth) == mine_total(state, name, span)
+  }
+
+  if build(state, table, span) returns report and state.formula(name) is some(formula) {
+    grid = grid_for(state, table, span)
+    prove every row, it in grid.rows {
+      report.row_sum(name, row, column_depth) == amount_in(state, formula, it.sites, span)
+    } by {
+      row_adds_up(report, grid, state, name, formula, span, row, column_depth)
+    }
+
+    prove report.level_sum(name, row_depth, column_depth)
+      == grid.rows.sum(row => if row.depth() == row_depth {
+        amount_in(state, formula, row.sites, span)
+      } else {
+        0
+      })
+
+    site_names_are_distinct(state)
+    layout.rows_add_up(
+      grid.rows,
+      row_depth,
+      site_names(state),
+      site => site_sums(state, formula, site, span).amount,
+    )
+  }
+}
+
+proof fn row_adds_up(
+  report: Report,
+  grid: Grid,
+  state: State,
+  name: Text,
+  formula: Formula,
+  span: Span,
+  row: Int,
+  depth: Int,
+) {
+  require report.has_headings(grid),
+    report.has_figures(grid, state, name),
+    0 <= row < grid.rows.size
+  require state.formula(name) is some(found) and identical(found, formula)
+  require formula.timing is :whole_period, formula.terms is :quantity(_)
+  require days_at(grid.columns, depth) == span.numbers()
+  claim report.row_sum(name, row, depth) == amount_in(state, formula, grid.rows[row].sites, span)
+
+  sites = grid.rows[row].sites
+  prove every at, column in grid.columns {
+    report.number_at(name, row, at) == amount_in(state, formula, sites, column.span)
+  } by {
+    period = column.span
+    added_is_possible(sites, site => site_sums(state, formula, site, period))
+  }
+
+  prove report.row_sum(name, row, depth)
+    == grid.columns.sum(column => if column.periods.size == depth {
+      amount_in(state, formula, sites, column.span)
+    } else {
+      0
+    })
+
+  sites_add_up_over_time(grid.columns, state, formula, sites, span, depth)
+}
+
+proof fn sites_add_up_over_time(
+  columns: [layout.Column],
+  state: State,
+  formula: Formula,
+  sites: [Text],
+  span: Span,
+  depth: Int,
+) {
+  require formula.timing is :whole_period, days_at(columns, depth) == span.numbers()
+  claim columns.sum(column => if column.periods.size == depth {
+    amount_in(state, formula, sites, column.span)
+  } else {
+    0
+  }) == amount_in(state, formula, sites, span)
+
+  if sites.last() is some(site_name) {
+    sites_add_up_over_time(columns, state, formula, sites[..sites.size - 1], span, depth)
+    prove columns.sum(column => if column.periods.size == depth {
+      site_sums(state, formula, site_name, column.span).amount
+    } else {
+      0
+    }) == site_sums(state, formula, site_name, span).amount by {
+      if state.sites.row(site_name) is some(site) {
+        layout.columns_add_up(
+          columns,
+          depth,
+          number => Series { state, formula, site_name, site }.day_sums(
+            day_numbered(number)
+          ).amount,
+        )
+      }
+    }
+  }
+}
+
+proof fn site_names_are_distinct(state: State) {
+  claim every site: Text {
+    site_names(state).count_of(site) == if state.sites.row(site) is none { 0 } else { 1 }
+  }
+
+  names = site_names(state)
+  prove every site: Text { names.has(site) == (state.sites.row(site) is not none) }
+  prove every j in 0..names.size {
+    every i in 0..j { names[i] != names[j] }
+  }
+
+  prove every site: Text { names.count_of(site) <= 1 }
+}
