@@ -6,7 +6,7 @@ import ./amounts { Places, is_numeral, millionths_in }
 import ./days { Day, Span, day_numbered }
 import ./grouping { Grouping }
 import ./layout { Layout, days_at, times_counted }
-import ./measure { Formula }
+import ./measure { Formula, is_collected }
 import ./names { Name }
 import ./series { Series }
 import ./site { Shift }

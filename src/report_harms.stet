@@ -1,9 +1,13 @@
 // The harms that SPEC.md names, as a reader of a whole report would see them.
 part of report
 
+spec fn Report.cell_at(self, name: Text, row: Int, column: Int) -> Cell? {
+  @rows.get(row)?.cells.get(name)?.get(column)
+}
+
 // The number in a cell, in millionths. That's its value, or what has been reported so far.
 spec fn Report.number_at(self, name: Text, row: Int, column: Int) -> Int {
-  found = @rows.get(row)?.cells.get(name)?.get(column) else return 0
+  found = @cell_at(name, row, column) else return 0
   if (found.value else found.partial) is some(text) { millionths_in(text) } else { 0 }
 }
 
@@ -160,4 +164,81 @@ proof fn site_names_are_distinct(state: State) {
   }
 
   prove every site: Text { names.count_of(site) <= 1 }
+}
+
+// A stock's cell adds up one reading for each site: the one at the period's closing shift.
+pub proof fn stock_is_its_closing_level(
+  state: State,
+  table: Layout,
+  span: Span,
+  name: Name,
+  row: Int,
+  column: Int,
+) {
+  require table.measures.has(name), state.measures.row(name) is some(:stock(_))
+  claim if build(state, table, span) returns report {
+    grid = grid_for(state, table, span)
+    if grid.rows.get(row) is some(heading) and grid.columns.get(column) is some(period) {
+      report.number_at(name, row, column)
+        == heading.sites.sum(site => closing_level(state, name, site, period.span.through))
+    }
+  }
+
+  if build(state, table, span) returns report and state.formula(name) is some(formula) {
+    grid = grid_for(state, table, span)
+    if grid.rows.get(row) is some(heading) and grid.columns.get(column)?.span is some(period) {
+      added_is_possible(heading.sites, site => site_sums(state, formula, site, period))
+      prove report.number_at(name, row, column) == amount_in(state, formula, heading.sites, period)
+      prove every site in heading.sites {
+        site_sums(state, formula, site, period).amount
+          == closing_level(state, name, site, period.through)
+      }
+    }
+  }
+}
+
+spec fn closing_level(state: State, name: Text, site: Text, day: Day) -> Int {
+  if not is_collected(state.measures.row(name), site, day) { return 0 }
+  shift = state.sites.row(site)?.closing_shift(day) else return 0
+  state.value_of(name, site, shift)?.units else 0
+}
+
+// If a flow wasn't entered for a shift, then no cell that covers the shift has a value, either for
+// that flow or for a ratio that's made from it.
+pub proof fn gap_leaves_no_value(
+  state: State,
+  table: Layout,
+  span: Span,
+  name: Name,
+  flow: Text,
+  site_name: Text,
+  shift: Shift,
+  row: Int,
+  column: Int,
+) {
+  require table.measures.has(name), state.parts_of(name).has(flow)
+  require state.measures.row(flow) is some(:flow(_)),
+    is_collected(state.measures.row(flow), site_name, shift.day)
+  require state.sites.row(site_name)?.works(shift) == true,
+    state.value_of(flow, site_name, shift) is none
+  claim if build(state, table, span) returns report {
+    grid = grid_for(state, table, span)
+    if grid.rows.get(row)?.sites.has(site_name) == true
+        and grid.columns.get(column)?.span is some(period)
+        and period.from.number <= shift.day.number <= period.through.number {
+      report.cell_at(name, row, column) is some(found) and found.value is none and found.missing > 0
+    }
+  }
+
+  if build(state, table, span) returns _
+      and state.formula(name) is some(formula)
+      and state.sites.row(site_name) is some(site) {
+    grid = grid_for(state, table, span)
+    if grid.rows.get(row) is some(heading)
+        and grid.columns.get(column)?.span is some(period)
+        and period.from.number <= shift.day.number <= period.through.number {
+      Series { state, formula, site_name, site }.gap_is_counted(period, shift)
+      added_is_possible(heading.sites, it => site_sums(state, formula, it, period))
+    }
+  }
 }

@@ -46,7 +46,7 @@ pub spec fn Series.sample(self, shift: Shift) -> Sample {
 }
 
 spec fn Series.stored(self, measure: Text, shift: Shift) -> Amount? {
-  @state.readings.row((measure, @site_name, shift.day, shift.number))?.value
+  @state.value_of(measure, @site_name, shift)
 }
 
 // The shifts that a day's figure is made from. A stock that wasn't read at the day's closing shift
@@ -176,4 +176,18 @@ pub fn Series.missing_shifts(self, whole: Span, periods: [Span]) -> List<Shift> 
   }
 
   missing
+}
+
+pub proof fn Series.gap_is_counted(self, period: Span, shift: Shift) {
+  require @formula.timing is :whole_period,
+    @formula.covers(@site_name, shift.day),
+    @site.works(shift)
+  require period.from.number <= shift.day.number <= period.through.number
+  claim @period_sums(period).missing >= @sample(shift).sums().missing
+
+  prove @due_shifts(shift.day)[shift.number - 1] == shift
+
+  added_is_possible(@due_shifts(shift.day), it => @sample(it).sums())
+  prove day_numbered(period.numbers()[shift.day.number - period.from.number]) == shift.day
+  added_is_possible(period.numbers(), number => @day_sums(day_numbered(number)))
 }

@@ -107,12 +107,17 @@ spec fn State.is_sound(self, name: Text) -> Bool {
 }
 
 // The flows or stocks that a measure is made from. A flow or a stock is its own only part.
-spec fn State.parts_of(self, name: Text) -> [Text] {
+pub spec fn State.parts_of(self, name: Text) -> [Text] {
   match @measures.row(name) {
     some(:ratio(it)) => [it.numerator, it.weight]
     some(:weighted(it)) => [it.weight]
     some(:flow(_) | :stock(_)) | none => [name]
   }
+}
+
+// What was entered, if anything.
+pub spec fn State.value_of(self, measure: Text, site: Text, shift: Shift) -> Amount? {
+  @readings.row((measure, site, shift.day, shift.number))?.value
 }
 
 // Why this value can't be entered for a rostered shift, or taken back if it's none.
