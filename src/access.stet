@@ -3,7 +3,8 @@ import error
 import server/saved_state { Tx }
 import ./state { Duty, State }
 
-// Call this first in a change. `State.rules` tests the same, for the day that a route forgets.
+// Call this first in a change. `State.rules` tests the same, so a route that forgets fails its
+// proof.
 pub fn permit(state: State, tx: Tx, duty: Duty) {
   if not state.has_duty(tx.user_id, duty) {
     fail error.forbidden("that takes the duty of {duty}", code: "not_your_duty")

@@ -48,6 +48,9 @@ pub State is store.Tables
 pub const database = saved_state.Database<State>.new()
 
 pub fn State.has_duty(self, member: Str, duty: Duty) -> Bool {
+  // The rules and the routes both call this, so only this claim would notice a mistake in it.
+  claim result == (@duties.row(member) is some(held) and any it in held { it == duty })
+
   @duties.get(member) is some(held) and held.has(duty)
 }
 
@@ -135,7 +138,29 @@ pub State is saved_state.Stored {
     // A new table won't compile until it's listed here.
     State { duties: _, sites, measures, readings: _, groupings, calendars, tables } = after
 
-    guard_duties(before, after, edit tx)
+    // Who may change what. These are proved for every route, including any that's added later.
+    by_admin = after.duties.all_changes(before.duties, (_, _, _) => tx.role >= admin_role)
+    kept_by_admin = tx.keeps_rule("only an admin gives out duties", by_admin)
+    proved require kept_by_admin
+
+    is_engineer = before.has_duty(tx.user_id, :engineer)
+    by_engineer = after.sites.all_changes(before.sites, (_, _, _) => is_engineer)
+      and after.measures.all_changes(before.measures, (_, _, _) => is_engineer)
+    kept_by_engineer = tx.keeps_rule("only an engineer defines sites and measures", by_engineer)
+    proved require kept_by_engineer
+
+    is_clerk = before.has_duty(tx.user_id, :clerk)
+    by_clerk = after.readings.all_changes(before.readings, (_, _, _) => is_clerk)
+    kept_by_clerk = tx.keeps_rule("only a clerk enters values", by_clerk)
+    proved require kept_by_clerk
+
+    is_manager = before.has_duty(tx.user_id, :manager)
+    by_manager = after.groupings.all_changes(before.groupings, (_, _, _) => is_manager)
+      and after.calendars.all_changes(before.calendars, (_, _, _) => is_manager)
+      and after.tables.all_changes(before.tables, (_, _, _) => is_manager)
+    kept_by_manager = tx.keeps_rule("only a manager lays out reports", by_manager)
+    proved require kept_by_manager
+
     guard_references(before, after, edit tx)
     guard_readings(before, after, edit tx)
     tx.guard_rule(
@@ -146,26 +171,6 @@ pub State is saved_state.Stored {
       message: "There can be at most 1,000 definitions of each kind.",
     )
   }
-}
-
-fn guard_duties(before: State, after: State, edit tx: Tx) {
-  by_admin = after.duties.all_changes(before.duties, (_, _, _) => tx.role >= admin_role)
-  tx.guard_rule("only an admin gives out duties", by_admin)
-
-  is_engineer = before.has_duty(tx.user_id, :engineer)
-  by_engineer = after.sites.all_changes(before.sites, (_, _, _) => is_engineer)
-    and after.measures.all_changes(before.measures, (_, _, _) => is_engineer)
-  tx.guard_rule("only an engineer defines sites and measures", by_engineer)
-
-  is_clerk = before.has_duty(tx.user_id, :clerk)
-  by_clerk = after.readings.all_changes(before.readings, (_, _, _) => is_clerk)
-  tx.guard_rule("only a clerk enters values", by_clerk)
-
-  is_manager = before.has_duty(tx.user_id, :manager)
-  by_manager = after.groupings.all_changes(before.groupings, (_, _, _) => is_manager)
-    and after.calendars.all_changes(before.calendars, (_, _, _) => is_manager)
-    and after.tables.all_changes(before.tables, (_, _, _) => is_manager)
-  tx.guard_rule("only a manager lays out reports", by_manager)
 }
 
 fn guard_references(before: State, after: State, edit tx: Tx) {
