@@ -1,4 +1,7 @@
 // The stored data, and the rules that every change to it has to pass.
+part state_changes, state_values
+
+import error
 import json { Json }
 import server/saved_state { Tx }
 import server/store
@@ -162,7 +165,38 @@ pub State is saved_state.Stored {
     proved require kept_by_manager
 
     guard_references(before, after, edit tx)
-    guard_readings(before, after, edit tx)
+
+    all_fit = values_fit(before, after)
+    kept_all_fit = tx.keeps_rule("a value fits its measure and a rostered shift", all_fit)
+    proved require kept_all_fit
+
+    // So not even someone who is both an engineer and a clerk can drop values with a definition.
+    only_by_entry = after.readings.all_changes(before.readings, (_, _, _) => false)
+      or (after.sites.all_changes(before.sites, (_, _, _) => false)
+        and after.measures.all_changes(before.measures, (_, _, _) => false))
+    kept_only_by_entry =
+      tx.keeps_rule("a change to a site or a measure edits no value", only_by_entry)
+    proved require kept_only_by_entry
+
+    still_rostered = after.sites.all_changes(before.sites, (name, was, now) => {
+      after.keeps_entered_shifts(name, was else no_site, now else no_site)
+    })
+
+    tx.guard_rule("a roster has every shift that has values", still_rostered)
+
+    still_counted = after.measures.all_changes(
+      before.measures,
+      (name, _, _) => change_keeps_values(before, after, name),
+    )
+    tx.guard_rule("a measure keeps its values and their meaning", still_counted)
+
+    // No route hides a value or gives it another meaning. This never runs.
+    if not tx.skips_proof {
+      proved require if before.hides_nothing() {
+        after.hides_nothing() and after.keeps_meanings(before)
+      }
+    }
+
     tx.guard_rule(
       "definitions are limited",
       [sites.size(), measures.size(), groupings.size(), calendars.size(), tables.size()].all(
@@ -211,67 +245,11 @@ fn State.names_site(self, site: Str) -> Bool {
     or @groupings.all().any(row => row.value().sites().has(site))
 }
 
-fn guard_readings(before: State, after: State, edit tx: Tx) {
-  all_fit = after.readings.all_changes(before.readings, ((name, site, day, number), _, new) => {
+fn values_fit(before: State, after: State) -> Bool {
+  after.readings.all_changes(before.readings, ((name, site, day, number), _, new) => {
     reading = new else return true
     shift = Shift { day, number }
     after.sites.get(site)?.works(shift) == true
       and after.refusal(name, site, shift, reading.value) is none
-  })
-
-  tx.guard_rule("a value fits its measure and a rostered shift", all_fit)
-
-  still_rostered = after.sites.all_changes(before.sites, (name, _, site) => {
-    after.all_entered_shifts(name, shift => site?.works(shift) == true)
-  })
-
-  tx.guard_rule(
-    "a roster has every shift that has values",
-    still_rostered,
-    message: "Values were entered for a shift that this would drop.",
-  )
-
-  still_counted = after.measures.all_changes(before.measures, (changed, _, _) => {
-    before.measures.all().all(row => {
-      is_affected = row.key() == changed or row.value().is_weighted_by(changed)
-      not is_affected or keeps_values(before, after, row.key())
-    })
-  })
-
-  tx.guard_rule(
-    "a measure keeps its values and their meaning",
-    still_counted,
-    message: "Values were entered that this would drop, or give another meaning.",
-  )
-}
-
-// Tests each shift that has values at this site. It seeks from one shift to the next, so that the
-// work doesn't grow with the number of measures.
-fn State.all_entered_shifts(self, site: Str, test: fn(Shift) -> Bool) -> Bool {
-  var last: (Text, Day, Int)? = none
-  loop {
-    from_site = @readings.all_by(it => it.shift).under(site)
-    rest = if last is some(key) { from_site.after(key) } else { from_site }
-    [(_, _, day, number)] = rest.limit(1).keys() else return true
-    if not test(Shift { day, number }) { return false }
-    last = (site, day, number)
-  }
-}
-
-// Whether reports count this measure's values after a change as they did before it.
-fn keeps_values(before: State, after: State, name: Str) -> Bool {
-  if after.readings.count_under(name) == 0 { return true }
-  (was, now) = (before.measures.get(name), after.measures.get(name))
-  if not (was is some(earlier) and now is some(later) and earlier.means_the_same(later)) {
-    return false
-  }
-
-  formula = after.formula(name) else return false
-
-  // A measure that's entered is due for one run of days at each site, so its ends are enough.
-  before.formula(name)?.timing == formula.timing and before.sites.all().keys().all(site => {
-    first = after.readings.all().under((name, site)).limit(1).keys()
-    last = after.readings.all().under((name, site)).reversed().limit(1).keys()
-    (first + last).all(((_, _, day, _)) => formula.is_due(site, day))
   })
 }

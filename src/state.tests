@@ -77,3 +77,46 @@ test "only a manager lays out reports" {
     measures: ["m"],
   })) == may
 }
+
+// As `producing`, with a value on day 2, and someone who is both an engineer and a clerk.
+fn with_a_value() -> State {
+  var state = producing()
+  state.duties.put("both", [:engineer, :clerk])
+  state.readings.put(("m", "a", day(2), 1), Reading {
+    value: 5,
+    entered_by: "clerk",
+    entered_at: Moment.epoch(),
+  })
+
+  state
+}
+
+fn pit_from(first: Int) -> Site {
+  Site { kind: :pit, roster: [Stretch { from: day(first), shifts: 1 }] }
+}
+
+test "a roster keeps the shifts that have values" {
+  first = each(2, 3)
+  expect is_allowed(with_a_value(), "engineer", state => state.sites.put("a", pit_from(first)))
+    == (first == 2)
+}
+
+test "a measure keeps its values and their meaning" {
+  (first, unit) = (each(1, 3), each("t", "kg"))
+  var collected = Map<Name, Collection>()
+  collected["a"] = Collection { from: day(first) }
+  changed: Measure = :flow(Quantity { unit, places: 0, collected })
+  expect is_allowed(with_a_value(), "engineer", state => state.measures.put("m", changed))
+    == (first == 1 and unit == "t")
+  expect not is_allowed(with_a_value(), "engineer", state => state.measures.remove("m"))
+}
+
+test "a value can't be removed along with its measure, even by someone who may do either" {
+  with_measure = each(false, true)
+  is_saved = is_allowed(with_a_value(), "both", state => {
+    state.readings.remove(("m", "a", day(2), 1))
+    if with_measure { state.measures.remove("m") }
+  })
+
+  expect is_saved == not with_measure
+}

@@ -27,12 +27,16 @@ fn show(_: SignedIn<Text>, name: Name) -> Measure {
 fn define(caller: SignedIn<Text>, request: Request, name: Name, measure: Measure) -> Response {
   database.write(request, caller, (state, tx) => {
     access.permit(state, tx, :engineer)
-    state.measures.put(name, measure)
-    _ = formula(name, measure, part => state.measures.get(part)) catch flaw {
+    _ = formula(name, measure, part => if part == name {
+      measure
+    } else {
+      state.measures.get(part)
+    }) catch flaw {
       fail error.bad_request("{flaw.message}", code: "{flaw}")
     }
 
     error.check(state.has_sites(measure.sites()), "there's no such site", code: "unknown_site")
+    state.set_measure(name, measure)
     http.empty(204)
   })
 }
@@ -41,7 +45,7 @@ fn remove(caller: SignedIn<Text>, request: Request, name: Name) -> Response {
   database.write(request, caller, (state, tx) => {
     access.permit(state, tx, :engineer)
     if not state.measures.has(name) { fail error.not_found() }
-    state.measures.remove(name)
+    state.set_measure(name, none)
     http.empty(204)
   })
 }

@@ -25,7 +25,7 @@ fn show(_: SignedIn<Text>, name: Name) -> Site { error.found(database.state().si
 fn define(caller: SignedIn<Text>, request: Request, name: Name, site: Site) -> Response {
   database.write(request, caller, (state, tx) => {
     access.permit(state, tx, :engineer)
-    state.sites.put(name, site)
+    state.set_site(name, site)
     http.empty(204)
   })
 }
@@ -34,7 +34,7 @@ fn remove(caller: SignedIn<Text>, request: Request, name: Name) -> Response {
   database.write(request, caller, (state, tx) => {
     access.permit(state, tx, :engineer)
     if not state.sites.has(name) { fail error.not_found() }
-    state.sites.remove(name)
+    state.set_site(name, none)
     http.empty(204)
   })
 }

@@ -1,0 +1,158 @@
+// Changes to sites and measures, which are refused if they'd hide a value or change its meaning.
+part of state
+
+// Defines a site, or removes it if it's none.
+pub fn State.set_site(edit self, name: Str, site: Site?) {
+  claim if succeeds and (old self).hides_nothing() {
+    @hides_nothing() and @keeps_meanings(old self)
+  }
+
+  if not @keeps_entered_shifts(name, @sites.get(name) else no_site, site else no_site) {
+    fail error.conflict("Values were entered for a shift that this would drop.")
+  }
+
+  if site is some(it) { @sites.put(name, it) } else { @sites.remove(name) }
+}
+
+// Defines a measure, or removes it if it's none. If this fails, the caller has to discard the edit.
+pub fn State.set_measure(edit self, name: Str, measure: Measure?) {
+  claim if succeeds and (old self).hides_nothing() {
+    @hides_nothing() and @keeps_meanings(old self)
+  }
+
+  before = copy self
+  if measure is some(it) { @measures.put(name, it) } else { @measures.remove(name) }
+  if not change_keeps_values(before, self, name) {
+    fail error.conflict("Values were entered that this would drop, or give another meaning.")
+  }
+}
+
+// Stands for a site before it's defined, or after it's removed.
+const no_site = Site { kind: :pit, roster: [] }
+
+// Whether a site's new roster has each of the old one's shifts that has values. It only looks at
+// the days that lose a shift, so the work doesn't grow with the number of measures.
+fn State.keeps_entered_shifts(self, site: Str, was: Site, now: Site) -> Bool {
+  claim every key: ReadingKey {
+    if result and key.1 == site and @readings.row(key) is not none and was.works(shift_of(key)) {
+      now.works(shift_of(key))
+    }
+  }
+
+  first = @first_entered_day(site) else return true
+  last = @last_entered_day(site) else return true
+  for number in first.number..last.number + 1 {
+    invariant every key: ReadingKey {
+      if key.1 == site
+          and key.2.number < number
+          and @readings.row(key) is not none
+          and was.works(shift_of(key)) {
+        now.works(shift_of(key))
+      }
+    }
+
+    day = Day { number }
+    kept = now.shifts_on(day)
+    if kept < was.shifts_on(day) and @last_entered_shift(site, day) is some(it) and it > kept {
+      return false
+    }
+  }
+
+  true
+}
+
+fn State.first_entered_day(self, site: Str) -> Day? {
+  claim every key: ReadingKey {
+    if key.1 == site and @readings.row(key) is not none {
+      result is some(day) and day.number <= key.2.number
+    }
+  }
+
+  @readings.all_by(it => it.shift).under(site).limit(1).keys().first()?.2
+}
+
+fn State.last_entered_day(self, site: Str) -> Day? {
+  claim every key: ReadingKey {
+    if key.1 == site and @readings.row(key) is not none {
+      result is some(day) and day.number >= key.2.number
+    }
+  }
+
+  @readings.all_by(it => it.shift).under(site).reversed().limit(1).keys().first()?.2
+}
+
+fn State.last_entered_shift(self, site: Str, day: Day) -> Int? {
+  claim every key: ReadingKey {
+    if key.1 == site and key.2 == day and @readings.row(key) is not none {
+      result is some(last) and key.3 <= last
+    }
+  }
+
+  keys = @readings.all_by(it => it.shift).under((site, day)).reversed().limit(1).keys()
+  prove every key in keys { key.1 == site and key.2 == day }
+  prove every key: ReadingKey {
+    if key.1 == site and key.2 == day and @readings.row(key) is not none {
+      keys.size > 0 and (key.1, key.2, key.3) <= (keys[0].1, keys[0].2, keys[0].3)
+    }
+  }
+
+  keys.first()?.3
+}
+
+// Whether a change to this measure keeps its own values, and those that it's the weight of.
+fn change_keeps_values(before: State, after: State, changed: Str) -> Bool {
+  claim every key: ReadingKey {
+    if result
+        and after.readings.row(key) is not none
+        and before.is_rostered(key)
+        and before.is_wanted(key)
+        and (key.0 == changed
+          or (before.measures.row(key.0) is some(:weighted(it)) and it.weight == changed)) {
+      after.is_wanted(key) and after.meaning_of(key.0) == before.meaning_of(key.0)
+    }
+  }
+
+  before.measures.all().all(row => {
+    is_affected = row.key() == changed or row.value().is_weighted_by(changed)
+    not is_affected or keeps_values(before, after, row.key())
+  })
+}
+
+// Whether reports count this measure's values after a change as they did before it.
+fn keeps_values(before: State, after: State, name: Str) -> Bool {
+  claim every key: ReadingKey {
+    if result
+        and key.0 == name
+        and after.readings.row(key) is not none
+        and before.is_rostered(key)
+        and before.is_wanted(key) {
+      after.is_wanted(key) and after.meaning_of(name) == before.meaning_of(name)
+    }
+  }
+
+  if after.readings.count_under(name) == 0 { return true }
+  (was, now) = (before.measures.get(name), after.measures.get(name))
+  if not (was is some(earlier) and now is some(later) and earlier.means_the_same(later)) {
+    return false
+  }
+
+  formula = after.formula(name) else return false
+  before.formula(name)?.timing == formula.timing
+    and before.sites.all().keys().all(site => after.stays_due(name, site, formula))
+}
+
+// Whether a measure is due on each day that it has values for at this site. One that's entered is
+// due for one run of days, so the first and the last are enough.
+fn State.stays_due(self, name: Str, site: Str, formula: Formula) -> Bool {
+  claim every key: ReadingKey {
+    if result and key.0 == name and key.1 == site and @readings.row(key) is not none {
+      (any day: Day { day.number <= key.2.number and formula.covers(site, day) })
+        and any day: Day { key.2.number <= day.number and formula.covers(site, day) }
+    }
+  }
+
+  [(_, _, first, _)] = @readings.all().under((name, site)).limit(1).keys() else return true
+  [(_, _, last, _)] =
+    @readings.all().under((name, site)).reversed().limit(1).keys() else return true
+  formula.is_due(site, first) and formula.is_due(site, last)
+}
