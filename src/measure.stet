@@ -72,8 +72,24 @@ pub table Refusal | message: Literal {
   out_of_range    | "is outside its measure's min and max"
 }
 
+pub spec fn Measure.takes(self, value: Amount) -> Bool {
+  match self {
+    :flow(it) | :stock(it) => is_within(value, it.places, it.min, it.max)
+    :weighted(it) => is_within(value, it.places, it.min, it.max)
+    :ratio(_) => false
+  }
+}
+
+spec fn is_within(value: Amount, places: Places, least: Amount, most: Amount?) -> Bool {
+  value.units % amounts.step(places) == 0
+    and least <= value
+    and if most is some(limit) { value <= limit }
+}
+
 // Why this value can't be entered, if it can't.
 pub fn Measure.refusal(self, value: Amount) -> Refusal? {
+  claim (result is none) == @takes(value)
+
   (places, least, most) = match self {
     :flow(it) | :stock(it) => (it.places, it.min, it.max)
     :weighted(it) => (it.places, it.min, it.max)

@@ -128,6 +128,16 @@ pub spec fn State.value_of(self, measure: Text, site: Text, shift: Shift) -> Amo
 
 // Why this value can't be entered for a rostered shift, or taken back if it's none.
 pub fn State.refusal(self, name: Str, site: Str, shift: Shift, value: Amount?) -> Refusal? {
+  // The rules and the routes both call this, so only this claim would notice a mistake in it.
+  claim if value is some(amount) {
+    (result is none)
+      == (@is_wanted((name, site, shift.day, shift.number))
+        and @measures.row(name)?.takes(amount) == true)
+  }
+
+  // Any value that was accepted can be taken back.
+  claim if value is none and @is_wanted((name, site, shift.day, shift.number)) { result is none }
+
   formula = @formula(name) else return :unknown_measure
   if not formula.is_due(site, shift.day) { return :not_due }
   @measures.get(name)?.refusal(try value)

@@ -5,6 +5,7 @@ import json { Json }
 import time
 import server/http { Request, Response, SignedIn }
 import server/members
+import server/saved_state { Tx }
 import server/verbs { Verbs }
 import /src/access
 import /src/amounts { Amount }
@@ -13,7 +14,7 @@ import /src/names { Name }
 import /src/report { Cell }
 import /src/series { Series }
 import /src/site { Shift, Site }
-import /src/state { database, Reading, State, reading_key }
+import /src/state { database, Reading, ReadingKey, State, reading_key }
 
 pub fn add_routes(edit router: http.Router<Text>) {
   router.read("GET /sites/:site/shifts/:day/:number", show)
@@ -97,25 +98,49 @@ fn enter(
     has_begun = day.number <= time.date(tx.now).day_number() + 1
     error.check(has_begun, "that day hasn't begun", code: "in_the_future")
 
-    for name, value in entries.values {
-      if state.refusal(name, site, shift, value) is some(refusal) {
-        fail error.with_field(
-          error.bad_request("{refusal.message}", code: "{refusal}"),
-          "values.{name}",
-        )
-      }
-
-      key = reading_key(name, site, shift)
-      match value {
-        some(amount) => state.readings.put(key, Reading {
-          value: amount,
-          entered_by: tx.user_id,
-          entered_at: tx.now,
-        })
-        none => state.readings.remove(key)
-      }
-    }
-
+    save_values(edit state, tx, site, shift, entries.values)
     http.empty(204)
   })
+}
+
+fn save_values(edit state: State, tx: Tx, site: Str, shift: Shift, values: Map<Name, Amount?>) {
+  // A sheet is only refused for a value that can't be entered.
+  claim succeeds
+    == every name, value in values { (old state).refusal(name, site, shift, value) is none }
+
+  // Each value is saved as it was sent, under the clerk's name, and no other is touched.
+  claim every name, value in values {
+    if succeeds {
+      state.value_of(name, site, shift) == value
+        and if state.readings.row(reading_key(name, site, shift)) is some(saved) {
+          saved.entered_by == tx.user_id
+        }
+    }
+  }
+
+  claim every key: ReadingKey {
+    (any name, _ in values { key == reading_key(name, site, shift) })
+      or state.readings.row(key) == (old state).readings.row(key)
+  }
+
+  for name, value in values {
+    if state.refusal(name, site, shift, value) is some(refusal) {
+      fail error.with_field(
+        error.bad_request("{refusal.message}", code: "{refusal}"),
+        "values.{name}",
+      )
+    }
+  }
+
+  for name, value in values {
+    key = reading_key(name, site, shift)
+    match value {
+      some(amount) => state.readings.put(key, Reading {
+        value: amount,
+        entered_by: tx.user_id,
+        entered_at: tx.now,
+      })
+      none => state.readings.remove(key)
+    }
+  }
 }
