@@ -1,15 +1,15 @@
 // Fills in a table for a span of days.
-part report_rules, report_harms
+part report_rules, report_harms, report_totals
 
 import json { Json }
 import ./amounts { Places, is_numeral, millionths_in }
 import ./days { Day, Span, day_numbered }
 import ./grouping { Grouping }
 import ./layout { Layout, days_at, times_counted }
-import ./measure { Formula, is_collected }
+import ./measure { Formula, Ratio, is_collected }
 import ./names { Name }
 import ./series { Series }
-import ./site { Shift }
+import ./site { Shift, max_shifts_a_day, shift_at }
 import ./state { State }
 import ./tally { Display, Sums, Tally, added, added_alike, added_is_possible, is_shown_as }
 

@@ -2,7 +2,7 @@
 import ./amounts { Amount }
 import ./days { Day, Span, day_numbered }
 import ./measure { Formula }
-import ./site { Shift, ShiftCount, Site }
+import ./site { Shift, Site, shift_at }
 import ./state { State, reading_key }
 import ./tally { Sample, Sums, Tally, added, added_alike, added_is_possible }
 
@@ -31,8 +31,7 @@ pub spec fn Series.day_sums(self, day: Day) -> Sums {
 pub spec fn Series.due_shifts(self, day: Day) -> [Shift] {
   if not @formula.covers(@site_name, day) { return [] }
   match @formula.timing {
-    :whole_period => range_list(0, @site.shifts_on(day))
-      .map(at => Shift { day, number: ShiftCount.of(at + 1) else 0 })
+    :whole_period => range_list(0, @site.shifts_on(day)).map(at => shift_at(day, at))
     :period_end => if @site.closing_shift(day) is some(shift) { [shift] } else { [] }
   }
 }

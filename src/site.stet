@@ -9,6 +9,11 @@ pub type ShiftCount = Int where 0 <= it <= max_shifts_a_day
 // A night shift belongs to the production day that it starts on. A day's shifts count from 1.
 pub data Shift { day: Day, number: Int }
 
+// For claims: a day's shift by its position, from 0.
+pub spec fn shift_at(day: Day, at: Int) -> Shift {
+  Shift { day, number: ShiftCount.of(at + 1) else 0 }
+}
+
 // From this day until the next stretch, the site works this many shifts a day. 0 is a shutdown.
 pub data Stretch { from: Day, shifts: ShiftCount }
 

@@ -1,0 +1,229 @@
+// A report's flows and grades against plain totals of the stored values. Those totals know nothing
+// of rosters or collections, so no slip in finding the due shifts could be in both.
+part of report
+
+spec fn entered_in(state: State, name: Text, sites: [Text], period: Span) -> Int {
+  sites.sum(site => entered_at(state, name, site, period))
+}
+
+spec fn entered_at(state: State, name: Text, site: Text, period: Span) -> Int {
+  period.numbers()
+    .sum(number => entered_on(state, name, site, day_numbered(number), max_shifts_a_day))
+}
+
+// The total of a day's first `count` shifts.
+spec fn entered_on(state: State, name: Text, site: Text, day: Day, count: Int) -> Int {
+  range_list(0, count).sum(at => state.value_of(name, site, shift_at(day, at))?.units else 0)
+}
+
+// A flow's cell counts every value that's stored for its sites and days, once.
+pub proof fn flow_counts_every_value(
+  state: State,
+  table: Layout,
+  span: Span,
+  name: Name,
+  row: Int,
+  column: Int,
+) {
+  require state.hides_nothing(),
+    table.measures.has(name),
+    state.measures.row(name) is some(:flow(_))
+  claim if build(state, table, span) returns report {
+    grid = grid_for(state, table, span)
+    if grid.rows.get(row)?.sites is some(sites) and grid.columns.get(column)?.span is some(period) {
+      report.number_at(name, row, column) == entered_in(state, name, sites, period)
+    }
+  }
+
+  if build(state, table, span) returns report and state.formula(name) is some(formula) {
+    grid = grid_for(state, table, span)
+    if grid.rows.get(row)?.sites is some(sites) and grid.columns.get(column)?.span is some(period) {
+      added_is_possible(sites, site => site_sums(state, formula, site, period))
+      prove report.number_at(name, row, column) == amount_in(state, formula, sites, period)
+      prove every site in sites {
+        site_sums(state, formula, site, period).amount == entered_at(state, name, site, period)
+      } by {
+        flow_at_site(state, name, formula, site, period)
+      }
+    }
+  }
+}
+
+proof fn flow_at_site(state: State, name: Text, formula: Formula, site_name: Text, period: Span) {
+  require state.hides_nothing(),
+    state.sites.row(site_name) is not none,
+    state.measures.row(name) is some(:flow(_))
+  require state.formula(name) is some(found) and identical(found, formula)
+  claim site_sums(state, formula, site_name, period).amount
+    == entered_at(state, name, site_name, period)
+
+  if state.sites.row(site_name) is some(site) {
+    series = Series { state, formula, site_name, site }
+    prove every day: Day {
+      series.day_sums(day).amount == entered_on(state, name, site_name, day, max_shifts_a_day)
+    } by {
+      shifts = series.due_shifts(day)
+      only_due_shifts_have_values(series, name, day)
+      prove every at, shift in shifts {
+        series.sample(shift).sums().amount
+          == (state.value_of(name, site_name, shift_at(day, at))?.units else 0)
+      }
+
+      prove series.day_sums(day).amount == entered_on(state, name, site_name, day, shifts.size)
+    }
+  }
+}
+
+proof fn only_due_shifts_have_values(series: Series, name: Text, day: Day) {
+  require series.state.hides_nothing(), series.formula.timing is :whole_period
+  require series.state.sites.row(series.site_name) is some(site) and identical(site, series.site)
+  require series.state.measures.row(name) is some(:flow(_))
+  require if is_collected(series.state.measures.row(name), series.site_name, day) {
+    series.formula.covers(series.site_name, day)
+  }
+
+  claim entered_on(series.state, name, series.site_name, day, series.due_shifts(day).size)
+    == entered_on(series.state, name, series.site_name, day, max_shifts_a_day)
+
+  prove every at in series.due_shifts(day).size..max_shifts_a_day {
+    series.state.value_of(name, series.site_name, shift_at(day, at)) is none
+  }
+}
+
+// A grade's value is the total of the stored copper over the total of the stored rock, rounded
+// once.
+pub proof fn grade_is_copper_over_rock(
+  state: State,
+  table: Layout,
+  span: Span,
+  name: Name,
+  grade: Ratio,
+  row: Int,
+  column: Int,
+) {
+  require state.hides_nothing(), table.measures.has(name), state.measures.row(name) == :ratio(grade)
+  require state.measures.row(grade.weight) is some(:flow(_))
+  claim if build(state, table, span) returns report {
+    grid = grid_for(state, table, span)
+    if grid.rows.get(row)?.sites is some(sites)
+        and grid.columns.get(column)?.span is some(period)
+        and report.cell_at(name, row, column)?.value is some(text) {
+      copper = entered_in(state, grade.numerator, sites, period)
+      rock = entered_in(state, grade.weight, sites, period)
+      is_shown_as(
+        millionths_in(text),
+        Sums { amount: grade.scale.units * copper, weight: rock },
+        :ratio(grade.places),
+      )
+    }
+  }
+
+  if build(state, table, span) returns report and state.formula(name) is some(formula) {
+    grid = grid_for(state, table, span)
+    if grid.rows.get(row)?.sites is some(sites)
+        and grid.columns.get(column)?.span is some(period)
+        and report.cell_at(name, row, column)?.value is not none {
+      added_is_possible(sites, site => site_sums(state, formula, site, period))
+      prove every site in sites {
+        site_sums(state, formula, site, period).amount
+            == grade.scale.units * entered_at(state, grade.numerator, site, period)
+          and site_sums(state, formula, site, period).weight
+            == entered_at(state, grade.weight, site, period)
+      } by {
+        grade_at_site(state, name, grade, formula, site, period)
+      }
+
+      scaled_sum(
+        sites,
+        site => site_sums(state, formula, site, period).amount,
+        site => entered_at(state, grade.numerator, site, period),
+        grade.scale.units,
+      )
+      prove added(sites, site => site_sums(state, formula, site, period)).weight
+        == entered_in(state, grade.weight, sites, period)
+    }
+  }
+}
+
+proof fn grade_at_site(
+  state: State,
+  name: Text,
+  grade: Ratio,
+  formula: Formula,
+  site_name: Text,
+  period: Span,
+) {
+  require state.hides_nothing(),
+    state.sites.row(site_name) is not none,
+    state.measures.row(name) == :ratio(grade)
+  require state.measures.row(grade.weight) is some(:flow(_))
+  require state.formula(name) is some(found) and identical(found, formula)
+  require site_sums(state, formula, site_name, period).missing == 0
+  claim site_sums(state, formula, site_name, period).amount
+    == grade.scale.units * entered_at(state, grade.numerator, site_name, period)
+  claim site_sums(state, formula, site_name, period).weight
+    == entered_at(state, grade.weight, site_name, period)
+
+  if state.sites.row(site_name) is some(site) {
+    series = Series { state, formula, site_name, site }
+    (copper, rock, scale) = (grade.numerator, grade.weight, grade.scale.units)
+    prove formula.timing is :whole_period and state.measures.row(copper) is some(:flow(_))
+    added_is_possible(period.numbers(), number => series.day_sums(day_numbered(number)))
+    prove every number in period.numbers() {
+      series.day_sums(day_numbered(number)).amount
+          == scale * entered_on(state, copper, site_name, day_numbered(number), max_shifts_a_day)
+        and series.day_sums(day_numbered(number)).weight
+          == entered_on(state, rock, site_name, day_numbered(number), max_shifts_a_day)
+    } by {
+      day = day_numbered(number)
+      only_due_shifts_have_values(series, copper, day)
+      only_due_shifts_have_values(series, rock, day)
+      grade_on_day(series, grade, day)
+    }
+
+    scaled_sum(
+      period.numbers(),
+      number => series.day_sums(day_numbered(number)).amount,
+      number => entered_on(state, copper, site_name, day_numbered(number), max_shifts_a_day),
+      scale,
+    )
+  }
+}
+
+proof fn grade_on_day(series: Series, grade: Ratio, day: Day) {
+  require series.formula.timing is :whole_period, series.day_sums(day).missing == 0
+  require series.formula.terms is :ratio(copper, rock, scale)
+    and copper == grade.numerator
+    and rock == grade.weight
+    and scale == grade.scale
+  claim series.day_sums(day).amount
+    == grade.scale.units * entered_on(
+      series.state,
+      grade.numerator,
+      series.site_name,
+      day,
+      series.due_shifts(day).size,
+    )
+  claim series.day_sums(day).weight
+    == entered_on(series.state, grade.weight, series.site_name, day, series.due_shifts(day).size)
+
+  shifts = series.due_shifts(day)
+  added_is_possible(shifts, shift => series.sample(shift).sums())
+  prove every at, shift in shifts {
+    shift == shift_at(day, at) and series.sample(shift).sums().missing == 0
+  }
+
+  prove series.day_sums(day).amount
+    == range_list(0, shifts.size).sum(at => series.sample(shift_at(day, at)).sums().amount)
+  scaled_sum(
+    range_list(0, shifts.size),
+    at => series.sample(shift_at(day, at)).sums().amount,
+    at => series.state.value_of(grade.numerator, series.site_name, shift_at(day, at))?.units else 0,
+    grade.scale.units,
+  )
+}
+
+proof fn scaled_sum<T: Exact>(items: [T], scaled: fn(T) -> Int, plain: fn(T) -> Int, scale: Int) {
+  require every item in items { scaled(item) == scale * plain(item) }
+  claim items.sum(scaled) == scale * items.sum(plain)
+}
