@@ -1,5 +1,7 @@
+import random
 import ./calendar { Cycle }
 import ./grouping { Group }
+import ./plain_calendars { any_calendar, plain_columns }
 import ./samples { day }
 
 fn heading(names: [Text?]) -> Text { names.map(name => name else "other").join("/") }
@@ -33,4 +35,12 @@ test "a week is cut in two at the end of its month" {
     "2027-02-01/2027-01-29 2027-02-01 2027-02-04",
     "2027-02-01/2027-02-05 2027-02-05 2027-02-05",
   ]
+}
+
+test "columns agree with a model that goes a day at a time" (seed: u64) {
+  var rng = random.new(seed)
+  from = day(rng.below(800))  // 2028 is a leap year.
+  span = Span { from, through: from.plus(rng.below(500)) }
+  calendars = List.filled_by(rng.below(5), _ => any_calendar(edit rng, from, 60))
+  expect columns(span, calendars) == plain_columns(span, calendars)
 }
