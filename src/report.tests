@@ -1,9 +1,12 @@
 // Compares reports on made-up mines with a slow model, which is written from the spec and calls
-// none of the report's code. Sites and days are small numbers here, and values are whole.
+// none of the report's code. Sites and days are small numbers here, and values are in millionths.
+import big { Integer }
 import random
-import ./calendar { Cycle }
-import ./grouping { Group, Grouping }
-import ./measure { Collection, Quantity, Ratio, Weighted }
+import ./amounts { Amount, Millionths }
+import ./calendar { Calendar, Cycle }
+import ./grouping { Group }
+import ./measure { Collection, Quantity, Weighted }
+import ./plain_calendars { any_calendar, plain_columns }
 import ./samples { day }
 import ./site { Site, Stretch }
 import ./state { Reading }
@@ -26,8 +29,12 @@ table Kind   | is_stock: Bool | top: Str     | weight: Str? {
 type Mine {
   shifts: Map<(Int, Int), Int> = Map(),             // by site and day
   collected: Map<(Text, Int), (Int, Int)> = Map(),  // first and last day, by measure and site
+  places: Map<Text, Places> = Map(),                // by measure
+  scale: Map<Text, Int> = Map(),                    // by ratio
   values: Map<(Text, Int, Int, Int), Int> = Map(),  // by measure, site, day and shift
+  headings: List<List<Text?>> = [],                 // each level's groups, in order
   group: Map<(Int, Int), Text> = Map(),             // by level and site
+  calendars: List<Calendar> = [],
 }
 
 fn Mine.is_due(self, kind: Kind, site: Int, on: Int) -> Bool {
@@ -55,24 +62,40 @@ fn Mine.needed(self, kind: Kind, sites: [Int], first: Int, last: Int) -> List<(I
   needed
 }
 
-// A shift's quantity, or for a ratio its copper in hundredths and its rock. None if it's missing.
-fn Mine.entry(self, kind: Kind, shift: (Int, Int, Int)) -> (Int, Int)? {
+fn exact(n: Int) -> Integer { Integer.from_int(n) }
+fn ten_to(power: Int) -> Int { Int(10).pow(power) }
+
+// A shift's quantity, or for a ratio its scaled copper and its rock. None if it's missing.
+fn Mine.entry(self, kind: Kind, shift: (Int, Int, Int)) -> (Integer, Int)? {
   top = @values.get((kind.top, shift.0, shift.1, shift.2))
-  weight_name = kind.weight else return (try top, 0)
+  weight_name = kind.weight else return (exact(try top), 0)
   rock = try @values.get((weight_name, shift.0, shift.1, shift.2))
-  if kind.top != kind.name { return (100 * try top, rock) }
-  if rock == 0 { (0, 0) } else { (rock * try top, rock) }
+  if kind.top != kind.name { return (exact(try top).mul_int(@scale[kind.name]), rock) }
+  if rock == 0 { (exact(0), 0) } else { (exact(try top).mul_int(rock), rock) }
+}
+
+// Writes top ÷ bottom to this many places, with a half going away from zero.
+fn quotient_text(top: Integer, bottom: Integer, places: Int) -> Text {
+  doubled = top.abs().mul_int(2 * ten_to(places)).add(bottom)
+  steps = doubled.div_rem_floor(bottom.mul_int(2))?.quotient else panic("it isn't zero")
+  parts = steps.div_rem_floor(exact(ten_to(places))) else panic("it isn't zero")
+  sign = if top.negative and not steps.is_zero() { "-" } else { "" }
+  fraction = if places == 0 { "" } else { ".{parts.remainder.decimal().pad_start(places, '0')}" }
+  "{sign}{parts.quotient}{fraction}"
 }
 
 fn Mine.expected(self, kind: Kind, needed: [(Int, Int, Int)]) -> Cell {
   entries = needed.filter_map(shift => @entry(kind, shift))
-  (top, rock) = (entries.sum(it => it.0), entries.sum(it => it.1))
+  var top = exact(0), rock = exact(0)
+  for (amount, weight) in entries { (top, rock) = (top.add(amount), rock.add_int(weight)) }
+
+  places = @places[kind.name]
   var figure: Text? = none
-  if kind.weight is none and entries.size > 0 { figure = "{top}" }
-  if rock > 0 {
-    hundredths = (200 * top + rock) / (2 * rock)
-    figure = "{hundredths / 100}.{(hundredths % 100).zero_pad(2)}"
+  if kind.weight is none and entries.size > 0 {
+    figure = quotient_text(top, exact(1_000_000), places)
   }
+
+  if not rock.is_zero() { figure = quotient_text(top, rock.mul_int(1_000_000), places) }
 
   (reported, missing) = (entries.size, needed.size - entries.size)
   if needed.is_empty() { return Cell { status: :not_due, reported, missing } }
@@ -104,16 +127,38 @@ fn add_sites(edit mine: Mine, edit state: State, edit rng: random.Rng) {
   }
 }
 
+// Copper may be corrected downward, but a weight is never below zero.
+fn least_of(kind: Kind) -> Amount {
+  if kind is :rock | :pile { 0 } else { -1_000_000_000_000 }
+}
+
+// A number of millionths with these places. It's one of the ends of the range, or has few enough
+// digits that ratios land on halves, or has any number of digits.
+fn any_size(edit rng: random.Rng, places: Int, is_small: Bool) -> Int {
+  most = ten_to(12 + places)
+  steps = match rng.below(8) {
+    0 => 0
+    _ if is_small => rng.below(9)
+    1 => most
+    else => rng.below(ten_to(1 + rng.below(12 + places)))
+  }
+
+  steps * ten_to(6 - places)
+}
+
 fn add_measure(edit mine: Mine, edit state: State, edit rng: random.Rng, kind: Kind) {
+  places: Places = rng.below(7)
+  mine.places[kind.name] = places
+  (unit, least) = (Text("unit of {kind}"), least_of(kind))
   if kind.weight is some(weight) {
-    return state.measures.put(
-      kind.name,
-      if kind.top == kind.name {
-        :weighted(Weighted { unit: "%", places: 2, weight })
-      } else {
-        :ratio(Ratio { unit: "%", places: 2, numerator: kind.top, weight, scale: 100 })
-      },
-    )
+    if kind.top == kind.name {
+      return state.measures.put(kind.name, :weighted(Weighted { unit, places, weight, min: least }))
+    }
+
+    scale = [1_000_000, 100_000_000, max(any_size(edit rng, 6, false), 1)][rng.below(3)]
+    mine.scale[kind.name] = scale
+    ratio = Ratio { unit, places, numerator: kind.top, weight, scale: Millionths.units(scale) }
+    return state.measures.put(kind.name, :ratio(ratio))
   }
 
   var collected = Map<Name, Collection>()
@@ -121,22 +166,30 @@ fn add_measure(edit mine: Mine, edit state: State, edit rng: random.Rng, kind: K
     if rng.below(10) == 0 { continue }
     (first, last) = if rng.below(5) == 0 { (rng.below(4), 3 + rng.below(6)) } else { (0, last_day) }
     mine.collected[(kind.name, site)] = (first, last)
-    collected["{site}"] = Collection { from: day(first), through: day(last) }
+    through = if last == last_day and rng.below(2) == 0 { none } else { some(day(last)) }
+    collected["{site}"] = Collection { from: day(first), through }
   }
 
-  quantity = Quantity { unit: "t", places: 0, collected }
+  quantity = Quantity { unit, places, min: least, collected }
   state.measures.put(kind.name, if kind.is_stock { :stock(quantity) } else { :flow(quantity) })
 }
 
-fn add_values(edit mine: Mine, edit state: State, edit rng: random.Rng, kind: Kind) {
+fn add_values(
+  edit mine: Mine,
+  edit state: State,
+  edit rng: random.Rng,
+  kind: Kind,
+  is_small: Bool,
+) {
   percent_missing = [0, 0, 5, 50][rng.below(4)]
   for (site, on), shifts in copy mine.shifts {
     for number in 1..=shifts {
       if not mine.is_due(kind, site, on) or rng.below(100) < percent_missing { continue }
-      value = if rng.below(4) == 0 { 0 } else { rng.below(1_000) }
+      sign = if least_of(kind) < 0 and rng.below(4) == 0 { -1 } else { 1 }
+      value = sign * any_size(edit rng, mine.places[kind.name], is_small)
       mine.values[(kind.name, site, on, number)] = value
       reading = Reading {
-        value: amounts.Millionths(value),
+        value: Millionths.units(value),
         entered_by: "",
         entered_at: Moment.epoch(),
       }
@@ -148,6 +201,8 @@ fn add_values(edit mine: Mine, edit state: State, edit rng: random.Rng, kind: Ki
 
 fn add_level(edit mine: Mine, edit state: State, edit rng: random.Rng, level: Int) {
   var groups: List<Group> = [Group { name: "A", sites: [] }, Group { name: "B", sites: [] }]
+  rng.shuffle(edit groups)
+  mine.headings.push(groups.map(group => some(Text(group.name))) + [none])
   for site in 0..site_count {
     edit group = groups.get(rng.below(3)) else continue
     group.sites.push("{site}")
@@ -155,48 +210,78 @@ fn add_level(edit mine: Mine, edit state: State, edit rng: random.Rng, level: In
   }
 
   state.groupings.put("{level}", Grouping { groups })
-  state.calendars.put("{level}", :days(Cycle {
-    start: day(rng.below(5)),
-    length: 1 + rng.below(5),
-  }))
+  calendar = any_calendar(edit rng, day(2), 5)
+  mine.calendars.push(calendar)
+  state.calendars.put("{level}", calendar)
 }
 
-fn Mine.sites_in(self, row: Row) -> List<Int> {
-  List.filled_by(site_count, site => site).filter(site => {
-    (row.site is none or row.site == "{site}")
-      and every level in 0..row.groups.size { @group.get((level, site)) == row.groups[level] }
-  })
+data PlainRow { groups: List<Text?>, site: Text?, sites: List<Int> }
+
+// It makes every path of headings that has a site, and sorts those so that a subtotal comes first.
+fn Mine.rows(self, levels: Int) -> List<PlainRow> {
+  var by_path = Map<List<Int>, PlainRow>()
+  for site in 0..site_count {
+    groups = List.filled_by(levels, level => @group.get((level, site)))
+    path = List.filled_by(
+      levels,
+      level => @headings[level].find(groups[level]) else panic("it's a heading"),
+    )
+    for depth in 0..=levels {
+      by_path.get_or_insert(path[..depth], PlainRow {
+        groups: groups[..depth],
+        site: none,
+        sites: [],
+      }).sites.push(site)
+    }
+
+    by_path[path + [site]] = PlainRow { groups, site: "{site}", sites: [site] }
+  }
+
+  by_path.keys().sorted().map(path => by_path[path])
 }
 
 fn number_of(on: Day) -> Int { on.number - day(0).number }
 
-fn so_far(cell: Cell) -> Int { (cell.value else cell.partial)?.to_int() else 0 }
+// In steps of the measure's last place.
+fn so_far(cell: Cell) -> Integer {
+  text = (cell.value else cell.partial) else return exact(0)
+  Integer.parse_decimal(text.replace(".", "")) else panic("that's a number")
+}
 
 test "a report agrees with the model, and its flows add up at every level" (seed: u64) {
   var mine = Mine {}, state = State {}, rng = random.new(seed)
   add_sites(edit mine, edit state, edit rng)
   for kind in Kind.all { add_measure(edit mine, edit state, edit rng, kind) }
+  is_small = rng.below(2) == 0
   for kind in Kind.all.filter(it => it.top == it.name) {
-    add_values(edit mine, edit state, edit rng, kind)
+    add_values(edit mine, edit state, edit rng, kind, is_small)
   }
 
-  for level in 0..2 { add_level(edit mine, edit state, edit rng, level) }
+  levels: List<Name> = ["0", "1", "2", "3"]
+  for level in 0..levels.size { add_level(edit mine, edit state, edit rng, level) }
 
-  levels: List<Name> = ["0", "1"]
   table = Layout {
     measures: Kind.all.map(kind => Name(kind.name)),
-    groupings: levels[..rng.below(3)],
-    calendars: levels[..rng.below(3)],
+    groupings: levels[..rng.below(5)],
+    calendars: levels[..rng.below(5)],
   }
 
-  report = build(state, table, Span { from: day(rng.below(5)), through: day(4 + rng.below(6)) })
+  span = Span { from: day(rng.below(5)), through: day(4 + rng.below(6)) }
+  report = build(state, table, span)
+  rows = mine.rows(table.groupings.size)
+  columns = plain_columns(span, mine.calendars[..table.calendars.size])
+  expect report.rows.map(it => (it.groups, it.site)) == rows.map(it => (it.groups, it.site))
+  expect report.columns.map(it => (it.periods, it.from, it.through))
+    == columns.map(it => (it.periods, it.span.from, it.span.through))
+
   var missing = Set<(Text, Text, Day, Int)>()
-  for row in report.rows {
-    for kind in Kind.all {
-      for at, column in report.columns {
+  for kind in Kind.all {
+    expect report.units[kind.name] == "unit of {kind}"
+    for row_at, row in rows {
+      for at, column in columns {
         needed =
-          mine.needed(kind, mine.sites_in(row), number_of(column.from), number_of(column.through))
-        expect row.cells[kind.name][at] == mine.expected(kind, needed)
+          mine.needed(kind, row.sites, number_of(column.span.from), number_of(column.span.through))
+        expect report.rows[row_at].cells[kind.name][at] == mine.expected(kind, needed)
         for (site, on, number) in needed.filter(shift => mine.entry(kind, shift) is none) {
           missing.add((kind.name, "{site}", day(on), number))
         }
@@ -209,17 +294,16 @@ test "a report agrees with the model, and its flows add up at every level" (seed
 
   total = so_far(report.rows[0].cells["rock"][0])
   for depth in 0..=table.groupings.size + 1 {
-    rows =
+    level =
       report.rows.filter(row => row.groups.size + (if row.site is none { 0 } else { 1 }) == depth)
     for time_depth in 0..=table.calendars.size {
-      var added = 0
+      var sum = exact(0)
       for at, column in report.columns {
-        if column.periods.size == time_depth {
-          added += rows.sum(row => so_far(row.cells["rock"][at]))
-        }
+        if column.periods.size != time_depth { continue }
+        for row in level { sum = sum.add(so_far(row.cells["rock"][at])) }
       }
 
-      expect added == total
+      expect sum == total
     }
   }
 }
