@@ -1,0 +1,253 @@
+// Sends the server a made-up run of entries, corrections, and changes to rosters and measures. A
+// plain model says which it has to accept, and the values have to count as they did after each.
+import json
+import random
+import server/scenarios { Reply, TestClient, kill, start }
+import ./samples { day }
+import ./scenes { define, hire, with_server }
+
+with scenarios
+
+const last_day = 4
+const site_names: List<Text> = ["north", "south"]
+const measure_names: List<Text> = ["rock", "ore", "assay"]
+
+type Kind = flow | stock | weighted(Text)
+
+// The parts of a definition that can't change once it has values, and those that can.
+data Fixed { kind: Kind, unit: Text = "t", places: Int = 0, min: Int = 0 }
+data Definition { fixed: Fixed, max: Int = 99, days: Map<Text, (Int, Int)> = Map() }
+
+data Key { measure: Text, site: Text, on: Int, shift: Int }
+
+type Mine {
+  rosters: Map<Text, List<Int>> = Map(),  // each day's shifts, from day 0
+  measures: Map<Text, Definition> = Map(),
+  values: Map<Key, Int> = Map(),
+}
+
+// The flow or stock that the measure is entered with.
+fn Mine.basis(self, name: Str) -> Definition? {
+  own = try @measures.get(name)
+  found = if own.fixed.kind is :weighted(weight) { try @measures.get(weight) } else { own }
+  if found.fixed.kind is :weighted(_) { none } else { found }
+}
+
+fn Mine.is_sound(self, name: Str) -> Bool {
+  basis = @basis(name) else return false
+  (@measures[name].fixed.kind is not :weighted(_) or basis.fixed.min >= 0)
+    and @measures[name].days.all((site, _) => @rosters.has(site))
+}
+
+fn Mine.works(self, key: Key) -> Bool { key.shift <= (@rosters.get(key.site)?.get(key.on) else 0) }
+
+fn Mine.is_due(self, key: Key) -> Bool {
+  @basis(key.measure)?.days.get(key.site) is some((first, last)) and first <= key.on <= last
+}
+
+// It tries every value, where the server only seeks a few.
+fn Mine.may_become(self, next: Mine) -> Bool {
+  next.measures.all((name, _) => next.is_sound(name)) and @values.all((key, _) => {
+    next.works(key)
+      and next.is_due(key)
+      and next.measures[key.measure].fixed == @measures[key.measure].fixed
+      and next.basis(key.measure)?.fixed.kind == @basis(key.measure)?.fixed.kind
+  })
+}
+
+fn roster_body(shifts: [Int]) -> Text {
+  changes =
+    List.filled_by(shifts.size, on => on).filter(on => on == 0 or shifts[on] != shifts[on - 1])
+  stretches =
+    changes.map(on => json.object().put("from", "{day(on)}").put("shifts", shifts[on]).finish())
+  `{"kind":"pit","roster":[` + stretches.join(",") + "]\}"
+}
+
+fn Definition.body(self) -> Text {
+  var collected = json.object()
+  for site, (first, last) in @days {
+    collected = collected.object(
+      site,
+      json.object().put("from", "{day(first)}").put("through", "{day(last)}"),
+    )
+  }
+
+  common = json.object()
+    .put("unit", @fixed.unit)
+    .put("places", @fixed.places)
+    .put("min", @fixed.min)
+    .put("max", @max)
+  match @fixed.kind {
+    :flow => common.put("kind", "flow").object("collected", collected).finish()
+    :stock => common.put("kind", "stock").object("collected", collected).finish()
+    :weighted(weight) => common.put("kind", "weighted").put("weight", weight).finish()
+  }
+}
+
+fn pick(edit rng: random.Rng, names: [Text]) -> Text { names[rng.below(names.size)] }
+fn sheet_path(key: Key) -> Text { "/sites/{key.site}/shifts/{day(key.on)}/{key.shift}" }
+
+fn Mine.enter(edit self, client: TestClient, edit rng: random.Rng) {
+  var key = Key {
+    measure: pick(edit rng, measure_names),
+    site: pick(edit rng, site_names),
+    on: rng.below(last_day + 1),
+    shift: 1 + rng.below(2),
+  }
+
+  var value: Int? = rng.below(12) - 1
+  if rng.below(3) == 0 and rng.choice(@values.keys()) is some(entered) {
+    key = entered
+    if rng.below(2) == 0 { value = none }
+  }
+
+  sent = if value is some(number) { "{number}" } else { "null" }
+  status = client.patch(sheet_path(key), "\{\"values\":\{\"{key.measure}\":{sent}\}\}").status()
+  if not @works(key) {
+    expect status == 404
+    return
+  }
+
+  fits = @is_due(key)
+    and (value is none
+      or (value is some(number)
+        and @measures[key.measure].fixed.min <= number <= @measures[key.measure].max))
+  expect status == if fits { 204 } else { 400 }
+  if not fits { return }
+  if value is some(number) { @values[key] = number } else { _ = @values.swap_remove(key) }
+}
+
+// Each of these makes a change to the model and sends it, and returns the status.
+fn Mine.change_site(edit self, client: TestClient, edit rng: random.Rng) -> Int {
+  name = pick(edit rng, site_names)
+  if rng.below(8) == 0 and @rosters.swap_remove(name) is not none {
+    return client.delete("/sites/{name}").status()
+  }
+
+  edit shifts = @rosters.get_or_insert(name, List.filled(last_day + 1, 2))
+  (first, count) = (rng.below(last_day + 1), rng.below(4))
+  for on in first..=min(first + rng.below(3), last_day) { shifts[on] = count }
+  client.put("/sites/{name}", roster_body(shifts)).status()
+}
+
+fn Mine.change_measure(edit self, client: TestClient, edit rng: random.Rng, name: Str) -> Int {
+  if rng.below(8) == 0 and @measures.swap_remove(name) is not none {
+    return client.delete("/measures/{name}").status()
+  }
+
+  edit it = @measures.get_or_insert(name, collected_everywhere(:flow))
+  match rng.below(10) {
+    0 => it.fixed.unit = pick(edit rng, ["t", "kg"])
+    1 => it.fixed.places = rng.below(2)
+    2 => it.fixed.min = -rng.below(2)
+    3 => it.max = 5 + rng.below(10)
+    4 | 5 => it.fixed.kind = [Kind.flow, :stock, :weighted("rock"), :weighted("ore")][rng.below(4)]
+    6 => _ = it.days.swap_remove(pick(edit rng, site_names))
+    else => it.days[pick(edit rng, site_names)] = (rng.below(3), 2 + rng.below(3))
+  }
+
+  if it.fixed.kind is :weighted(_) { it.days.clear() }
+  client.put("/measures/{name}", it.body()).status()
+}
+
+fn collected_everywhere(kind: Kind) -> Definition {
+  Definition { fixed: Fixed { kind }, days: Map.of(site_names, site => (site, (0, last_day))) }
+}
+
+// A table would keep its measure from being removed, so this one only lasts for the report.
+fn daily_report(client: TestClient, name: Str) -> Reply {
+  define(client, "/tables/daily", "\{\"measures\":[\"{name}\"],\"calendars\":[\"daily\"]\}")
+  reply = client.get("/tables/daily/report?from={day(0)}&through={day(last_day)}")
+  expect client.delete("/tables/daily").status() == 204
+  reply
+}
+
+fn Mine.check_values_count(self, client: TestClient) {
+  for name, definition in @measures {
+    own = @values.filter((key, _) => key.measure == name)
+    if own.is_empty() { continue }
+    (report, zeros) =
+      (daily_report(client, name), if definition.fixed.places == 1 { ".0" } else { "" })
+    for key, value in own {
+      expect client.get(sheet_path(key)).text_at("values.{name}.value") == "{value}{zeros}"
+
+      // The rows are the total and then the sites. The columns are the total and then the days.
+      row = 1 + @rosters.count((site, _) => site < key.site)
+      cell = "rows.{row}.cells.{name}.{1 + key.on}"
+      (top, bottom) = @day_figure(key) else continue
+      shown = report.text_at(
+        if report.int_at("{cell}.missing") > 0 { "{cell}.partial" } else { "{cell}.value" }
+      )
+      steps = shown.replace(".", "").to_int()
+      expect steps == top.mul_div(Int(10).pow(definition.fixed.places), bottom, :half_up)
+    }
+  }
+}
+
+// What the values come to for this one's measure, site and day, as a fraction.
+fn Mine.day_figure(self, key: Key) -> (Int, Int)? {
+  count = @rosters[key.site][key.on]
+  first = if @basis(key.measure)?.fixed.kind == :stock { count } else { 1 }
+  var top = 0, bottom = 0
+  for shift in first..=count {
+    value = @values.get(Key { ..key, shift }) else continue
+    if @measures[key.measure].fixed.kind is :weighted(measure) {
+      weight = @values.get(Key { ..key, measure, shift }) else continue
+      (top, bottom) = (top + value * weight, bottom + weight)
+    } else {
+      (top, bottom) = (top + value, 1)
+    }
+  }
+
+  if bottom == 0 { none } else { (top, bottom) }
+}
+
+fn open_mine(client: TestClient, rock: Kind) -> Mine {
+  var mine = Mine {}
+  for site in site_names { mine.rosters[site] = List.filled(last_day + 1, 2) }
+  mine.measures["rock"] = collected_everywhere(rock)
+  mine.measures["ore"] = collected_everywhere(:flow)
+  mine.measures["assay"] = Definition { fixed: Fixed { kind: :weighted("rock") } }
+  for site, shifts in mine.rosters { define(client, "/sites/{site}", roster_body(shifts)) }
+  for name, it in mine.measures { define(client, "/measures/{name}", it.body()) }
+  define(client, "/calendars/daily", `{"kind":"days","start":"2026-01-01","length":1}`)
+  mine
+}
+
+test "a change is accepted just when it keeps every value, and they count as they did" (seed: u64) {
+  set_time_limit(120s)
+  with_server(() => {
+    var rng = random.new(seed)
+    client = hire("ann", ["engineer", "clerk", "manager"])
+    var mine = open_mine(client, if rng.below(2) == 0 { :flow } else { :stock })
+    entries_in_ten = 1 + rng.below(7)
+    for _ in 0..60 {
+      if rng.below(10) < entries_in_ten {
+        mine.enter(client, edit rng)
+        continue
+      }
+
+      var next = copy mine
+      name = if rng.below(3) == 0 { none } else { some(pick(edit rng, measure_names)) }
+      status = if name is some(it) {
+        next.change_measure(client, edit rng, it)
+      } else {
+        next.change_site(client, edit rng)
+      }
+
+      if name is some(it) and next.measures.has(it) and not next.is_sound(it) {
+        expect status == 400
+      } else if mine.may_become(next) {
+        expect status == 204
+        mine = next
+        mine.check_values_count(client)
+      } else {
+        expect status == 409
+      }
+    }
+
+    kill()
+    start([])
+    mine.check_values_count(client)
+  })
+}
