@@ -4,6 +4,8 @@
 - **Does "by pit and plant" mean one place or a pair?** Here each value belongs to one site, which is a pit or a plant. Ore from one pit to one plant needs a measure of its own.
 - **Is a grade entered, or worked out?** Either. A `ratio` is worked out from two entered measures, and a `weighted` ratio is entered and weighed by another measure. Both combine as total copper over total dry weight.
 - **What should a total show when a shift is missing?** Here it has no `value`. What the other shifts come to is sent apart, as `partial`.
+- **Does adding a shift to a past day hide a stock's reading?** Here it's allowed, since the roster was wrong. The reading stays on its sheet, but it's no longer the closing one, so the stock is missing until the new shift is read.
+- **What's a stock's level if it's first collected in a shutdown?** Here it's missing, and the report names the last shift worked. A clerk can only enter that once an engineer has moved the collection's `from` back to its day.
 - **Who may see what?** The spec names three jobs and no secrets, so everyone who is signed in reads everything. Nobody signs up: an admin adds people.
 
 ## Rules that must always hold
@@ -28,6 +30,7 @@
 - A ratio is rounded once, with halves away from zero. A value with more places than its measure is refused, and never rounded.
 - Once a measure has values, only its `collected` and `max` may change, and it can't be removed. A new `max` only applies to new entries.
 - A roster or a collection can't drop a shift that has values, until a clerk takes them back.
+- A site's `kind` is only a label, and may change at any time.
 - Every table covers every site, and a group with no sites has no row.
 - A report's first and last periods are cut to its dates, and an inner calendar's periods are cut where an outer one's end.
 - A repeating calendar's periods are named by their first day. Months that start on a day that a month lacks start on its last day.

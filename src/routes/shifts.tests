@@ -157,3 +157,19 @@ test "a value and a roster change that drops its shift are never both accepted" 
     expect statuses == [204, 409] or statuses == [404, 204]
   })
 }
+
+test "a value and a change to its measure's collection that drops it are never both accepted" {
+  with_server(() => {
+    office = open_mine()
+    later = quantity("stock", 0, `{"north":{"from":"2027-01-02"}}`)
+    statuses = simulate(only: [], () => tasks.map_index(2, i => {
+      if i == 0 {
+        office.clerk.patch(first_shift, `{"values":{"pile":5}}`).status()
+      } else {
+        office.engineer.put("/measures/pile", later).status()
+      }
+    }))
+
+    expect statuses == [204, 409] or statuses == [400, 204]
+  })
+}

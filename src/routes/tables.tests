@@ -146,6 +146,40 @@ test "in a shutdown nothing flows, and the stock stays where the last shift left
   })
 }
 
+test "a shift that's added after a stock's reading makes it missing, and the reading is kept" {
+  with_server(() => {
+    office = worked_two_days()
+    scenes.define(
+      office.engineer,
+      "/sites/south",
+      `{"kind":"pit","roster":[{"from":"2027-01-01","shifts":2}]}`,
+    )
+    expect cells(office.manager.get(two_days), 3, "pile")
+      == ["incomplete", "incomplete", "incomplete"]
+    expect office.clerk.get("/sites/south/shifts/2027-01-02/1").text_at("values.pile.value") == "8"
+  })
+}
+
+test "a stock that's first collected in a shutdown is missing until its last shift is collected too" {
+  with_server(() => {
+    office = mine_with_table()
+    roster = `[{"from":"2026-12-01","shifts":1},{"from":"2026-12-24","shifts":0}]`
+    scenes.define(office.engineer, "/sites/south", `{"kind":"pit","roster":` + "{roster}\}")
+    expect cells(office.manager.get(two_days), 3, "pile")
+      == ["incomplete", "incomplete", "incomplete"]
+    refused = office.clerk.patch("/sites/south/shifts/2026-12-23/1", `{"values":{"pile":7}}`)
+    expect refused.text_at("error") == "not_due"
+
+    scenes.define(
+      office.engineer,
+      "/measures/pile",
+      scenes.quantity("stock", 0, `{"south":{"from":"2026-12-23"}}`),
+    )
+    record(office, "south", "2026-12-23/1", `{"pile":7}`)
+    expect cells(office.manager.get(two_days), 3, "pile") == ["7", "7", "7"]
+  })
+}
+
 test "a report needs a table and a span of days that isn't too long" {
   with_server(() => {
     manager = mine_with_table().manager
