@@ -151,9 +151,6 @@ pub fn columns(span: Span, calendars: [Calendar], periods: [Text?] = []) -> List
       // allow(deep-input): it goes one deeper for each of a Layout's few levels.
       inner = columns(period.span, calendars[1..], periods + [period.name])
       prove days_at(inner, periods.size) == []
-      prove every depth: Int {
-        days_at(found + inner, depth) == days_at(found, depth) + days_at(inner, depth)
-      }
 
       found.append(inner)
     }

@@ -107,13 +107,6 @@ proof fn row_adds_up(
     added_is_possible(sites, site => site_sums(state, formula, site, period))
   }
 
-  prove report.row_sum(name, row, depth)
-    == grid.columns.sum(column => if column.periods.size == depth {
-      amount_in(state, formula, sites, column.span)
-    } else {
-      0
-    })
-
   sites_add_up_over_time(grid.columns, state, formula, sites, span, depth)
 }
 
@@ -156,14 +149,6 @@ proof fn site_names_are_distinct(state: State) {
   claim every site: Text {
     site_names(state).count_of(site) == if state.sites.row(site) is none { 0 } else { 1 }
   }
-
-  names = site_names(state)
-  prove every site: Text { names.has(site) == (state.sites.row(site) is not none) }
-  prove every j in 0..names.size {
-    every i in 0..j { names[i] != names[j] }
-  }
-
-  prove every site: Text { names.count_of(site) <= 1 }
 }
 
 // A stock's cell adds up one reading for each site: the one at the period's closing shift.
