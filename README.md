@@ -91,18 +91,34 @@ The report's own `missing` names those shifts. It stops at 10,000, and then `mor
 
 ## What's proved, and what's tested
 
-Proved, for every input, of the functions that do the arithmetic:
-- A combined grade is total copper over total dry weight, to within half of its last decimal place. Before that one rounding, it lies between the grades of its parts, if each has one.
-- A site's stock for a period is its level on the last day. A day's closing shift is the last one that the roster has by then.
-- Flows are added exactly, and however sites are grouped or days are cut into periods, the parts add up to the whole.
-- A missing shift adds nothing to a sum or to its weight, and a cell that counts one has no value.
+Proved of every report that's made, from the stored rows to the text in its cells:
+- Each cell has the status, counts and number that the tables above give for its row's sites and its column's days.
+- A combined grade is total copper over total dry weight, rounded once, with a half going away from zero. Before that rounding, it lies between the grades of its parts, if each has one.
+- A stock, or a ratio of stocks, takes just one shift from each site: the last that its roster has by the period's end.
+- A flow's cell counts every value that's stored for its sites and days, once. At any depth of rows and of columns, the cells add up to the same total, whatever the table. An incomplete cell counts for its `partial`.
+- A shift that's due and wasn't entered adds nothing to a sum or to its weight, and no cell that needs it has a value.
+- A row has just the sites that belong under its heading. Each depth of rows has every site once, and each depth of columns has every day once.
+
+Proved of every route, including any that's added later:
+- Only an engineer changes sites and measures, only a clerk values, only a manager groupings, calendars and tables, and only an admin duties.
+- A value that's saved fits its measure, on a rostered shift where that measure is due.
+- A change to a site or a measure edits no value, and leaves each on a rostered shift where its measure is due. A measure that has values keeps its kind, unit, places and weight, and that weight stays a flow or a stock, whichever it was.
+
+Proved of the function that saves a sheet, once the route has accepted its clerk and shift:
+- It saves each value as it was sent and touches no other. It accepts any sheet whose values are due and fit their measures.
+
+Where the proofs stop:
+- They take the word of Stet's libraries for the store, for big numbers and for who is signed in, and they don't cover a request that panics.
+- That values stay where reports look is proved of a new server and of each change to it. Nothing checks that of data that was saved some other way. The proofs that a flow or a grade counts every stored value rest on it.
+- They end at the report as a value. Choosing its table and dates from the request, and writing it as JSON, are only tested.
 
 Only tested:
-- Finding the shifts that are due and their values, nesting rows and columns, and putting the proved steps together into a report. Reports on generated mines are compared with a separate, plain model.
-- Which group a site falls in, where a calendar's periods begin, and writing numbers as text.
+- Where a calendar's periods begin and what they're called, the order of rows, a report's `units`, and putting together its `missing` list. Reports on generated mines are compared with a separate, plain model, which lays out its own rows and columns.
+- That a fair change to a site or a measure is accepted, and that `min` can't change once there are values. Generated runs of entries and changes are compared with a plain model, which also checks that the values count as they did after each change and after a crash.
+- What a shift's sheet shows, the limits on a report's size, and that a day has begun before it gets values.
 - That an accepted value outlasts a crash, a power cut or a full disk.
 
-Checked on every change as the service runs, and tested:
-- Only someone with the right duty makes it.
-- A value fits its measure and a rostered shift.
-- No change to a site or a measure hides a value or changes its meaning, and nothing that's in use is removed.
+Checked on every change as the service runs, and tested, but not proved:
+- Nothing that's in use is removed, a ratio's parts still fit together, and there are at most 1,000 definitions of each kind.
+
+The rules about routes are checked as the service runs too.
