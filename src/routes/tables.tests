@@ -180,6 +180,27 @@ test "a stock that's first collected in a shutdown is missing until its last shi
   })
 }
 
+test "in a shutdown, a grade doesn't go on using a stock whose collection has ended" {
+  with_server(() => {
+    office = open_mine()
+    roster = `[{"from":"2027-01-01","shifts":1},{"from":"2027-01-02","shifts":0}]`
+    scenes.define(office.engineer, "/sites/south", `{"kind":"pit","roster":` + "{roster}\}")
+    days = `{"north":{"from":"2027-01-01"},"south":{"from":"2027-01-01","through":"2027-01-01"}}`
+    scenes.define(office.engineer, "/measures/held", scenes.quantity("stock", 0, days))
+    grade = `{"kind":"ratio","unit":"%","places":2,"numerator":"held","weight":"pile","scale":100}`
+    scenes.define(office.engineer, "/measures/grade", grade)
+    scenes.define(office.manager, "/tables/daily", `{"measures":["held","pile","grade"]}`)
+    record(office, "south", "2027-01-01/1", `{"held":5,"pile":100}`)
+    record(office, "north", "2027-01-02/2", `{"held":1,"pile":100}`)
+
+    reply = office.manager.get(two_days)
+    expect cells(reply, 0, "held") == ["1"] and cells(reply, 0, "pile") == ["200"]
+    expect cells(reply, 0, "grade") == ["incomplete"]
+    expect reply.json_at("missing")
+      == `[{"measure":"grade","site":"south","day":"2027-01-01","shift":1}]`
+  })
+}
+
 test "a report needs a table and a span of days that isn't too long" {
   with_server(() => {
     manager = mine_with_table().manager
