@@ -248,6 +248,22 @@ fn so_far(cell: Cell) -> Integer {
   Integer.parse_decimal(text.replace(".", "")) else panic("that's a number")
 }
 
+// What a reader with a calculator would check, from the cells beside each grade.
+fn Mine.check_grades_match_parts(self, row: Row) {
+  for name, scale in @scale {
+    kind = Kind.from_name(name) else panic("it's a ratio's name")
+    weight = kind.weight else panic("a ratio has a weight")
+    for at, grade in row.cells[name] {
+      if grade.value is none { continue }
+      copper = so_far(row.cells[kind.top][at]).mul_int(ten_to(6 - @places[kind.top]))
+      rock = so_far(row.cells[weight][at]).mul_int(ten_to(6 - @places[weight]))
+      expect not rock.is_zero()
+      expect grade.value
+        == quotient_text(copper.mul_int(scale), rock.mul_int(1_000_000), @places[name])
+    }
+  }
+}
+
 test "a report agrees with the model, and its flows add up at every level" (seed: u64) {
   var mine = Mine {}, state = State {}, rng = random.new(seed)
   add_sites(edit mine, edit state, edit rng)
@@ -291,6 +307,8 @@ test "a report agrees with the model, and its flows add up at every level" (seed
 
   expect Set.of(report.missing.map(it => (it.measure, it.site, it.day, it.shift))) == missing
   expect report.missing.size == missing.size
+
+  for row in report.rows { mine.check_grades_match_parts(row) }
 
   total = so_far(report.rows[0].cells["rock"][0])
   for depth in 0..=table.groupings.size + 1 {

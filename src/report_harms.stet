@@ -188,6 +188,80 @@ spec fn closing_level(state: State, name: Text, site: Text, day: Day) -> Int {
   state.value_of(name, site, shift)?.units else 0
 }
 
+// A stockpile's grade is the copper over the rock that those stocks' own cells show, rounded once.
+pub proof fn stock_grade_is_copper_over_rock(
+  state: State,
+  table: Layout,
+  span: Span,
+  name: Name,
+  grade: Ratio,
+  row: Int,
+  column: Int,
+) {
+  require table.measures.has(name), state.measures.row(name) == :ratio(grade)
+  require state.measures.row(grade.weight) is some(:stock(_))
+  claim if build(state, table, span) returns report {
+    grid = grid_for(state, table, span)
+    if grid.rows.get(row)?.sites is some(sites)
+        and grid.columns.get(column)?.span is some(period)
+        and report.cell_at(name, row, column)?.value is some(text) {
+      copper = sites.sum(site => closing_level(state, grade.numerator, site, period.through))
+      rock = sites.sum(site => closing_level(state, grade.weight, site, period.through))
+      is_shown_as(
+        millionths_in(text),
+        Sums { amount: grade.scale.units * copper, weight: rock },
+        :ratio(grade.places),
+      )
+    }
+  }
+
+  if build(state, table, span) returns report and state.formula(name) is some(formula) {
+    grid = grid_for(state, table, span)
+    if grid.rows.get(row)?.sites is some(sites)
+        and grid.columns.get(column)?.span is some(period)
+        and report.cell_at(name, row, column)?.value is not none {
+      added_is_possible(sites, site => site_sums(state, formula, site, period))
+      prove every site in sites {
+        site_sums(state, formula, site, period).amount
+            == grade.scale.units * closing_level(state, grade.numerator, site, period.through)
+          and site_sums(state, formula, site, period).weight
+            == closing_level(state, grade.weight, site, period.through)
+      } by {
+        stock_grade_at_site(state, name, grade, formula, site, period)
+      }
+
+      scaled_sum(
+        sites,
+        site => site_sums(state, formula, site, period).amount,
+        site => closing_level(state, grade.numerator, site, period.through),
+        grade.scale.units,
+      )
+      prove added(sites, site => site_sums(state, formula, site, period)).weight
+        == sites.sum(site => closing_level(state, grade.weight, site, period.through))
+    }
+  }
+}
+
+proof fn stock_grade_at_site(
+  state: State,
+  name: Text,
+  grade: Ratio,
+  formula: Formula,
+  site: Text,
+  period: Span,
+) {
+  require state.measures.row(name) == :ratio(grade)
+  require state.measures.row(grade.weight) is some(:stock(_))
+  require state.formula(name) is some(found) and identical(found, formula)
+  require site_sums(state, formula, site, period).missing == 0
+  claim site_sums(state, formula, site, period).amount
+    == grade.scale.units * closing_level(state, grade.numerator, site, period.through)
+  claim site_sums(state, formula, site, period).weight
+    == closing_level(state, grade.weight, site, period.through)
+
+  prove formula.timing is :period_end and state.measures.row(grade.numerator) is some(:stock(_))
+}
+
 // If a flow wasn't entered for a shift, then no cell that covers the shift has a value, either for
 // that flow or for a ratio that's made from it.
 pub proof fn gap_leaves_no_value(
