@@ -23,7 +23,7 @@
 - A correction replaces the value, and the last one wins. Only its clerk and time are kept, and no history.
 - Any clerk may enter values for any site, and any manager may change any table.
 - A stock that wasn't read at the closing shift is missing, and an earlier reading never stands in. Readings at other shifts are kept, but no report needs them.
-- In a shutdown, a stock stays at the level of the last shift worked, until its collection ends.
+- In a shutdown, a stock stays at the level of the last shift worked, until its collection ends. A `ratio` of stocks is missing while just one of its parts is collected.
 - A `ratio` is due wherever either of its parts is, and a `weighted` ratio wherever its weight is. So one that's defined late shows its earlier shifts as missing.
 - A shift counts toward a ratio only if it has both parts. But one whose weight was entered as 0 needs no `weighted` value.
 - A weight can't have a `min` below 0.

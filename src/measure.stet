@@ -148,13 +148,25 @@ pub spec fn Formula.follows(self, name: Str, measure: Measure) -> Bool {
 pub fn Formula.is_due(self, site: Str, day: Day) -> Bool {
   claim result == @covers(site, day)
 
-  @collections.any(collected => {
-    collected.get(site) is some(days) and days.from <= day and day <= (days.through else day)
-  })
+  @collections.any(collected => is_collecting(collected, site, day))
+}
+
+pub fn Formula.has_every_part(self, site: Str, day: Day) -> Bool {
+  claim result == @covers_fully(site, day)
+
+  @collections.all(collected => is_collecting(collected, site, day))
+}
+
+fn is_collecting(collected: Map<Name, Collection>, site: Str, day: Day) -> Bool {
+  collected.get(site) is some(days) and days.from <= day and day <= (days.through else day)
 }
 
 pub spec fn Formula.covers(self, site: Str, day: Day) -> Bool {
   any collected in @collections { has_day(collected, site, day) }
+}
+
+pub spec fn Formula.covers_fully(self, site: Str, day: Day) -> Bool {
+  every collected in @collections { has_day(collected, site, day) }
 }
 
 spec fn has_day(collected: Map<Name, Collection>, site: Str, day: Day) -> Bool {

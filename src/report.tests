@@ -65,11 +65,18 @@ fn Mine.needed(self, kind: Kind, sites: [Int], first: Int, last: Int) -> List<(I
 fn exact(n: Int) -> Integer { Integer.from_int(n) }
 fn ten_to(power: Int) -> Int { Int(10).pow(power) }
 
+// What was entered for a shift, unless it's a stock that's no longer collected on the `last` day.
+fn Mine.value(self, name: Str, shift: (Int, Int, Int), last: Int) -> Int? {
+  kind = Kind.from_name(name) else panic("it's a measure's name")
+  if kind.is_stock and not @is_due(kind, shift.0, last) { return none }
+  @values.get((name, shift.0, shift.1, shift.2))
+}
+
 // A shift's quantity, or for a ratio its scaled copper and its rock. None if it's missing.
-fn Mine.entry(self, kind: Kind, shift: (Int, Int, Int)) -> (Integer, Int)? {
-  top = @values.get((kind.top, shift.0, shift.1, shift.2))
+fn Mine.entry(self, kind: Kind, shift: (Int, Int, Int), last: Int) -> (Integer, Int)? {
+  top = @value(kind.top, shift, last)
   weight_name = kind.weight else return (exact(try top), 0)
-  rock = try @values.get((weight_name, shift.0, shift.1, shift.2))
+  rock = try @value(weight_name, shift, last)
   if kind.top != kind.name { return (exact(try top).mul_int(@scale[kind.name]), rock) }
   if rock == 0 { (exact(0), 0) } else { (exact(try top).mul_int(rock), rock) }
 }
@@ -84,8 +91,8 @@ fn quotient_text(top: Integer, bottom: Integer, places: Int) -> Text {
   "{sign}{parts.quotient}{fraction}"
 }
 
-fn Mine.expected(self, kind: Kind, needed: [(Int, Int, Int)]) -> Cell {
-  entries = needed.filter_map(shift => @entry(kind, shift))
+fn Mine.expected(self, kind: Kind, needed: [(Int, Int, Int)], last: Int) -> Cell {
+  entries = needed.filter_map(shift => @entry(kind, shift, last))
   var top = exact(0), rock = exact(0)
   for (amount, weight) in entries { (top, rock) = (top.add(amount), rock.add_int(weight)) }
 
@@ -295,10 +302,10 @@ test "a report agrees with the model, and its flows add up at every level" (seed
     expect report.units[kind.name] == "unit of {kind}"
     for row_at, row in rows {
       for at, column in columns {
-        needed =
-          mine.needed(kind, row.sites, number_of(column.span.from), number_of(column.span.through))
-        expect report.rows[row_at].cells[kind.name][at] == mine.expected(kind, needed)
-        for (site, on, number) in needed.filter(shift => mine.entry(kind, shift) is none) {
+        last = number_of(column.span.through)
+        needed = mine.needed(kind, row.sites, number_of(column.span.from), last)
+        expect report.rows[row_at].cells[kind.name][at] == mine.expected(kind, needed, last)
+        for (site, on, number) in needed.filter(shift => mine.entry(kind, shift, last) is none) {
           missing.add((kind.name, "{site}", day(on), number))
         }
       }

@@ -238,6 +238,12 @@ pub proof fn stock_grade_is_copper_over_rock(
       )
       prove added(sites, site => site_sums(state, formula, site, period)).weight
         == sites.sum(site => closing_level(state, grade.weight, site, period.through))
+      sums = added(sites, site => site_sums(state, formula, site, period))
+      prove sums.amount
+        == grade.scale.units
+          * sites.sum(site => closing_level(state, grade.numerator, site, period.through))
+      prove report.cell_at(name, row, column)?.value is some(text)
+        and is_shown_as(millionths_in(text), sums, :ratio(grade.places))
     }
   }
 }

@@ -25,6 +25,7 @@ pub spec fn Series.day_sums(self, day: Day) -> Sums {
 
   proof added_is_possible(@due_shifts(day), shift => @sample(shift).sums())
 
+  if @lacks_a_part(day) { return Sums { missing: @due_shifts(day).size } }
   added(@due_shifts(day), shift => @sample(shift).sums())
 }
 
@@ -60,6 +61,12 @@ fn Series.shifts_for(self, day: Day) -> List<Shift> {
   }
 }
 
+// In a shutdown, a stock's closing shift is on an earlier day. Its reading only stands while the
+// stock is collected, so a ratio can't go on using it after that.
+fn Series.lacks_a_part(self, day: Day) -> Bool {
+  @formula.timing is :period_end and not @formula.has_every_part(@site_name, day)
+}
+
 fn Series.entered(self, measure: Str, shift: Shift) -> Amount? {
   @state.readings.read(reading_key(measure, @site_name, shift), reading => reading.value)
 }
@@ -81,6 +88,7 @@ fn Series.day_tally(self, day: Day) -> Tally {
   claim result.sums() == @day_sums(day)
 
   shifts = @shifts_for(day)
+  if @lacks_a_part(day) { return tally.of_missing(shifts.size) }
   parts = shifts.map(shift => @shift_tally(shift))
   proof added_alike(parts, part => part.sums(), shifts, shift => @sample(shift).sums())
   tally.sum(parts)
@@ -117,17 +125,25 @@ pub spec fn Series.needs(self, whole: Span, periods: [Span], day: Day) -> Bool {
   }
 }
 
+// Whether the day's figure needs this shift, and has nothing from it.
+pub spec fn Series.misses(self, day: Day, shift: Shift) -> Bool {
+  @due_shifts(day).has(shift) and (@lacks_a_part(day) or @sample(shift).sums().missing > 0)
+}
+
+fn Series.missing_on(self, day: Day) -> List<Shift> {
+  claim every shift: Shift { result.has(shift) == @misses(day, shift) }
+
+  @shifts_for(day).filter(shift => @lacks_a_part(day) or @shift_tally(shift).missing > 0)
+}
+
 // The missing shifts that those tallies need, in order. A stock only needs each period's last.
 pub fn Series.missing_shifts(self, whole: Span, periods: [Span]) -> List<Shift> {
   claim every shift in result {
-    @sample(shift).sums().missing > 0
-      and any day: Day { @needs(whole, periods, day) and @due_shifts(day).has(shift) }
+    any day: Day { @needs(whole, periods, day) and @misses(day, shift) }
   }
 
-  claim every day: Day {
-    every shift in @due_shifts(day) {
-      if @needs(whole, periods, day) and @sample(shift).sums().missing > 0 { result.has(shift) }
-    }
+  claim every day: Day, shift: Shift {
+    if @needs(whole, periods, day) and @misses(day, shift) { result.has(shift) }
   }
 
   days = match @formula.timing {
@@ -146,35 +162,22 @@ pub fn Series.missing_shifts(self, whole: Span, periods: [Span]) -> List<Shift> 
     if @needs(whole, periods, day) { days.has(day) }
   }
 
-  var shifts = days.flat_map(day => @shifts_for(day))
+  var shifts = days.flat_map(day => @missing_on(day))
   prove every shift in shifts {
-    any day in days { @due_shifts(day).has(shift) }
+    any day in days { @misses(day, shift) }
   }
 
   prove every day in days {
-    every shift in @due_shifts(day) { shifts.has(shift) }
+    every shift: Shift {
+      if @misses(day, shift) { shifts.has(shift) }
+    }
   }
 
   spec repeated = shifts
   shifts.dedup()
   prove every shift in shifts { repeated.has(shift) }
   prove every shift in repeated { shifts.has(shift) }
-  missing = shifts.filter(shift => @shift_tally(shift).missing > 0)
-  prove every shift in shifts {
-    if @sample(shift).sums().missing > 0 { missing.has(shift) }
-  }
-
-  prove every day in days {
-    every shift in @due_shifts(day) { shifts.has(shift) }
-  }
-
-  prove every day in days {
-    every shift in @due_shifts(day) {
-      if @sample(shift).sums().missing > 0 { missing.has(shift) }
-    }
-  }
-
-  missing
+  shifts
 }
 
 pub proof fn Series.gap_is_counted(self, period: Span, shift: Shift) {

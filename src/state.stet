@@ -92,6 +92,13 @@ pub fn State.formula(self, name: Str) -> Formula? {
     }
   }
 
+  claim every site: Text, day: Day {
+    if result is some(found) {
+      found.covers_fully(site, day)
+        == every part in @parts_of(name) { is_collected(@measures.row(part), site, day) }
+    }
+  }
+
   formula(name, try @measures.get(name), part => @measures.get(part)) catch _ { none }
 }
 

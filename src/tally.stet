@@ -92,6 +92,12 @@ pub fn of_shift(sample: Sample) -> Tally {
   }
 }
 
+pub fn of_missing(shifts: Size) -> Tally {
+  claim result.sums() == Sums { missing: shifts }
+
+  Tally { missing: shifts }
+}
+
 fn exact(amount: Amount) -> Integer { Integer.from_int(amount.units) }
 
 pub spec fn is_sum(total: Tally, parts: [Tally]) -> Bool {
