@@ -48,3 +48,14 @@ test "people change their own password, and an admin replaces a forgotten one" {
     expect try_login("ann", "ann password").status() == 200
   })
 }
+
+test "a new admin can shut out the first one" {
+  with_server(() => {
+    first = admin()
+    id = first.get("/people").text_at("people.0.id")
+    start(["ADMIN_NAME=ida", "ADMIN_PASSWORD=ida password"])
+    expect log_in("ida").put("/people/{id}", `{"duties":[],"disabled":true}`).status() == 204
+    expect first.get("/people").status() == 401
+    expect try_login("root", "root password").status() == 403
+  })
+}
