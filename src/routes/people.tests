@@ -59,3 +59,30 @@ test "a new admin can shut out the first one" {
     expect try_login("root", "root password").status() == 403
   })
 }
+
+test "an admin can shut out anyone but themselves and later admins" {
+  by_rank: List<Text> = ["ann", "root", "jo", "ida"]
+  (own_rank, other_rank, disables) = (each(1..4), each(0..4), each(true, false))
+  with_server(() => {
+    _ = add_person("ann", ["engineer", "clerk", "manager"])
+
+    // Starting with a name that has been used changes nothing.
+    for name in ["jo", "ida", "root"] {
+      start(["ADMIN_NAME={name}", "ADMIN_PASSWORD={name} password"])
+    }
+
+    (caller, other_name) = (log_in(by_rank[own_rank]), by_rank[other_rank])
+    login = try_login(other_name, "{other_name} password")
+    (other, id) = (as_user(other_name).with_login(login), login.text_at("id"))
+    reply = if disables {
+      caller.put("/people/{id}", `{"duties":[],"disabled":true}`)
+    } else {
+      caller.put("/people/{id}/password", `{"password":"one they don't know"}`)
+    }
+
+    may = own_rank > other_rank
+    expect (reply.status(), other.get("/sites").status())
+      == if may { (204, 401) } else { (403, 200) }
+    expect (try_login(other_name, "{other_name} password").status() == 200) == not may
+  })
+}
