@@ -7,7 +7,7 @@ An HTTP service where a copper mine defines its own shift figures and how each c
     stet build
     ADMIN_NAME=root ADMIN_PASSWORD='a long password' tmp/main
 
-It listens on `HOST` and `PORT` (127.0.0.1:8080), and keeps its data in the folder `DATA` (data/). The two `ADMIN_` settings add the first admin.
+It listens on `HOST` and `PORT` (127.0.0.1:8080), and keeps its data in the folder `DATA` (data/). The two `ADMIN_` settings add the first admin. To replace one, restart with a new name and password. An admin can disable earlier admins or replace their passwords, but can't do either to themselves or a later one.
 
 ## An example
 

@@ -39,6 +39,12 @@ fn sign_in(request: http.SignInRequest) -> auth.SignIn<Text> {
   members.identify_caller(request, database.members())
 }
 
+// An admin can only shut out people with a lower role, so each new one outranks all the others.
+fn next_admin_role() -> Int {
+  highest = database.members().list().items.map(member => member.role).max() else return admin_role
+  highest + 1
+}
+
 pub fn main() {
   system.private_file_modes()  // so that this machine's other users can't read what it saves
   host = settings.host("HOST") else "127.0.0.1"
@@ -53,7 +59,7 @@ pub fn main() {
   // Check the settings first, since opening the data may upgrade it, and that can't be undone.
   http_config.validate(host)
   with saved_state.Store = database.open() {
-    members.add_admin_from_env("ADMIN_NAME", "ADMIN_PASSWORD", database, admin_role)
+    members.add_admin_from_env("ADMIN_NAME", "ADMIN_PASSWORD", database, next_admin_role())
     cores.each(config.core_count(port), _ => {
       http.serve(
         host,

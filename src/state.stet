@@ -16,7 +16,7 @@ import ./site { Shift, Site }
 pub type Duty = engineer | clerk | manager
 pub Duty is Json
 
-// The member library's role for those who manage people. Everyone else has role 0.
+// The member library's lowest role for those who manage people. Everyone else has role 0.
 pub const admin_role = 1
 
 // How many definitions of each kind there may be.
