@@ -211,3 +211,18 @@ test "a report needs a table and a span of days that isn't too long" {
       == "too_many_days"
   })
 }
+
+test "shifts outside a report's days don't count toward its limit" {
+  with_server(() => {
+    office = open_mine()
+    scenes.define(office.manager, "/tables/plain", `{"measures":["rock","grade","assay","pile"]}`)
+    roster = `[{"from":"2020-01-01","shifts":24},{"from":"2020-01-02","shifts":0}]`
+    for n in 0..6 {
+      scenes.define(office.engineer, "/sites/trial{n}", `{"kind":"plant","roster":` + "{roster}\}")
+    }
+
+    reply = office.manager.get("/tables/plain/report?from=2027-01-01&through=2036-12-31")
+    expect reply.status() == 200
+    expect reply.int_at("rows.0.cells.rock.0.missing") == 3 * 3_653
+  })
+}
