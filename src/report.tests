@@ -355,3 +355,33 @@ test "a report is made at each of its limits, and refused just past it" {
   expect build_sized(0, 100, 1_999, ["daily"]) succeeds
   expect build_sized(0, 100, 2_000, ["daily"]) fails :too_many_cells
 }
+
+test "a report is refused for its shifts just when too many are due in it" (seed: u64) {
+  set_time_limit(120s)
+  var rng = random.new(seed), state = State {}, collected = Map<Name, Collection>()
+  (is_stock, first, last) = (rng.below(4) == 0, rng.below(500), 3_000 + rng.below(500))
+  var shifts_a_measure = 0
+  for site in 0..site_count {
+    roster = List.filled_by(8, at => Stretch { from: day(500 * at), shifts: rng.below(25) })
+    state.sites.put("{site}", Site { kind: :pit, roster })
+    (from, through, is_listed) = (rng.below(1_000), 2_000 + rng.below(2_000), rng.below(4) > 0)
+    if is_listed {
+      collected["{site}"] = Collection { from: day(from), through: day(through) }
+    }
+
+    for on in first..=last {
+      is_flowing = is_listed and not is_stock and from <= on <= through
+      shifts_a_measure += if is_flowing { max(Int(roster[on / 500].shifts), 1) } else { 1 }
+    }
+  }
+
+  names = List.filled_by(2_000_000 / shifts_a_measure + 1, n => Name("m{n}"))
+  quantity = Quantity { unit: "t", places: 0, collected }
+  for name in names {
+    state.measures.put(name, if is_stock { :stock(quantity) } else { :flow(quantity) })
+  }
+
+  span = Span { from: day(first), through: day(last) }
+  expect build(state, Layout { measures: names[1..] }, span) succeeds
+  expect build(state, Layout { measures: names }, span) fails :too_many_shifts
+}
