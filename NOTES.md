@@ -36,4 +36,4 @@
 - A repeating calendar's periods are named by their first day. Months that start on a day that a month lacks start on its last day.
 - Reports use today's definitions and values, so an old one changes after a correction.
 - An admin sets a person's first password and can replace it, so an admin could act as anyone. People are disabled, and never removed.
-- Sizes: values up to 10^12 either side of zero, 24 shifts a day, 2,000 stretches in a roster, 256 KiB in a definition, and 1,000 definitions of each kind. A report may have 3,660 days, 200,000 cells and 2,000,000 shifts over all of its measures.
+- Sizes: values up to 10^12 either side of zero, 24 shifts a day, 2,000 stretches in a roster, 256 KiB in a definition, and 1,000 definitions of each kind. A report may have 3,660 days, 200,000 cells and 2,000,000 shifts over all of its sites and measures. That counts the shifts that are due on its days, and one for each day of a stock or with none due.

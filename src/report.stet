@@ -9,7 +9,7 @@ import ./layout { Layout, days_at, times_counted }
 import ./measure { Formula, Ratio, is_collected }
 import ./names { Name }
 import ./series { Series }
-import ./site { Shift, max_shifts_a_day, shift_at }
+import ./site { Shift, Site, max_shifts_a_day, shift_at }
 import ./state { State }
 import ./tally { Display, Sums, Tally, added, added_alike, added_is_possible, is_shown_as }
 
@@ -47,7 +47,7 @@ pub Report is Json
 pub table TooLarge | message: Literal {
   too_many_days    | "a report can cover at most 3,660 days"
   too_many_cells   | "a report can have at most 200,000 cells"
-  too_many_shifts  | "a report can read at most 2,000,000 shifts, counting each measure's apart"
+  too_many_shifts  | "a report can read at most 2,000,000 shifts and idle days, over all its sites and measures"
 }
 
 const max_days = 3_660
@@ -86,10 +86,7 @@ pub fn build(state: State, table: Layout, span: Span) -> Report {
   }
 
   sites = state.sites.all().to_map()
-  shifts_a_day = sites.values().sum(site => max(site.most_shifts(), 1))
-  if shifts_a_day * span.day_count() * table.measures.size > max_shifts {
-    fail TooLarge.too_many_shifts
-  }
+  if reads_too_much(state, sites, table.measures, span) { fail TooLarge.too_many_shifts }
 
   var report = Report {
     columns: grid.columns.map(it => Column {
@@ -129,6 +126,18 @@ pub fn build(state: State, table: Layout, span: Span) -> Report {
   }
 
   report
+}
+
+fn reads_too_much(state: State, sites: Map<Text, Site>, measures: [Name], span: Span) -> Bool {
+  // Every day counts for one or more, so this keeps the counting itself short.
+  if measures.size * sites.size * span.day_count() > max_shifts { return true }
+
+  count = measures.sum(name => {
+    formula = state.formula(name) else panic("a table's parts exist")
+    sites.map((site_name, site) => Series { state, formula, site_name, site }.cost(span)).sum()
+  })
+
+  count > max_shifts
 }
 
 // `_state` is only for the claims.

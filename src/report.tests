@@ -333,14 +333,15 @@ test "a report agrees with the model, and its flows add up at every level" (seed
   }
 }
 
-// Sites that work 24 shifts a day, and flows that aren't collected at any of them.
+// Sites that work 24 shifts a day, and flows that are collected at all of them.
 fn build_sized(sites: Int, measures: Int, days: Int, calendars: List<Name>) -> Report {
   var state = State {}
   names = List.filled_by(measures, n => Name("m{n}"))
   roster: List<Stretch> = [Stretch { from: day(0), shifts: 24 }]
   for site in 0..sites { state.sites.put("{site}", Site { kind: :pit, roster }) }
+  collected = Map.of(state.sites.all().keys(), site => (Name(site), Collection { from: day(0) }))
   for name in names {
-    state.measures.put(name, :flow(Quantity { unit: "t", places: 0, collected: Map() }))
+    state.measures.put(name, :flow(Quantity { unit: "t", places: 0, collected }))
   }
 
   state.calendars.put("daily", :days(Cycle { start: day(0), length: 1 }))

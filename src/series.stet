@@ -94,6 +94,14 @@ fn Series.day_tally(self, day: Day) -> Tally {
   tally.sum(parts)
 }
 
+// How many shifts `tallies` reads for this span. A day with none is work too, and counts as one.
+pub fn Series.cost(self, whole: Span) -> Int {
+  if @formula.timing is :period_end { return whole.day_count() }
+  whole.days().sum(day => {
+    if @formula.is_due(@site_name, day) { max(Int(@site.shifts_on(day)), 1) } else { 1 }
+  })
+}
+
 // A tally for each period, all of which are within `whole`.
 pub fn Series.tallies(self, whole: Span, periods: [Span]) -> List<Tally> {
   claim result.size == periods.size

@@ -50,8 +50,6 @@ pub fn Site.shifts_on(self, day: Day) -> ShiftCount {
   if begun == 0 { 0 } else { @roster[begun - 1].shifts }
 }
 
-pub fn Site.most_shifts(self) -> Int { @roster.map(stretch => Int(stretch.shifts)).max() else 0 }
-
 pub fn Site.works(self, shift: Shift) -> Bool { 1 <= shift.number <= @shifts_on(shift.day) }
 
 // The last shift that's worked by the end of this day, which in a shutdown is on an earlier one.
