@@ -107,6 +107,9 @@ Proved of every route, including any that's added later:
 Proved of the function that saves a sheet, once the route has accepted its clerk and shift:
 - It saves each value as it was sent and touches no other. It accepts any sheet whose values are due and fit their measures.
 
+Proved of the functions that save a site or a measure:
+- A change that they accept is made as it was sent, under that name alone.
+
 Where the proofs stop:
 - They take the word of Stet's libraries for the store, for big numbers and for who is signed in, and they don't cover a request that panics.
 - That values stay where reports look is proved of a new server and of each change to it. Nothing checks that of data that was saved some other way. The proofs that a flow or a grade counts every stored value rest on it.

@@ -3,6 +3,8 @@ part of state
 
 // Defines a site, or removes it if it's none.
 pub fn State.set_site(edit self, name: Str, site: Site?) {
+  claim if succeeds { identical(@sites.row(name), site) }
+  claim @sites.differs_only_at(old @sites, name)
   claim if succeeds and (old self).hides_nothing() {
     @hides_nothing() and @keeps_meanings(old self)
   }
@@ -16,6 +18,8 @@ pub fn State.set_site(edit self, name: Str, site: Site?) {
 
 // Defines a measure, or removes it if it's none. If this fails, the caller has to discard the edit.
 pub fn State.set_measure(edit self, name: Str, measure: Measure?) {
+  claim if succeeds { identical(@measures.row(name), measure) }
+  claim @measures.differs_only_at(old @measures, name)
   claim if succeeds and (old self).hides_nothing() {
     @hides_nothing() and @keeps_meanings(old self)
   }
