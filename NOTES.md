@@ -2,10 +2,14 @@
 
 ## Open questions about the spec
 - **Does "by pit and plant" mean one place or a pair?** Here each value belongs to one site, which is a pit or a plant. Ore from one pit to one plant needs a measure of its own.
-- **Is a grade entered, or worked out?** Either. A `ratio` is worked out from two entered measures, and a `weighted` ratio is entered and weighed by another measure. Both combine as total copper over total dry weight.
+- **Should a total add pits and plants together?** Here every table covers every site. So if one measure is collected at both, 100 t that's mined and then milled totals 200 t. A table could choose its sites instead.
+- **Is a grade entered, or worked out?** Either. A `ratio` is worked out from two entered measures, and a `weighted` ratio is entered and weighed by another measure. Both combine as total copper over total dry weight. The dry weight has to be entered, and can't be worked out from wet weight and moisture.
+- **Should an impossible grade be refused?** Here each value is only checked against its own measure. So 500 t of copper in 100 t of rock, or copper in no rock, is accepted and raises the combined grade. A `ratio` could have a `max` instead.
 - **What should a total show when a shift is missing?** Here it has no `value`. What the other shifts come to is sent apart, as `partial`.
-- **Does adding a shift to a past day hide a stock's reading?** Here it's allowed, since the roster was wrong. The reading stays on its sheet, but it's no longer the closing one, so the stock is missing until the new shift is read.
-- **What's a stock's level if it's first collected in a shutdown?** Here it's missing, and the report names the last shift worked. A clerk can only enter that once an engineer has moved the collection's `from` back to its day.
+- **Does adding a shift to a past day hide a stock's reading?** Here it's allowed, since the roster was wrong. The reading stays on its sheet, but it's no longer the closing one, so the stock is missing until the new shift is read. The change could be refused instead.
+- **What's a stock's level if it's first collected in a shutdown?** Here it's missing, and the report names the last shift worked. A clerk can only enter that once an engineer has moved the collection's `from` back to its day. Such a collection could be refused instead.
+- **Can a stock change in a shutdown?** Here it can't be read then, so an idle pit's stockpile shows its last level as complete, even if the plant has since used it up. The way around is to roster a shift for the survey. Stocks could be due on idle days instead.
+- **Should a sheet ask for a stock at every shift?** Here it lists the stock as `missing` at each one, though reports only need a day's last. It could ask at just that one.
 - **Who may see what?** The spec names three jobs and no secrets, so everyone who is signed in reads everything. Nobody signs up: an admin adds people.
 
 ## Rules that must always hold
@@ -31,9 +35,9 @@
 - Once a measure has values, only its `collected` and `max` may change, and it can't be removed. A new `max` only applies to new entries.
 - A roster or a collection can't drop a shift that has values, until a clerk takes them back.
 - A site's `kind` is only a label, and may change at any time.
-- Every table covers every site, and a group with no sites has no row.
+- A group with no sites has no row.
 - A report's first and last periods are cut to its dates, and an inner calendar's periods are cut where an outer one's end.
 - A repeating calendar's periods are named by their first day. Months that start on a day that a month lacks start on its last day.
 - Reports use today's definitions and values, so an old one changes after a correction.
-- An admin sets a person's first password and can replace it, so an admin could act as anyone. People are disabled, and never removed.
+- An admin sets a person's first password and can replace it, so an admin could act as anyone but a later admin. Admins can also give themselves any duty. People are disabled, and never removed.
 - Sizes: values up to 10^12 either side of zero, 24 shifts a day, 2,000 stretches in a roster, 256 KiB in a definition, and 1,000 definitions of each kind. A report may have 3,660 days, 200,000 cells and 2,000,000 shifts over all of its sites and measures. That counts the shifts that are due on its days, and one for each day of a stock or with none due.

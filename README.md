@@ -93,7 +93,7 @@ The report's own `missing` names those shifts. It stops at 10,000, and then `mor
 
 Proved of every report that's made, from the stored rows to the text in its cells:
 - Each cell has the status, counts and number that the tables above give for its row's sites and its column's days.
-- A combined grade is total copper over total dry weight, rounded once, with a half going away from zero. Before that rounding, it lies between the grades of its parts, if each has one.
+- A combined grade is total copper over total dry weight, rounded once, with a half going away from zero. For a `ratio` that has a value, those are the totals that its two parts' own cells show, whether they're flows or stocks. Before that rounding, it lies between the grades of its parts, if each has one.
 - A stock, or a ratio of stocks, takes just one shift from each site: the last that its roster has by the period's end.
 - A flow's cell counts every value that's stored for its sites and days, once. At any depth of rows and of columns, the cells add up to the same total, whatever the table. An incomplete cell counts for its `partial`.
 - A shift that's due and wasn't entered adds nothing to a sum or to its weight, and no cell that needs it has a value.
@@ -112,13 +112,14 @@ Proved of the functions that save a site or a measure:
 
 Where the proofs stop:
 - They take the word of Stet's libraries for the store, for big numbers and for who is signed in, and they don't cover a request that panics.
-- That values stay where reports look is proved of a new server and of each change to it. Nothing checks that of data that was saved some other way. The proofs that a flow or a grade counts every stored value rest on it.
+- That values stay where reports look is proved of a new server and of each change to it. Nothing checks that of data that was saved some other way. The proofs that a flow, or a `ratio` of flows, counts every stored value rest on it.
 - They end at the report as a value. Choosing its table and dates from the request, and writing it as JSON, are only tested.
 
 Only tested:
 - Where a calendar's periods begin and what they're called, the order of rows, a report's `units`, and putting together its `missing` list. Reports on generated mines are compared with a separate, plain model, which lays out its own rows and columns.
 - That a fair change to a site or a measure is accepted, and that `min` can't change once there are values. Generated runs of entries and changes are compared with a plain model, which also checks that the values count as they did after each change and after a crash.
 - What a shift's sheet shows, the limits on a report's size, and that a day has begun before it gets values.
+- Whom an admin can disable or give a new password.
 - That an accepted value outlasts a crash, a power cut or a full disk.
 
 Checked on every change as the service runs, and tested, but not proved:
