@@ -141,8 +141,26 @@ fn keeps_values(before: State, after: State, name: Str) -> Bool {
   }
 
   formula = after.formula(name) else return false
+  proof due_days_are_one_run(after, name, formula)
   before.formula(name)?.timing == formula.timing
     and before.sites.all().keys().all(site => after.stays_due(name, site, formula))
+}
+
+proof fn due_days_are_one_run(state: State, name: Text, formula: Formula) {
+  require state.formula(name) is some(found) and identical(found, formula)
+  claim every site: Text, day: Day {
+    if state.basis(name) is not none
+        and (any first: Day { first.number <= day.number and formula.covers(site, first) })
+        and any last: Day { day.number <= last.number and formula.covers(site, last) } {
+      is_collected(state.basis(name), site, day)
+    }
+  }
+
+  prove every site: Text, day: Day {
+    if state.basis(name) is not none {
+      formula.covers(site, day) == is_collected(state.basis(name), site, day)
+    }
+  }
 }
 
 // Whether a measure is due on each day that it has values for at this site. One that's entered is
