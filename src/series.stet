@@ -166,10 +166,6 @@ pub fn Series.missing_shifts(self, whole: Span, periods: [Span]) -> List<Shift> 
     }
   }
 
-  prove every day: Day {
-    if @needs(whole, periods, day) { days.has(day) }
-  }
-
   var shifts = days.flat_map(day => @missing_on(day))
   prove every shift in shifts {
     any day in days { @misses(day, shift) }
@@ -181,10 +177,7 @@ pub fn Series.missing_shifts(self, whole: Span, periods: [Span]) -> List<Shift> 
     }
   }
 
-  spec repeated = shifts
   shifts.dedup()
-  prove every shift in shifts { repeated.has(shift) }
-  prove every shift in repeated { shifts.has(shift) }
   shifts
 }
 

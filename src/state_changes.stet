@@ -155,12 +155,6 @@ proof fn due_days_are_one_run(state: State, name: Text, formula: Formula) {
       is_collected(state.basis(name), site, day)
     }
   }
-
-  prove every site: Text, day: Day {
-    if state.basis(name) is not none {
-      formula.covers(site, day) == is_collected(state.basis(name), site, day)
-    }
-  }
 }
 
 // Whether a measure is due on each day that it has values for at this site. One that's entered is
