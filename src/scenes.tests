@@ -75,3 +75,54 @@ pub fn record(office: Office, site: Str, shift: Str, values: Str) {
   reply = office.clerk.patch("/sites/{site}/shifts/{shift}", "\{\"values\":{values}\}")
   expect (reply.status(), reply.body) == (204, "")
 }
+
+// A ratio in percent. `more` is any other fields, each after a comma.
+pub fn percent(numerator: Str, weight: Str, more: Str = "") -> Text {
+  `{"kind":"ratio","unit":"%","places":2,"scale":100,`
+    + "\"numerator\":\"{numerator}\",\"weight\":\"{weight}\"{more}\}"
+}
+
+// A pit that works two shifts on 2026-02-26, and then none until 2026-03-09. Its stock `late` is
+// first collected in that shutdown. The table `all` has every measure.
+pub fn open_idle_pit() -> Office {
+  (engineer, manager) = (hire("eve", ["engineer"]), hire("meg", ["manager"]))
+  define(engineer, "/sites/north", idle_until("2026-03-09"))
+  collected = `{"north":{"from":"2026-02-26"}}`
+  define(engineer, "/measures/rock", quantity("flow", 0, collected))
+  define(engineer, "/measures/cu", quantity("flow", 2, collected))
+  define(engineer, "/measures/pile", quantity("stock", 0, collected))
+  define(engineer, "/measures/pile_cu", quantity("stock", 2, collected))
+  define(engineer, "/measures/late", quantity("stock", 0, `{"north":{"from":"2026-03-01"}}`))
+  define(engineer, "/measures/grade", percent("cu", "rock"))
+  define(engineer, "/measures/pile_grade", percent("pile_cu", "pile"))
+  measures = `{"measures":["rock","cu","pile","pile_cu","late","grade","pile_grade"]}`
+  define(manager, "/tables/all", measures)
+  Office { engineer, clerk: hire("cal", ["clerk"]), manager }
+}
+
+pub fn idle_until(day: Str) -> Text {
+  `{"kind":"pit","roster":[{"from":"2026-02-26","shifts":2},{"from":"2026-02-27","shifts":0},`
+    + "\{\"from\":\"{day}\",\"shifts\":2\}]\}"
+}
+
+// The idle pit's total from 02-26 through a day such as "03-07". If it isn't complete, this is its
+// status and the shifts that the report names as missing.
+pub fn Office.figure(self, measure: Str, through: Str) -> Text {
+  report = @manager.get("/tables/all/report?from=2026-02-26&through=2026-{through}")
+  cell = "rows.0.cells.{measure}.0"
+  var text = report.text_at("{cell}.status")
+  if text == "complete" { return report.text_at("{cell}.value") }
+  for at in 0..report.int_at("missing.size") {
+    if report.text_at("missing.{at}.measure") != measure { continue }
+    day = report.text_at("missing.{at}.day")
+    text.add(" {day.trim_prefix("2026-")}/{report.int_at("missing.{at}.shift")}")
+  }
+
+  text
+}
+
+// The status and the error's code for a sheet that's sent to the north pit.
+pub fn Office.refusal(self, shift: Str, values: Str) -> (Int, Text) {
+  reply = @clerk.patch("/sites/north/shifts/{shift}", "\{\"values\":{values}\}")
+  (reply.status(), if reply.status() == 204 { "" } else { reply.text_at("error") })
+}
