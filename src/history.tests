@@ -22,6 +22,7 @@ data Key { measure: Text, site: Text, on: Int, shift: Int }
 
 type Mine {
   rosters: Map<Text, List<Int>> = Map(),  // each day's shifts, from day 0
+  starts: Map<Text, Int> = Map(),         // each roster's first day, if it's after day 0
   measures: Map<Text, Definition> = Map(),
   values: Map<Key, Int> = Map(),
 }
@@ -39,25 +40,33 @@ fn Mine.is_sound(self, name: Str) -> Bool {
     and @measures[name].days.all((site, _) => @rosters.has(site))
 }
 
-fn Mine.works(self, key: Key) -> Bool { key.shift <= (@rosters.get(key.site)?.get(key.on) else 0) }
+fn Mine.has_sheet(self, key: Key) -> Bool {
+  count = @rosters.get(key.site)?.get(key.on) else return false
+  key.on >= (@starts.get(key.site) else 0)
+    and if key.shift == 0 { count == 0 } else { key.shift <= count }
+}
 
 fn Mine.is_due(self, key: Key) -> Bool {
-  @basis(key.measure)?.days.get(key.site) is some((first, last)) and first <= key.on <= last
+  basis = @basis(key.measure) else return false
+  (key.shift > 0 or basis.fixed.kind is :stock)
+    and basis.days.get(key.site) is some((first, last))
+    and first <= key.on <= last
 }
 
 // It tries every value, where the server only seeks a few.
 fn Mine.may_become(self, next: Mine) -> Bool {
   next.measures.all((name, _) => next.is_sound(name)) and @values.all((key, _) => {
-    next.works(key)
+    next.has_sheet(key)
       and next.is_due(key)
       and next.measures[key.measure].fixed == @measures[key.measure].fixed
       and next.basis(key.measure)?.fixed.kind == @basis(key.measure)?.fixed.kind
   })
 }
 
-fn roster_body(shifts: [Int]) -> Text {
-  changes =
-    List.filled_by(shifts.size, on => on).filter(on => on == 0 or shifts[on] != shifts[on - 1])
+fn roster_body(shifts: [Int], first: Int = 0) -> Text {
+  changes = List
+    .filled_by(shifts.size - first, at => first + at)
+    .filter(on => on == first or shifts[on] != shifts[on - 1])
   stretches =
     changes.map(on => json.object().put("from", "{day(on)}").put("shifts", shifts[on]).finish())
   `{"kind":"pit","roster":[` + stretches.join(",") + "]\}"
@@ -95,6 +104,10 @@ fn Mine.enter(edit self, client: TestClient, edit rng: random.Rng) {
     shift: 1 + rng.below(2),
   }
 
+  // Most entries for an idle day go to its survey, and a few others try one.
+  is_idle = @rosters.get(key.site)?.get(key.on) == 0
+  if (rng.below(8) > 0) == is_idle { key.shift = 0 }
+
   var value: Int? = rng.below(12) - 1
   if rng.below(3) == 0 and rng.choice(@values.keys()) is some(entered) {
     key = entered
@@ -103,7 +116,7 @@ fn Mine.enter(edit self, client: TestClient, edit rng: random.Rng) {
 
   sent = if value is some(number) { "{number}" } else { "null" }
   status = client.patch(sheet_path(key), "\{\"values\":\{\"{key.measure}\":{sent}\}\}").status()
-  if not @works(key) {
+  if not @has_sheet(key) {
     expect status == 404
     return
   }
@@ -127,7 +140,8 @@ fn Mine.change_site(edit self, client: TestClient, edit rng: random.Rng) -> Int 
   edit shifts = @rosters.get_or_insert(name, List.filled(last_day + 1, 2))
   (first, count) = (rng.below(last_day + 1), rng.below(4))
   for on in first..=min(first + rng.below(3), last_day) { shifts[on] = count }
-  client.put("/sites/{name}", roster_body(shifts)).status()
+  if rng.below(4) == 0 { @starts[name] = rng.below(4) }
+  client.put("/sites/{name}", roster_body(shifts, @starts.get(name) else 0)).status()
 }
 
 fn Mine.change_measure(edit self, client: TestClient, edit rng: random.Rng, name: Str) -> Int {
@@ -204,7 +218,8 @@ fn Mine.day_figure(self, key: Key) -> (Int, Int)? {
 
 fn open_mine(client: TestClient, rock: Kind) -> Mine {
   var mine = Mine {}
-  for site in site_names { mine.rosters[site] = List.filled(last_day + 1, 2) }
+  mine.rosters["north"] = [2, 2, 2, 2, 2]
+  mine.rosters["south"] = [0, 2, 0, 0, 2]
   mine.measures["rock"] = collected_everywhere(rock)
   mine.measures["ore"] = collected_everywhere(:flow)
   mine.measures["assay"] = Definition { fixed: Fixed { kind: :weighted("rock") } }

@@ -28,6 +28,7 @@ table Kind   | is_stock: Bool | top: Str     | weight: Str? {
 
 type Mine {
   shifts: Map<(Int, Int), Int> = Map(),             // by site and day
+  surveys: Set<(Int, Int)> = Set(),                 // the sites and days that have a shift 0
   collected: Map<(Text, Int), (Int, Int)> = Map(),  // first and last day, by measure and site
   places: Map<Text, Places> = Map(),                // by measure
   scale: Map<Text, Int> = Map(),                    // by ratio
@@ -37,8 +38,10 @@ type Mine {
   calendars: List<Calendar> = [],
 }
 
+fn Kind.parts(self) -> [Str; 2] { [@top, @weight else @top] }
+
 fn Mine.is_due(self, kind: Kind, site: Int, on: Int) -> Bool {
-  [kind.top, kind.weight else kind.top].any(name => {
+  kind.parts().any(name => {
     @collected.get((name, site)) is some((first, last)) and first <= on <= last
   })
 }
@@ -47,19 +50,29 @@ fn Mine.is_due(self, kind: Kind, site: Int, on: Int) -> Bool {
 fn Mine.needed(self, kind: Kind, sites: [Int], first: Int, last: Int) -> List<(Int, Int, Int)> {
   var needed = List<(Int, Int, Int)>()
   for site in sites {
-    var worked = List<(Int, Int, Int)>()
+    // The shifts that were worked, and the surveys that have either part.
+    var sheets = List<(Int, Int, Int)>()
     for on in 0..=last {
-      for number in 1..=@shifts[(site, on)] { worked.push((site, on, number)) }
+      if kind.parts().any(name => @values.has((name, site, on, 0))) { sheets.push((site, on, 0)) }
+      for number in 1..=@shifts[(site, on)] { sheets.push((site, on, number)) }
     }
 
     if not kind.is_stock {
-      needed.append(worked.filter(it => it.1 >= first and @is_due(kind, site, it.1)))
+      needed.append(sheets.filter(it => it.1 >= first and @is_due(kind, site, it.1)))
     } else if @is_due(kind, site, last) {
-      needed.extend(worked.last_items(1))
+      needed.extend(sheets.last_items(1))
+      if sheets.is_empty() and @surveys.has((site, last)) { needed.push((site, last, 0)) }
     }
   }
 
   needed
+}
+
+// What a report calls a shift that's missing from a period which ends on the `last` day.
+fn Mine.named(self, kind: Kind, shift: (Int, Int, Int), last: Int) -> (Int, Int, Int) {
+  (site, on, _) = shift
+  is_early = kind.parts().any(name => @collected.get((name, site)) is some(days) and on < days.0)
+  if kind.is_stock and is_early and @surveys.has((site, last)) { (site, last, 0) } else { shift }
 }
 
 fn exact(n: Int) -> Integer { Integer.from_int(n) }
@@ -123,11 +136,12 @@ fn add_sites(edit mine: Mine, edit state: State, edit rng: random.Rng) {
     var roster = List<Stretch>(), shifts = 0
     for on in 0..=last_day {
       if rng.below(3) == 0 {
-        shifts = rng.below(4)
+        shifts = max(rng.below(5) - 1, 0)
         roster.push(Stretch { from: day(on), shifts })
       }
 
       mine.shifts[(site, on)] = shifts
+      if shifts == 0 and not roster.is_empty() { mine.surveys.add((site, on)) }
     }
 
     state.sites.put("{site}", Site { kind: :pit, roster })
@@ -189,9 +203,12 @@ fn add_values(
   is_small: Bool,
 ) {
   percent_missing = [0, 0, 5, 50][rng.below(4)]
+  percent_unsurveyed = [100, 70, 30, 0][rng.below(4)]
   for (site, on), shifts in copy mine.shifts {
-    for number in 1..=shifts {
-      if not mine.is_due(kind, site, on) or rng.below(100) < percent_missing { continue }
+    is_surveyed = kind.is_stock and mine.surveys.has((site, on))
+    for number in (if is_surveyed { 0 } else { 1 })..=shifts {
+      percent_left_out = if is_surveyed { percent_unsurveyed } else { percent_missing }
+      if not mine.is_due(kind, site, on) or rng.below(100) < percent_left_out { continue }
       sign = if least_of(kind) < 0 and rng.below(4) == 0 { -1 } else { 1 }
       value = sign * any_size(edit rng, mine.places[kind.name], is_small)
       mine.values[(kind.name, site, on, number)] = value
@@ -305,7 +322,8 @@ test "a report agrees with the model, and its flows add up at every level" (seed
         last = number_of(column.span.through)
         needed = mine.needed(kind, row.sites, number_of(column.span.from), last)
         expect report.rows[row_at].cells[kind.name][at] == mine.expected(kind, needed, last)
-        for (site, on, number) in needed.filter(shift => mine.entry(kind, shift, last) is none) {
+        for shift in needed.filter(it => mine.entry(kind, it, last) is none) {
+          (site, on, number) = mine.named(kind, shift, last)
           missing.add((kind.name, "{site}", day(on), number))
         }
       }

@@ -307,3 +307,15 @@ pub proof fn gap_leaves_no_value(
     }
   }
 }
+
+// A report never asks for a reading that would be refused. While a stock, or each stock of a ratio,
+// is collected, it can be entered at the shift that's named as missing.
+pub proof fn missing_stock_can_be_entered(series: Series, name: Text, day: Day, shift: Shift) {
+  require series.state.hides_nothing(), series.formula.timing is :period_end
+  require series.state.formula(name) is some(found) and identical(found, series.formula)
+  require series.state.sites.row(series.site_name) is some(site) and identical(site, series.site)
+  require series.formula.covers_fully(series.site_name, day), series.misses(day, shift)
+  claim every part in series.state.parts_of(name) {
+    series.state.is_open((part, series.site_name, shift.day, shift.number))
+  }
+}

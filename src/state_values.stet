@@ -12,6 +12,9 @@ pub proof fn new_state_hides_nothing() { claim State {}.hides_nothing() }
 
 spec fn shift_of(key: ReadingKey) -> Shift { Shift { day: key.2, number: key.3 } }
 
+// Whether a clerk may enter a value here.
+pub spec fn State.is_open(self, key: ReadingKey) -> Bool { @is_rostered(key) and @is_wanted(key) }
+
 spec fn State.is_rostered(self, key: ReadingKey) -> Bool {
   @sites.row(key.1) is some(site) and site.works(shift_of(key))
 }
