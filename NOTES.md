@@ -7,33 +7,33 @@
 - **Should an impossible grade be refused?** Here each value is only checked against its own measure. So 500 t of copper in 100 t of rock, or copper in no rock, is accepted and raises the combined grade. A `ratio` could have a `max` instead.
 - **What should a total show when a shift is missing?** Here it has no `value`. What the other shifts come to is sent apart, as `partial`.
 - **Does adding a shift to a past day hide a stock's reading?** Here it's allowed, since the roster was wrong. The reading stays on its sheet, but it's no longer the closing one, so the stock is missing until the new shift is read. The change could be refused instead.
-- **What's a stock's level if it's first collected in a shutdown?** Here it's missing, and the report names the last shift worked. A clerk can only enter that once an engineer has moved the collection's `from` back to its day. Such a collection could be refused instead.
-- **Can a stock change in a shutdown?** Here it can't be read then, so an idle pit's stockpile shows its last level as complete, even if the plant has since used it up. The way around is to roster a shift for the survey. Stocks could be due on idle days instead.
 - **Should a sheet ask for a stock at every shift?** Here it lists the stock as `missing` at each one, though reports only need a day's last. It could ask at just that one.
 - **Who may see what?** The spec names three jobs and no secrets, so everyone who is signed in reads everything. Nobody signs up: an admin adds people.
 
 ## Rules that must always hold
 1. A combined grade is total copper over total dry weight, and never an average of grades.
-2. Stock levels are never summed across time. A period shows the level at its end.
+2. Stock levels are never summed across time. A period shows the level at its end: a stock takes one reading from each site, never from after the period's end, and a stockpile's grade never mixes two sheets of one site.
 3. Flows add up to exactly the same total under every grouping and calendar.
 4. A missing shift is never treated as zero.
 5. A value that was accepted is never lost, and no change to a site or a measure hides it or changes what it means.
 6. Only engineers define sites and measures, only clerks enter values, and only managers build tables.
 
 ## Other rules
-- A shift is a production day and a number from 1. The service knows no shift times or time zone.
+- A shift is a production day and a number from 1, or 0 for a survey. The service knows no shift times or time zone.
 - A shift that's due counts as missing until it's entered, even if it's in the future. For a month to date, end the report today.
 - Values can't be entered for a day later than tomorrow in UTC.
 - A correction replaces the value, and the last one wins. Only its clerk and time are kept, and no history.
 - Any clerk may enter values for any site, and any manager may change any table.
-- A stock that wasn't read at the closing shift is missing, and an earlier reading never stands in. Readings at other shifts are kept, but no report needs them.
-- In a shutdown, a stock stays at the level of the last shift worked, until its collection ends. A `ratio` of stocks is missing while just one of its parts is collected.
+- A stock that wasn't read at the last shift worked, or at a survey since, is missing, and an earlier reading never stands in. Readings at a day's other shifts are kept, but no report needs them.
+- In a shutdown, a stock's reading stands until its collection ends, even if it's from before the period. A `ratio` of stocks is missing while just one of its parts is collected, and no entry can cure that until the two collections match.
+- A survey refuses a `ratio` as `not_due`, even one of stocks, and a name that isn't a measure as `unknown_measure`.
+- Shift 0 is only named in place of an earlier shift if the period ends on a day that has one. A part that's never collected at the site has no beginning, so it doesn't change which shift is named.
 - A `ratio` is due wherever either of its parts is, and a `weighted` ratio wherever its weight is. So one that's defined late shows its earlier shifts as missing.
 - A shift counts toward a ratio only if it has both parts. But one whose weight was entered as 0 needs no `weighted` value.
 - A weight can't have a `min` below 0.
 - A ratio is rounded once, with halves away from zero. A value with more places than its measure is refused, and never rounded.
 - Once a measure has values, only its `collected` and `max` may change, and it can't be removed. A new `max` only applies to new entries.
-- A roster or a collection can't drop a shift that has values, until a clerk takes them back.
+- A roster or a collection can't drop a shift or a survey that has values, until a clerk takes them back.
 - A site's `kind` is only a label, and may change at any time.
 - A group with no sites has no row.
 - A report's first and last periods are cut to its dates, and an inner calendar's periods are cut where an outer one's end.

@@ -70,11 +70,20 @@ Each has a `kind`, a `unit` and 0 to 6 decimal `places`. One that's entered may 
 | Kind | Also has | Over time | Across sites |
 |-|-|-|-|
 | `flow` | `collected`: a `from` and an optional `through` for each site | Added | Added |
-| `stock` | The same | Read at the period's last shift | Added |
+| `stock` | The same | Read at the period's last shift, or see Surveys | Added |
 | `ratio` | A `numerator`, a `weight` and a `scale` (100 for percent). It isn't entered | scale × total numerator ÷ total weight | The same |
 | `weighted` | A `weight`. It's entered for each shift, as an assay is | Total of value × weight ÷ total weight | The same |
 
 A ratio's parts are flows or stocks, and not one of each. A ratio of stocks, such as a stockpile's grade, is read at the period's end too.
+
+### Surveys
+
+Each day that a roster gives 0 shifts, from its first day on, has a survey, which is shift 0. It's entered, read and taken back like any sheet. It takes the stocks that are collected that day and the `weighted` ratios that they weigh, and refuses other measures as `not_due`. Surveys are optional, and never count in a flow.
+
+For a period that ends on such a day:
+- A stock's level is its latest survey since the last shift worked, or else that shift's reading.
+- A ratio of stocks uses the latest of those surveys that has either part, or else that shift. It's missing unless that one sheet has what it needs. A `weighted` ratio's parts are its own value and its weight.
+- If the missing shift is from before the stock or a part was first collected, the report names shift 0 of the period's last day instead. So it does for a site that has never worked a shift, and has no survey.
 
 ### Reports
 

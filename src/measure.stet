@@ -64,12 +64,13 @@ pub fn Measure.is_weighted_by(self, name: Str) -> Bool {
   self is :weighted(it) and it.weight == name
 }
 
-pub table Refusal | message: Literal {
-  unknown_measure | "isn't a measure"
-  not_due         | "isn't collected at this site on that day"
-  worked_out      | "is worked out from other measures, and can't be entered"
-  too_many_places | "has more decimal places than its measure"
-  out_of_range    | "is outside its measure's min and max"
+pub table Refusal | code: Literal     | message: Literal {
+  unknown_measure | "unknown_measure" | "isn't a measure"
+  not_due         | "not_due"         | "isn't collected at this site on that day"
+  not_surveyed    | "not_due"         | "isn't entered at a survey"
+  worked_out      | "worked_out"      | "is worked out from other measures, and can't be entered"
+  too_many_places | "too_many_places" | "has more decimal places than its measure"
+  out_of_range    | "out_of_range"    | "is outside its measure's min and max"
 }
 
 pub spec fn Measure.takes(self, value: Amount) -> Bool {
@@ -155,6 +156,11 @@ pub fn Formula.has_every_part(self, site: Str, day: Day) -> Bool {
   claim result == @covers_fully(site, day)
 
   @collections.all(collected => is_collecting(collected, site, day))
+}
+
+// Whether one of its parts is first collected at the site on a later day than this.
+pub fn Formula.begins_after(self, site: Str, day: Day) -> Bool {
+  @collections.any(collected => collected.get(site) is some(days) and day < days.from)
 }
 
 fn is_collecting(collected: Map<Name, Collection>, site: Str, day: Day) -> Bool {

@@ -2,7 +2,7 @@
 import ./amounts { Amount }
 import ./days { Day, Span, day_numbered }
 import ./measure { Formula }
-import ./site { Shift, Site, shift_at }
+import ./site { Shift, Site, shift_at, survey_on }
 import ./state { State, reading_key }
 import ./tally { Sample, Sums, Tally, added, added_alike, added_is_possible }
 
@@ -33,7 +33,7 @@ pub spec fn Series.due_shifts(self, day: Day) -> [Shift] {
   if not @formula.covers(@site_name, day) { return [] }
   match @formula.timing {
     :whole_period => range_list(0, @site.shifts_on(day)).map(at => shift_at(day, at))
-    :period_end => if @site.closing_shift(day) is some(shift) { [shift] } else { [] }
+    :period_end => if @closing_sheet(day) is some(shift) { [shift] } else { [] }
   }
 }
 
@@ -49,19 +49,42 @@ spec fn Series.stored(self, measure: Text, shift: Shift) -> Amount? {
   @state.value_of(measure, @site_name, shift)
 }
 
-// The shifts that a day's figure is made from. A stock that wasn't read at the day's closing shift
-// is missing, and an earlier reading never stands in for it.
+// The one sheet that a stock, or a ratio of stocks, is read from as this day ends. In a shutdown
+// that's the latest survey with either part, or else the last shift worked. A site that has neither
+// is waiting for the day's own survey.
+fn Series.closing_sheet(self, day: Day) -> Shift? {
+  worked = @site.closing_shift(day)
+  if not @site.has_survey(day) { return worked }
+
+  surveyed = match @formula.terms {
+    :quantity(name) => @state.last_surveyed(name, @site_name, day)
+    :ratio(top, weight, _) | :weighted(top, weight) => later(
+      @state.last_surveyed(top, @site_name, day),
+      @state.last_surveyed(weight, @site_name, day),
+    )
+  }
+
+  if worked is some(shift) and (surveyed else shift.day) <= shift.day { return shift }
+  survey_on(surveyed else day)
+}
+
+fn later(one: Day?, other: Day?) -> Day? {
+  if one is some(a) and other is some(b) and a < b { other } else { one else other }
+}
+
+// The shifts that a day's figure is made from. A stock that isn't on the day's closing sheet is
+// missing, and an earlier reading never stands in for it.
 fn Series.shifts_for(self, day: Day) -> List<Shift> {
   claim result == @due_shifts(day)
 
   if not @formula.is_due(@site_name, day) { return [] }
   match @formula.timing {
     :whole_period => List.filled_by(@site.shifts_on(day), at => Shift { day, number: at + 1 })
-    :period_end => [@site.closing_shift(day) else return []]
+    :period_end => [@closing_sheet(day) else return []]
   }
 }
 
-// In a shutdown, a stock's closing shift is on an earlier day. Its reading only stands while the
+// In a shutdown, a stock's closing sheet may be an earlier day's. Its reading only stands while the
 // stock is collected, so a ratio can't go on using it after that.
 fn Series.lacks_a_part(self, day: Day) -> Bool {
   @formula.timing is :period_end and not @formula.has_every_part(@site_name, day)
@@ -133,15 +156,26 @@ pub spec fn Series.needs(self, whole: Span, periods: [Span], day: Day) -> Bool {
   }
 }
 
-// Whether the day's figure needs this shift, and has nothing from it.
+// Whether the day's figure needs a shift that it has nothing from, and asks for this one.
 pub spec fn Series.misses(self, day: Day, shift: Shift) -> Bool {
-  @due_shifts(day).has(shift) and (@lacks_a_part(day) or @sample(shift).sums().missing > 0)
+  any due in @due_shifts(day) {
+    (@lacks_a_part(day) or @sample(due).sums().missing > 0) and shift == @asked_for(day, due)
+  }
+}
+
+// A stock can't be entered for a shift from before it was collected, so the day's survey is asked
+// for in its place.
+fn Series.asked_for(self, day: Day, missing: Shift) -> Shift {
+  is_too_early = @site.has_survey(day) and @formula.begins_after(@site_name, missing.day)
+  if is_too_early { survey_on(day) } else { missing }
 }
 
 fn Series.missing_on(self, day: Day) -> List<Shift> {
   claim every shift: Shift { result.has(shift) == @misses(day, shift) }
 
-  @shifts_for(day).filter(shift => @lacks_a_part(day) or @shift_tally(shift).missing > 0)
+  @shifts_for(day)
+    .filter(shift => @lacks_a_part(day) or @shift_tally(shift).missing > 0)
+    .map(shift => @asked_for(day, shift))
 }
 
 // The missing shifts that those tallies need, in order. A stock only needs each period's last.

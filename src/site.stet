@@ -9,6 +9,10 @@ pub type ShiftCount = Int where 0 <= it <= max_shifts_a_day
 // A night shift belongs to the production day that it starts on. A day's shifts count from 1.
 pub data Shift { day: Day, number: Int }
 
+// Shift 0 is a survey, at which stocks are read on a day that isn't worked.
+pub fn survey_on(day: Day) -> Shift { Shift { day, number: 0 } }
+pub fn Shift.is_survey(self) -> Bool { @number == 0 }
+
 // For claims: a day's shift by its position, from 0.
 pub spec fn shift_at(day: Day, at: Int) -> Shift {
   Shift { day, number: ShiftCount.of(at + 1) else 0 }
@@ -51,6 +55,20 @@ pub fn Site.shifts_on(self, day: Day) -> ShiftCount {
 }
 
 pub fn Site.works(self, shift: Shift) -> Bool { 1 <= shift.number <= @shifts_on(shift.day) }
+
+// Each day of a shutdown has a survey, but not the days before the roster begins.
+pub fn Site.has_survey(self, day: Day) -> Bool {
+  claim result
+    == (@shifts_on(day) == 0 and any stretch in @roster { stretch.from.number <= day.number })
+
+  begun = @begun_by(day)
+  begun > 0 and @roster[begun - 1].shifts == 0
+}
+
+// Whether values can be entered for this shift.
+pub fn Site.has_sheet(self, shift: Shift) -> Bool {
+  if shift.is_survey() { @has_survey(shift.day) } else { @works(shift) }
+}
 
 // The last shift that's worked by the end of this day, which in a shutdown is on an earlier one.
 pub fn Site.closing_shift(self, day: Day) -> Shift? {

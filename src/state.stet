@@ -30,10 +30,13 @@ pub fn reading_key(measure: Str, site: Str, shift: Shift) -> ReadingKey {
   (measure, site, shift.day, shift.number)
 }
 
-data ReadingIndexes { shift: store.Index<(Text, Day, Int)> }
+data ReadingIndexes { shift: store.Index<(Text, Day, Int)>, survey: store.Index<(Text, Text, Day)> }
 
 ReadingIndexes is store.Indexes<ReadingKey, Reading> {
-  fn add_keys(edit self, key: ReadingKey, _reading: Reading) { @shift.add((key.1, key.2, key.3)) }
+  fn add_keys(edit self, key: ReadingKey, _reading: Reading) {
+    @shift.add((key.1, key.2, key.3))
+    if key.3 == 0 { @survey.add((key.0, key.1, key.2)) }
+  }
 }
 
 pub type State {
@@ -133,6 +136,12 @@ pub spec fn State.value_of(self, measure: Text, site: Text, shift: Shift) -> Amo
   @readings.row((measure, site, shift.day, shift.number))?.value
 }
 
+// The latest day, up to this one, whose survey has a value for the measure.
+pub fn State.last_surveyed(self, measure: Str, site: Str, day: Day) -> Day? {
+  surveys = @readings.all_by(it => it.survey).under((measure, site)).through((measure, site, day))
+  surveys.reversed().limit(1).keys().first()?.2
+}
+
 // Why this value can't be entered for a rostered shift, or taken back if it's none.
 pub fn State.refusal(self, name: Str, site: Str, shift: Shift, value: Amount?) -> Refusal? {
   // The rules and the routes both call this, so only this claim would notice a mistake in it.
@@ -147,6 +156,10 @@ pub fn State.refusal(self, name: Str, site: Str, shift: Shift, value: Amount?) -
 
   formula = @formula(name) else return :unknown_measure
   if not formula.is_due(site, shift.day) { return :not_due }
+  if shift.is_survey() and (formula.timing is :whole_period or formula.terms is :ratio(_, _, _)) {
+    return :not_surveyed
+  }
+
   @measures.get(name)?.refusal(try value)
 }
 
@@ -266,7 +279,7 @@ fn values_fit(before: State, after: State) -> Bool {
   after.readings.all_changes(before.readings, ((name, site, day, number), _, new) => {
     reading = new else return true
     shift = Shift { day, number }
-    after.sites.get(site)?.works(shift) == true
+    after.sites.get(site)?.has_sheet(shift) == true
       and after.refusal(name, site, shift, reading.value) is none
   })
 }

@@ -35,11 +35,14 @@ pub fn State.set_measure(edit self, name: Str, measure: Measure?) {
 const no_site = Site { kind: :pit, roster: [] }
 
 // Whether a site's new roster has each of the old one's shifts that has values. It only looks at
-// the days that lose a shift, so the work doesn't grow with the number of measures.
+// the days that lose a shift or a survey, so the work doesn't grow with the number of measures.
 fn State.keeps_entered_shifts(self, site: Str, was: Site, now: Site) -> Bool {
   claim every key: ReadingKey {
-    if result and key.1 == site and @readings.row(key) is not none and was.works(shift_of(key)) {
-      now.works(shift_of(key))
+    if result
+        and key.1 == site
+        and @readings.row(key) is not none
+        and was.has_sheet(shift_of(key)) {
+      now.has_sheet(shift_of(key))
     }
   }
 
@@ -50,8 +53,8 @@ fn State.keeps_entered_shifts(self, site: Str, was: Site, now: Site) -> Bool {
       if key.1 == site
           and key.2.number < number
           and @readings.row(key) is not none
-          and was.works(shift_of(key)) {
-        now.works(shift_of(key))
+          and was.has_sheet(shift_of(key)) {
+        now.has_sheet(shift_of(key))
       }
     }
 
@@ -60,6 +63,9 @@ fn State.keeps_entered_shifts(self, site: Str, was: Site, now: Site) -> Bool {
     if kept < was.shifts_on(day) and @last_entered_shift(site, day) is some(it) and it > kept {
       return false
     }
+
+    loses_survey = was.has_survey(day) and not now.has_survey(day)
+    if loses_survey and @last_entered_shift(site, day) is not none { return false }
   }
 
   true

@@ -16,11 +16,13 @@ spec fn shift_of(key: ReadingKey) -> Shift { Shift { day: key.2, number: key.3 }
 pub spec fn State.is_open(self, key: ReadingKey) -> Bool { @is_rostered(key) and @is_wanted(key) }
 
 spec fn State.is_rostered(self, key: ReadingKey) -> Bool {
-  @sites.row(key.1) is some(site) and site.works(shift_of(key))
+  @sites.row(key.1) is some(site) and site.has_sheet(shift_of(key))
 }
 
 spec fn State.is_wanted(self, key: ReadingKey) -> Bool {
-  @is_sound(key.0) and is_collected(@basis(key.0), key.1, key.2)
+  @is_sound(key.0)
+    and is_collected(@basis(key.0), key.1, key.2)
+    and if key.3 == 0 { @basis(key.0) is some(:stock(_)) }
 }
 
 // The flow or stock that says when a measure is entered, and how it combines over time.

@@ -21,9 +21,9 @@ pub fn add_routes(edit router: http.Router<Text>) {
   router.write("PATCH /sites/:site/shifts/:day/:number", enter)
 }
 
-fn site_that_works(state: State, name: Str, shift: Shift) -> Site {
+fn site_with_sheet(state: State, name: Str, shift: Shift) -> Site {
   site = error.found(state.sites.get(name))
-  if not site.works(shift) {
+  if not site.has_sheet(shift) {
     fail error.new(404, "the site's roster has no such shift", code: "not_rostered")
   }
 
@@ -43,11 +43,12 @@ fn show(_: SignedIn<Text>, request: Request, site: Name, day: Day, number: Int) 
   database
     .read(request, state => {
       shift = Shift { day, number }
-      found = site_that_works(state, site, shift)
+      found = site_with_sheet(state, site, shift)
       var sheet = Sheet {}
       for name in state.measures.all().keys() {
         formula = state.formula(name) else panic("a saved measure has a formula")
         if not formula.is_due(site, day) { continue }
+        if shift.is_survey() and formula.timing is :whole_period { continue }
         tally = Series { state, formula, site_name: site, site: found }.shift_tally(shift)
         if formula.terms is :ratio(_, _, _) {
           sheet.ratios[name] = report.cell(tally, formula)
@@ -92,7 +93,7 @@ fn enter(
   shift = Shift { day, number }
   database.write(request, caller, (state, tx) => {
     access.permit(state, tx, :clerk)
-    _ = site_that_works(state, site, shift)
+    _ = site_with_sheet(state, site, shift)
 
     // The mine's date may be a day ahead of UTC's.
     has_begun = day.number <= time.date(tx.now).day_number() + 1
@@ -126,7 +127,7 @@ fn save_values(edit state: State, tx: Tx, site: Str, shift: Shift, values: Map<N
   for name, value in values {
     if state.refusal(name, site, shift, value) is some(refusal) {
       fail error.with_field(
-        error.bad_request("{refusal.message}", code: "{refusal}"),
+        error.bad_request("{refusal.message}", code: "{refusal.code}"),
         "values.{name}",
       )
     }

@@ -160,7 +160,7 @@ test "a shift that's added after a stock's reading makes it missing, and the rea
   })
 }
 
-test "a stock that's first collected in a shutdown is missing until its last shift is collected too" {
+test "a stock that's first collected in a shutdown can be read by collecting its last shift too" {
   with_server(() => {
     office = mine_with_table()
     roster = `[{"from":"2026-12-01","shifts":1},{"from":"2026-12-24","shifts":0}]`
