@@ -1,5 +1,8 @@
 // A ratio's `max`, which keeps an impossible grade from being entered by way of its parts.
-import server/scenarios { kill, start }
+import json
+import random
+import tasks
+import server/scenarios { TestClient, kill, start }
 import ./scenes { Office, define, open_idle_pit, percent, record, with_server }
 
 with scenarios
@@ -71,5 +74,97 @@ test "a stockpile's grade has its max at a survey too" {
     record(office, "north", "2026-03-03/0", `{"pile":1000,"pile_cu":25}`)
     expect office.refusal("2026-03-03/0", `{"pile":999}`) == too_rich
     record(office, "north", "2026-03-04/0", `{"pile":999}`)
+  })
+}
+
+test "two clerks who each enter one part at the same time aren't both accepted" {
+  with_server(() => {
+    office = limited_pit()
+    sheets = [`{"cu":500}`, `{"rock":100}`]
+    answers =
+      simulate(only: [], () => tasks.map_index(2, i => office.refusal("2026-02-26/1", sheets[i])))
+    expect answers == [accepted, too_rich] or answers == [too_rich, accepted]
+  })
+}
+
+// The model's numbers are small and whole, so that ties are common. Only `a` may be negative.
+const parts: List<Text> = ["a", "b", "c"]
+data PlainRatio { numerator: Text, weight: Text, scale: Int, max: Int? }
+
+fn define_any_ratio(engineer: TestClient, name: Str, edit rng: random.Rng) -> PlainRatio {
+  (numerator, weight, scale) = (parts[rng.below(3)], parts[1 + rng.below(2)], 1 + rng.below(3))
+  most = if rng.below(4) == 0 { none } else { some(rng.below(7) - 1) }
+  var body = json.object().put("kind", "ratio").put("unit", "%").put("places", 0)
+  body = body.put("numerator", numerator).put("weight", weight).put("scale", scale)
+  if most is some(limit) { body = body.put("max", limit) }
+  define(engineer, "/measures/{name}", body.finish())
+  PlainRatio { numerator, weight, scale, max: most }
+}
+
+test "a sheet is refused just when it enters a part of a ratio that's then too high" (seed: u64) {
+  set_time_limit(120s)
+  with_server(() => {
+    var rng = random.new(seed), ratios = Map<Text, PlainRatio>()
+    office = open_idle_pit()
+    for name in parts {
+      stock = scenes.quantity("stock", 0, `{"north":{"from":"2026-02-26"}}`)
+      signed = stock.replace(`"unit"`, `"min":-1,"unit"`)
+      define(office.engineer, "/measures/{name}", if name == "a" { signed } else { stock })
+    }
+
+    var sheets = Map.of(
+      ["2026-02-26/1", "2026-02-26/2", "2026-02-27/0"],
+      shift => (Text(shift), Map<Text, Int>()),
+    )
+    for step in 0..40 {
+      if step % 5 == 0 {
+        name = "r{rng.below(3)}"
+        ratios[name] = define_any_ratio(office.engineer, name, edit rng)
+      }
+
+      shift = sheets.keys()[rng.below(sheets.size)]
+      var next = copy sheets[shift], sent = List<Text>(), given = Set<Text>()
+      for name in parts {
+        match rng.below(5) {
+          0 | 1 => {
+            next[name] = rng.below(5) - if name == "a" { 1 } else { 0 }
+            sent.push("\"{name}\":{next[name]}")
+            given.add(name)
+          }
+          2 => {
+            _ = next.swap_remove(name)
+            sent.push("\"{name}\":null")
+          }
+          else => {}
+        }
+      }
+
+      too_high = ratios.filter((_, it) => {
+        (given.has(it.numerator) or given.has(it.weight))
+          and it.max is some(most)
+          and next.get(it.numerator) is some(top)
+          and next.get(it.weight) is some(bottom)
+          and it.scale * top > most * bottom
+      })
+
+      path = "/sites/north/shifts/{shift}"
+      reply = office.clerk.patch(path, "\{\"values\":\{{sent.join(",")}\}\}")
+      if too_high.is_empty() {
+        expect reply.status() == 204
+        sheets[shift] = next
+      } else {
+        expect (reply.status(), reply.text_at("error")) == too_rich
+        expect too_high.any((name, _) => reply.text_at("field") == "ratios.{name}")
+      }
+
+      shown = office.clerk.get(path)
+      for name in parts {
+        if sheets[shift].get(name) is some(value) {
+          expect shown.text_at("values.{name}.value") == "{value}"
+        } else {
+          expect not shown.json_at("values").contains("\"{name}\"")
+        }
+      }
+    }
   })
 }

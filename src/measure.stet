@@ -18,13 +18,15 @@ pub data Quantity is Json {
 
 pub data Collection is Json { from: Day, through: Day? = none }
 
-// Worked out as scale × numerator ÷ weight, so nobody enters it.
+// Worked out as scale × numerator ÷ weight, so nobody enters it. Its `max` limits what may be
+// entered for those two on one sheet.
 pub data Ratio is Json {
   unit: Label,
   places: Places,
   numerator: Name,
   weight: Name,
   scale: Scale = 1,
+  max: Amount? = none,
 }
 
 pub type Scale = Amount where it > 0
@@ -55,7 +57,7 @@ fn Measure.meaning(self) -> Measure {
     :flow(it) => :flow(Quantity { ..it, max: none, collected: Map() })
     :stock(it) => :stock(Quantity { ..it, max: none, collected: Map() })
     :weighted(it) => :weighted(Weighted { ..it, max: none })
-    :ratio(_) => self
+    :ratio(it) => :ratio(Ratio { ..it, max: none })
   }
 }
 
@@ -100,6 +102,12 @@ pub fn Measure.refusal(self, value: Amount) -> Refusal? {
   if value.units % amounts.step(places) != 0 { return :too_many_places }
   if value < least or value > (most else value) { return :out_of_range }
   none
+}
+
+// It multiplies out, so nothing is rounded, and any copper in no rock is above the max.
+pub fn Ratio.is_above_max(self, numerator: Amount, weight: Amount) -> Bool {
+  most = @max else return false
+  i128(@scale.units) * i128(numerator.units) > i128(most.units) * i128(weight.units)
 }
 
 // Which shifts of a period count: all of them, or just the last.

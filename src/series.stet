@@ -3,7 +3,7 @@ import ./amounts { Amount }
 import ./days { Day, Span, day_numbered }
 import ./measure { Formula }
 import ./site { Shift, Site, shift_at, survey_on }
-import ./state { State, reading_key }
+import ./state { State }
 import ./tally { Sample, Sums, Tally, added, added_alike, added_is_possible }
 
 pub data Series { state: read State, formula: read Formula, site_name: Str, site: read Site }
@@ -91,7 +91,7 @@ fn Series.lacks_a_part(self, day: Day) -> Bool {
 }
 
 fn Series.entered(self, measure: Str, shift: Shift) -> Amount? {
-  @state.readings.read(reading_key(measure, @site_name, shift), reading => reading.value)
+  @state.entered(measure, @site_name, shift)
 }
 
 pub fn Series.shift_tally(self, shift: Shift) -> Tally {

@@ -39,10 +39,22 @@ ReadingIndexes is store.Indexes<ReadingKey, Reading> {
   }
 }
 
+// Finds the ratios that have a max by either of their parts, so that a sheet reads no others.
+data MeasureIndexes { limited_part: store.Index<Text> }
+
+MeasureIndexes is store.Indexes<Text, Measure> {
+  fn add_keys(edit self, _name: Text, measure: Measure) {
+    if measure is :ratio(it) and it.max is not none {
+      @limited_part.add(it.numerator)
+      @limited_part.add(it.weight)
+    }
+  }
+}
+
 pub type State {
   pub duties: store.Table<Text, List<Duty>> = store.Table(),  // by member id
   pub sites: store.Table<Text, Site> = store.Table(),
-  pub measures: store.Table<Text, Measure> = store.Table(),
+  pub measures: store.Table<Text, Measure, store.InMemory, MeasureIndexes> = store.Table(),
   pub readings: store.Table<ReadingKey, Reading, store.InMemory, ReadingIndexes> = store.Table(),
   pub groupings: store.Table<Text, Grouping> = store.Table(),
   pub calendars: store.Table<Text, Calendar> = store.Table(),
@@ -136,6 +148,10 @@ pub spec fn State.value_of(self, measure: Text, site: Text, shift: Shift) -> Amo
   @readings.row((measure, site, shift.day, shift.number))?.value
 }
 
+pub fn State.entered(self, measure: Str, site: Str, shift: Shift) -> Amount? {
+  @readings.read(reading_key(measure, site, shift), reading => reading.value)
+}
+
 // The latest day, up to this one, whose survey has a value for the measure.
 pub fn State.last_surveyed(self, measure: Str, site: Str, day: Day) -> Day? {
   surveys = @readings.all_by(it => it.survey).under((measure, site)).through((measure, site, day))
@@ -161,6 +177,36 @@ pub fn State.refusal(self, name: Str, site: Str, shift: Shift, value: Amount?) -
   }
 
   @measures.get(name)?.refusal(try value)
+}
+
+// Whether this is a ratio of that part, and the shift's values put it above its max.
+pub spec fn State.exceeds_max(self, ratio: Text, part: Text, site: Text, shift: Shift) -> Bool {
+  @measures.row(ratio) is some(:ratio(it))
+    and (part == it.numerator or part == it.weight)
+    and it.max is some(most)
+    and @value_of(it.numerator, site, shift) is some(copper)
+    and @value_of(it.weight, site, shift) is some(rock)
+    and it.scale.units * copper.units > most.units * rock.units
+}
+
+// The name of a ratio of this part that's above its max at the shift, if there is one.
+pub fn State.ratio_above_max(self, part: Str, site: Str, shift: Shift) -> Text? {
+  // The rules and the routes both call this, so only these claims would notice a mistake in it.
+  claim if result is some(ratio) { @exceeds_max(ratio, part, site, shift) }
+  claim every ratio: Text {
+    if result is none { not @exceeds_max(ratio, part, site, shift) }
+  }
+
+  for name in @measures.all_with_key(it => it.limited_part, part).keys() {
+    if @measures.get(name) is some(:ratio(ratio))
+        and @entered(ratio.numerator, site, shift) is some(numerator)
+        and @entered(ratio.weight, site, shift) is some(weight)
+        and ratio.is_above_max(numerator, weight) {
+      return name
+    }
+  }
+
+  none
 }
 
 pub State is saved_state.Stored {
@@ -199,6 +245,15 @@ pub State is saved_state.Stored {
     all_fit = values_fit(before, after)
     kept_all_fit = tx.keeps_rule("a value fits its measure and a rostered shift", all_fit)
     proved require kept_all_fit
+
+    within_max = after.readings.all_changes(
+      before.readings,
+      ((part, site, day, number), _, new) => {
+        new is none or after.ratio_above_max(part, site, Shift { day, number }) is none
+      },
+    )
+    kept_within_max = tx.keeps_rule("no entry puts a ratio above its max", within_max)
+    proved require kept_within_max
 
     // So not even someone who is both an engineer and a clerk can drop values with a definition.
     only_by_entry = after.readings.all_changes(before.readings, (_, _, _) => false)

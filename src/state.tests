@@ -1,6 +1,6 @@
 // These tests break each rule in `State.rules` on purpose, since the routes never do.
 import ./calendar { Cycle }
-import ./measure { Collection, Quantity }
+import ./measure { Collection, Quantity, Ratio }
 import ./names { Name }
 import ./samples { day }
 import ./site { Stretch }
@@ -64,6 +64,16 @@ test "a value fits its measure and a rostered shift" {
   expect not may_enter("clerk", ("m", "a", day(1), 1), 5)
   expect not may_enter("clerk", ("m", "b", day(2), 1), 5)
   expect not may_enter("clerk", ("n", "a", day(2), 1), 5)
+}
+
+test "no entry puts a ratio above its max" {
+  (most, value) = (each(1, 2), each(0, 5))
+  var state = producing()
+  ratio = Ratio { unit: "t", places: 0, numerator: "m", weight: "m", scale: 2, max: Amount(most) }
+  state.measures.put("twice", :ratio(ratio))
+  reading = Reading { value: Amount(value), entered_by: "clerk", entered_at: Moment.epoch() }
+  expect is_allowed(state, "clerk", after => after.readings.put(("m", "a", day(2), 1), reading))
+    == (most == 2 or value == 0)
 }
 
 test "only a manager lays out reports" {
