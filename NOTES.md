@@ -4,7 +4,6 @@
 - **Does "by pit and plant" mean one place or a pair?** Here each value belongs to one site, which is a pit or a plant. Ore from one pit to one plant needs a measure of its own.
 - **Should a total add pits and plants together?** Here every table covers every site. So if one measure is collected at both, 100 t that's mined and then milled totals 200 t. A table could choose its sites instead.
 - **Is a grade entered, or worked out?** Either. A `ratio` is worked out from two entered measures, and a `weighted` ratio is entered and weighed by another measure. Both combine as total copper over total dry weight. The dry weight has to be entered, and can't be worked out from wet weight and moisture.
-- **Should an impossible grade be refused?** Here each value is only checked against its own measure. So 500 t of copper in 100 t of rock, or copper in no rock, is accepted and raises the combined grade. A `ratio` could have a `max` instead.
 - **What should a total show when a shift is missing?** Here it has no `value`. What the other shifts come to is sent apart, as `partial`.
 - **Does adding a shift to a past day hide a stock's reading?** Here it's allowed, since the roster was wrong. The reading stays on its sheet, but it's no longer the closing one, so the stock is missing until the new shift is read. The change could be refused instead.
 - **Should a sheet ask for a stock at every shift?** Here it lists the stock as `missing` at each one, though reports only need a day's last. It could ask at just that one.
@@ -17,6 +16,7 @@
 4. A missing shift is never treated as zero.
 5. A value that was accepted is never lost, and no change to a site or a measure hides it or changes what it means.
 6. Only engineers define sites and measures, only clerks enter values, and only managers build tables.
+7. No accepted sheet puts a ratio whose part it enters above that ratio's `max`.
 
 ## Other rules
 - A shift is a production day and a number from 1, or 0 for a survey. The service knows no shift times or time zone.
@@ -30,7 +30,8 @@
 - Shift 0 is only named in place of an earlier shift if the period ends on a day that has one. A part that's never collected at the site has no beginning, so it doesn't change which shift is named.
 - A `ratio` is due wherever either of its parts is, and a `weighted` ratio wherever its weight is. So one that's defined late shows its earlier shifts as missing.
 - A shift counts toward a ratio only if it has both parts. But one whose weight was entered as 0 needs no `weighted` value.
-- A weight can't have a `min` below 0.
+- A weight can't have a `min` below 0. A `ratio` has no `min`, so its `max` may be negative.
+- Sending a part's value again counts as entering it, so that's refused if the ratio's `max` has since been lowered past it. If a sheet puts several ratios too high, its refusal names one.
 - A ratio is rounded once, with halves away from zero. A value with more places than its measure is refused, and never rounded.
 - Once a measure has values, only its `collected` and `max` may change, and it can't be removed. A new `max` only applies to new entries.
 - A roster or a collection can't drop a shift or a survey that has values, until a clerk takes them back.

@@ -71,10 +71,12 @@ Each has a `kind`, a `unit` and 0 to 6 decimal `places`. One that's entered may 
 |-|-|-|-|
 | `flow` | `collected`: a `from` and an optional `through` for each site | Added | Added |
 | `stock` | The same | Read at the period's last shift, or see Surveys | Added |
-| `ratio` | A `numerator`, a `weight` and a `scale` (100 for percent). It isn't entered | scale × total numerator ÷ total weight | The same |
+| `ratio` | A `numerator`, a `weight`, a `scale` (100 for percent) and an optional `max`. It isn't entered | scale × total numerator ÷ total weight | The same |
 | `weighted` | A `weight`. It's entered for each shift, as an assay is | Total of value × weight ÷ total weight | The same |
 
 A ratio's parts are flows or stocks, and not one of each. A ratio of stocks, such as a stockpile's grade, is read at the period's end too.
+
+If a `ratio` has a `max`, a sheet that gives either part a value is refused whole when that shift would then have both, and scale × numerator would be above max × weight. That's compared before any rounding. The refusal is 400 `out_of_range`, and names the ratio. Taking a value back is never refused for this. A `max` may be added, changed or removed at any time, and only applies to new entries.
 
 ### Surveys
 

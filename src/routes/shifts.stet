@@ -104,14 +104,19 @@ fn enter(
   })
 }
 
+// If this fails, the caller has to discard the edit.
 fn save_values(edit state: State, tx: Tx, site: Str, shift: Shift, values: Map<Name, Amount?>) {
-  // A sheet is only refused for a value that can't be entered.
+  // A sheet is only refused for a value that can't be entered, or that puts a ratio above its max.
   claim succeeds
-    == every name, value in values { (old state).refusal(name, site, shift, value) is none }
+    == (each_fits(old state, site, shift, values) and every name, value in values {
+      every ratio: Text {
+        value is none or not state.exceeds_max(ratio, name, site, shift)
+      }
+    })
 
   // Each value is saved as it was sent, under the clerk's name, and no other is touched.
   claim every name, value in values {
-    if succeeds {
+    if each_fits(old state, site, shift, values) {
       state.value_of(name, site, shift) == value
         and if state.readings.row(reading_key(name, site, shift)) is some(saved) {
           saved.entered_by == tx.user_id
@@ -144,4 +149,18 @@ fn save_values(edit state: State, tx: Tx, site: Str, shift: Shift, values: Map<N
       none => state.readings.remove(key)
     }
   }
+
+  // This comes last, since a ratio's other part may be on this sheet or saved already.
+  for name, value in values {
+    if value is not none and state.ratio_above_max(name, site, shift) is some(ratio) {
+      fail error.with_field(
+        error.bad_request("would be above its max", code: "out_of_range"),
+        "ratios.{ratio}",
+      )
+    }
+  }
+}
+
+spec fn each_fits(state: State, site: Text, shift: Shift, values: Map<Name, Amount?>) -> Bool {
+  every name, value in values { state.refusal(name, site, shift, value) is none }
 }
