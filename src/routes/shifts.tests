@@ -1,6 +1,6 @@
 import tasks
 import server/scenarios { kill, start }
-import /src/scenes { define, hire, open_mine, quantity, record, with_server }
+import /src/scenes { define, hire, open_idle_pit, open_mine, quantity, record, with_server }
 
 with scenarios
 
@@ -33,6 +33,22 @@ test "a sheet works out its ratios, and asks for no assay of no rock" {
     sheet = office.clerk.get(first_shift)
     expect sheet.text_at("ratios.grade.status") == "no_weight"
     expect sheet.json_at("missing") == `["pile"]`
+  })
+}
+
+test "a sheet only asks for a stock at the day's last shift, and takes it at any" {
+  with_server(() => {
+    (office, day) = (open_idle_pit(), "/sites/north/shifts/2026-02-26")
+    expect office.clerk.get("{day}/1").json_at("missing") == `["cu","rock"]`
+    expect office.clerk.get("{day}/2").json_at("missing") == `["cu","pile","pile_cu","rock"]`
+
+    assay = `{"kind":"weighted","unit":"%","places":2,"weight":"pile"}`
+    define(office.engineer, "/measures/assay", assay)
+    record(office, "north", "2026-02-26/1", `{"rock":1,"cu":0,"pile":9}`)
+    expect office.clerk.get("{day}/1").json_at("missing") == "[]"
+    expect office.clerk.get("{day}/1").text_at("values.pile.value") == "9"
+    expect office.clerk.get("{day}/2").json_at("missing")
+      == `["assay","cu","pile","pile_cu","rock"]`
   })
 }
 
