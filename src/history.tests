@@ -216,6 +216,29 @@ fn Mine.day_figure(self, key: Key) -> (Int, Int)? {
   if bottom == 0 { none } else { (top, bottom) }
 }
 
+// A sheet asks for a measure just when it has no value there, and a report needs one. A survey is
+// optional, so it asks for whatever would complete it.
+fn Mine.check_what_sheet_asks_for(self, client: TestClient, key: Key) {
+  asked = json.decode<List<Text>>(client.get(sheet_path(key)).json_at("missing"))
+  for measure, definition in @measures {
+    own = Key { ..key, measure }
+    is_needed = if key.shift == 0 {
+      has_no_weight = definition.fixed.kind is :weighted(weight)
+        and @values.get(Key { ..key, measure: weight }) == 0
+      @is_due(own) and not has_no_weight
+    } else {
+      gap = json.object()
+        .put("measure", measure)
+        .put("site", key.site)
+        .put("day", "{day(key.on)}")
+        .put("shift", key.shift)
+      daily_report(client, measure).json_at("missing").contains(gap.finish())
+    }
+
+    expect asked.has(measure) == (is_needed and not @values.has(own))
+  }
+}
+
 fn open_mine(client: TestClient, rock: Kind) -> Mine {
   var mine = Mine {}
   mine.rosters["north"] = [2, 2, 2, 2, 2]
@@ -264,5 +287,15 @@ test "a change is accepted just when it keeps every value, and they count as the
     kill()
     start([])
     mine.check_values_count(client)
+    for _ in 0..12 {
+      key = Key {
+        measure: "",
+        site: pick(edit rng, site_names),
+        on: rng.below(last_day + 1),
+        shift: rng.below(4),
+      }
+
+      if mine.has_sheet(key) { mine.check_what_sheet_asks_for(client, key) }
+    }
   })
 }
