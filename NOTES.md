@@ -6,7 +6,6 @@
 - **Is a grade entered, or worked out?** Either. A `ratio` is worked out from two entered measures, and a `weighted` ratio is entered and weighed by another measure. Both combine as total copper over total dry weight. The dry weight has to be entered, and can't be worked out from wet weight and moisture.
 - **What should a total show when a shift is missing?** Here it has no `value`. What the other shifts come to is sent apart, as `partial`.
 - **Does adding a shift to a past day hide a stock's reading?** Here it's allowed, since the roster was wrong. The reading stays on its sheet, but it's no longer the closing one, so the stock is missing until the new shift is read. The change could be refused instead.
-- **Should a sheet ask for a stock at every shift?** Here it lists the stock as `missing` at each one, though reports only need a day's last. It could ask at just that one.
 - **Who may see what?** The spec names three jobs and no secrets, so everyone who is signed in reads everything. Nobody signs up: an admin adds people.
 
 ## Rules that must always hold
@@ -26,6 +25,7 @@
 - Any clerk may enter values for any site, and any manager may change any table.
 - A stock that wasn't read at the last shift worked, or at a survey since, is missing, and an earlier reading never stands in. Readings at a day's other shifts are kept, but no report needs them.
 - In a shutdown, a stock's reading stands until its collection ends, even if it's from before the period. A `ratio` of stocks is missing while just one of its parts is collected, and no entry can cure that until the two collections match.
+- A sheet's `ratios` show a ratio of stocks at every shift, as `incomplete` if its parts weren't read there.
 - A survey refuses a `ratio` as `not_due`, even one of stocks, and a name that isn't a measure as `unknown_measure`.
 - Shift 0 is only named in place of an earlier shift if the period ends on a day that has one. A part that's never collected at the site has no beginning, so it doesn't change which shift is named.
 - A `ratio` is due wherever either of its parts is, and a `weighted` ratio wherever its weight is. So one that's defined late shows its earlier shifts as missing.

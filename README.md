@@ -56,7 +56,7 @@ Each of those takes `PUT`, `GET` and `DELETE`, and a `GET` without the name list
 | Route | Who | What it does |
 |-|-|-|
 | `PATCH /sites/:site/shifts/:day/:number` | clerk | Enters or corrects `values`, all or none. A null takes one back |
-| `GET /sites/:site/shifts/:day/:number` | anyone | The shift's `values` and who entered them, its `ratios`, and what's `missing` |
+| `GET /sites/:site/shifts/:day/:number` | anyone | The shift's `values` and who entered them, its `ratios`, and what's `missing`. That only lists a stock, or a `weighted` ratio of one, at the day's last shift or a survey |
 | `GET /tables/:name/report?from=&through=` | anyone | See Reports |
 | `POST /login`, `POST /logout` | anyone | `name` and `password` get a bearer `token` |
 | `POST /password` | anyone | `password` and `new_password` get a new `token` |

@@ -32,7 +32,8 @@ fn site_with_sheet(state: State, name: Str, shift: Shift) -> Site {
 
 data Entry { value: Text, entered_by: Text, entered_at: Moment }
 
-// `missing` is what's left to enter, and `ratios` are worked out from `values`.
+// `missing` is what's left to enter, which only includes stocks as the day ends. `ratios` are
+// worked out from `values`.
 data Sheet is Json {
   values: Map<Text, Entry> = Map(),
   missing: List<Text> = [],
@@ -44,6 +45,7 @@ fn show(_: SignedIn<Text>, request: Request, site: Name, day: Day, number: Int) 
     .read(request, state => {
       shift = Shift { day, number }
       found = site_with_sheet(state, site, shift)
+      ends_the_day = number == found.shifts_on(day)  // A survey is shift 0 of 0.
       var sheet = Sheet {}
       for name in state.measures.all().keys() {
         formula = state.formula(name) else panic("a saved measure has a formula")
@@ -58,7 +60,7 @@ fn show(_: SignedIn<Text>, request: Request, site: Name, day: Day, number: Int) 
             entered_by: reading.entered_by,
             entered_at: reading.entered_at,
           }
-        } else if tally.missing > 0 {
+        } else if tally.missing > 0 and (formula.timing is :whole_period or ends_the_day) {
           sheet.missing.push(name)
         }
       }

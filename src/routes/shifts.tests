@@ -5,16 +5,17 @@ import /src/scenes { define, hire, open_idle_pit, open_mine, quantity, record, w
 with scenarios
 
 const first_shift = "/sites/north/shifts/2027-01-01/1"
+const last_shift = "/sites/north/shifts/2027-01-01/2"
 
 test "a clerk enters, corrects and takes back values, which outlast a crash" {
   with_server(() => {
     office = open_mine()
-    record(office, "north", "2027-01-01/1", `{"rock":1000,"copper":"12.5","pile":0}`)
-    record(office, "north", "2027-01-01/1", `{"rock":1100,"pile":null}`)
+    record(office, "north", "2027-01-01/2", `{"rock":1000,"copper":"12.5","pile":0}`)
+    record(office, "north", "2027-01-01/2", `{"rock":1100,"pile":null}`)
     kill()
     start([])
 
-    sheet = office.manager.get(first_shift)
+    sheet = office.manager.get(last_shift)
     expect sheet.text_at("values.rock.value") == "1100"
     expect sheet.text_at("values.copper.value") == "12.500"
     expect sheet.text_at("values.copper.entered_by") == "cal"
@@ -32,7 +33,7 @@ test "a sheet works out its ratios, and asks for no assay of no rock" {
     record(office, "north", "2027-01-01/1", `{"rock":0,"copper":0}`)
     sheet = office.clerk.get(first_shift)
     expect sheet.text_at("ratios.grade.status") == "no_weight"
-    expect sheet.json_at("missing") == `["pile"]`
+    expect sheet.json_at("missing") == "[]"
   })
 }
 
@@ -97,8 +98,8 @@ test "clerks who fill in one sheet at the same time don't undo each other" {
   with_server(() => {
     clerks = [open_mine().clerk, hire("cy", ["clerk"])]
     bodies = [`{"values":{"rock":5}}`, `{"values":{"pile":6}}`]
-    _ = simulate(only: [], () => tasks.map_index(2, i => clerks[i].patch(first_shift, bodies[i])))
-    expect clerks[0].get(first_shift).json_at("missing") == `["assay","copper"]`
+    _ = simulate(only: [], () => tasks.map_index(2, i => clerks[i].patch(last_shift, bodies[i])))
+    expect clerks[0].get(last_shift).json_at("missing") == `["assay","copper"]`
   })
 }
 
