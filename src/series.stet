@@ -117,7 +117,7 @@ fn Series.day_tally(self, day: Day) -> Tally {
   tally.sum(parts)
 }
 
-// How many shifts `tallies` reads for this span. A day with none is work too, and counts as one.
+// How many shifts `tallies` may read for this span. A day with none is work too, and counts as one.
 pub fn Series.cost(self, whole: Span) -> Int {
   if @formula.timing is :period_end { return whole.day_count() }
   whole.days().sum(day => {
@@ -129,6 +129,8 @@ pub fn Series.cost(self, whole: Span) -> Int {
 pub fn Series.tallies(self, whole: Span, periods: [Span]) -> List<Tally> {
   claim result.size == periods.size
   claim every at, period in periods { result[at].sums() == @period_sums(period) }
+
+  if @formula.timing is :period_end { return periods.map(period => @day_tally(period.through)) }
 
   days = whole.days().map(day => @day_tally(day))
   prove every at, day in days {
@@ -144,7 +146,7 @@ pub fn Series.tallies(self, whole: Span, periods: [Span]) -> List<Tally> {
       period.numbers(),
       number => @day_sums(day_numbered(number)),
     )
-    tally.over_time(@formula.timing, own)
+    tally.sum(own)
   })
 }
 
@@ -227,4 +229,14 @@ pub proof fn Series.gap_is_counted(self, period: Span, shift: Shift) {
   added_is_possible(@due_shifts(shift.day), it => @sample(it).sums())
   prove day_numbered(period.numbers()[shift.day.number - period.from.number]) == shift.day
   added_is_possible(period.numbers(), number => @day_sums(day_numbered(number)))
+}
+
+// A stock that stands still for a year doesn't grow.
+pub proof fn Series.steady_stock_stays_put(self, period: Span, level: Int) {
+  require @formula.timing is :period_end
+  require every day: Day {
+    if period.from.number <= day.number <= period.through.number { @day_sums(day).amount == level }
+  }
+
+  claim @period_sums(period).amount == level
 }

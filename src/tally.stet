@@ -2,7 +2,6 @@
 // out at the end, so there's never a ratio to add or average.
 import big { Integer }
 import ./amounts { Amount, Places, step }
-import ./measure { Timing }
 
 // What was entered for one shift. A none wasn't entered.
 pub type Sample =
@@ -104,7 +103,7 @@ pub spec fn is_sum(total: Tally, parts: [Tally]) -> Bool {
   total.sums() == added(parts, part => part.sums())
 }
 
-// Adds up the shifts of a day, or the sites of a group.
+// Adds up the shifts of a day, the days of a flow's period, or the sites of a group.
 pub fn sum(parts: [Tally]) -> Tally {
   claim is_sum(result, parts)
 
@@ -119,18 +118,6 @@ pub fn sum(parts: [Tally]) -> Tally {
   }
 
   total
-}
-
-// Combines one site's days into a period. Each day of a stock is its level as that day ends.
-pub fn over_time(timing: Timing, days: [Tally]) -> Tally {
-  require days.size > 0
-  claim if timing is :whole_period { is_sum(result, days) }
-  claim if timing is :period_end { result == days[days.size - 1] }
-
-  match timing {
-    :whole_period => sum(days)
-    :period_end => days[days.size - 1]
-  }
 }
 
 // What a report shows. Its numbers are counts of millionths.
@@ -226,10 +213,4 @@ proof fn sums_stay_between(parts: [Tally], low: Int, high: Int) {
   claim low * parts.sum(weight_of) <= parts.sum(amount_of) <= high * parts.sum(weight_of)
 
   if parts.size > 0 { sums_stay_between(parts[..parts.size - 1], low, high) }
-}
-
-// A stock that stands still for a year doesn't grow.
-pub proof fn steady_stock_stays_put(days: [Tally], level: Int) {
-  require days.size > 0, every day in days { amount_of(day) == level }
-  claim amount_of(over_time(:period_end, days)) == level
 }
