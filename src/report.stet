@@ -9,7 +9,7 @@ import ./layout { Layout, days_at, times_counted }
 import ./measure { Formula, Ratio, is_collected }
 import ./names { Name }
 import ./series { Series }
-import ./site { Shift, Site, max_shifts_a_day, shift_at }
+import ./site { Shift, Site, max_shifts_a_day, shift_at, survey_on }
 import ./state { State }
 import ./tally { Display, Sums, Tally, added, added_alike, added_is_possible, is_shown_as }
 

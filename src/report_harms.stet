@@ -151,7 +151,8 @@ proof fn site_names_are_distinct(state: State) {
   }
 }
 
-// A stock's cell adds up one reading for each site: the one at the period's closing shift.
+// A stock's cell adds up one reading for each site: its latest survey in a shutdown, or else the
+// one at the last shift worked.
 pub proof fn stock_is_its_closing_level(
   state: State,
   table: Layout,
@@ -184,8 +185,15 @@ pub proof fn stock_is_its_closing_level(
 
 spec fn closing_level(state: State, name: Text, site: Text, day: Day) -> Int {
   if not is_collected(state.measures.row(name), site, day) { return 0 }
-  shift = state.sites.row(site)?.closing_shift(day) else return 0
-  state.value_of(name, site, shift)?.units else 0
+  roster = state.sites.row(site) else return 0
+  worked = roster.closing_shift(day)
+  if roster.has_survey(day)
+      and state.latest_survey(name, site, day) is some(surveyed)
+      and (if worked is some(shift) { shift.day.number < surveyed.number }) {
+    return state.value_of(name, site, survey_on(surveyed))?.units else 0
+  }
+
+  if worked is some(shift) { state.value_of(name, site, shift)?.units else 0 } else { 0 }
 }
 
 // A stockpile's grade is the copper over the rock that those stocks' own cells show, rounded once.
@@ -314,8 +322,25 @@ pub proof fn missing_stock_can_be_entered(series: Series, name: Text, day: Day, 
   require series.state.hides_nothing(), series.formula.timing is :period_end
   require series.state.formula(name) is some(found) and identical(found, series.formula)
   require series.state.sites.row(series.site_name) is some(site) and identical(site, series.site)
+  require every part in series.state.parts_of(name) { series.state.is_sound(part) }
   require series.formula.covers_fully(series.site_name, day), series.misses(day, shift)
   claim every part in series.state.parts_of(name) {
     series.state.is_open((part, series.site_name, shift.day, shift.number))
   }
+
+  claim if series.formula.terms is :weighted(_, _) {
+    series.state.is_open((name, series.site_name, shift.day, shift.number))
+  }
+}
+
+// What a site adds to a stock, or to either kind of stockpile grade, is all from one sheet, and
+// that isn't from after the period's end.
+pub proof fn stock_is_from_one_sheet(series: Series, period: Span) {
+  require series.formula.timing is :period_end
+  claim series.period_sums(period) == Sums {}
+    or series.period_sums(period) == Sums { missing: 1 }
+    or any sheet: Shift {
+      sheet.day.number <= period.through.number
+        and series.period_sums(period) == series.sample(sheet).sums()
+    }
 }

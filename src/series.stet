@@ -33,8 +33,55 @@ pub spec fn Series.due_shifts(self, day: Day) -> [Shift] {
   if not @formula.covers(@site_name, day) { return [] }
   match @formula.timing {
     :whole_period => range_list(0, @site.shifts_on(day)).map(at => shift_at(day, at))
-    :period_end => if @closing_sheet(day) is some(shift) { [shift] } else { [] }
+    :period_end => if @due_sheet(day) is some(shift) { [shift] } else { [] }
   }
+}
+
+// The one sheet that a stock, or a ratio of stocks, is read from as this day ends.
+pub spec fn Series.due_sheet(self, day: Day) -> Shift? {
+  claim if @site.has_survey(day) { result is some(sheet) and @is_latest_by(day, sheet) }
+
+  worked = @site.closing_shift(day)
+  if not @site.has_survey(day) { return worked }
+  surveyed = match @formula.terms {
+    :quantity(name) => @state.latest_survey(name, @site_name, day)
+    :ratio(copper, rock, _) | :weighted(copper, rock) => later(
+      @state.latest_survey(copper, @site_name, day),
+      @state.latest_survey(rock, @site_name, day),
+    )
+  }
+
+  match (surveyed, worked) {
+    (some(on), some(shift)) => if shift.day.number < on.number { survey_on(on) } else { shift }
+    (some(on), none) => survey_on(on)
+    (none, some(shift)) => shift
+    (none, none) => survey_on(day)
+  }
+}
+
+// Whether a figure may be read from this sheet: it was worked, or it's a survey with either part.
+pub spec fn Series.may_read(self, sheet: Shift) -> Bool {
+  if not sheet.is_survey() { return @site.works(sheet) }
+  match @formula.terms {
+    :quantity(name) => @stored(name, sheet) is not none
+    :ratio(copper, rock, _) | :weighted(copper, rock) =>
+      @stored(copper, sheet) is not none or @stored(rock, sheet) is not none
+  }
+}
+
+// Whether it's the last such sheet by the day's end, or that day's survey if there are none.
+pub spec fn Series.is_latest_by(self, day: Day, sheet: Shift) -> Bool {
+  sheet.day.number <= day.number
+    and (@may_read(sheet) or sheet == survey_on(day))
+    and every other: Shift {
+      if other.day.number <= day.number and @may_read(other) {
+        @may_read(sheet)
+          and other.day.number <= sheet.day.number
+          and if @site.works(other) {
+            (other.day.number, other.number) <= (sheet.day.number, sheet.number)
+          }
+      }
+    }
 }
 
 pub spec fn Series.sample(self, shift: Shift) -> Sample {
@@ -49,10 +96,11 @@ spec fn Series.stored(self, measure: Text, shift: Shift) -> Amount? {
   @state.value_of(measure, @site_name, shift)
 }
 
-// The one sheet that a stock, or a ratio of stocks, is read from as this day ends. In a shutdown
-// that's the latest survey with either part, or else the last shift worked. A site that has neither
-// is waiting for the day's own survey.
+// In a shutdown, a stock is read from the latest survey with either part, or else the last shift
+// worked. A site that has neither is waiting for the day's own survey.
 fn Series.closing_sheet(self, day: Day) -> Shift? {
+  claim result == @due_sheet(day)
+
   worked = @site.closing_shift(day)
   if not @site.has_survey(day) { return worked }
 

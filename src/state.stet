@@ -1,5 +1,5 @@
 // The stored data, and the rules that every change to it has to pass.
-part state_changes, state_values
+part state_changes, state_surveys, state_values
 
 import error
 import json { Json }
@@ -7,11 +7,11 @@ import server/saved_state { Tx }
 import server/store
 import ./amounts { Amount }
 import ./calendar { Calendar }
-import ./days { Day }
+import ./days { Day, day_numbered }
 import ./grouping { Grouping }
 import ./layout { Layout }
 import ./measure { Formula, Measure, Refusal, formula, is_collected }
-import ./site { Shift, Site }
+import ./site { Shift, Site, survey_on }
 
 pub type Duty = engineer | clerk | manager
 pub Duty is Json
@@ -118,7 +118,7 @@ pub fn State.formula(self, name: Str) -> Formula? {
 }
 
 // Whether there's such a measure, and its definition makes sense.
-spec fn State.is_sound(self, name: Text) -> Bool {
+pub spec fn State.is_sound(self, name: Text) -> Bool {
   match @measures.row(name) {
     some(:flow(it) | :stock(it)) => it.min <= (it.max else it.min)
       and every _, days in it.collected { days.from.number <= (days.through else days.from).number }
@@ -154,8 +154,31 @@ pub fn State.entered(self, measure: Str, site: Str, shift: Shift) -> Amount? {
 
 // The latest day, up to this one, whose survey has a value for the measure.
 pub fn State.last_surveyed(self, measure: Str, site: Str, day: Day) -> Day? {
+  claim result == @latest_survey(measure, site, day)
+
   surveys = @readings.all_by(it => it.survey).under((measure, site)).through((measure, site, day))
-  surveys.reversed().limit(1).keys().first()?.2
+  keys = surveys.reversed().limit(1).keys()
+  prove every key in keys { key.3 == 0 and @readings.row(key) is not none }
+  prove every key in keys { key.0 == measure and key.1 == site }
+  prove every key in keys { is_through((measure, site, day), (key.0, key.1, key.2)) }
+  prove every key: ReadingKey {
+    if key.0 == measure
+        and key.1 == site
+        and is_through((measure, site, day), (key.0, key.1, key.2))
+        and key.3 == 0
+        and @readings.row(key) is not none {
+      keys.size > 0 and (key.0, key.1, key.2) <= (keys[0].0, keys[0].1, keys[0].2)
+    }
+  }
+
+  prove every other: Day {
+    is_through((measure, site, day), (measure, site, other)) == (other.number <= day.number)
+  } by {
+    surveys_are_in_order_of_date(measure, site, day, other)
+  }
+
+  prove every key in keys { key.2.number <= day.number }
+  keys.first()?.2
 }
 
 // Why this value can't be entered for a rostered shift, or taken back if it's none.
