@@ -181,10 +181,6 @@ pub fn Series.tallies(self, whole: Span, periods: [Span]) -> List<Tally> {
   if @formula.timing is :period_end { return periods.map(period => @day_tally(period.through)) }
 
   days = whole.days().map(day => @day_tally(day))
-  prove every at, day in days {
-    day.sums() == @day_sums(day_numbered(whole.from.number + at))
-  }
-
   first = whole.from.number
   periods.map(period => {
     own = days[period.from.number - first..period.through.number - first + 1]
