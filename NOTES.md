@@ -1,12 +1,7 @@
 # Notes
 
 ## Open questions about the spec
-- **Does "by pit and plant" mean one place or a pair?** Here each value belongs to one site, which is a pit or a plant. Ore from one pit to one plant needs a measure of its own.
-- **Should a total add pits and plants together?** Here every table covers every site. So if one measure is collected at both, 100 t that's mined and then milled totals 200 t. A table could choose its sites instead.
-- **Is a grade entered, or worked out?** Either. A `ratio` is worked out from two entered measures, and a `weighted` ratio is entered and weighed by another measure. Both combine as total copper over total dry weight. The dry weight has to be entered, and can't be worked out from wet weight and moisture.
-- **What should a total show when a shift is missing?** Here it has no `value`. What the other shifts come to is sent apart, as `partial`.
-- **Does adding a shift to a past day hide a stock's reading?** Here it's allowed, since the roster was wrong. The reading stays on its sheet, but it's no longer the closing one, so the stock is missing until the new shift is read. The change could be refused instead.
-- **Who may see what?** The spec names three jobs and no secrets, so everyone who is signed in reads everything. Nobody signs up: an admin adds people.
+- **Is a stockpile's grade missing when just one of its parts is collected?** Here it is, as when one part's collection has ended or not yet begun. The report names a shift for it, but no entry can cure that until an engineer makes the two collections match. It could be `not_due` instead.
 
 ## Rules that must always hold
 1. A combined grade is total copper over total dry weight, and never an average of grades.
@@ -18,13 +13,19 @@
 7. No accepted sheet puts a ratio whose part it enters above that ratio's `max`.
 
 ## Other rules
+- Each value belongs to one site, which is a pit or a plant. Ore from one pit to one plant needs a measure of its own.
+- Every table covers every site. So if one measure is collected at both a pit and a plant, 100 t that's mined and then milled totals 200 t.
+- A grade is either worked out, as a `ratio`, or entered, as a `weighted` ratio. Its dry weight has to be entered, and can't be worked out from wet weight and moisture.
+- A total with a missing shift has a null `value`. What the other shifts come to is sent apart, as `partial`.
+- A later shift may be added to a past day. A stock's reading stays on its sheet, but it's no longer the closing one, so the stock is missing until the new shift is read.
+- Everyone who is signed in reads everything but the list of people. Nobody signs up: an admin adds people.
 - A shift is a production day and a number from 1, or 0 for a survey. The service knows no shift times or time zone.
 - A shift that's due counts as missing until it's entered, even if it's in the future. For a month to date, end the report today.
 - Values can't be entered for a day later than tomorrow in UTC.
 - A correction replaces the value, and the last one wins. Only its clerk and time are kept, and no history.
 - Any clerk may enter values for any site, and any manager may change any table.
 - A stock that wasn't read at the last shift worked, or at a survey since, is missing, and an earlier reading never stands in. Readings at a day's other shifts are kept, but no report needs them.
-- In a shutdown, a stock's reading stands until its collection ends, even if it's from before the period. A `ratio` of stocks is missing while just one of its parts is collected, and no entry can cure that until the two collections match.
+- In a shutdown, a stock's reading stands until its collection ends, even if it's from before the period.
 - A sheet's `ratios` show a ratio of stocks at every shift, as `incomplete` if its parts weren't read there.
 - A survey refuses a `ratio` as `not_due`, even one of stocks, and a name that isn't a measure as `unknown_measure`.
 - Shift 0 is only named in place of an earlier shift if the period ends on a day that has one. A part that's never collected at the site has no beginning, so it doesn't change which shift is named.
