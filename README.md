@@ -105,31 +105,35 @@ The report's own `missing` names those shifts. It stops at 10,000, and then `mor
 Proved of every report that's made, from the stored rows to the text in its cells:
 - Each cell has the status, counts and number that the tables above give for its row's sites and its column's days.
 - A combined grade is total copper over total dry weight, rounded once, with a half going away from zero. For a `ratio` that has a value, those are the totals that its two parts' own cells show, whether they're flows or stocks. Before that rounding, it lies between the grades of its parts, if each has one.
-- A stock, or a ratio of stocks, takes just one shift from each site: the last that its roster has by the period's end.
+- A stock, or a ratio of stocks, takes just one sheet from each site, and never one from after the period's end. That's the last shift worked, or in a shutdown the latest survey since then that has the stock or either part.
 - A flow's cell counts every value that's stored for its sites and days, once. At any depth of rows and of columns, the cells add up to the same total, whatever the table. An incomplete cell counts for its `partial`.
 - A shift that's due and wasn't entered adds nothing to a sum or to its weight, and no cell that needs it has a value.
 - A row has just the sites that belong under its heading. Each depth of rows has every site once, and each depth of columns has every day once.
 
 Proved of every route, including any that's added later:
 - Only an engineer changes sites and measures, only a clerk values, only a manager groupings, calendars and tables, and only an admin duties.
-- A value that's saved fits its measure, on a rostered shift where that measure is due.
-- A change to a site or a measure edits no value, and leaves each on a rostered shift where its measure is due. A measure that has values keeps its kind, unit, places and weight, and that weight stays a flow or a stock, whichever it was.
+- A value that's saved fits its measure, on a rostered shift or a survey where that measure is due. A survey only gets stocks and the `weighted` ratios that they weigh.
+- No value that's saved leaves a ratio that it's a part of above its `max` at that shift.
+- A change to a site or a measure edits no value, and leaves each on a rostered shift or a survey where its measure is due. A measure that has values keeps its kind, unit, places and weight, and that weight stays a flow or a stock, whichever it was.
 
 Proved of the function that saves a sheet, once the route has accepted its clerk and shift:
-- It saves each value as it was sent and touches no other. It accepts any sheet whose values are due and fit their measures.
+- It saves each value as it was sent and touches no other. It accepts any sheet whose values are due and fit their measures, unless one of them would leave a ratio above its `max`.
+
+Proved of the function that finds a site's missing shifts:
+- While a stock, or each stock of a ratio, is collected, the shift that's named for it is on the roster and has it due. So it can be entered there, once that day has begun.
 
 Proved of the functions that save a site or a measure:
 - A change that they accept is made as it was sent, under that name alone.
 
 Where the proofs stop:
 - They take the word of Stet's libraries for the store, for big numbers and for who is signed in, and they don't cover a request that panics.
-- That values stay where reports look is proved of a new server and of each change to it. Nothing checks that of data that was saved some other way. The proofs that a flow, or a `ratio` of flows, counts every stored value rest on it.
+- That values stay where reports look is proved of a new server and of each change to it. Nothing checks that of data that was saved some other way. The proofs that a flow, or a `ratio` of flows, counts every stored value rest on it, and so does the proof that a missing stock can be entered.
 - They end at the report as a value. Choosing its table and dates from the request, and writing it as JSON, are only tested.
 
 Only tested:
 - Where a calendar's periods begin and what they're called, the order of rows, a report's `units`, and putting together its `missing` list. Reports on generated mines are compared with a separate, plain model, which lays out its own rows and columns.
 - That a fair change to a site or a measure is accepted, and that `min` can't change once there are values. Generated runs of entries and changes are compared with a plain model, which also checks that the values count as they did after each change and after a crash.
-- What a shift's sheet shows, the limits on a report's size, and that a day has begun before it gets values.
+- What a shift's sheet shows and asks for, a refusal's code and message, the limits on a report's size, and that a day has begun before it gets values.
 - Whom an admin can disable or give a new password.
 - That an accepted value outlasts a crash, a power cut or a full disk.
 
