@@ -3,6 +3,7 @@ import big
 
 pub type Millionths = Decimal(6)
 pub type Amount = Millionths where -1_000_000_000_000 <= it <= 1_000_000_000_000
+pub type Scale = Amount where it > 0
 
 // How many decimal places a measure has. A whole-number measure has 0.
 pub type Places = Int where 0 <= it <= 6

@@ -1,6 +1,6 @@
 // A measure is a figure that an engineer defines. Its kind says how it combines.
 import json { Json }
-import ./amounts { Amount, Places }
+import ./amounts { Amount, Places, Scale }
 import ./days { Day }
 import ./names { Label, Name }
 
@@ -28,8 +28,6 @@ pub data Ratio is Json {
   scale: Scale = 1,
   max: Amount? = none,
 }
-
-pub type Scale = Amount where it > 0
 
 // A ratio that's entered, as an assay is, and counts for as much as its shift's weight.
 pub data Weighted is Json {
