@@ -3,8 +3,15 @@ import json { Json }
 import ./amounts { Amount, Places, Scale }
 import ./days { Day }
 import ./names { Label, Name }
+import ./portion { Portion }
 
-pub type Measure = flow(Quantity) | stock(Quantity) | ratio(Ratio) | weighted(Weighted)
+pub type Measure =
+  | flow(Quantity)
+  | stock(Quantity)
+  | ratio(Ratio)
+  | weighted(Weighted)
+  | portion(Portion)
+
 pub Measure is Json { tag = :member("kind") }
 
 // A flow or a stock. It's due from each site in `collected`, on the days that are given there.
@@ -42,7 +49,7 @@ pub data Weighted is Json {
 pub fn Measure.sites(self) -> List<Text> {
   match self {
     :flow(quantity) | :stock(quantity) => quantity.collected.map((site, _) => Text(site))
-    :ratio(_) | :weighted(_) => []
+    :ratio(_) | :weighted(_) | :portion(_) => []
   }
 }
 
@@ -56,6 +63,7 @@ fn Measure.meaning(self) -> Measure {
     :stock(it) => :stock(Quantity { ..it, max: none, collected: Map() })
     :weighted(it) => :weighted(Weighted { ..it, max: none })
     :ratio(it) => :ratio(Ratio { ..it, max: none })
+    :portion(it) => :portion(it)
   }
 }
 
@@ -77,7 +85,7 @@ pub spec fn Measure.takes(self, value: Amount) -> Bool {
   match self {
     :flow(it) | :stock(it) => is_within(value, it.places, it.min, it.max)
     :weighted(it) => is_within(value, it.places, it.min, it.max)
-    :ratio(_) => false
+    :ratio(_) | :portion(_) => false
   }
 }
 
@@ -94,7 +102,7 @@ pub fn Measure.refusal(self, value: Amount) -> Refusal? {
   (places, least, most) = match self {
     :flow(it) | :stock(it) => (it.places, it.min, it.max)
     :weighted(it) => (it.places, it.min, it.max)
-    :ratio(_) => return :worked_out
+    :ratio(_) | :portion(_) => return :worked_out
   }
 
   if value.units % amounts.step(places) != 0 { return :too_many_places }
@@ -111,11 +119,30 @@ pub fn Ratio.is_above_max(self, numerator: Amount, weight: Amount) -> Bool {
 // Which shifts of a period count: all of them, or just the last.
 pub type Timing = whole_period | period_end
 
-// What's read for each shift, by the measures' names.
+const max_portions = 3
+
+// A flow, a stock or a portion, traced to the flow or stock that's entered. The first of `portions`
+// is its own, and each is taken from the next. The last is taken from `base`.
+pub data Part { base: Text, portions: List<Portion> = [] }
+
+// It stops after the longest chain that's allowed, so a longer one or a loop has a portion as base.
+pub fn trace_part(name: Str, find: fn(Str) -> Measure?) -> Part {
+  var found = Part { base: name }
+  for _ in 0..max_portions {
+    some(:portion(portion)) = find(found.base) else break
+    some(:weighted(ratio)) = find(portion.by) else break
+    found.portions.push(portion)
+    found.base = ratio.weight
+  }
+
+  found
+}
+
+// What's read for each shift.
 pub type Terms =
-  | quantity(Text)
-  | ratio(numerator: Text, weight: Text, scale: Amount)
-  | weighted(value: Text, weight: Text)
+  | quantity(Part)
+  | ratio(numerator: Part, weight: Part, scale: Amount)
+  | weighted(value: Text, weight: Part)
 
 // A measure whose parts have been looked up and found to fit together.
 pub type Formula {
@@ -126,29 +153,8 @@ pub type Formula {
   collections: List<Map<Name, Collection>>,
 }
 
-// Whether it reads what this definition names, and shows the result as the definition says.
-pub spec fn Formula.follows(self, name: Str, measure: Measure) -> Bool {
-  match measure {
-    :flow(it) | :stock(it) => {
-      @terms is :quantity(own) and own == name and @unit == it.unit and @places == it.places
-    }
-    :ratio(it) => {
-      @terms is :ratio(numerator, weight, scale)
-        and numerator == it.numerator
-        and weight == it.weight
-        and scale == it.scale
-        and @unit == it.unit
-        and @places == it.places
-    }
-    :weighted(it) => {
-      @terms is :weighted(own, weight)
-        and own == name
-        and weight == it.weight
-        and @unit == it.unit
-        and @places == it.places
-    }
-  }
-}
+pub fn Formula.is_ratio(self) -> Bool { @terms is :ratio(_, _, _) }
+pub fn Formula.is_portion(self) -> Bool { @terms is :quantity(own) and own.portions.size > 0 }
 
 // A ratio is due wherever either of its parts is. So it's never shown for less rock than the copper
 // and the dry weight beside it cover.
@@ -193,38 +199,51 @@ pub spec fn is_collected(measure: Measure?, site: Str, day: Day) -> Bool {
 }
 
 pub table Flaw    | message: Literal {
-  unknown_part    | "a ratio's numerator and weight have to be flows or stocks that are defined"
+  unknown_part    | "a ratio's parts have to be flows, stocks or portions, and a portion has to be by a weighted ratio"
+  too_deep        | "a chain can have at most three portions, and can't be a loop"
   mixed_parts     | "a ratio can't mix a flow with a stock"
   negative_weight | "a ratio's weight can't have a min below 0"
   empty_range     | "max is below min"
   no_days         | "a collection ends before it begins"
 }
 
+// `find` has to give `measure` for `name`, even if that isn't saved yet.
 pub fn formula(name: Str, measure: Measure, find: fn(Str) -> Measure?) -> Formula {
   match measure {
     :flow(quantity) => quantity_formula(name, :whole_period, quantity)
     :stock(quantity) => quantity_formula(name, :period_end, quantity)
     :ratio(ratio) => {
-      (timing, weight) = as_weight(find(ratio.weight))
-      (numerator_timing, numerator) = as_part(find(ratio.numerator))
-      if numerator_timing != timing { fail Flaw.mixed_parts }
+      weight = as_weight(ratio.weight, find)
+      numerator = as_part(ratio.numerator, find)
+      if numerator.timing != weight.timing { fail Flaw.mixed_parts }
       Formula {
-        timing,
-        terms: :ratio(ratio.numerator, ratio.weight, ratio.scale),
+        timing: weight.timing,
+        terms: :ratio(numerator.traced, weight.traced, ratio.scale),
         unit: ratio.unit,
         places: ratio.places,
-        collections: [numerator.collected, weight.collected],
+        collections: [numerator.base.collected, weight.base.collected],
       }
     }
     :weighted(weighted) => {
-      (timing, weight) = as_weight(find(weighted.weight))
+      weight = as_weight(weighted.weight, find)
       check_range(weighted.min, weighted.max)
       Formula {
-        timing,
-        terms: :weighted(name, weighted.weight),
+        timing: weight.timing,
+        terms: :weighted(name, weight.traced),
         unit: weighted.unit,
         places: weighted.places,
-        collections: [weight.collected],
+        collections: [weight.base.collected],
+      }
+    }
+    :portion(portion) => {
+      if find(portion.by) is not some(:weighted(_)) { fail Flaw.unknown_part }
+      own = as_weight(name, find)
+      Formula {
+        timing: own.timing,
+        terms: :quantity(own.traced),
+        unit: portion.unit,
+        places: portion.places,
+        collections: [own.base.collected],
       }
     }
   }
@@ -238,7 +257,7 @@ fn quantity_formula(name: Str, timing: Timing, quantity: Quantity) -> Formula {
 
   Formula {
     timing,
-    terms: :quantity(name),
+    terms: :quantity(Part { base: name }),
     unit: quantity.unit,
     places: quantity.places,
     collections: [quantity.collected],
@@ -249,17 +268,24 @@ fn check_range(least: Amount, most: Amount?) {
   if most is some(limit) and limit < least { fail Flaw.empty_range }
 }
 
-fn as_part(measure: Measure?) -> (Timing, Quantity) {
-  match measure {
-    some(:flow(quantity)) => (:whole_period, quantity)
-    some(:stock(quantity)) => (:period_end, quantity)
-    some(:ratio(_) | :weighted(_)) | none => fail Flaw.unknown_part
+// A part that can be used, and the flow or stock that says when it's due.
+data SoundPart { traced: Part, timing: Timing, base: Quantity }
+
+fn as_part(name: Str, find: fn(Str) -> Measure?) -> SoundPart {
+  traced = trace_part(name, find)
+  match find(traced.base) {
+    some(:flow(base)) => SoundPart { traced, timing: :whole_period, base }
+    some(:stock(base)) => SoundPart { traced, timing: :period_end, base }
+    some(:ratio(_) | :weighted(_)) | none if traced.portions.is_empty() => fail Flaw.unknown_part
+    // What's saved is sound, so its chains only end badly if they're too long, or lead back to the
+    // measure that's being defined.
+    else => fail Flaw.too_deep
   }
 }
 
 // Weights of both signs could cancel, and put a combined grade outside its shifts' grades.
-fn as_weight(measure: Measure?) -> (Timing, Quantity) {
-  (timing, quantity) = as_part(measure)
-  if quantity.min < 0 { fail Flaw.negative_weight }
-  (timing, quantity)
+fn as_weight(name: Str, find: fn(Str) -> Measure?) -> SoundPart {
+  weight = as_part(name, find)
+  if weight.base.min < 0 { fail Flaw.negative_weight }
+  weight
 }

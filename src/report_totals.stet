@@ -193,8 +193,8 @@ proof fn grade_at_site(
 proof fn grade_on_day(series: Series, grade: Ratio, day: Day) {
   require series.formula.timing is :whole_period, series.day_sums(day).missing == 0
   require series.formula.terms is :ratio(copper, rock, scale)
-    and copper == grade.numerator
-    and rock == grade.weight
+    and series.state.is_part(copper, grade.numerator)
+    and series.state.is_part(rock, grade.weight)
     and scale == grade.scale
   claim series.day_sums(day).amount
     == grade.scale.units * entered_on(

@@ -82,6 +82,16 @@ pub fn percent(numerator: Str, weight: Str, more: Str = "") -> Text {
     + "\"numerator\":\"{numerator}\",\"weight\":\"{weight}\"{more}\}"
 }
 
+pub fn weighted(weight: Str, places: Int = 2, more: Str = "") -> Text {
+  "\{\"kind\":\"weighted\",\"unit\":\"%\",\"places\":{places},\"weight\":\"{weight}\"{more}\}"
+}
+
+pub fn portion(ratio: Str, places: Int = 2, rest: Bool = false, scale: Int = 100) -> Text {
+  body = json.object().put("kind", "portion").put("unit", "t").put("places", places)
+  sized = body.put("by", ratio).put("scale", scale)
+  if rest { sized.put("rest", true).finish() } else { sized.finish() }
+}
+
 // A pit that works two shifts on 2026-02-26, and then none until 2026-03-09. Its stock `late` is
 // first collected in that shutdown. The table `all` has every measure.
 pub fn open_idle_pit() -> Office {

@@ -1,7 +1,7 @@
 // One measure at one site: which of its shifts count, and what was entered for them.
 import ./amounts { Amount }
 import ./days { Day, Span, day_numbered }
-import ./measure { Formula }
+import ./measure { Formula, Part }
 import ./site { Shift, Site, shift_at, survey_on }
 import ./state { State }
 import ./tally { Sample, Sums, Tally, added, added_alike, added_is_possible }
@@ -44,10 +44,14 @@ pub spec fn Series.due_sheet(self, day: Day) -> Shift? {
   worked = @site.closing_shift(day)
   if not @site.has_survey(day) { return worked }
   surveyed = match @formula.terms {
-    :quantity(name) => @state.latest_survey(name, @site_name, day)
-    :ratio(copper, rock, _) | :weighted(copper, rock) => later(
-      @state.latest_survey(copper, @site_name, day),
-      @state.latest_survey(rock, @site_name, day),
+    :quantity(own) => @state.latest_survey(own.base, @site_name, day)
+    :ratio(copper, rock, _) => later(
+      @state.latest_survey(copper.base, @site_name, day),
+      @state.latest_survey(rock.base, @site_name, day),
+    )
+    :weighted(grade, rock) => later(
+      @state.latest_survey(grade, @site_name, day),
+      @state.latest_survey(rock.base, @site_name, day),
     )
   }
 
@@ -63,9 +67,11 @@ pub spec fn Series.due_sheet(self, day: Day) -> Shift? {
 pub spec fn Series.may_read(self, sheet: Shift) -> Bool {
   if not sheet.is_survey() { return @site.works(sheet) }
   match @formula.terms {
-    :quantity(name) => @stored(name, sheet) is not none
-    :ratio(copper, rock, _) | :weighted(copper, rock) =>
-      @stored(copper, sheet) is not none or @stored(rock, sheet) is not none
+    :quantity(own) => @stored(own.base, sheet) is not none
+    :ratio(copper, rock, _) =>
+      @stored(copper.base, sheet) is not none or @stored(rock.base, sheet) is not none
+    :weighted(grade, rock) =>
+      @stored(grade, sheet) is not none or @stored(rock.base, sheet) is not none
   }
 }
 
@@ -86,14 +92,19 @@ pub spec fn Series.is_latest_by(self, day: Day, sheet: Shift) -> Bool {
 
 pub spec fn Series.sample(self, shift: Shift) -> Sample {
   match @formula.terms {
-    :quantity(name) => :quantity(@stored(name, shift))
-    :ratio(copper, rock, scale) => :ratio(@stored(copper, shift), @stored(rock, shift), scale)
-    :weighted(grade, rock) => :weighted(@stored(grade, shift), @stored(rock, shift))
+    :quantity(own) => :quantity(@worked_out(own, shift))
+    :ratio(copper, rock, scale) =>
+      :ratio(@worked_out(copper, shift), @worked_out(rock, shift), scale)
+    :weighted(grade, rock) => :weighted(@stored(grade, shift), @worked_out(rock, shift))
   }
 }
 
 spec fn Series.stored(self, measure: Text, shift: Shift) -> Amount? {
   @state.value_of(measure, @site_name, shift)
+}
+
+spec fn Series.worked_out(self, part: Part, shift: Shift) -> Amount? {
+  @state.worked_out(part.base, part.portions, @site_name, shift)
 }
 
 // In a shutdown, a stock is read from the latest survey with either part, or else the last shift
@@ -105,15 +116,19 @@ fn Series.closing_sheet(self, day: Day) -> Shift? {
   if not @site.has_survey(day) { return worked }
 
   surveyed = match @formula.terms {
-    :quantity(name) => @state.last_surveyed(name, @site_name, day)
-    :ratio(top, weight, _) | :weighted(top, weight) => later(
-      @state.last_surveyed(top, @site_name, day),
-      @state.last_surveyed(weight, @site_name, day),
-    )
+    :quantity(own) => @last_surveyed(own, day)
+    :ratio(numerator, weight, _) =>
+      later(@last_surveyed(numerator, day), @last_surveyed(weight, day))
+    :weighted(name, weight) =>
+      later(@state.last_surveyed(name, @site_name, day), @last_surveyed(weight, day))
   }
 
   if worked is some(shift) and (surveyed else shift.day) <= shift.day { return shift }
   survey_on(surveyed else day)
+}
+
+fn Series.last_surveyed(self, part: Part, day: Day) -> Day? {
+  @state.last_surveyed(part.base, @site_name, day)
 }
 
 fn later(one: Day?, other: Day?) -> Day? {
@@ -142,14 +157,18 @@ fn Series.entered(self, measure: Str, shift: Shift) -> Amount? {
   @state.entered(measure, @site_name, shift)
 }
 
+fn Series.figure(self, part: Part, shift: Shift) -> Amount? {
+  @state.figure(part, @site_name, shift)
+}
+
 pub fn Series.shift_tally(self, shift: Shift) -> Tally {
   claim result.sums() == @sample(shift).sums()
 
   sample: Sample = match @formula.terms {
-    :quantity(name) => :quantity(@entered(name, shift))
+    :quantity(own) => :quantity(@figure(own, shift))
     :ratio(numerator, weight, scale) =>
-      :ratio(@entered(numerator, shift), @entered(weight, shift), scale)
-    :weighted(name, weight) => :weighted(@entered(name, shift), @entered(weight, shift))
+      :ratio(@figure(numerator, shift), @figure(weight, shift), scale)
+    :weighted(name, weight) => :weighted(@entered(name, shift), @figure(weight, shift))
   }
 
   tally.of_shift(sample)

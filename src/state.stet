@@ -1,5 +1,5 @@
 // The stored data, and the rules that every change to it has to pass.
-part state_changes, state_surveys, state_values
+part state_changes, state_portions, state_surveys, state_values
 
 import error
 import json { Json }
@@ -10,7 +10,8 @@ import ./calendar { Calendar }
 import ./days { Day, day_numbered }
 import ./grouping { Grouping }
 import ./layout { Layout }
-import ./measure { Formula, Measure, Refusal, formula, is_collected }
+import ./measure { Formula, Measure, Part, Refusal, formula, is_collected }
+import ./portion { Portion }
 import ./site { Shift, Site, survey_on }
 
 pub type Duty = engineer | clerk | manager
@@ -96,7 +97,7 @@ pub fn State.formula(self, name: Str) -> Formula? {
 
   // It reads the values that its definition names, each in its place.
   claim if result is some(found) {
-    @measures.row(name) is some(measure) and found.follows(name, measure)
+    @measures.row(name) is some(measure) and @is_formula_of(found, name, measure)
   }
 
   // It's due wherever one of its parts is collected.
@@ -122,24 +123,27 @@ pub spec fn State.is_sound(self, name: Text) -> Bool {
   match @measures.row(name) {
     some(:flow(it) | :stock(it)) => it.min <= (it.max else it.min)
       and every _, days in it.collected { days.from.number <= (days.through else days.from).number }
-    some(:ratio(it)) => match (@measures.row(it.numerator), @measures.row(it.weight)) {
+    some(:ratio(it)) => match (@base_row(it.numerator), @base_row(it.weight)) {
       (some(:flow(_)), some(:flow(weight))) | (some(:stock(_)), some(:stock(weight))) =>
         weight.min >= 0
       else => false
     }
-    some(:weighted(it)) => it.min <= (it.max else it.min)
-      and @measures.row(it.weight) is some(:flow(weight) | :stock(weight))
-      and weight.min >= 0
+    some(:weighted(it)) => it.min <= (it.max else it.min) and @may_weigh(it.weight)
+    some(:portion(_)) => @may_weigh(name)
     none => false
   }
 }
 
-// The flows or stocks that a measure is made from. A flow or a stock is its own only part.
+spec fn State.may_weigh(self, name: Text) -> Bool {
+  @base_row(name) is some(:flow(weight) | :stock(weight)) and weight.min >= 0
+}
+
+// The entered flows or stocks that a measure is made from. Each of those is its own only part.
 pub spec fn State.parts_of(self, name: Text) -> [Text] {
   match @measures.row(name) {
-    some(:ratio(it)) => [it.numerator, it.weight]
-    some(:weighted(it)) => [it.weight]
-    some(:flow(_) | :stock(_)) | none => [name]
+    some(:ratio(it)) => [@base_of(it.numerator), @base_of(it.weight)]
+    some(:weighted(it)) => [@base_of(it.weight)]
+    some(:flow(_) | :stock(_) | :portion(_)) | none => [@base_of(name)]
   }
 }
 
@@ -150,6 +154,20 @@ pub spec fn State.value_of(self, measure: Text, site: Text, shift: Shift) -> Amo
 
 pub fn State.entered(self, measure: Str, site: Str, shift: Shift) -> Amount? {
   @readings.read(reading_key(measure, site, shift), reading => reading.value)
+}
+
+// What was entered for a flow or a stock, or what a portion comes to.
+pub fn State.figure(self, part: Part, site: Str, shift: Shift) -> Amount? {
+  claim result == @worked_out(part.base, part.portions, site, shift)
+
+  var figure = @entered(part.base, site, shift)
+  for at, portion in reverse part.portions {
+    invariant figure == @worked_out(part.base, part.portions[at..], site, shift)
+
+    figure = portion.of(figure, @entered(portion.by, site, shift))
+  }
+
+  figure
 }
 
 // The latest day, up to this one, whose survey has a value for the measure.
@@ -195,7 +213,8 @@ pub fn State.refusal(self, name: Str, site: Str, shift: Shift, value: Amount?) -
 
   formula = @formula(name) else return :unknown_measure
   if not formula.is_due(site, shift.day) { return :not_due }
-  if shift.is_survey() and (formula.timing is :whole_period or formula.terms is :ratio(_, _, _)) {
+  is_worked_out = formula.is_ratio() or formula.is_portion()
+  if shift.is_survey() and (formula.timing is :whole_period or is_worked_out) {
     return :not_surveyed
   }
 
@@ -321,7 +340,7 @@ fn guard_references(before: State, after: State, edit tx: Tx) {
   tx.guard_rule(
     "a ratio's parts fit together",
     parts_fit,
-    message: "A ratio is made from this measure, and needs it as it is.",
+    message: "A ratio or a portion is made from this measure, and needs it as it is.",
   )
 
   sites_exist = after.measures.all_new_values(

@@ -29,8 +29,8 @@ spec fn State.is_wanted(self, key: ReadingKey) -> Bool {
 spec fn State.basis(self, name: Text) -> Measure? {
   match @measures.row(name) {
     some(:flow(_) | :stock(_)) => @measures.row(name)
-    some(:weighted(it)) => @measures.row(it.weight)
-    some(:ratio(_)) | none => none
+    some(:weighted(it)) => @base_row(it.weight)
+    some(:ratio(_) | :portion(_)) | none => none
   }
 }
 
@@ -47,7 +47,7 @@ spec fn State.meaning_of(self, name: Text) -> Meaning? {
       weight: none,
     }
     some(:weighted(it)) => Meaning { unit: it.unit, places: it.places, is_level, weight: it.weight }
-    some(:ratio(_)) | none => none
+    some(:ratio(_) | :portion(_)) | none => none
   }
 }
 

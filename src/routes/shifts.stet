@@ -32,12 +32,13 @@ fn site_with_sheet(state: State, name: Str, shift: Shift) -> Site {
 
 data Entry { value: Text, entered_by: Text, entered_at: Moment }
 
-// `missing` is what's left to enter, which only includes stocks as the day ends. `ratios` are
-// worked out from `values`.
+// `missing` is what's left to enter, which only includes stocks as the day ends. `ratios` and
+// `portions` are worked out from `values`.
 data Sheet is Json {
   values: Map<Text, Entry> = Map(),
   missing: List<Text> = [],
   ratios: Map<Text, Cell> = Map(),
+  portions: Map<Text, Cell> = Map(),
 }
 
 fn show(_: SignedIn<Text>, request: Request, site: Name, day: Day, number: Int) -> Sheet {
@@ -52,8 +53,10 @@ fn show(_: SignedIn<Text>, request: Request, site: Name, day: Day, number: Int) 
         if not formula.is_due(site, day) { continue }
         if shift.is_survey() and formula.timing is :whole_period { continue }
         tally = Series { state, formula, site_name: site, site: found }.shift_tally(shift)
-        if formula.terms is :ratio(_, _, _) {
+        if formula.is_ratio() {
           sheet.ratios[name] = report.cell(tally, formula)
+        } else if formula.is_portion() {
+          sheet.portions[name] = report.cell(tally, formula)
         } else if state.readings.get(reading_key(name, site, shift)) is some(reading) {
           sheet.values[name] = Entry {
             value: amounts.text(big.Integer.from_int(reading.value.units), formula.places),

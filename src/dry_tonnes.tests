@@ -1,0 +1,175 @@
+// Dry tonnes and contained copper at a mill, from the clerk's sheet to the manager's report.
+import json
+import server/scenarios { Reply }
+import ./scenes { Office, define, hire, percent, portion, quantity, record, weighted, with_server }
+
+with scenarios
+
+const from_march = `{"mill":{"from":"2026-03-01"}}`
+
+// It works two shifts on 03-01 and 03-02, and then shuts down.
+fn open_mill() -> Office {
+  (engineer, manager) = (hire("eve", ["engineer"]), hire("meg", ["manager"]))
+  roster = `[{"from":"2026-03-01","shifts":2},{"from":"2026-03-03","shifts":0}]`
+  define(engineer, "/sites/mill", `{"kind":"plant","roster":` + "{roster}\}")
+  for (base, kind, prefix) in [("wet", "flow", ""), ("pile", "stock", "pile_")] {
+    define(engineer, "/measures/{base}", quantity(kind, 0, from_march))
+    define(engineer, "/measures/{prefix}moisture", weighted(base, 1))
+    define(engineer, "/measures/{prefix}dry", portion("{prefix}moisture", 0, rest: true))
+    define(engineer, "/measures/{prefix}assay", weighted("{prefix}dry"))
+    define(engineer, "/measures/{prefix}cu", portion("{prefix}assay"))
+  }
+
+  define(engineer, "/measures/conc", quantity("flow", 0, from_march))
+  define(engineer, "/measures/conc_assay", weighted("conc", 1))
+  define(engineer, "/measures/conc_cu", portion("conc_assay"))
+  recovery = percent("conc_cu", "cu", `,"max":100`).replace(`"places":2`, `"places":1`)
+  define(engineer, "/measures/recovery", recovery)
+  Office { engineer, clerk: hire("cal", ["clerk"]), manager }
+}
+
+// Each measure's total over days such as "03-01". If it isn't complete, this is its status, any
+// partial figure, and the shifts that the report names as missing.
+fn Office.totals(self, names: List<Text>, from: Str, through: Str) -> Text {
+  define(@manager, "/tables/some", json.object().put("measures", names).finish())
+  report = @manager.get("/tables/some/report?from=2026-{from}&through=2026-{through}")
+  expect @manager.delete("/tables/some").status() == 204
+  names.map(name => total_in(report, name)).join(", ")
+}
+
+fn total_in(report: Reply, name: Str) -> Text {
+  cell = "rows.0.cells.{name}.0"
+  var text = report.text_at("{cell}.status")
+  if text == "complete" { return report.text_at("{cell}.value") }
+  if report.json_at("{cell}.partial") != "null" { text.add(" {report.text_at("{cell}.partial")}") }
+  for at in 0..report.int_at("missing.size") {
+    if report.text_at("missing.{at}.measure") != name { continue }
+    day = report.text_at("missing.{at}.day")
+    text.add(" at {day.trim_prefix("2026-")}/{report.int_at("missing.{at}.shift")}")
+  }
+
+  text
+}
+
+fn Office.on(self, day: Str, names: List<Text>) -> Text { @totals(names, day, day) }
+fn Office.sheet(self, shift: Str) -> Reply { @clerk.get("/sites/mill/shifts/2026-{shift}") }
+fn Office.enter(self, shift: Str, values: Str) { record(self, "mill", "2026-{shift}", values) }
+
+// The status, the error's code and the field that it names.
+fn Office.refused(self, shift: Str, values: Str) -> Text {
+  reply = @clerk.patch("/sites/mill/shifts/2026-{shift}", "\{\"values\":{values}\}")
+  "{reply.status()} {reply.text_at("error")} {reply.text_at("field")}"
+}
+
+// The status, and for a 400 its code.
+fn Office.defining(self, name: Str, body: Str) -> Text {
+  reply = @engineer.put("/measures/{name}", body)
+  if reply.status() == 400 { "400 {reply.text_at("error")}" } else { "{reply.status()}" }
+}
+
+fn after_first_day() -> Office {
+  office = open_mill()
+  office.enter("03-01/1", `{"wet":1000,"moisture":10,"assay":1,"conc":30,"conc_assay":27}`)
+  office.enter("03-01/2", `{"wet":125,"moisture":20,"assay":3,"conc":10,"conc_assay":24}`)
+  office
+}
+
+// The first day's second shift has been corrected to no tonnes.
+fn after_second_day() -> Office {
+  office = after_first_day()
+  office.enter("03-01/2", `{"wet":0,"moisture":null,"assay":null,"conc":0}`)
+  for shift in 1..=2 {
+    office.enter("03-02/{shift}", `{"wet":105,"moisture":10,"assay":0.5}`)
+  }
+
+  office
+}
+
+test "an assay is weighted by dry tonnes, and recovery is worked out from two portions" {
+  with_server(() => {
+    office = after_first_day()
+    sheet = office.sheet("03-01/1")
+    expect sheet.json_at("missing") == "[]"
+    expect ["dry", "cu", "conc_cu"].map(name => sheet.text_at("portions.{name}.value")).join(" ")
+      == "900 9.00 8.10"
+    expect sheet.text_at("portions.pile_dry.status") == "incomplete"
+    expect office.on("03-01", ["dry", "cu", "assay", "conc_cu", "recovery"])
+      == "1000, 12.00, 1.20, 10.50, 87.5"
+  })
+}
+
+test "all that's worked from a missing moisture is missing, unless there are no tonnes" {
+  with_server(() => {
+    office = after_first_day()
+    office.enter("03-01/2", `{"moisture":null}`)
+    expect office.on("03-01", ["wet"]) == "1125"
+    for (name, partial) in [
+      ("dry", "900"),
+      ("cu", "9.00"),
+      ("assay", "1.00"),
+      ("recovery", "90.0"),
+    ] {
+      expect office.on("03-01", [name]) == "incomplete {partial} at 03-01/2"
+    }
+
+    expect office.sheet("03-01/2").json_at("missing")
+      == `["moisture","pile","pile_assay","pile_moisture"]`
+
+    office.enter("03-01/2", `{"wet":0,"conc":0,"assay":null}`)
+    expect office.on("03-01", ["dry", "recovery"]) == "900, 90.0"
+    expect office.sheet("03-01/2").json_at("missing") == `["pile","pile_assay","pile_moisture"]`
+  })
+}
+
+test "a portion is rounded at each shift, and its totals add up the rounded figures" {
+  with_server(() => {
+    office = after_second_day()
+    sheet = office.sheet("03-02/{each(1, 2)}")
+    expect (sheet.text_at("portions.dry.value"), sheet.text_at("portions.cu.value"))
+      == ("95", "0.48")
+    expect office.on("03-02", ["dry", "cu", "assay"]) == "190, 0.96, 0.50"
+    expect office.totals(["dry", "cu"], "03-01", "03-02") == "1090, 9.96"
+  })
+}
+
+test "a sheet refuses a portion as it does a ratio" {
+  with_server(() => {
+    office = open_mill()
+    expect office.refused("03-02/1", `{"dry":95}`) == "400 worked_out values.dry"
+    expect office.refused("03-04/0", `{"pile_dry":95}`) == "400 not_due values.pile_dry"
+    expect office.refused("03-04/0", `{"assay":1}`) == "400 not_due values.assay"
+    office.enter("03-02/1", `{"dry":null,"recovery":null}`)
+  })
+}
+
+test "a portion is by a weighted ratio, and has a scale above 0" {
+  with_server(() => {
+    office = open_mill()
+    for name in ["wet", "dry", "recovery", "new", "nothing"] {
+      expect office.defining("new", portion(name)) == "400 unknown_part"
+    }
+
+    expect office.defining("new", portion("assay", scale: 0)) == "400 bad_request"
+    expect office.defining("new", portion("assay").replace(`,"scale":100`, "")) == "400 bad_request"
+    expect office.defining("new", percent("cu", "pile_dry")) == "400 mixed_parts"
+  })
+}
+
+test "a chain has at most three portions, and no loop" {
+  with_server(() => {
+    office = after_second_day()
+    for (name, body) in [("a", weighted("cu")), ("p", portion("a")), ("b", weighted("p"))] {
+      expect office.defining(name, body) == "204"
+    }
+
+    expect office.defining("q", portion("b")) == "400 too_deep"
+    expect office.defining("a", weighted("p")) == "400 too_deep"
+    expect office.defining("a", percent("p", "wet")) == "400 too_deep"
+    expect office.defining("pile", portion("pile_moisture")) == "400 too_deep"
+    expect office.defining("pile_moisture", portion("pile_assay")) == "400 too_deep"
+
+    // This is sound in itself, but would make pile_cu the fourth in a chain.
+    expect office.defining("pile_moisture", weighted("cu")) == "409"
+    expect office.defining("pile_moisture", weighted("dry")) == "204"
+  })
+}
