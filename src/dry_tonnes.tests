@@ -1,5 +1,6 @@
 // Dry tonnes and contained copper at a mill, from the clerk's sheet to the manager's report.
 import json
+import tasks
 import server/scenarios { Reply }
 import ./scenes { Office, define, hire, percent, portion, quantity, record, weighted, with_server }
 
@@ -171,5 +172,48 @@ test "a chain has at most three portions, and no loop" {
     // This is sound in itself, but would make pile_cu the fourth in a chain.
     expect office.defining("pile_moisture", weighted("cu")) == "409"
     expect office.defining("pile_moisture", weighted("dry")) == "204"
+  })
+}
+
+test "a ratio's values stay from 0 to the scale of each portion that uses it" {
+  with_server(() => {
+    office = after_second_day()
+    expect office.refused("03-02/1", `{"moisture":100.1}`) == "400 out_of_range values.moisture"
+    office.enter("03-02/1", `{"moisture":100}`)
+
+    expect office.defining("fine", portion("conc_assay", 0, scale: 25)) == "409"
+    expect office.defining("fine", portion("conc_assay", 0, scale: 27)) == "204"
+    expect office.on("03-01", ["fine"]) == "30"
+    expect office.defining("fine", portion("conc_assay", 0, scale: 26)) == "409"
+    expect office.refused("03-02/1", `{"conc_assay":28}`) == "400 out_of_range values.conc_assay"
+    expect office.engineer.delete("/measures/fine").status() == 204
+    office.enter("03-02/1", `{"conc_assay":28}`)
+  })
+}
+
+test "a ratio's own min doesn't let in a value below 0, and one that's stored keeps a portion out" {
+  with_server(() => {
+    office = open_mill()
+    expect office.defining("drift", weighted("wet", 0, `,"min":-5`)) == "204"
+    office.enter("03-01/1", `{"drift":-1}`)
+    expect office.defining("lost", portion("drift")) == "409"
+    expect office.defining("conc_cu", portion("drift")) == "409"
+
+    office.enter("03-01/1", `{"drift":null}`)
+    expect office.defining("lost", portion("drift")) == "204"
+    expect office.refused("03-01/1", `{"drift":-1}`) == "400 out_of_range values.drift"
+  })
+}
+
+test "a portion and a value above its scale that are sent at the same time aren't both accepted" {
+  with_server(() => {
+    office = open_mill()
+    statuses = simulate(only: [], () => tasks.map_index(2, turn => if turn == 0 {
+      office.engineer.put("/measures/fine", portion("conc_assay", scale: 25)).status()
+    } else {
+      office.clerk.patch("/sites/mill/shifts/2026-03-01/1", `{"values":{"conc_assay":27}}`).status()
+    }))
+
+    expect statuses == [204, 400] or statuses == [409, 204]
   })
 }

@@ -79,6 +79,7 @@ pub table Refusal | code: Literal     | message: Literal {
   worked_out      | "worked_out"      | "is worked out from other measures, and can't be entered"
   too_many_places | "too_many_places" | "has more decimal places than its measure"
   out_of_range    | "out_of_range"    | "is outside its measure's min and max"
+  outside_scale   | "out_of_range"    | "is below 0, or above the scale of a portion that uses it"
 }
 
 pub spec fn Measure.takes(self, value: Amount) -> Bool {

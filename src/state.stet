@@ -40,8 +40,9 @@ ReadingIndexes is store.Indexes<ReadingKey, Reading> {
   }
 }
 
-// Finds the ratios that have a max by either of their parts, so that a sheet reads no others.
-data MeasureIndexes { limited_part: store.Index<Text> }
+// Finds the ratios that have a max by either of their parts, and portions by their ratio, so that a
+// sheet reads no others.
+data MeasureIndexes { limited_part: store.Index<Text>, portion_by: store.Index<Text> }
 
 MeasureIndexes is store.Indexes<Text, Measure> {
   fn add_keys(edit self, _name: Text, measure: Measure) {
@@ -49,6 +50,8 @@ MeasureIndexes is store.Indexes<Text, Measure> {
       @limited_part.add(it.numerator)
       @limited_part.add(it.weight)
     }
+
+    if measure is :portion(it) { @portion_by.add(it.by) }
   }
 }
 
@@ -205,7 +208,8 @@ pub fn State.refusal(self, name: Str, site: Str, shift: Shift, value: Amount?) -
   claim if value is some(amount) {
     (result is none)
       == (@is_wanted((name, site, shift.day, shift.number))
-        and @measures.row(name)?.takes(amount) == true)
+        and @measures.row(name)?.takes(amount) == true
+        and @is_within_scales(name, amount))
   }
 
   // Any value that was accepted can be taken back.
@@ -218,7 +222,17 @@ pub fn State.refusal(self, name: Str, site: Str, shift: Shift, value: Amount?) -
     return :not_surveyed
   }
 
-  @measures.get(name)?.refusal(try value)
+  amount = try value
+  if @measures.get(name)?.refusal(amount) is some(refusal) { return refusal }
+  if @portions_allow(name, amount) { none } else { :outside_scale }
+}
+
+fn State.portions_allow(self, name: Str, value: Amount) -> Bool {
+  claim result == @is_within_scales(name, value)
+
+  @measures.all_with_key(it => it.portion_by, name).keys().all(portion => {
+    @measures.get(portion) is some(:portion(it)) and it.allows(value)
+  })
 }
 
 // Whether this is a ratio of that part, and the shift's values put it above its max.
@@ -317,11 +331,17 @@ pub State is saved_state.Stored {
     )
     tx.guard_rule("a measure keeps its values and their meaning", still_counted)
 
-    // No route hides a value or gives it another meaning. This never runs.
+    still_in_scale =
+      after.measures.all_changes(before.measures, (_, _, now) => after.has_values_in_scale(now))
+    tx.guard_rule("a portion's scale covers its ratio's values", still_in_scale)
+
+    // No route hides a value, gives it another meaning or leaves it out of range. This never runs.
     if not tx.skips_proof {
       proved require if before.hides_nothing() {
         after.hides_nothing() and after.keeps_meanings(before)
       }
+
+      proved require if before.hides_nothing() and before.is_in_range() { after.is_in_range() }
     }
 
     tx.guard_rule(

@@ -1,6 +1,6 @@
 // These tests break each rule in `State.rules` on purpose, since the routes never do.
 import ./calendar { Cycle }
-import ./measure { Collection, Quantity, Ratio }
+import ./measure { Collection, Quantity, Ratio, Weighted }
 import ./names { Name }
 import ./samples { day }
 import ./site { Stretch }
@@ -129,4 +129,21 @@ test "a value can't be removed along with its measure, even by someone who may d
   })
 
   expect is_saved == not with_measure
+}
+
+test "a portion's ratio has no value above its scale, whichever of them comes first" {
+  value = Amount(each(10, 11))
+  var state = producing()
+  state.measures.put("assay", :weighted(Weighted { unit: "%", places: 0, weight: "m" }))
+  portion: Measure = :portion(Portion { unit: "t", places: 0, by: "assay", scale: 10 })
+  key: ReadingKey = ("assay", "a", day(2), 1)
+  reading = Reading { value, entered_by: "clerk", entered_at: Moment.epoch() }
+  if each(false, true) {
+    state.measures.put("cu", portion)
+    expect is_allowed(state, "clerk", after => after.readings.put(key, reading)) == (value == 10)
+  } else {
+    state.readings.put(key, reading)
+    expect is_allowed(state, "engineer", after => after.measures.put("cu", portion))
+      == (value == 10)
+  }
 }

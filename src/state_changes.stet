@@ -24,11 +24,32 @@ pub fn State.set_measure(edit self, name: Str, measure: Measure?) {
     @hides_nothing() and @keeps_meanings(old self)
   }
 
+  claim if succeeds and (old self).hides_nothing() and (old self).is_in_range() { @is_in_range() }
+
   before = copy self
   if measure is some(it) { @measures.put(name, it) } else { @measures.remove(name) }
   if not change_keeps_values(before, self, name) {
     fail error.conflict("Values were entered that this would drop, or give another meaning.")
   }
+
+  if not @has_values_in_scale(measure) {
+    fail error.conflict("A value was entered that's below 0, or above this portion's scale.")
+  }
+}
+
+// Whether a portion allows each value that's stored for its ratio. Any other definition passes.
+fn State.has_values_in_scale(self, measure: Measure?) -> Bool {
+  claim every key: ReadingKey {
+    if result
+        and measure is some(:portion(it))
+        and key.0 == it.by
+        and @readings.row(key) is some(reading) {
+      0 <= reading.value.units <= it.scale.units
+    }
+  }
+
+  some(:portion(portion)) = measure else return true
+  @readings.all().under(portion.by).all(row => portion.allows(row.value().value))
 }
 
 // Stands for a site before it's defined, or after it's removed.
@@ -118,7 +139,7 @@ fn change_keeps_values(before: State, after: State, changed: Str) -> Bool {
         and before.is_wanted(key)
         and (key.0 == changed
           or (before.measures.row(key.0) is some(:weighted(it)) and it.weight == changed)) {
-      after.is_wanted(key) and after.meaning_of(key.0) == before.meaning_of(key.0)
+      after.is_wanted(key) and after.keeps_meaning(before, key.0)
     }
   }
 
@@ -136,7 +157,7 @@ fn keeps_values(before: State, after: State, name: Str) -> Bool {
         and after.readings.row(key) is not none
         and before.is_rostered(key)
         and before.is_wanted(key) {
-      after.is_wanted(key) and after.meaning_of(name) == before.meaning_of(name)
+      after.is_wanted(key) and after.keeps_meaning(before, name)
     }
   }
 

@@ -10,6 +10,33 @@ pub spec fn State.hides_nothing(self) -> Bool {
 
 pub proof fn new_state_hides_nothing() { claim State {}.hides_nothing() }
 
+// No value is below its measure's min, or outside the scale of a portion that uses it.
+pub spec fn State.is_in_range(self) -> Bool {
+  every key: ReadingKey {
+    if @readings.row(key) is some(reading) {
+      @min_of(key.0) <= reading.value and @is_within_scales(key.0, reading.value)
+    }
+  }
+}
+
+pub proof fn new_state_is_in_range() { claim State {}.is_in_range() }
+
+spec fn State.is_within_scales(self, ratio: Text, value: Amount) -> Bool {
+  every name: Text {
+    if @measures.row(name) is some(:portion(it)) and it.by == ratio {
+      0 <= value.units <= it.scale.units
+    }
+  }
+}
+
+spec fn State.min_of(self, name: Text) -> Amount {
+  match @measures.row(name) {
+    some(:flow(it) | :stock(it)) => it.min
+    some(:weighted(it)) => it.min
+    some(:ratio(_) | :portion(_)) | none => 0
+  }
+}
+
 spec fn shift_of(key: ReadingKey) -> Shift { Shift { day: key.2, number: key.3 } }
 
 // Whether a clerk may enter a value here.
@@ -54,6 +81,10 @@ spec fn State.meaning_of(self, name: Text) -> Meaning? {
 // Whether each measure that has values means what it did in the earlier state.
 spec fn State.keeps_meanings(self, before: State) -> Bool {
   every key: ReadingKey {
-    if before.readings.row(key) is not none { @meaning_of(key.0) == before.meaning_of(key.0) }
+    if before.readings.row(key) is not none { @keeps_meaning(before, key.0) }
   }
+}
+
+spec fn State.keeps_meaning(self, before: State, name: Text) -> Bool {
+  @meaning_of(name) == before.meaning_of(name) and @min_of(name) == before.min_of(name)
 }
