@@ -20,6 +20,10 @@ pub fn Day.checked_plus(self, count: Int) -> Day? {
   Day { number: try DayNumber.of(@number + count) }
 }
 
+pub fn later(one: Day?, other: Day?) -> Day? {
+  if one is some(a) and other is some(b) and a < b { other } else { one else other }
+}
+
 // A run of days, including both ends.
 pub data Span { from: Day, through: Day } where from.number <= through.number
 

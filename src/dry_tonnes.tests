@@ -1,7 +1,7 @@
 // Dry tonnes and contained copper at a mill, from the clerk's sheet to the manager's report.
 import json
 import tasks
-import server/scenarios { Reply }
+import server/scenarios { Reply, kill, start }
 import ./scenes { Office, define, hire, percent, portion, quantity, record, weighted, with_server }
 
 with scenarios
@@ -215,5 +215,42 @@ test "a portion and a value above its scale that are sent at the same time aren'
     }))
 
     expect statuses == [204, 400] or statuses == [409, 204]
+  })
+}
+
+test "a stockpile's portions are read from the latest survey with anything that they rest on" {
+  with_server(() => {
+    office = open_mill()
+    both: List<Text> = ["pile_dry", "pile_cu"]
+    office.enter("03-02/2", `{"pile":5000,"pile_moisture":4,"pile_assay":1}`)
+    office.enter("03-04/0", `{"pile":1000}`)
+    expect office.totals(both, "03-01", "03-05") == "incomplete at 03-04/0, incomplete at 03-04/0"
+    expect office.sheet("03-04/0").json_at("missing") == `["pile_assay","pile_moisture"]`
+
+    office.enter("03-04/0", `{"pile_moisture":5,"pile_assay":2}`)
+    expect office.totals(both, "03-01", "03-05") == "950, 19.00"
+    shown = json.decode<Map<Text, json.RawJson>>(office.sheet("03-04/0").json_at("portions"))
+    expect shown.keys().join(" ") == "pile_cu pile_dry"
+
+    office.enter("03-05/0", `{"pile_assay":3}`)
+    if each(false, true) {
+      kill()
+      start([])
+    }
+
+    expect office.totals(both, "03-01", "03-03") == "4800, 48.00"
+    expect office.totals(both, "03-01", "03-05") == "950, incomplete at 03-05/0"
+  })
+}
+
+test "a survey of moisture alone leaves every ratio that rests on it missing" {
+  with_server(() => {
+    office = open_mill()
+    expect office.defining("copper_in_wet", percent("pile_cu", "pile")) == "204"
+    names: List<Text> = ["pile", "pile_assay", "copper_in_wet"]
+    office.enter("03-03/0", `{"pile":5000,"pile_moisture":4,"pile_assay":1}`)
+    expect office.on("03-05", names) == "5000, 1.00, 0.96"
+    office.enter("03-04/0", `{"pile_moisture":5}`)
+    expect office.on("03-05", names) == "5000, incomplete at 03-04/0, incomplete at 03-04/0"
   })
 }

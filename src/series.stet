@@ -1,6 +1,6 @@
 // One measure at one site: which of its shifts count, and what was entered for them.
 import ./amounts { Amount }
-import ./days { Day, Span, day_numbered }
+import ./days { Day, Span, day_numbered, later }
 import ./measure { Formula, Part }
 import ./site { Shift, Site, shift_at, survey_on }
 import ./state { State }
@@ -44,15 +44,10 @@ pub spec fn Series.due_sheet(self, day: Day) -> Shift? {
   worked = @site.closing_shift(day)
   if not @site.has_survey(day) { return worked }
   surveyed = match @formula.terms {
-    :quantity(own) => @state.latest_survey(own.base, @site_name, day)
-    :ratio(copper, rock, _) => later(
-      @state.latest_survey(copper.base, @site_name, day),
-      @state.latest_survey(rock.base, @site_name, day),
-    )
-    :weighted(grade, rock) => later(
-      @state.latest_survey(grade, @site_name, day),
-      @state.latest_survey(rock.base, @site_name, day),
-    )
+    :quantity(own) => @latest_input(own, day)
+    :ratio(copper, rock, _) => later(@latest_input(copper, day), @latest_input(rock, day))
+    :weighted(grade, rock) =>
+      later(@state.latest_survey(grade, @site_name, day), @latest_input(rock, day))
   }
 
   match (surveyed, worked) {
@@ -63,16 +58,23 @@ pub spec fn Series.due_sheet(self, day: Day) -> Shift? {
   }
 }
 
-// Whether a figure may be read from this sheet: it was worked, or it's a survey with either part.
+// Whether a figure may be read from this sheet: it was worked, or it's a survey with any of the
+// entered measures that the figure rests on.
 pub spec fn Series.may_read(self, sheet: Shift) -> Bool {
   if not sheet.is_survey() { return @site.works(sheet) }
   match @formula.terms {
-    :quantity(own) => @stored(own.base, sheet) is not none
-    :ratio(copper, rock, _) =>
-      @stored(copper.base, sheet) is not none or @stored(rock.base, sheet) is not none
-    :weighted(grade, rock) =>
-      @stored(grade, sheet) is not none or @stored(rock.base, sheet) is not none
+    :quantity(own) => @has_input(own, sheet)
+    :ratio(copper, rock, _) => @has_input(copper, sheet) or @has_input(rock, sheet)
+    :weighted(grade, rock) => @stored(grade, sheet) is not none or @has_input(rock, sheet)
   }
+}
+
+spec fn Series.has_input(self, part: Part, sheet: Shift) -> Bool {
+  @state.has_input(part.base, part.portions, @site_name, sheet)
+}
+
+spec fn Series.latest_input(self, part: Part, day: Day) -> Day? {
+  @state.latest_input(part.base, part.portions, @site_name, day)
 }
 
 // Whether it's the last such sheet by the day's end, or that day's survey if there are none.
@@ -107,8 +109,8 @@ spec fn Series.worked_out(self, part: Part, shift: Shift) -> Amount? {
   @state.worked_out(part.base, part.portions, @site_name, shift)
 }
 
-// In a shutdown, a stock is read from the latest survey with either part, or else the last shift
-// worked. A site that has neither is waiting for the day's own survey.
+// In a shutdown, a stock is read from the latest survey with anything that it rests on, or else the
+// last shift worked. A site that has neither is waiting for the day's own survey.
 fn Series.closing_sheet(self, day: Day) -> Shift? {
   claim result == @due_sheet(day)
 
@@ -128,11 +130,7 @@ fn Series.closing_sheet(self, day: Day) -> Shift? {
 }
 
 fn Series.last_surveyed(self, part: Part, day: Day) -> Day? {
-  @state.last_surveyed(part.base, @site_name, day)
-}
-
-fn later(one: Day?, other: Day?) -> Day? {
-  if one is some(a) and other is some(b) and a < b { other } else { one else other }
+  @state.last_input_surveyed(part, @site_name, day)
 }
 
 // The shifts that a day's figure is made from. A stock that isn't on the day's closing sheet is

@@ -7,7 +7,7 @@ import server/saved_state { Tx }
 import server/store
 import ./amounts { Amount }
 import ./calendar { Calendar }
-import ./days { Day, day_numbered }
+import ./days { Day, day_numbered, later }
 import ./grouping { Grouping }
 import ./layout { Layout }
 import ./measure { Formula, Measure, Part, Refusal, formula, is_collected }
@@ -200,6 +200,20 @@ pub fn State.last_surveyed(self, measure: Str, site: Str, day: Day) -> Day? {
 
   prove every key in keys { key.2.number <= day.number }
   keys.first()?.2
+}
+
+// The same for any of the entered measures that a part rests on.
+pub fn State.last_input_surveyed(self, part: Part, site: Str, day: Day) -> Day? {
+  claim result == @latest_input(part.base, part.portions, site, day)
+
+  var last = @last_surveyed(part.base, site, day)
+  for at, portion in reverse part.portions {
+    invariant last == @latest_input(part.base, part.portions[at..], site, day)
+
+    last = later(last, @last_surveyed(portion.by, site, day))
+  }
+
+  last
 }
 
 // Why this value can't be entered for a rostered shift, or taken back if it's none.

@@ -24,6 +24,40 @@ pub spec fn State.latest_survey(self, measure: Text, site: Text, day: Day) -> Da
   day_numbered(numbers[at])
 }
 
+// Whether a sheet has a value for the flow or stock, or for the ratio of one of these portions.
+pub spec fn State.has_input(
+  self,
+  base: Text,
+  portions: [Portion],
+  site: Text,
+  sheet: Shift,
+) -> Bool {
+  @value_of(base, site, sheet) is not none
+    or any portion in portions { @value_of(portion.by, site, sheet) is not none }
+}
+
+// The latest survey that has any of those.
+pub spec fn State.latest_input(
+  self,
+  base: Text,
+  portions: [Portion],
+  site: Text,
+  day: Day,
+) -> Day? {
+  claim if result is some(last) {
+    last.number <= day.number and @has_input(base, portions, site, survey_on(last))
+  }
+
+  claim every other: Day {
+    if other.number <= day.number and @has_input(base, portions, site, survey_on(other)) {
+      result is some(last) and other.number <= last.number
+    }
+  }
+
+  outer = portions.first() else return @latest_survey(base, site, day)
+  later(@latest_input(base, portions[1..], site, day), @latest_survey(outer.by, site, day))
+}
+
 // Whether a walk of the surveys `through` this end has that key, in the store's own terms.
 spec fn is_through(end: store.Prefix<(Text, Text, Day)>, key: (Text, Text, Day)) -> Bool {
   end.follows(key) or end.covers(key)
