@@ -116,6 +116,7 @@ test "all that's worked from a missing moisture is missing, unless there are no 
     expect office.sheet("03-01/2").json_at("missing")
       == `["moisture","pile","pile_assay","pile_moisture"]`
 
+    expect office.refused("03-01/2", `{"wet":0}`) == "400 out_of_range ratios.recovery"
     office.enter("03-01/2", `{"wet":0,"conc":0,"assay":null}`)
     expect office.on("03-01", ["dry", "recovery"]) == "900, 90.0"
     expect office.sheet("03-01/2").json_at("missing") == `["pile","pile_assay","pile_moisture"]`
@@ -252,5 +253,41 @@ test "a survey of moisture alone leaves every ratio that rests on it missing" {
     expect office.on("03-05", names) == "5000, 1.00, 0.96"
     office.enter("03-04/0", `{"pile_moisture":5}`)
     expect office.on("03-05", names) == "5000, incomplete at 03-04/0, incomplete at 03-04/0"
+  })
+}
+
+test "a value for anything that a ratio's part is worked from can't put it above its max" {
+  with_server(() => {
+    office = after_second_day()
+    too_rich = [
+      `{"moisture":19.1}`,
+      `{"wet":890}`,
+      `{"assay":0.89}`,
+      `{"conc":34}`,
+      `{"conc_assay":31}`,
+    ]
+    for values in too_rich {
+      expect office.refused("03-01/1", values) == "400 out_of_range ratios.recovery"
+    }
+
+    expect office.sheet("03-01/1").text_at("values.moisture.value") == "10.0"
+    office.enter("03-01/1", `{"moisture":19}`)
+    expect office.on("03-01", ["dry", "cu", "recovery"]) == "810, 8.10, 100.0"
+  })
+}
+
+test "a max is kept through the longest chain, and only for what the ratio rests on" {
+  with_server(() => {
+    office = after_first_day()
+    expect office.defining("a", weighted("cu")) == "204"
+    expect office.defining("p", portion("a")) == "204"
+    office.enter("03-01/1", `{"a":50}`)
+    expect office.defining("limited", percent("p", "conc", `,"max":10`)) == "204"
+    for values in [`{"wet":1000}`, `{"moisture":10}`, `{"assay":1}`, `{"a":50}`, `{"conc":30}`] {
+      expect office.refused("03-01/1", values) == "400 out_of_range ratios.limited"
+    }
+
+    office.enter("03-01/1", `{"conc_assay":26}`)
+    office.enter("03-01/1", `{"a":33.33}`)
   })
 }

@@ -10,7 +10,7 @@ import ./calendar { Calendar }
 import ./days { Day, day_numbered, later }
 import ./grouping { Grouping }
 import ./layout { Layout }
-import ./measure { Formula, Measure, Part, Refusal, formula, is_collected }
+import ./measure { Formula, Measure, Part, Refusal, formula, is_collected, trace_part }
 import ./portion { Portion }
 import ./site { Shift, Site, survey_on }
 
@@ -40,15 +40,23 @@ ReadingIndexes is store.Indexes<ReadingKey, Reading> {
   }
 }
 
-// Finds the ratios that have a max by either of their parts, and portions by their ratio, so that a
-// sheet reads no others.
-data MeasureIndexes { limited_part: store.Index<Text>, portion_by: store.Index<Text> }
+// These lead from a measure to those that are made from it, so that a sheet reads no others.
+data MeasureIndexes {
+  limited_part: store.Index<Text>,   // a ratio that has a max, by either part
+  weighted_part: store.Index<Text>,  // a weighted ratio, by its own name or its weight
+  portion_by: store.Index<Text>,     // a portion, by its ratio
+}
 
 MeasureIndexes is store.Indexes<Text, Measure> {
-  fn add_keys(edit self, _name: Text, measure: Measure) {
+  fn add_keys(edit self, name: Text, measure: Measure) {
     if measure is :ratio(it) and it.max is not none {
       @limited_part.add(it.numerator)
       @limited_part.add(it.weight)
+    }
+
+    if measure is :weighted(it) {
+      @weighted_part.add(name)
+      @weighted_part.add(it.weight)
     }
 
     if measure is :portion(it) { @portion_by.add(it.by) }
@@ -249,34 +257,62 @@ fn State.portions_allow(self, name: Str, value: Amount) -> Bool {
   })
 }
 
-// Whether this is a ratio of that part, and the shift's values put it above its max.
-pub spec fn State.exceeds_max(self, ratio: Text, part: Text, site: Text, shift: Shift) -> Bool {
+// This measure, and the portions that are worked from it at any depth.
+fn State.resting_on(self, source: Str) -> List<Text> {
+  claim every name: Text { result.has(name) == @rests_on(name, source) }
+
+  first = @portions_from([source])
+  second = @portions_from(first)
+  [Text(source)] + first + second + @portions_from(second)
+}
+
+fn State.portions_from(self, sources: [Text]) -> List<Text> {
+  claim every name: Text {
+    result.has(name) == any source in sources { @is_taken_from(name, source) }
+  }
+
+  sources
+    .flat_map(source => @measures.all_with_key(it => it.weighted_part, source).keys())
+    .flat_map(ratio => @measures.all_with_key(it => it.portion_by, ratio).keys())
+}
+
+// Whether this ratio has a part that rests on that measure, and the shift puts it above its max.
+pub spec fn State.exceeds_max(self, ratio: Text, entered: Text, site: Text, shift: Shift) -> Bool {
   @measures.row(ratio) is some(:ratio(it))
-    and (part == it.numerator or part == it.weight)
+    and (@rests_on(it.numerator, entered) or @rests_on(it.weight, entered))
     and it.max is some(most)
-    and @value_of(it.numerator, site, shift) is some(copper)
-    and @value_of(it.weight, site, shift) is some(rock)
+    and @figure_of(it.numerator, site, shift) is some(copper)
+    and @figure_of(it.weight, site, shift) is some(rock)
     and it.scale.units * copper.units > most.units * rock.units
 }
 
-// The name of a ratio of this part that's above its max at the shift, if there is one.
-pub fn State.ratio_above_max(self, part: Str, site: Str, shift: Shift) -> Text? {
+// The name of a ratio that rests on this measure and is above its max at the shift, if there is
+// one.
+pub fn State.ratio_above_max(self, entered: Str, site: Str, shift: Shift) -> Text? {
   // The rules and the routes both call this, so only these claims would notice a mistake in it.
-  claim if result is some(ratio) { @exceeds_max(ratio, part, site, shift) }
+  claim if result is some(ratio) { @exceeds_max(ratio, entered, site, shift) }
   claim every ratio: Text {
-    if result is none { not @exceeds_max(ratio, part, site, shift) }
+    if result is none { not @exceeds_max(ratio, entered, site, shift) }
   }
 
-  for name in @measures.all_with_key(it => it.limited_part, part).keys() {
+  limited = @resting_on(entered)
+    .flat_map(part => @measures.all_with_key(it => it.limited_part, part).keys())
+  for name in limited {
     if @measures.get(name) is some(:ratio(ratio))
-        and @entered(ratio.numerator, site, shift) is some(numerator)
-        and @entered(ratio.weight, site, shift) is some(weight)
+        and @named_figure(ratio.numerator, site, shift) is some(numerator)
+        and @named_figure(ratio.weight, site, shift) is some(weight)
         and ratio.is_above_max(numerator, weight) {
       return name
     }
   }
 
   none
+}
+
+fn State.named_figure(self, name: Str, site: Str, shift: Shift) -> Amount? {
+  claim result == @figure_of(name, site, shift)
+
+  @figure(trace_part(name, part => @measures.get(part)), site, shift)
 }
 
 pub State is saved_state.Stored {
@@ -316,12 +352,12 @@ pub State is saved_state.Stored {
     kept_all_fit = tx.keeps_rule("a value fits its measure and a rostered shift", all_fit)
     proved require kept_all_fit
 
-    within_max = after.readings.all_changes(
-      before.readings,
-      ((part, site, day, number), _, new) => {
-        new is none or after.ratio_above_max(part, site, Shift { day, number }) is none
-      },
-    )
+    // A portion can only be worked out from values that fit.
+    within_max = not all_fit
+      or after.readings.all_changes(before.readings, ((name, site, day, number), _, new) => {
+        new is none or after.ratio_above_max(name, site, Shift { day, number }) is none
+      })
+
     kept_within_max = tx.keeps_rule("no entry puts a ratio above its max", within_max)
     proved require kept_within_max
 

@@ -33,6 +33,19 @@ pub spec fn State.portions_of(self, name: Text) -> [Portion] {
   [outer, middle, inner]
 }
 
+// Whether this is a portion whose ratio or weight is the source.
+spec fn State.is_taken_from(self, name: Text, source: Text) -> Bool {
+  @portion_named(name) is some(it) and (it.by == source or @under(name) == source)
+}
+
+// Whether it's the source, or a portion that's worked from the source at any depth.
+pub spec fn State.rests_on(self, name: Text, source: Text) -> Bool {
+  name == source
+    or @is_taken_from(name, source)
+    or @is_taken_from(@under(name), source)
+    or @is_taken_from(@under(@under(name)), source)
+}
+
 pub spec fn State.is_part(self, found: Part, name: Text) -> Bool {
   found.base == @base_of(name) and found.portions == @portions_of(name)
 }
