@@ -291,3 +291,58 @@ test "a max is kept through the longest chain, and only for what the ratio rests
     office.enter("03-01/1", `{"a":33.33}`)
   })
 }
+
+test "a portion may be changed or removed, unless it weighs values or is in use" {
+  with_server(() => {
+    office = after_second_day()
+    expect office.defining("dry", portion("moisture", 1, rest: true)) == "409"
+    expect office.defining("dry", portion("moisture", 0)) == "409"
+    expect office.defining("dry", portion("moisture", 0, rest: true)) == "204"
+    expect office.engineer.delete("/measures/conc_cu").status() == 409
+    expect office.defining("cu", portion("assay", 3)) == "204"
+    expect office.on("03-02", ["cu"]) == "0.950"
+    expect office.engineer.delete("/measures/pile_cu").status() == 204
+  })
+}
+
+test "an assay's values hold all that its dry weight rests on, though those have none" {
+  with_server(() => {
+    office = open_mill()
+    changes: List<(Text, Text)> = [
+      ("wet", quantity("flow", 1, from_march)),
+      ("wet", quantity("flow", 0, `{"mill":{"from":"2026-03-02"}}`)),
+      ("moisture", weighted("wet", 2)),
+      ("moisture", weighted("conc", 1)),
+      ("dry", portion("conc_assay", 0, rest: true)),
+      ("dry", quantity("flow", 0, from_march)),
+    ]
+
+    office.enter("03-01/1", `{"assay":1}`)
+    for (name, body) in changes { expect office.defining(name, body) == "409" }
+    one_day = `{"mill":{"from":"2026-03-01","through":"2026-03-01"}}`
+    expect office.defining("wet", quantity("flow", 0, one_day)) == "204"
+    expect office.defining("moisture", weighted("wet", 1, `,"max":50`)) == "204"
+
+    office.enter("03-01/1", `{"assay":null}`)
+    for (name, body) in changes { expect office.defining(name, body) == "204" }
+  })
+}
+
+test "the weight of a ratio that has values can't become a portion" {
+  with_server(() => {
+    office = open_mill()
+    office.enter("03-01/1", `{"conc_assay":27}`)
+    expect office.defining("conc", portion("moisture", 0)) == "409"
+    expect office.defining("conc", quantity("flow", 1, from_march)) == "204"
+    office.enter("03-01/1", `{"conc_assay":null}`)
+    expect office.defining("conc", portion("moisture", 0)) == "204"
+  })
+}
+
+test "a portion follows the values that were entered before it was defined" {
+  with_server(() => {
+    office = after_first_day()
+    expect office.defining("water", portion("moisture", 0)) == "204"
+    expect office.on("03-01", ["water"]) == "125"
+  })
+}

@@ -67,11 +67,6 @@ fn Measure.meaning(self) -> Measure {
   }
 }
 
-// A weighted ratio is due when and where its weight is.
-pub fn Measure.is_weighted_by(self, name: Str) -> Bool {
-  self is :weighted(it) and it.weight == name
-}
-
 pub table Refusal | code: Literal     | message: Literal {
   unknown_measure | "unknown_measure" | "isn't a measure"
   not_due         | "not_due"         | "isn't collected at this site on that day"

@@ -130,7 +130,7 @@ fn State.last_entered_shift(self, site: Str, day: Day) -> Int? {
   keys.first()?.3
 }
 
-// Whether a change to this measure keeps its own values, and those that it's the weight of.
+// Whether a change to this measure keeps its own values, and those whose weight rests on it.
 fn change_keeps_values(before: State, after: State, changed: Str) -> Bool {
   claim every key: ReadingKey {
     if result
@@ -138,15 +138,38 @@ fn change_keeps_values(before: State, after: State, changed: Str) -> Bool {
         and before.is_rostered(key)
         and before.is_wanted(key)
         and (key.0 == changed
-          or (before.measures.row(key.0) is some(:weighted(it)) and it.weight == changed)) {
-      after.is_wanted(key) and after.keeps_meaning(before, key.0)
+          or (before.measures.row(key.0) is some(:weighted(it))
+            and before.rests_on(it.weight, changed))) {
+      after.is_wanted(key)
+        and after.keeps_meaning(before, key.0)
+        and after.holds_source(before, key.0, changed)
     }
   }
 
+  weights = before.resting_on(changed)
+  is_alike = means_the_same(before, after, changed)
   before.measures.all().all(row => {
-    is_affected = row.key() == changed or row.value().is_weighted_by(changed)
-    not is_affected or keeps_values(before, after, row.key())
+    if row.value() is :weighted(it) and weights.has(it.weight) {
+      // A weight that's worked out is part of what these values mean.
+      is_held = (before.is_portion(it.weight) or after.is_portion(it.weight))
+        and after.readings.count_under(row.key()) > 0
+      (is_alike or not is_held) and keeps_values(before, after, row.key())
+    } else {
+      row.key() != changed or keeps_values(before, after, changed)
+    }
   })
+}
+
+fn State.is_portion(self, name: Str) -> Bool { @measures.get(name) is some(:portion(_)) }
+
+fn means_the_same(before: State, after: State, name: Str) -> Bool {
+  claim if result {
+    are_alike(before.measures.row(name), after.measures.row(name))
+  }
+
+  before.measures.get(name) is some(was)
+    and after.measures.get(name) is some(now)
+    and was.means_the_same(now)
 }
 
 // Whether reports count this measure's values after a change as they did before it.
@@ -162,10 +185,7 @@ fn keeps_values(before: State, after: State, name: Str) -> Bool {
   }
 
   if after.readings.count_under(name) == 0 { return true }
-  (was, now) = (before.measures.get(name), after.measures.get(name))
-  if not (was is some(earlier) and now is some(later) and earlier.means_the_same(later)) {
-    return false
-  }
+  if not means_the_same(before, after, name) { return false }
 
   formula = after.formula(name) else return false
   proof due_days_are_one_run(after, name, formula)

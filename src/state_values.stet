@@ -81,10 +81,36 @@ spec fn State.meaning_of(self, name: Text) -> Meaning? {
 // Whether each measure that has values means what it did in the earlier state.
 spec fn State.keeps_meanings(self, before: State) -> Bool {
   every key: ReadingKey {
-    if before.readings.row(key) is not none { @keeps_meaning(before, key.0) }
+    if before.readings.row(key) is not none {
+      @keeps_meaning(before, key.0) and every source: Text { @holds_source(before, key.0, source) }
+    }
   }
 }
 
 spec fn State.keeps_meaning(self, before: State, name: Text) -> Bool {
   @meaning_of(name) == before.meaning_of(name) and @min_of(name) == before.min_of(name)
+}
+
+// If this is a weighted ratio whose weight was or is a portion, then what that weight rested on is
+// defined as it was.
+spec fn State.holds_source(self, before: State, name: Text, source: Text) -> Bool {
+  if before.measures.row(name) is some(:weighted(it))
+      and before.rests_on(it.weight, source)
+      and (before.measures.row(it.weight) is some(:portion(_))
+        or @measures.row(it.weight) is some(:portion(_))) {
+    are_alike(before.measures.row(source), @measures.row(source))
+  }
+}
+
+// Whether they only differ in `collected` and `max`.
+spec fn are_alike(was: Measure?, now: Measure?) -> Bool {
+  match (was, now) {
+    (some(:flow(a)), some(:flow(b))) | (some(:stock(a)), some(:stock(b))) =>
+      (a.unit, a.places, a.min) == (b.unit, b.places, b.min)
+    (some(:weighted(a)), some(:weighted(b))) =>
+      (a.unit, a.places, a.min, a.weight) == (b.unit, b.places, b.min, b.weight)
+    (some(:portion(a)), some(:portion(b))) => a == b
+    (some(:ratio(_)), some(:ratio(_))) | (none, none) => true
+    else => false
+  }
 }
