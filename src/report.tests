@@ -7,6 +7,7 @@ import ./calendar { Calendar, Cycle }
 import ./grouping { Group }
 import ./measure { Collection, Quantity, Weighted }
 import ./plain_calendars { any_calendar, plain_columns }
+import ./portion { Portion }
 import ./samples { day }
 import ./site { Site, Stretch }
 import ./state { Reading }
@@ -14,31 +15,56 @@ import ./state { Reading }
 const site_count = 4
 const last_day = 9
 
-// A ratio has the names of its two parts, and one that's entered is its own first part.
-table Kind   | is_stock: Bool | top: Str     | weight: Str? {
-  copper     | false          | "copper"     | none
-  rock       | false          | "rock"       | none
-  held       | true           | "held"       | none
-  pile       | true           | "pile"       | none
-  grade      | false          | "copper"     | "rock"
-  assay      | false          | "assay"      | "rock"
-  pile_grade | true           | "held"       | "pile"
-  pile_assay | true           | "pile_assay" | "pile"
+// A ratio has the names of its two parts, and one that's entered is its own first part. So is a
+// portion, which also has the name of its ratio.
+table Kind      | is_stock: Bool | top: Str        | weight: Str? | ratio: Str? {
+  copper        | false          | "copper"        | none         | none
+  rock          | false          | "rock"          | none         | none
+  held          | true           | "held"          | none         | none
+  pile          | true           | "pile"          | none         | none
+  grade         | false          | "copper"        | "rock"       | none
+  assay         | false          | "assay"         | "rock"       | none
+  pile_grade    | true           | "held"          | "pile"       | none
+  pile_assay    | true           | "pile_assay"    | "pile"       | none
+  moisture      | false          | "moisture"      | "rock"       | none
+  dry           | false          | "dry"           | none         | "moisture"
+  sizing        | false          | "sizing"        | "dry"        | none
+  fines         | false          | "fines"         | none         | "sizing"
+  fines_assay   | false          | "fines_assay"   | "fines"      | none
+  metal         | false          | "metal"         | none         | "fines_assay"
+  recovery      | false          | "copper"        | "metal"      | none
+  dry_grade     | false          | "metal"         | "dry"        | none
+  pile_moisture | true           | "pile_moisture" | "pile"       | none
+  pile_dry      | true           | "pile_dry"      | none         | "pile_moisture"
+  dry_assay     | true           | "dry_assay"     | "pile_dry"   | none
+  pile_metal    | true           | "pile_metal"    | none         | "dry_assay"
+  held_share    | true           | "held"          | "pile_dry"   | none
+  wet_grade     | true           | "pile_metal"    | "pile"       | none
 }
+
+fn kind_of(name: Str) -> Kind { Kind.from_name(name) else panic("it's a measure's name") }
+fn Kind.is_entered(self) -> Bool { @top == @name and @ratio is none }
 
 type Mine {
   shifts: Map<(Int, Int), Int> = Map(),             // by site and day
   surveys: Set<(Int, Int)> = Set(),                 // the sites and days that have a shift 0
   collected: Map<(Text, Int), (Int, Int)> = Map(),  // first and last day, by measure and site
   places: Map<Text, Places> = Map(),                // by measure
-  scale: Map<Text, Int> = Map(),                    // by ratio
+  scale: Map<Text, Int> = Map(),                    // by ratio or portion
+  rests: Set<Text> = Set(),                         // the portions that take the rest
   values: Map<(Text, Int, Int, Int), Int> = Map(),  // by measure, site, day and shift
   headings: List<List<Text?>> = [],                 // each level's groups, in order
   group: Map<(Int, Int), Text> = Map(),             // by level and site
   calendars: List<Calendar> = [],
 }
 
-fn Kind.parts(self) -> [Str; 2] { [@top, @weight else @top] }
+// The entered measures that it rests on, at any depth.
+fn Kind.parts(self) -> List<Text> {
+  if @ratio is some(ratio) { return kind_of(ratio).parts() }
+  var found: List<Text> = if @top == @name { [@name] } else { kind_of(@top).parts() }
+  if @weight is some(weight) { found.append(kind_of(weight).parts()) }
+  found
+}
 
 fn Mine.is_due(self, kind: Kind, site: Int, on: Int) -> Bool {
   kind.parts().any(name => {
@@ -50,7 +76,7 @@ fn Mine.is_due(self, kind: Kind, site: Int, on: Int) -> Bool {
 fn Mine.needed(self, kind: Kind, sites: [Int], first: Int, last: Int) -> List<(Int, Int, Int)> {
   var needed = List<(Int, Int, Int)>()
   for site in sites {
-    // The shifts that were worked, and the surveys that have either part.
+    // The shifts that were worked, and the surveys that have any part.
     var sheets = List<(Int, Int, Int)>()
     for on in 0..=last {
       if kind.parts().any(name => @values.has((name, site, on, 0))) { sheets.push((site, on, 0)) }
@@ -78,11 +104,18 @@ fn Mine.named(self, kind: Kind, shift: (Int, Int, Int), last: Int) -> (Int, Int,
 fn exact(n: Int) -> Integer { Integer.from_int(n) }
 fn ten_to(power: Int) -> Int { Int(10).pow(power) }
 
-// What was entered for a shift, unless it's a stock that's no longer collected on the `last` day.
+// What was entered or worked out for a shift, unless it's a stock that's no longer collected on the
+// `last` day.
 fn Mine.value(self, name: Str, shift: (Int, Int, Int), last: Int) -> Int? {
-  kind = Kind.from_name(name) else panic("it's a measure's name")
+  kind = kind_of(name)
   if kind.is_stock and not @is_due(kind, shift.0, last) { return none }
-  @values.get((name, shift.0, shift.1, shift.2))
+  ratio = kind.ratio else return @values.get((name, shift.0, shift.1, shift.2))
+  weight = try @value(kind_of(ratio).weight else panic("a ratio has a weight"), shift, last)
+  if weight == 0 { return 0 }
+  (scale, given) = (@scale[name], try @value(ratio, shift, last))
+  share = if @rests.has(name) { scale - given } else { given }
+  text = quotient_text(exact(weight).mul_int(share), exact(scale).mul_int(1_000_000), @places[name])
+  Millionths.read(text)?.units else panic("that's a number")
 }
 
 // A shift's quantity, or for a ratio its scaled copper and its rock. None if it's missing.
@@ -167,16 +200,28 @@ fn any_size(edit rng: random.Rng, places: Int, is_small: Bool) -> Int {
   steps * ten_to(6 - places)
 }
 
+fn any_scale(edit rng: random.Rng) -> Int {
+  [1_000_000, 100_000_000, max(any_size(edit rng, 6, false), 1)][rng.below(3)]
+}
+
 fn add_measure(edit mine: Mine, edit state: State, edit rng: random.Rng, kind: Kind) {
   places: Places = rng.below(7)
   mine.places[kind.name] = places
   (unit, least) = (Text("unit of {kind}"), least_of(kind))
+  if kind.ratio is some(ratio) {
+    (scale, rest) = (any_scale(edit rng), rng.below(2) == 0)
+    mine.scale[kind.name] = scale
+    if rest { mine.rests.add(kind.name) }
+    portion = Portion { unit, places, by: ratio, scale: Millionths.units(scale), rest }
+    return state.measures.put(kind.name, :portion(portion))
+  }
+
   if kind.weight is some(weight) {
     if kind.top == kind.name {
       return state.measures.put(kind.name, :weighted(Weighted { unit, places, weight, min: least }))
     }
 
-    scale = [1_000_000, 100_000_000, max(any_size(edit rng, 6, false), 1)][rng.below(3)]
+    scale = any_scale(edit rng)
     mine.scale[kind.name] = scale
     ratio = Ratio { unit, places, numerator: kind.top, weight, scale: Millionths.units(scale) }
     return state.measures.put(kind.name, :ratio(ratio))
@@ -210,7 +255,14 @@ fn add_values(
       percent_left_out = if is_surveyed { percent_unsurveyed } else { percent_missing }
       if not mine.is_due(kind, site, on) or rng.below(100) < percent_left_out { continue }
       sign = if least_of(kind) < 0 and rng.below(4) == 0 { -1 } else { 1 }
-      value = sign * any_size(edit rng, mine.places[kind.name], is_small)
+      var value = sign * any_size(edit rng, mine.places[kind.name], is_small)
+
+      // A sheet refuses a value below 0 or above the scale of a portion that uses it.
+      if Kind.all.first_where(it => it.ratio == kind.name) is some(portion) {
+        step = ten_to(6 - mine.places[kind.name])
+        value = value.abs() / step % (mine.scale[portion.name] / step + 1) * step
+      }
+
       mine.values[(kind.name, site, on, number)] = value
       reading = Reading {
         value: Millionths.units(value),
@@ -275,7 +327,8 @@ fn so_far(cell: Cell) -> Integer {
 // What a reader with a calculator would check, from the cells beside each grade.
 fn Mine.check_grades_match_parts(self, row: Row) {
   for name, scale in @scale {
-    kind = Kind.from_name(name) else panic("it's a ratio's name")
+    kind = kind_of(name)
+    if kind.ratio is not none { continue }
     weight = kind.weight else panic("a ratio has a weight")
     for at, grade in row.cells[name] {
       if grade.value is none { continue }
@@ -293,7 +346,7 @@ test "a report agrees with the model, and its flows add up at every level" (seed
   add_sites(edit mine, edit state, edit rng)
   for kind in Kind.all { add_measure(edit mine, edit state, edit rng, kind) }
   is_small = rng.below(2) == 0
-  for kind in Kind.all.filter(it => it.top == it.name) {
+  for kind in Kind.all.filter(it => it.is_entered()) {
     add_values(edit mine, edit state, edit rng, kind, is_small)
   }
 
@@ -335,7 +388,11 @@ test "a report agrees with the model, and its flows add up at every level" (seed
 
   for row in report.rows { mine.check_grades_match_parts(row) }
 
-  total = so_far(report.rows[0].cells["rock"][0])
+  for flow in ["rock", "dry", "metal"] { check_adds_up(report, table, flow) }
+}
+
+fn check_adds_up(report: Report, table: Layout, flow: Str) {
+  total = so_far(report.rows[0].cells[flow][0])
   for depth in 0..=table.groupings.size + 1 {
     level =
       report.rows.filter(row => row.groups.size + (if row.site is none { 0 } else { 1 }) == depth)
@@ -343,7 +400,7 @@ test "a report agrees with the model, and its flows add up at every level" (seed
       var sum = exact(0)
       for at, column in report.columns {
         if column.periods.size != time_depth { continue }
-        for row in level { sum = sum.add(so_far(row.cells["rock"][at])) }
+        for row in level { sum = sum.add(so_far(row.cells[flow][at])) }
       }
 
       expect sum == total
