@@ -49,6 +49,7 @@ fn define_everything(office: Office) {
   days = `{"mill":{"from":"2027-01-01","through":"2027-12-31"}}`
   fuel = `{"kind":"flow","unit":"l","places":1,"min":-5,"max":5,"collected":` + "{days}\}"
   define(office.engineer, "/measures/spare", fuel)
+  define(office.engineer, "/measures/metal", scenes.portion("assay"))
   define(office.engineer, "/sites/spare", `{"kind":"plant","roster":[]}`)
   for name in ["used", "spare"] {
     define(office.manager, "/groupings/{name}", `{"groups":[{"name":"A","sites":["north"]}]}`)
