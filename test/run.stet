@@ -97,11 +97,42 @@ fn define_stocks(api: web.Client) {
   send(api, "PUT", "/tables/stocks", table.finish())
 }
 
+// The longest chain of portions from each of the first two flows or stocks, where `kind` is f or k.
+// Each portion is half of its weight. The table has this many ratios of one chain's end to the
+// other's.
+fn define_chains(api: web.Client, kind: Str, ratio_count: Int, calendar: Str) {
+  for base in ["{kind}0", "{kind}1"] {
+    var weight = Text(base)
+    for depth in 0..3 {
+      (ratio, portion) = ("{base}_w{depth}", "{base}_p{depth}")
+      weighted = `{"kind":"weighted","unit":"%","places":0,"weight":"`
+      send(api, "PUT", "/measures/{ratio}", "{weighted}{weight}\"\}")
+      share = `{"kind":"portion","unit":"t","places":3,"scale":100,"by":"`
+      send(api, "PUT", "/measures/{portion}", "{share}{ratio}\"\}")
+      weight = portion
+    }
+  }
+
+  names = List.filled_by(ratio_count, n => Text("{kind}_chains{n}"))
+  ratio = json.object().put("kind", "ratio").put("unit", "t/t").put("places", 2)
+  body = ratio.put("numerator", "{kind}1_p2").put("weight", "{kind}0_p2").finish()
+  for name in names { send(api, "PUT", "/measures/{name}", body) }
+
+  calendars: List<Text> = [calendar]
+  table = json.object().put("measures", names).put("calendars", calendars)
+  send(api, "PUT", "/tables/{kind}_chains", table.finish())
+}
+
+// The values for those chains' ratios, each after a comma.
+fn halves(kind: Str) -> Text {
+  List.filled_by(6, at => ",\"{kind}{at / 3}_w{at % 3}\":50").join("")
+}
+
 // Each day's survey finds less than the last, down to 1 t of k0 at each site.
 fn enter_surveys(api: web.Client) {
   _ = tasks.map_index(site_count, site => {
     for left in 1..=idle_days {
-      values = List.filled_by(stock_count, n => "\"k{n}\":{left * (n + 1)}").join(",")
+      values = List.filled_by(stock_count, n => "\"k{n}\":{left * (n + 1)}").join(",") + halves("k")
       send(api, "PATCH", "/sites/s{site}/shifts/{day(-left)}/0", "\{\"values\":\{{values}\}\}")
     }
   })
@@ -109,7 +140,7 @@ fn enter_surveys(api: web.Client) {
 
 // Each site has a clerk of its own, and they all work at once.
 fn enter_year(api: web.Client) {
-  values = List.filled_by(flow_count, n => "\"f{n}\":{1_000 * (n + 1)}").join(",")
+  values = List.filled_by(flow_count, n => "\"f{n}\":{1_000 * (n + 1)}").join(",") + halves("f")
   _ = tasks.map_index(site_count, site => {
     for index in 0..365 {
       for shift in 1..=3 {
@@ -135,7 +166,7 @@ fn check_total(
   first: Int = 0,
 ) {
   path: Url = "/tables/{table}/report?from={day(first)}&through={day(first + days - 1)}"
-  report = json.parse(api.request(path, web.Request { max_body: 64 << 20 }).body)
+  report = json.parse(api.request(path, web.Request { max_body: 64 << 20, timeout: 1m }).body)
   found = report.at("rows").item(0).at("cells").at(measure).item(0).at(field).text()
   if found != wanted { panic("a total is wrong") }
 }
@@ -148,6 +179,8 @@ fn main() {
   api = log_in(url, "ann")
   define_mine(api)
   define_stocks(api)
+  define_chains(api, "f", 202, "months")
+  define_chains(api, "k", 20, "days")
   enter_surveys(api)
   enter_year(api)
 
@@ -162,6 +195,10 @@ fn main() {
   // Each of these has 200,000 cells, all read from surveys.
   check_total(api, "stocks", idle_days, "k0", "value", "{site_count}", first: -idle_days)
   check_total(api, "stocks", idle_days, "g9", "value", "10.00", first: -idle_days)
+
+  // Nearly 2,000,000 shifts, and then 200,000 cells, that are each worked from eight values.
+  check_total(api, "f_chains", 365, "f_chains0", "value", "2.00")
+  check_total(api, "k_chains", idle_days, "k_chains0", "value", "2.00", first: -idle_days)
 
   if exec.stop(server, :term, 10s) is not :exited(0) { panic("the server didn't stop cleanly") }
 }
