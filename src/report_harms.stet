@@ -41,7 +41,8 @@ spec fn amount_in(state: State, formula: Formula, sites: [Text], period: Span) -
   sites.sum(site => site_sums(state, formula, site, period).amount)
 }
 
-// In any table, a flow's cells at any depth of rows and of columns add up to the same total.
+// In any table, a flow's cells at any depth of rows and of columns add up to the same total. So do
+// those of a portion of a flow.
 pub proof fn flows_add_up(
   state: State,
   table: Layout,
@@ -50,7 +51,7 @@ pub proof fn flows_add_up(
   row_depth: Int,
   column_depth: Int,
 ) {
-  require table.measures.has(name), state.measures.row(name) is some(:flow(_))
+  require table.measures.has(name), state.base_row(name) is some(:flow(_))
   require 0 <= row_depth <= table.groupings.size + 1, 0 <= column_depth <= table.calendars.size
   claim if build(state, table, span) returns report {
     report.level_sum(name, row_depth, column_depth) == mine_total(state, name, span)
@@ -152,7 +153,7 @@ proof fn site_names_are_distinct(state: State) {
 }
 
 // A stock's cell adds up one reading for each site: its latest survey in a shutdown, or else the
-// one at the last shift worked.
+// one at the last shift worked. A portion's survey is the latest with anything that it rests on.
 pub proof fn stock_is_its_closing_level(
   state: State,
   table: Layout,
@@ -161,7 +162,7 @@ pub proof fn stock_is_its_closing_level(
   row: Int,
   column: Int,
 ) {
-  require table.measures.has(name), state.measures.row(name) is some(:stock(_))
+  require table.measures.has(name), state.base_row(name) is some(:stock(_))
   claim if build(state, table, span) returns report {
     grid = grid_for(state, table, span)
     if grid.rows.get(row) is some(heading) and grid.columns.get(column) is some(period) {
@@ -184,16 +185,17 @@ pub proof fn stock_is_its_closing_level(
 }
 
 spec fn closing_level(state: State, name: Text, site: Text, day: Day) -> Int {
-  if not is_collected(state.measures.row(name), site, day) { return 0 }
+  if not is_collected(state.base_row(name), site, day) { return 0 }
   roster = state.sites.row(site) else return 0
   worked = roster.closing_shift(day)
   if roster.has_survey(day)
-      and state.latest_survey(name, site, day) is some(surveyed)
+      and state.latest_input(state.base_of(name), state.portions_of(name), site, day)
+        is some(surveyed)
       and (if worked is some(shift) { shift.day.number < surveyed.number }) {
-    return state.value_of(name, site, survey_on(surveyed))?.units else 0
+    return state.figure_of(name, site, survey_on(surveyed))?.units else 0
   }
 
-  if worked is some(shift) { state.value_of(name, site, shift)?.units else 0 } else { 0 }
+  if worked is some(shift) { state.figure_of(name, site, shift)?.units else 0 } else { 0 }
 }
 
 // A stockpile's grade is the copper over the rock that those stocks' own cells show, rounded once.
@@ -207,7 +209,7 @@ pub proof fn stock_grade_is_copper_over_rock(
   column: Int,
 ) {
   require table.measures.has(name), state.measures.row(name) == :ratio(grade)
-  require state.measures.row(grade.weight) is some(:stock(_))
+  require state.base_row(grade.weight) is some(:stock(_))
   claim if build(state, table, span) returns report {
     grid = grid_for(state, table, span)
     if grid.rows.get(row)?.sites is some(sites)
@@ -265,7 +267,7 @@ proof fn stock_grade_at_site(
   period: Span,
 ) {
   require state.measures.row(name) == :ratio(grade)
-  require state.measures.row(grade.weight) is some(:stock(_))
+  require state.base_row(grade.weight) is some(:stock(_))
   require state.formula(name) is some(found) and identical(found, formula)
   require site_sums(state, formula, site, period).missing == 0
   claim site_sums(state, formula, site, period).amount
@@ -273,11 +275,11 @@ proof fn stock_grade_at_site(
   claim site_sums(state, formula, site, period).weight
     == closing_level(state, grade.weight, site, period.through)
 
-  prove formula.timing is :period_end and state.measures.row(grade.numerator) is some(:stock(_))
+  prove formula.timing is :period_end and state.base_row(grade.numerator) is some(:stock(_))
 }
 
-// If a flow wasn't entered for a shift, then no cell that covers the shift has a value, either for
-// that flow or for a ratio that's made from it.
+// If a flow or a portion of one is missing at a shift, then no cell that covers the shift has a
+// value, either for that or for a ratio that's made from it.
 pub proof fn gap_leaves_no_value(
   state: State,
   table: Layout,
@@ -290,10 +292,10 @@ pub proof fn gap_leaves_no_value(
   column: Int,
 ) {
   require table.measures.has(name), state.parts_of(name).has(flow)
-  require state.measures.row(flow) is some(:flow(_)),
-    is_collected(state.measures.row(flow), site_name, shift.day)
+  require state.base_row(flow) is some(:flow(_)),
+    is_collected(state.base_row(flow), site_name, shift.day)
   require state.sites.row(site_name)?.works(shift) == true,
-    state.value_of(flow, site_name, shift) is none
+    state.figure_of(flow, site_name, shift) is none
   claim if build(state, table, span) returns report {
     grid = grid_for(state, table, span)
     if grid.rows.get(row)?.sites.has(site_name) == true
@@ -317,24 +319,41 @@ pub proof fn gap_leaves_no_value(
 }
 
 // A report never asks for a reading that would be refused. While a stock, or each stock of a ratio,
-// is collected, it can be entered at the shift that's named as missing.
+// is collected, all that the figure rests on can be entered at the shift that's named as missing.
 pub proof fn missing_stock_can_be_entered(series: Series, name: Text, day: Day, shift: Shift) {
   require series.state.hides_nothing(), series.formula.timing is :period_end
   require series.state.formula(name) is some(found) and identical(found, series.formula)
   require series.state.sites.row(series.site_name) is some(site) and identical(site, series.site)
-  require every part in series.state.parts_of(name) { series.state.is_sound(part) }
   require series.formula.covers_fully(series.site_name, day), series.misses(day, shift)
   claim every part in series.state.parts_of(name) {
-    series.state.is_open((part, series.site_name, shift.day, shift.number))
+    every source: Text {
+      if series.state.rests_on(part, source)
+          and series.state.is_sound(source)
+          and series.state.measures.row(source) is not some(:portion(_)) {
+        series.state.is_open((source, series.site_name, shift.day, shift.number))
+      }
+    }
   }
 
   claim if series.formula.terms is :weighted(_, _) {
     series.state.is_open((name, series.site_name, shift.day, shift.number))
   }
+
+  named_shift_has_a_sheet(series, day, shift)
+  prove every part in series.state.parts_of(name) {
+    is_collected(series.state.base_row(part), series.site_name, shift.day)
+  }
 }
 
-// What a site adds to a stock, or to either kind of stockpile grade, is all from one sheet, and
-// that isn't from after the period's end.
+proof fn named_shift_has_a_sheet(series: Series, day: Day, shift: Shift) {
+  require series.state.hides_nothing(), series.formula.timing is :period_end
+  require series.state.sites.row(series.site_name) is some(site) and identical(site, series.site)
+  require series.formula.covers_fully(series.site_name, day), series.misses(day, shift)
+  claim series.site.has_sheet(shift) and series.formula.covers_fully(series.site_name, shift.day)
+}
+
+// What a site adds to a stock, a portion of one or either kind of stockpile grade is all from one
+// sheet, and that isn't from after the period's end.
 pub proof fn stock_is_from_one_sheet(series: Series, period: Span) {
   require series.formula.timing is :period_end
   claim series.period_sums(period) == Sums {}

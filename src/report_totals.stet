@@ -1,5 +1,6 @@
-// A report's flows and grades against plain totals of the stored values. Those totals know nothing
-// of rosters or collections, so no slip in finding the due shifts could be in both.
+// A report's flows and grades against plain totals of the stored values, and of the portions that
+// each shift's values come to. Those totals know nothing of rosters or collections, so no slip in
+// finding the due shifts could be in both.
 part of report
 
 spec fn entered_in(state: State, name: Text, sites: [Text], period: Span) -> Int {
@@ -13,10 +14,11 @@ spec fn entered_at(state: State, name: Text, site: Text, period: Span) -> Int {
 
 // The total of a day's first `count` shifts.
 spec fn entered_on(state: State, name: Text, site: Text, day: Day, count: Int) -> Int {
-  range_list(0, count).sum(at => state.value_of(name, site, shift_at(day, at))?.units else 0)
+  range_list(0, count).sum(at => state.figure_of(name, site, shift_at(day, at))?.units else 0)
 }
 
-// A flow's cell counts every value that's stored for its sites and days, once.
+// A flow's cell counts every value that's stored for its sites and days, once. A portion's counts
+// each shift's rounded figure in the same way.
 pub proof fn flow_counts_every_value(
   state: State,
   table: Layout,
@@ -25,9 +27,7 @@ pub proof fn flow_counts_every_value(
   row: Int,
   column: Int,
 ) {
-  require state.hides_nothing(),
-    table.measures.has(name),
-    state.measures.row(name) is some(:flow(_))
+  require state.hides_nothing(), table.measures.has(name), state.base_row(name) is some(:flow(_))
   claim if build(state, table, span) returns report {
     grid = grid_for(state, table, span)
     if grid.rows.get(row)?.sites is some(sites) and grid.columns.get(column)?.span is some(period) {
@@ -52,7 +52,7 @@ pub proof fn flow_counts_every_value(
 proof fn flow_at_site(state: State, name: Text, formula: Formula, site_name: Text, period: Span) {
   require state.hides_nothing(),
     state.sites.row(site_name) is not none,
-    state.measures.row(name) is some(:flow(_))
+    state.base_row(name) is some(:flow(_))
   require state.formula(name) is some(found) and identical(found, formula)
   claim site_sums(state, formula, site_name, period).amount
     == entered_at(state, name, site_name, period)
@@ -66,7 +66,7 @@ proof fn flow_at_site(state: State, name: Text, formula: Formula, site_name: Tex
       only_due_shifts_have_values(series, name, day)
       prove every at, shift in shifts {
         series.sample(shift).sums().amount
-          == (state.value_of(name, site_name, shift_at(day, at))?.units else 0)
+          == (state.figure_of(name, site_name, shift_at(day, at))?.units else 0)
       }
 
       prove series.day_sums(day).amount == entered_on(state, name, site_name, day, shifts.size)
@@ -77,8 +77,8 @@ proof fn flow_at_site(state: State, name: Text, formula: Formula, site_name: Tex
 proof fn only_due_shifts_have_values(series: Series, name: Text, day: Day) {
   require series.state.hides_nothing(), series.formula.timing is :whole_period
   require series.state.sites.row(series.site_name) is some(site) and identical(site, series.site)
-  require series.state.measures.row(name) is some(:flow(_))
-  require if is_collected(series.state.measures.row(name), series.site_name, day) {
+  require series.state.base_row(name) is some(:flow(_))
+  require if is_collected(series.state.base_row(name), series.site_name, day) {
     series.formula.covers(series.site_name, day)
   }
 
@@ -86,7 +86,11 @@ proof fn only_due_shifts_have_values(series: Series, name: Text, day: Day) {
     == entered_on(series.state, name, series.site_name, day, max_shifts_a_day)
 
   prove every at in series.due_shifts(day).size..max_shifts_a_day {
-    series.state.value_of(name, series.site_name, shift_at(day, at)) is none
+    series.state.value_of(series.state.base_of(name), series.site_name, shift_at(day, at)) is none
+  }
+
+  prove every at in series.due_shifts(day).size..max_shifts_a_day {
+    series.state.figure_of(name, series.site_name, shift_at(day, at)) is none
   }
 }
 
@@ -102,7 +106,7 @@ pub proof fn grade_is_copper_over_rock(
   column: Int,
 ) {
   require state.hides_nothing(), table.measures.has(name), state.measures.row(name) == :ratio(grade)
-  require state.measures.row(grade.weight) is some(:flow(_))
+  require state.base_row(grade.weight) is some(:flow(_))
   claim if build(state, table, span) returns report {
     grid = grid_for(state, table, span)
     if grid.rows.get(row)?.sites is some(sites)
@@ -123,6 +127,7 @@ pub proof fn grade_is_copper_over_rock(
     if grid.rows.get(row)?.sites is some(sites)
         and grid.columns.get(column)?.span is some(period)
         and report.cell_at(name, row, column)?.value is not none {
+      grade_is_shown(report, grid, state, name, grade, formula, row, column)
       added_is_possible(sites, site => site_sums(state, formula, site, period))
       prove every site in sites {
         site_sums(state, formula, site, period).amount
@@ -145,6 +150,26 @@ pub proof fn grade_is_copper_over_rock(
   }
 }
 
+proof fn grade_is_shown(
+  report: Report,
+  grid: Grid,
+  state: State,
+  name: Text,
+  grade: Ratio,
+  formula: Formula,
+  row: Int,
+  column: Int,
+) {
+  require report.has_figures(grid, state, name), state.measures.row(name) == :ratio(grade)
+  require state.formula(name) is some(found) and identical(found, formula)
+  claim if grid.rows.get(row)?.sites is some(sites)
+      and grid.columns.get(column)?.span is some(period)
+      and report.cell_at(name, row, column)?.value is some(text) {
+    sums = added(sites, site => site_sums(state, formula, site, period))
+    sums.missing <= 0 and is_shown_as(millionths_in(text), sums, :ratio(grade.places))
+  }
+}
+
 proof fn grade_at_site(
   state: State,
   name: Text,
@@ -156,7 +181,7 @@ proof fn grade_at_site(
   require state.hides_nothing(),
     state.sites.row(site_name) is not none,
     state.measures.row(name) == :ratio(grade)
-  require state.measures.row(grade.weight) is some(:flow(_))
+  require state.base_row(grade.weight) is some(:flow(_))
   require state.formula(name) is some(found) and identical(found, formula)
   require site_sums(state, formula, site_name, period).missing == 0
   claim site_sums(state, formula, site_name, period).amount
@@ -167,7 +192,7 @@ proof fn grade_at_site(
   if state.sites.row(site_name) is some(site) {
     series = Series { state, formula, site_name, site }
     (copper, rock, scale) = (grade.numerator, grade.weight, grade.scale.units)
-    prove formula.timing is :whole_period and state.measures.row(copper) is some(:flow(_))
+    prove formula.timing is :whole_period and state.base_row(copper) is some(:flow(_))
     added_is_possible(period.numbers(), number => series.day_sums(day_numbered(number)))
     prove every number in period.numbers() {
       series.day_sums(day_numbered(number)).amount
@@ -218,7 +243,8 @@ proof fn grade_on_day(series: Series, grade: Ratio, day: Day) {
   scaled_sum(
     range_list(0, shifts.size),
     at => series.sample(shift_at(day, at)).sums().amount,
-    at => series.state.value_of(grade.numerator, series.site_name, shift_at(day, at))?.units else 0,
+    at => series.state.figure_of(grade.numerator, series.site_name, shift_at(day, at))?.units
+      else 0,
     grade.scale.units,
   )
 }

@@ -100,8 +100,8 @@ pub fn State.formula(self, name: Str) -> Formula? {
   claim if result is some(found) {
     every part in @parts_of(name) {
       match found.timing {
-        :whole_period => @measures.row(part) is some(:flow(_))
-        :period_end => @measures.row(part) is some(:stock(_))
+        :whole_period => @base_row(part) is some(:flow(_))
+        :period_end => @base_row(part) is some(:stock(_))
       }
     }
   }
@@ -115,14 +115,14 @@ pub fn State.formula(self, name: Str) -> Formula? {
   claim every site: Text, day: Day {
     if result is some(found) {
       found.covers(site, day)
-        == any part in @parts_of(name) { is_collected(@measures.row(part), site, day) }
+        == any part in @parts_of(name) { is_collected(@base_row(part), site, day) }
     }
   }
 
   claim every site: Text, day: Day {
     if result is some(found) {
       found.covers_fully(site, day)
-        == every part in @parts_of(name) { is_collected(@measures.row(part), site, day) }
+        == every part in @parts_of(name) { is_collected(@base_row(part), site, day) }
     }
   }
 
@@ -149,12 +149,12 @@ spec fn State.may_weigh(self, name: Text) -> Bool {
   @base_row(name) is some(:flow(weight) | :stock(weight)) and weight.min >= 0
 }
 
-// The entered flows or stocks that a measure is made from. Each of those is its own only part.
+// The flows, stocks or portions that a measure is made from. Each of those is its own only part.
 pub spec fn State.parts_of(self, name: Text) -> [Text] {
   match @measures.row(name) {
-    some(:ratio(it)) => [@base_of(it.numerator), @base_of(it.weight)]
-    some(:weighted(it)) => [@base_of(it.weight)]
-    some(:flow(_) | :stock(_) | :portion(_)) | none => [@base_of(name)]
+    some(:ratio(it)) => [it.numerator, it.weight]
+    some(:weighted(it)) => [it.weight]
+    some(:flow(_) | :stock(_) | :portion(_)) | none => [name]
   }
 }
 
@@ -252,7 +252,7 @@ pub fn State.refusal(self, name: Str, site: Str, shift: Shift, value: Amount?) -
 fn State.portions_allow(self, name: Str, value: Amount) -> Bool {
   claim result == @is_within_scales(name, value)
 
-  @measures.all_with_key(it => it.portion_by, name).keys().all(portion => {
+  @portions_by(name).all(portion => {
     @measures.get(portion) is some(:portion(it)) and it.allows(value)
   })
 }
@@ -271,15 +271,45 @@ fn State.portions_from(self, sources: [Text]) -> List<Text> {
     result.has(name) == any source in sources { @is_taken_from(name, source) }
   }
 
-  sources
-    .flat_map(source => @measures.all_with_key(it => it.weighted_part, source).keys())
-    .flat_map(ratio => @measures.all_with_key(it => it.portion_by, ratio).keys())
+  found = sources.flat_map(source => @portions_taken_from(source))
+  prove every source in sources {
+    every name: Text {
+      if @is_taken_from(name, source) { found.has(name) }
+    }
+  }
+
+  found
+}
+
+fn State.portions_taken_from(self, source: Text) -> List<Text> {
+  claim every name: Text { result.has(name) == @is_taken_from(name, source) }
+
+  ratios = @measures.all_with_key(it => it.weighted_part, source).keys()
+  prove every ratio: Text {
+    ratios.has(ratio)
+      == (@measures.row(ratio) is some(:weighted(it)) and (ratio == source or it.weight == source))
+  }
+
+  ratios.flat_map(ratio => @portions_by(ratio))
+}
+
+fn State.portions_by(self, ratio: Text) -> List<Text> {
+  claim every name: Text {
+    result.has(name) == (@measures.row(name) is some(:portion(it)) and it.by == ratio)
+  }
+
+  @measures.all_with_key(it => it.portion_by, ratio).keys()
 }
 
 // Whether this ratio has a part that rests on that measure, and the shift puts it above its max.
 pub spec fn State.exceeds_max(self, ratio: Text, entered: Text, site: Text, shift: Shift) -> Bool {
   @measures.row(ratio) is some(:ratio(it))
     and (@rests_on(it.numerator, entered) or @rests_on(it.weight, entered))
+    and @is_above_max(ratio, site, shift)
+}
+
+spec fn State.is_above_max(self, ratio: Text, site: Text, shift: Shift) -> Bool {
+  @measures.row(ratio) is some(:ratio(it))
     and it.max is some(most)
     and @figure_of(it.numerator, site, shift) is some(copper)
     and @figure_of(it.weight, site, shift) is some(rock)
@@ -295,9 +325,23 @@ pub fn State.ratio_above_max(self, entered: Str, site: Str, shift: Shift) -> Tex
     if result is none { not @exceeds_max(ratio, entered, site, shift) }
   }
 
-  limited = @resting_on(entered)
-    .flat_map(part => @measures.all_with_key(it => it.limited_part, part).keys())
-  for name in limited {
+  for part in @resting_on(entered) {
+    if @ratio_of_part_above_max(part, site, shift) is some(ratio) { return ratio }
+  }
+
+  none
+}
+
+fn State.ratio_of_part_above_max(self, part: Str, site: Str, shift: Shift) -> Text? {
+  claim if result is some(ratio) {
+    @parts_of(ratio).has(part) and @is_above_max(ratio, site, shift)
+  }
+
+  claim every ratio: Text {
+    if result is none and @parts_of(ratio).has(part) { not @is_above_max(ratio, site, shift) }
+  }
+
+  for name in @measures.all_with_key(it => it.limited_part, part).keys() {
     if @measures.get(name) is some(:ratio(ratio))
         and @named_figure(ratio.numerator, site, shift) is some(numerator)
         and @named_figure(ratio.weight, site, shift) is some(weight)

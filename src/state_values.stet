@@ -13,10 +13,12 @@ pub proof fn new_state_hides_nothing() { claim State {}.hides_nothing() }
 // No value is below its measure's min, or outside the scale of a portion that uses it.
 pub spec fn State.is_in_range(self) -> Bool {
   every key: ReadingKey {
-    if @readings.row(key) is some(reading) {
-      @min_of(key.0) <= reading.value and @is_within_scales(key.0, reading.value)
-    }
+    if @readings.row(key) is some(reading) { @is_in_range_of(key.0, reading.value) }
   }
+}
+
+pub spec fn State.is_in_range_of(self, name: Text, value: Amount) -> Bool {
+  @min_of(name) <= value and @is_within_scales(name, value)
 }
 
 pub proof fn new_state_is_in_range() { claim State {}.is_in_range() }

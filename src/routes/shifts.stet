@@ -134,6 +134,8 @@ fn save_values(edit state: State, tx: Tx, site: Str, shift: Shift, values: Map<N
       or state.readings.row(key) == (old state).readings.row(key)
   }
 
+  claim if succeeds and (old state).is_in_range() { state.is_in_range() }
+
   for name, value in values {
     if state.refusal(name, site, shift, value) is some(refusal) {
       fail error.with_field(
@@ -141,6 +143,10 @@ fn save_values(edit state: State, tx: Tx, site: Str, shift: Shift, values: Map<N
         "values.{name}",
       )
     }
+  }
+
+  prove every name, value in values {
+    if value is some(amount) { state.is_in_range_of(name, amount) }
   }
 
   for name, value in values {
@@ -152,6 +158,12 @@ fn save_values(edit state: State, tx: Tx, site: Str, shift: Shift, values: Map<N
         entered_at: tx.now,
       })
       none => state.readings.remove(key)
+    }
+  }
+
+  prove every key: ReadingKey {
+    if (old state).is_in_range() and state.readings.row(key) is some(saved) {
+      (old state).is_in_range_of(key.0, saved.value)
     }
   }
 
