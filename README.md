@@ -56,7 +56,7 @@ Each of those takes `PUT`, `GET` and `DELETE`, and a `GET` without the name list
 | Route | Who | What it does |
 |-|-|-|
 | `PATCH /sites/:site/shifts/:day/:number` | clerk | Enters or corrects `values`, all or none. A null takes one back |
-| `GET /sites/:site/shifts/:day/:number` | anyone | The shift's `values` and who entered them, its `ratios`, and what's `missing`. That only lists a stock, or a `weighted` ratio of one, at the day's last shift or a survey |
+| `GET /sites/:site/shifts/:day/:number` | anyone | The shift's `values` and who entered them, its `ratios` and `portions`, and what's `missing`. That only lists what's entered, and a stock, or a `weighted` ratio of one, at the day's last shift or a survey |
 | `GET /tables/:name/report?from=&through=` | anyone | See Reports |
 | `POST /login`, `POST /logout` | anyone | `name` and `password` get a bearer `token` |
 | `POST /password` | anyone | `password` and `new_password` get a new `token` |
@@ -73,18 +73,37 @@ Each has a `kind`, a `unit` and 0 to 6 decimal `places`. One that's entered may 
 | `stock` | The same | Read at the period's last shift, or see Surveys | Added |
 | `ratio` | A `numerator`, a `weight`, a `scale` (100 for percent) and an optional `max`. It isn't entered | scale × total numerator ÷ total weight | The same |
 | `weighted` | A `weight`. It's entered for each shift, as an assay is | Total of value × weight ÷ total weight | The same |
+| `portion` | `by`, which is a `weighted` ratio, a `scale` and an optional `rest`. It isn't entered. See Portions | As that ratio's weight | Added |
 
-A ratio's parts are flows or stocks, and not one of each. A ratio of stocks, such as a stockpile's grade, is read at the period's end too.
+A ratio's parts are flows or stocks, or portions of them, and not one of each. A ratio of stocks, such as a stockpile's grade, is read at the period's end too.
 
-If a `ratio` has a `max`, a sheet that gives either part a value is refused whole when that shift would then have both, and scale × numerator would be above max × weight. That's compared before any rounding. The refusal is 400 `out_of_range`, and names the ratio. Taking a value back is never refused for this. A `max` may be added, changed or removed at any time, and only applies to new entries.
+If a `ratio` has a `max`, a sheet that gives a value to either part, or to anything that a part is worked from, is refused whole when that shift would then have both, and scale × numerator would be above max × weight. That's compared before any rounding. The refusal is 400 `out_of_range`, and names the ratio. Taking a value back is never refused for this. A `max` may be added, changed or removed at any time, and only applies to new entries.
+
+### Portions
+
+These work out dry tonnes from `wet` ones and their moisture, and then copper from an assay of the dry tonnes:
+
+```sh
+api PUT /measures/moisture '{"kind": "weighted", "unit": "%", "places": 1, "weight": "wet"}'
+api PUT /measures/dry '{"kind": "portion", "unit": "t", "places": 0, "by": "moisture", "scale": 100, "rest": true}'
+api PUT /measures/assay '{"kind": "weighted", "unit": "%", "places": 2, "weight": "dry"}'
+api PUT /measures/cu '{"kind": "portion", "unit": "t", "places": 2, "by": "assay", "scale": 100}'
+```
+
+- At each shift, a portion is its ratio's weight × value ÷ `scale`, or with `rest`, weight × (`scale` − value) ÷ `scale`. That's rounded to `places`, with halves away from zero, and everything else uses the rounded figure.
+- It's a flow or a stock as that weight is, and is due where that is. It's missing if the weight or the value is, but a weight of 0 gives 0 without a value. It always follows the values as they stand.
+- A chain may have three portions. A definition that ends a longer one, or is in a loop, gets 400 `too_deep`.
+- While a portion uses a ratio, a value for it below 0 or above the portion's `scale` gets 400 `out_of_range`. Defining or changing a portion gets 409 if such a value is stored.
+- Once a `weighted` ratio has values, its weight can't become a portion. If it's one already, then only the `collected` and `max` of all that it rests on may change. Any other change gets 409.
 
 ### Surveys
 
-Each day that a roster gives 0 shifts, from its first day on, has a survey, which is shift 0. It's entered, read and taken back like any sheet. It takes the stocks that are collected that day and the `weighted` ratios that they weigh, and refuses other measures as `not_due`. Surveys are optional, and never count in a flow.
+Each day that a roster gives 0 shifts, from its first day on, has a survey, which is shift 0. It's entered, read and taken back like any sheet. It takes the stocks that are collected that day and the `weighted` ratios that they or their portions weigh, and refuses other measures as `not_due`. Surveys are optional, and never count in a flow.
 
 For a period that ends on such a day:
 - A stock's level is its latest survey since the last shift worked, or else that shift's reading.
 - A ratio of stocks uses the latest of those surveys that has either part, or else that shift. It's missing unless that one sheet has what it needs. A `weighted` ratio's parts are its own value and its weight.
+- So does a portion of a stock. Where there's a portion, a figure's parts are all the entered measures that it rests on, at any depth.
 - If the missing shift is from before the stock or a part was first collected, the report names shift 0 of the period's last day instead. So it does for a site that has never worked a shift, and has no survey.
 
 ### Reports
@@ -104,40 +123,42 @@ The report's own `missing` names those shifts. It stops at 10,000, and then `mor
 
 Proved of every report that's made, from the stored rows to the text in its cells:
 - Each cell has the status, counts and number that the tables above give for its row's sites and its column's days.
-- A combined grade is total copper over total dry weight, rounded once, with a half going away from zero. For a `ratio` that has a value, those are the totals that its two parts' own cells show, whether they're flows or stocks. Before that rounding, it lies between the grades of its parts, if each has one.
-- A stock, or a ratio of stocks, takes just one sheet from each site, and never one from after the period's end. That's the last shift worked, or in a shutdown the latest survey since then that has the stock or either part.
-- A flow's cell counts every value that's stored for its sites and days, once. At any depth of rows and of columns, the cells add up to the same total, whatever the table. An incomplete cell counts for its `partial`.
+- A combined grade is total copper over total dry weight, rounded once, with a half going away from zero. For a `ratio` that has a value, those are the totals that its two parts' own cells show, whether they're flows, stocks or portions. Before that rounding, it lies between the grades of its parts, if each has one.
+- A stock, a portion of one or a ratio of those takes just one sheet from each site, and never one from after the period's end. That's the last shift worked, or in a shutdown the latest survey since then that has any of the entered measures that it rests on.
+- A flow's cell counts every value that's stored for its sites and days, once, and a portion of a flow counts each shift's rounded figure once. At any depth of rows and of columns, the cells add up to the same total, whatever the table. An incomplete cell counts for its `partial`.
 - A shift that's due and wasn't entered adds nothing to a sum or to its weight, and no cell that needs it has a value.
+- At each shift, a portion is missing just if its weight is, or if its value is and the weight isn't 0. Otherwise it's the share that Portions gives, which before it's rounded is never below 0 or above that weight.
 - A row has just the sites that belong under its heading. Each depth of rows has every site once, and each depth of columns has every day once.
 
 Proved of every route, including any that's added later:
 - Only an engineer changes sites and measures, only a clerk values, only a manager groupings, calendars and tables, and only an admin duties.
-- A value that's saved fits its measure, on a rostered shift or a survey where that measure is due. A survey only gets stocks and the `weighted` ratios that they weigh.
-- No value that's saved leaves a ratio that it's a part of above its `max` at that shift.
-- A change to a site or a measure edits no value, and leaves each on a rostered shift or a survey where its measure is due. A measure that has values keeps its kind, unit, places and weight, and that weight stays a flow or a stock, whichever it was.
+- A value that's saved fits its measure, on a rostered shift or a survey where that measure is due. A survey only gets stocks and the `weighted` ratios that they or their portions weigh.
+- No value that's saved leaves a ratio above its `max` at that shift, if it's a part of that ratio or a part is worked from it.
+- No stored value is ever below its measure's `min`. Nor is one ever below 0 or above the `scale` of a portion that uses it, whichever came first.
+- A change to a site or a measure edits no value, and leaves each on a rostered shift or a survey where its measure is due. A measure that has values keeps its kind, unit, places, `min` and weight, and that weight stays a flow or a stock, whichever it was. The weight doesn't become a portion. If it's one already, it and all that it rests on only change their `collected` and `max`.
 
 Proved of the function that saves a sheet, once the route has accepted its clerk and shift:
-- It saves each value as it was sent and touches no other. It accepts any sheet whose values are due and fit their measures, unless one of them would leave a ratio above its `max`.
+- It saves each value as it was sent and touches no other. It accepts any sheet whose values are due, and fit their measures and any portion's `scale`, unless one of them would leave a ratio above its `max`.
 
 Proved of the function that finds a site's missing shifts:
-- While a stock, or each stock of a ratio, is collected, the shift that's named for it is on the roster and has it due. So it can be entered there, once that day has begun.
+- While a stock, or each stock of a ratio, is collected, the shift that's named for it is on the roster and has it due. The same goes for all that a portion of a stock rests on. So it can be entered there, once that day has begun.
 
 Proved of the functions that save a site or a measure:
 - A change that they accept is made as it was sent, under that name alone.
 
 Where the proofs stop:
 - They take the word of Stet's libraries for the store, for big numbers and for who is signed in, and they don't cover a request that panics.
-- That values stay where reports look is proved of a new server and of each change to it. Nothing checks that of data that was saved some other way. The proofs that a flow, or a `ratio` of flows, counts every stored value rest on it, and so does the proof that a missing stock can be entered.
+- That values stay in range, and where reports look, is proved of a new server and of each change to it. Nothing checks that of data that was saved some other way. The proofs that a flow, or a `ratio` of flows, counts every stored value rest on it, and so do the proofs about a portion's share, and that a missing stock can be entered.
 - They end at the report as a value. Choosing its table and dates from the request, and writing it as JSON, are only tested.
 
 Only tested:
 - Where a calendar's periods begin and what they're called, the order of rows, a report's `units`, and putting together its `missing` list. Reports on generated mines are compared with a separate, plain model, which lays out its own rows and columns.
-- That a fair change to a site or a measure is accepted, and that `min` can't change once there are values. Generated runs of entries and changes are compared with a plain model, which also checks that the values count as they did after each change and after a crash.
+- That a fair change to a site or a measure is accepted. Generated runs of entries and changes are compared with a plain model, which also checks that the values count as they did after each change and after a crash. Another model does the same for chains of portions on one sheet, without the crash.
 - What a shift's sheet shows and asks for, a refusal's code and message, the limits on a report's size, and that a day has begun before it gets values.
 - Whom an admin can disable or give a new password.
 - That an accepted value outlasts a crash, a power cut or a full disk.
 
 Checked on every change as the service runs, and tested, but not proved:
-- Nothing that's in use is removed, a ratio's parts still fit together, and there are at most 1,000 definitions of each kind.
+- Nothing that's in use is removed, a ratio's or a portion's parts still fit together, no chain is too long or a loop, and there are at most 1,000 definitions of each kind.
 
 The rules about routes are checked as the service runs too.
