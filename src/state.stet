@@ -271,14 +271,7 @@ fn State.portions_from(self, sources: [Text]) -> List<Text> {
     result.has(name) == any source in sources { @is_taken_from(name, source) }
   }
 
-  found = sources.flat_map(source => @portions_taken_from(source))
-  prove every source in sources {
-    every name: Text {
-      if @is_taken_from(name, source) { found.has(name) }
-    }
-  }
-
-  found
+  sources.flat_map(source => @portions_taken_from(source))
 }
 
 fn State.portions_taken_from(self, source: Text) -> List<Text> {

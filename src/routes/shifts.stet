@@ -161,12 +161,6 @@ fn save_values(edit state: State, tx: Tx, site: Str, shift: Shift, values: Map<N
     }
   }
 
-  prove every key: ReadingKey {
-    if (old state).is_in_range() and state.readings.row(key) is some(saved) {
-      (old state).is_in_range_of(key.0, saved.value)
-    }
-  }
-
   // This comes last, since a ratio's other part may be on this sheet or saved already.
   for name, value in values {
     if value is not none and state.ratio_above_max(name, site, shift) is some(ratio) {
