@@ -56,7 +56,7 @@ Each of those takes `PUT`, `GET` and `DELETE`, and a `GET` without the name list
 | Route | Who | What it does |
 |-|-|-|
 | `PATCH /sites/:site/shifts/:day/:number` | clerk | Enters or corrects `values`, all or none. A null takes one back |
-| `GET /sites/:site/shifts/:day/:number` | anyone | The shift's `values` and who entered them, its `ratios` and `portions`, and what's `missing`. That only lists what's entered, and a stock, or a `weighted` ratio of one, at the day's last shift or a survey |
+| `GET /sites/:site/shifts/:day/:number` | anyone | The shift's `values` and who entered them, its `ratios` and `portions`, and what's `missing`. That never lists a `ratio` or a `portion`. It only lists a stock, or a `weighted` ratio of one, at the day's last shift or a survey |
 | `GET /tables/:name/report?from=&through=` | anyone | See Reports |
 | `POST /login`, `POST /logout` | anyone | `name` and `password` get a bearer `token` |
 | `POST /password` | anyone | `password` and `new_password` get a new `token` |
@@ -94,7 +94,7 @@ api PUT /measures/cu '{"kind": "portion", "unit": "t", "places": 2, "by": "assay
 - It's a flow or a stock as that weight is, and is due where that is. It's missing if the weight or the value is, but a weight of 0 gives 0 without a value. It always follows the values as they stand.
 - A chain may have three portions. A definition that ends a longer one, or is in a loop, gets 400 `too_deep`.
 - While a portion uses a ratio, a value for it below 0 or above the portion's `scale` gets 400 `out_of_range`. Defining or changing a portion gets 409 if such a value is stored.
-- Once a `weighted` ratio has values, its weight can't become a portion. If it's one already, then only the `collected` and `max` of all that it rests on may change. Any other change gets 409.
+- Once a `weighted` ratio has values, its weight can't become a portion. If it's one already, then it and all that it rests on may only change their `collected` and `max`. Otherwise it's 409.
 
 ### Surveys
 
