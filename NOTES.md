@@ -1,7 +1,7 @@
 # Notes
 
 ## Open questions about the spec
-None.
+- Should an engineer be able to lower `places` past a value that's stored, as in 0 places for a flow that has 100.5? The ticket says that `places` may be lowered and that old shifts are then shown with the new ones. But showing 101 would hide what was entered (rule 5), and figures that are rounded for show wouldn't add up (rule 3). So for now that change gets 409, until a clerk corrects such values or takes them back. The other way that keeps both rules is to accept it, and go on showing those values and their totals with their extra places.
 
 ## Rules that must always hold
 1. A combined grade is total copper over total dry weight, and never an average of grades.
@@ -12,6 +12,8 @@ None.
 6. Only engineers define sites and measures, only clerks enter values, and only managers build tables.
 7. No accepted sheet puts a ratio whose part it enters above that ratio's `max`. Giving a value to anything that a part is worked from counts as entering it.
 8. Before it's rounded, a portion is never below 0 or above its weight, whatever the order of entries and changes.
+9. A new entry never has more places than its measure has at that moment, and is never rounded to fit.
+10. A request that's refused changes no part of a definition.
 
 ## Other rules
 - Each value belongs to one site, which is a pit or a plant. Ore from one pit to one plant needs a measure of its own.
@@ -37,8 +39,9 @@ None.
 - A definition that names a measure of the wrong kind gets `unknown_part`, even if that's itself. One that leads back to itself through a portion gets `too_deep`.
 - A weight can't have a `min` below 0. A `ratio` has no `min`, so its `max` may be negative. A `portion` has neither.
 - Sending a part's value again counts as entering it, so that's refused if the ratio's `max` has since been lowered past it. If a sheet puts several ratios too high, its refusal names one.
-- A ratio is rounded once, with halves away from zero. A value with more places than its measure is refused, and never rounded.
-- Once a measure has values, only its `collected` and `max` may change, and it can't be removed. A new `max` only applies to new entries. If it's a `weighted` ratio whose weight is a portion, the same goes for that portion and all that it rests on.
+- A ratio is rounded once, with halves away from zero.
+- Once a measure has values, only its `places`, `collected` and `max` may change, and it can't be removed. A new `max` only applies to new entries. If it's a `weighted` ratio whose weight is a portion, then that portion and any under it can't change at all, and the entered measures that it rests on may only change those three.
+- `places` can be lowered as far as the measure's stored values allow. Zeros at a value's end don't count, so 5000.000 fits 0 places. A `weighted` ratio's combined figures are rounded to its new places, in old reports too.
 - A roster or a collection can't drop a shift or a survey that has values, until a clerk takes them back.
 - A site's `kind` is only a label, and may change at any time.
 - A group with no sites has no row.
