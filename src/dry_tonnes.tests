@@ -1,12 +1,12 @@
 // Dry tonnes and contained copper at a mill, from the clerk's sheet to the manager's report.
 import json
 import tasks
-import server/scenarios { Reply, kill, start }
-import ./scenes { Office, define, hire, percent, portion, quantity, record, weighted, with_server }
+import server/scenarios { kill, start }
+import ./scenes {
+  Office, define, from_march, hire, percent, portion, quantity, weighted, with_server,
+}
 
 with scenarios
-
-const from_march = `{"mill":{"from":"2026-03-01"}}`
 
 // It works two shifts on 03-01 and 03-02, and then shuts down.
 fn open_mill() -> Office {
@@ -27,45 +27,6 @@ fn open_mill() -> Office {
   recovery = percent("conc_cu", "cu", `,"max":100`).replace(`"places":2`, `"places":1`)
   define(engineer, "/measures/recovery", recovery)
   Office { engineer, clerk: hire("cal", ["clerk"]), manager }
-}
-
-// Each measure's total over days such as "03-01". If it isn't complete, this is its status, any
-// partial figure, and the shifts that the report names as missing.
-fn Office.totals(self, names: List<Text>, from: Str, through: Str) -> Text {
-  define(@manager, "/tables/some", json.object().put("measures", names).finish())
-  report = @manager.get("/tables/some/report?from=2026-{from}&through=2026-{through}")
-  expect @manager.delete("/tables/some").status() == 204
-  names.map(name => total_in(report, name)).join(", ")
-}
-
-fn total_in(report: Reply, name: Str) -> Text {
-  cell = "rows.0.cells.{name}.0"
-  var text = report.text_at("{cell}.status")
-  if text == "complete" { return report.text_at("{cell}.value") }
-  if report.json_at("{cell}.partial") != "null" { text.add(" {report.text_at("{cell}.partial")}") }
-  for at in 0..report.int_at("missing.size") {
-    if report.text_at("missing.{at}.measure") != name { continue }
-    day = report.text_at("missing.{at}.day")
-    text.add(" at {day.trim_prefix("2026-")}/{report.int_at("missing.{at}.shift")}")
-  }
-
-  text
-}
-
-fn Office.on(self, day: Str, names: List<Text>) -> Text { @totals(names, day, day) }
-fn Office.sheet(self, shift: Str) -> Reply { @clerk.get("/sites/mill/shifts/2026-{shift}") }
-fn Office.enter(self, shift: Str, values: Str) { record(self, "mill", "2026-{shift}", values) }
-
-// The status, the error's code and the field that it names.
-fn Office.refused(self, shift: Str, values: Str) -> Text {
-  reply = @clerk.patch("/sites/mill/shifts/2026-{shift}", "\{\"values\":{values}\}")
-  "{reply.status()} {reply.text_at("error")} {reply.text_at("field")}"
-}
-
-// The status, and for a 400 its code.
-fn Office.defining(self, name: Str, body: Str) -> Text {
-  reply = @engineer.put("/measures/{name}", body)
-  if reply.status() == 400 { "400 {reply.text_at("error")}" } else { "{reply.status()}" }
 }
 
 fn after_first_day() -> Office {

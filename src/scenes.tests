@@ -136,3 +136,45 @@ pub fn Office.refusal(self, shift: Str, values: Str) -> (Int, Text) {
   reply = @clerk.patch("/sites/north/shifts/{shift}", "\{\"values\":{values}\}")
   (reply.status(), if reply.status() == 204 { "" } else { reply.text_at("error") })
 }
+
+// The rest are for a plant called `mill`, in 2026.
+pub const from_march = `{"mill":{"from":"2026-03-01"}}`
+
+// Each measure's total over days such as "03-01". If it isn't complete, this is its status, any
+// partial figure, and the shifts that the report names as missing.
+pub fn Office.totals(self, names: List<Text>, from: Str, through: Str) -> Text {
+  define(@manager, "/tables/some", json.object().put("measures", names).finish())
+  report = @manager.get("/tables/some/report?from=2026-{from}&through=2026-{through}")
+  expect @manager.delete("/tables/some").status() == 204
+  names.map(name => total_in(report, name)).join(", ")
+}
+
+fn total_in(report: Reply, name: Str) -> Text {
+  cell = "rows.0.cells.{name}.0"
+  var text = report.text_at("{cell}.status")
+  if text == "complete" { return report.text_at("{cell}.value") }
+  if report.json_at("{cell}.partial") != "null" { text.add(" {report.text_at("{cell}.partial")}") }
+  for at in 0..report.int_at("missing.size") {
+    if report.text_at("missing.{at}.measure") != name { continue }
+    day = report.text_at("missing.{at}.day")
+    text.add(" at {day.trim_prefix("2026-")}/{report.int_at("missing.{at}.shift")}")
+  }
+
+  text
+}
+
+pub fn Office.on(self, day: Str, names: List<Text>) -> Text { @totals(names, day, day) }
+pub fn Office.sheet(self, shift: Str) -> Reply { @clerk.get("/sites/mill/shifts/2026-{shift}") }
+pub fn Office.enter(self, shift: Str, values: Str) { record(self, "mill", "2026-{shift}", values) }
+
+// The status, the error's code and the field that it names.
+pub fn Office.refused(self, shift: Str, values: Str) -> Text {
+  reply = @clerk.patch("/sites/mill/shifts/2026-{shift}", "\{\"values\":{values}\}")
+  "{reply.status()} {reply.text_at("error")} {reply.text_at("field")}"
+}
+
+// The status, and for a 400 its code.
+pub fn Office.defining(self, name: Str, body: Str) -> Text {
+  reply = @engineer.put("/measures/{name}", body)
+  if reply.status() == 400 { "400 {reply.text_at("error")}" } else { "{reply.status()}" }
+}
