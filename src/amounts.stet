@@ -22,6 +22,9 @@ pub table step(places: Places) -> Int {
 // The claims about rounding call `step` too, so only this one would notice a mistake in it.
 claim every places: Places { step(places) == Int(10).power(6 - places) }
 
+// Whether these places are enough to write it exactly.
+pub fn fits(amount: Amount, places: Places) -> Bool { amount.units % step(places) == 0 }
+
 // A figure's text, as a reader takes it apart.
 spec data Numeral { is_negative: Bool, whole: List<u8>, fraction: List<u8> }
 

@@ -11,20 +11,21 @@ with scenarios
 const sheet_path = "/sites/north/shifts/2027-01-01/1"
 
 type Definition =
-  | flow(places: Int)
-  | stock(places: Int)
+  | flow(unit: Text)
+  | stock(unit: Text)
   | weighted(weight: Text)
   | portion(ratio: Text, rest: Bool, scale: Int)
   | ratio(numerator: Text, weight: Text, most: Int)
 
 type Mine { measures: Map<Text, Definition> = Map(), values: Map<Text, Int> = Map() }
 
-fn Definition.body(self) -> Text {
+// The places are only for a measure that's entered. Its values are whole, so any will do.
+fn Definition.body(self, places: Int = 0) -> Text {
   collected = `{"north":{"from":"2027-01-01"}}`
   match self {
-    :flow(places) => quantity("flow", places, collected)
-    :stock(places) => quantity("stock", places, collected)
-    :weighted(weight) => weighted(weight, 0, `,"min":-1`)
+    :flow(unit) => quantity("flow", places, collected).replace(`"t"`, "\"{unit}\"")
+    :stock(unit) => quantity("stock", places, collected).replace(`"t"`, "\"{unit}\"")
+    :weighted(weight) => weighted(weight, places, `,"min":-1`)
     :portion(ratio, rest, scale) => portion(ratio, 0, rest, scale)
     :ratio(numerator, weight, most) => percent(numerator, weight, ",\"max\":{most}")
   }
@@ -132,7 +133,10 @@ fn any_name(edit rng: random.Rng, kinds: Str) -> Text {
 
 fn any_definition(edit rng: random.Rng, name: Str) -> Definition {
   match if rng.below(4) == 0 { "qwpr"[rng.below(4)] } else { name[0] } {
-    'q' => if rng.below(4) == 0 { :stock(rng.below(2)) } else { :flow(rng.below(2)) }
+    'q' => {
+      unit: Text = if rng.below(2) == 0 { "t" } else { "kg" }
+      if rng.below(4) == 0 { :stock(unit) } else { :flow(unit) }
+    }
     'w' => :weighted(any_name(edit rng, "qpp"))
     'p' => :portion(any_name(edit rng, "w"), rng.below(2) == 0, 3 + rng.below(4))
     else => :ratio(any_name(edit rng, "qpp"), any_name(edit rng, "qpp"), 50 * rng.below(5))
@@ -145,8 +149,12 @@ fn Mine.change(edit self, client: TestClient, edit rng: random.Rng) {
   reply = if rng.below(8) == 0 and next.measures.swap_remove(name) is not none {
     client.delete("/measures/{name}")
   } else {
-    next.measures[name] = any_definition(edit rng, name)
-    client.put("/measures/{name}", next.measures[name].body())
+    // Some changes are to nothing but the places.
+    if not @measures.has(name) or rng.below(5) > 0 {
+      next.measures[name] = any_definition(edit rng, name)
+    }
+
+    client.put("/measures/{name}", next.measures[name].body(rng.below(7)))
   }
 
   if next.measures.has(name) and not next.flaws(name).is_empty() {
@@ -201,7 +209,7 @@ fn Mine.check_sheet(self, client: TestClient) {
 // Two flows, the longest chain from one of them, and a ratio of its end.
 fn open_mine(client: TestClient) -> Mine {
   var mine = Mine {}
-  for name in ["q0", "q1"] { mine.measures[name] = :flow(0) }
+  for name in ["q0", "q1"] { mine.measures[name] = :flow("t") }
   for depth in 0..3 {
     mine.measures["w{depth}"] = :weighted(if depth == 0 { "q0" } else { "p{depth - 1}" })
     mine.measures["p{depth}"] = :portion("w{depth}", depth == 0, 5)

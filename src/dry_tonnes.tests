@@ -270,9 +270,9 @@ test "an assay's values hold all that its dry weight rests on, though those have
   with_server(() => {
     office = open_mill()
     changes: List<(Text, Text)> = [
-      ("wet", quantity("flow", 1, from_march)),
+      ("wet", quantity("flow", 0, from_march).replace(`"t"`, `"kg"`)),
       ("wet", quantity("flow", 0, `{"mill":{"from":"2026-03-02"}}`)),
-      ("moisture", weighted("wet", 2)),
+      ("moisture", weighted("wet", 1, `,"min":1`)),
       ("moisture", weighted("conc", 1)),
       ("dry", portion("conc_assay", 0, rest: true)),
       ("dry", quantity("flow", 0, from_march)),
@@ -283,6 +283,8 @@ test "an assay's values hold all that its dry weight rests on, though those have
     one_day = `{"mill":{"from":"2026-03-01","through":"2026-03-01"}}`
     expect office.defining("wet", quantity("flow", 0, one_day)) == "204"
     expect office.defining("moisture", weighted("wet", 1, `,"max":50`)) == "204"
+    expect office.defining("wet", quantity("flow", 1, from_march)) == "204"
+    expect office.defining("moisture", weighted("wet", 2)) == "204"
 
     office.enter("03-01/1", `{"assay":null}`)
     for (name, body) in changes { expect office.defining(name, body) == "204" }

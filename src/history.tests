@@ -15,8 +15,14 @@ const measure_names: List<Text> = ["rock", "ore", "assay"]
 type Kind = flow | stock | weighted(Text)
 
 // The parts of a definition that can't change once it has values, and those that can.
-data Fixed { kind: Kind, unit: Text = "t", places: Int = 0, min: Int = 0 }
-data Definition { fixed: Fixed, max: Int = 99, days: Map<Text, (Int, Int)> = Map() }
+data Fixed { kind: Kind, unit: Text = "t", min: Int = 0 }
+
+data Definition {
+  fixed: Fixed,
+  places: Int = 0,
+  max: Int = 99,
+  days: Map<Text, (Int, Int)> = Map(),
+}
 
 data Key { measure: Text, site: Text, on: Int, shift: Int }
 
@@ -83,7 +89,7 @@ fn Definition.body(self) -> Text {
 
   common = json.object()
     .put("unit", @fixed.unit)
-    .put("places", @fixed.places)
+    .put("places", @places)
     .put("min", @fixed.min)
     .put("max", @max)
   match @fixed.kind {
@@ -152,7 +158,7 @@ fn Mine.change_measure(edit self, client: TestClient, edit rng: random.Rng, name
   edit it = @measures.get_or_insert(name, collected_everywhere(:flow))
   match rng.below(10) {
     0 => it.fixed.unit = pick(edit rng, ["t", "kg"])
-    1 => it.fixed.places = rng.below(2)
+    1 => it.places = rng.below(2)
     2 => it.fixed.min = -rng.below(2)
     3 => it.max = 5 + rng.below(10)
     4 | 5 => it.fixed.kind = [Kind.flow, :stock, :weighted("rock"), :weighted("ore")][rng.below(4)]
@@ -180,8 +186,7 @@ fn Mine.check_values_count(self, client: TestClient) {
   for name, definition in @measures {
     own = @values.filter((key, _) => key.measure == name)
     if own.is_empty() { continue }
-    (report, zeros) =
-      (daily_report(client, name), if definition.fixed.places == 1 { ".0" } else { "" })
+    (report, zeros) = (daily_report(client, name), if definition.places == 1 { ".0" } else { "" })
     for key, value in own {
       expect client.get(sheet_path(key)).text_at("values.{name}.value") == "{value}{zeros}"
 
@@ -193,7 +198,7 @@ fn Mine.check_values_count(self, client: TestClient) {
         if report.int_at("{cell}.missing") > 0 { "{cell}.partial" } else { "{cell}.value" }
       )
       steps = shown.replace(".", "").to_int()
-      expect steps == top.mul_div(Int(10).pow(definition.fixed.places), bottom, :half_up)
+      expect steps == top.mul_div(Int(10).pow(definition.places), bottom, :half_up)
     }
   }
 }

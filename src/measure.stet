@@ -53,15 +53,25 @@ pub fn Measure.sites(self) -> List<Text> {
   }
 }
 
+pub fn Measure.places(self) -> Places {
+  match self {
+    :flow(it) | :stock(it) => it.places
+    :ratio(it) => it.places
+    :weighted(it) => it.places
+    :portion(it) => it.places
+  }
+}
+
 // Whether values that were entered for this measure mean the same under the other definition.
 pub fn Measure.means_the_same(self, other: Measure) -> Bool { @meaning() == other.meaning() }
 
-// The definition without the parts that only say what may be entered next.
+// The definition without the parts that only say what may be entered next, or how it's shown. A
+// portion keeps its places, since what's worked from it uses the rounded figure.
 fn Measure.meaning(self) -> Measure {
   match self {
-    :flow(it) => :flow(Quantity { ..it, max: none, collected: Map() })
-    :stock(it) => :stock(Quantity { ..it, max: none, collected: Map() })
-    :weighted(it) => :weighted(Weighted { ..it, max: none })
+    :flow(it) => :flow(Quantity { ..it, places: 0, max: none, collected: Map() })
+    :stock(it) => :stock(Quantity { ..it, places: 0, max: none, collected: Map() })
+    :weighted(it) => :weighted(Weighted { ..it, places: 0, max: none })
     :ratio(it) => :ratio(Ratio { ..it, max: none })
     :portion(it) => :portion(it)
   }
@@ -101,7 +111,7 @@ pub fn Measure.refusal(self, value: Amount) -> Refusal? {
     :ratio(_) | :portion(_) => return :worked_out
   }
 
-  if value.units % amounts.step(places) != 0 { return :too_many_places }
+  if not amounts.fits(value, places) { return :too_many_places }
   if value < least or value > (most else value) { return :out_of_range }
   none
 }

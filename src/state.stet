@@ -422,6 +422,12 @@ pub State is saved_state.Stored {
       after.measures.all_changes(before.measures, (_, _, now) => after.has_values_in_scale(now))
     tx.guard_rule("a portion's scale covers its ratio's values", still_in_scale)
 
+    still_exact = after.measures.all_changes(
+      before.measures,
+      (name, was, now) => after.keeps_digits(name, was, now),
+    )
+    tx.guard_rule("a measure's places are enough for its values", still_exact)
+
     // No route hides a value, gives it another meaning or leaves it out of range. This never runs.
     if not tx.skips_proof {
       proved require if before.hides_nothing() {

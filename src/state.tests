@@ -121,6 +121,24 @@ test "a measure keeps its values and their meaning" {
   expect not is_allowed(with_a_value(), "engineer", state => state.measures.remove("m"))
 }
 
+test "a measure's places are enough for its values, whichever of them comes first" {
+  (value, places) = (each(Amount(5), 5.5), each(0, 1, 3))
+  some(:flow(whole)) = producing().measures.get("m") else panic("it's a flow")
+  var state = producing()
+  state.measures.put("m", :flow(Quantity { ..whole, places: 2 }))
+  changed: Measure = :flow(Quantity { ..whole, places })
+  key: ReadingKey = ("m", "a", day(2), 1)
+  reading = Reading { value, entered_by: "clerk", entered_at: Moment.epoch() }
+  fits = value == 5 or places > 0
+  if each(false, true) {
+    state.measures.put("m", changed)
+    expect is_allowed(state, "clerk", after => after.readings.put(key, reading)) == fits
+  } else {
+    state.readings.put(key, reading)
+    expect is_allowed(state, "engineer", after => after.measures.put("m", changed)) == fits
+  }
+}
+
 test "a value can't be removed along with its measure, even by someone who may do either" {
   with_measure = each(false, true)
   is_saved = is_allowed(with_a_value(), "both", state => {

@@ -35,6 +35,17 @@ pub fn State.set_measure(edit self, name: Str, measure: Measure?) {
   if not @has_values_in_scale(measure) {
     fail error.conflict("A value was entered that's below 0, or above this portion's scale.")
   }
+
+  if not @keeps_digits(name, before.measures.get(name), measure) {
+    fail error.conflict("A value was entered that has more decimal places than this.")
+  }
+}
+
+// Whether a measure's new places are enough for each of its values. They fit the old ones, so it
+// only reads them if there are now fewer.
+fn State.keeps_digits(self, name: Str, was: Measure?, now: Measure?) -> Bool {
+  (some(had), some(places)) = (was?.places(), now?.places()) else return true
+  places >= had or @readings.all().under(name).all(row => amounts.fits(row.value().value, places))
 }
 
 // Whether a portion allows each value that's stored for its ratio. Any other definition passes.

@@ -64,18 +64,13 @@ spec fn State.basis(self, name: Text) -> Measure? {
 }
 
 // All that gives an entered number its meaning.
-spec data Meaning { unit: Text, places: Int, is_level: Bool, weight: Text? }
+spec data Meaning { unit: Text, is_level: Bool, weight: Text? }
 
 spec fn State.meaning_of(self, name: Text) -> Meaning? {
   is_level = @basis(name) is some(:stock(_))
   match @measures.row(name) {
-    some(:flow(it) | :stock(it)) => Meaning {
-      unit: it.unit,
-      places: it.places,
-      is_level,
-      weight: none,
-    }
-    some(:weighted(it)) => Meaning { unit: it.unit, places: it.places, is_level, weight: it.weight }
+    some(:flow(it) | :stock(it)) => Meaning { unit: it.unit, is_level, weight: none }
+    some(:weighted(it)) => Meaning { unit: it.unit, is_level, weight: it.weight }
     some(:ratio(_) | :portion(_)) | none => none
   }
 }
@@ -104,13 +99,13 @@ spec fn State.holds_source(self, before: State, name: Text, source: Text) -> Boo
   }
 }
 
-// Whether they only differ in `collected` and `max`.
+// Whether they only differ in `collected`, `max` and an entered measure's `places`.
 spec fn are_alike(was: Measure?, now: Measure?) -> Bool {
   match (was, now) {
     (some(:flow(a)), some(:flow(b))) | (some(:stock(a)), some(:stock(b))) =>
-      (a.unit, a.places, a.min) == (b.unit, b.places, b.min)
+      (a.unit, a.min) == (b.unit, b.min)
     (some(:weighted(a)), some(:weighted(b))) =>
-      (a.unit, a.places, a.min, a.weight) == (b.unit, b.places, b.min, b.weight)
+      (a.unit, a.min, a.weight) == (b.unit, b.min, b.weight)
     (some(:portion(a)), some(:portion(b))) => a == b
     (some(:ratio(_)), some(:ratio(_))) | (none, none) => true
     else => false

@@ -1,0 +1,135 @@
+// Changing a measure's decimal places after it has values.
+import server/scenarios { kill, start, wait }
+import ./scenes { Office, define, from_march, hire, portion, quantity, weighted, with_server }
+
+with scenarios
+
+fn flow(places: Int) -> Text { quantity("flow", places, from_march) }
+fn stock(places: Int) -> Text { quantity("stock", places, from_march) }
+
+// A mill on two shifts, with the values for 03-01.
+fn open_mill() -> Office {
+  engineer = hire("eve", ["engineer"])
+  define(engineer, "/sites/mill", `{"kind":"plant","roster":[{"from":"2026-03-01","shifts":2}]}`)
+  define(engineer, "/measures/wet", flow(0))
+  define(engineer, "/measures/pile", stock(3))
+  define(engineer, "/measures/moisture", weighted("wet", 1))
+  define(engineer, "/measures/dry", portion("moisture", 0, rest: true))
+  define(engineer, "/measures/assay", weighted("dry", 2))
+  define(engineer, "/measures/cu", portion("assay", 2))
+  office = Office { engineer, clerk: hire("cal", ["clerk"]), manager: hire("meg", ["manager"]) }
+  office.enter("03-01/1", `{"wet":1000,"moisture":10,"assay":1}`)
+  office.enter("03-01/2", `{"wet":125,"moisture":20,"assay":3,"pile":5000}`)
+  office
+}
+
+// The ticket's cases each go on from the one before.
+fn raise_a_flow(office: Office) {
+  entry = office.sheet("03-01/1").json_at("values.wet")
+  wait(1m)
+  expect office.refused("03-02/1", `{"wet":100.5}`) == "400 too_many_places values.wet"
+  expect office.defining("wet", flow(1)) == "204"
+  expect office.sheet("03-01/1").text_at("values.wet.value") == "1000.0"
+  expect office.sheet("03-01/1").json_at("values.wet") == entry.replace(`"1000"`, `"1000.0"`)
+  expect office.on("03-01", ["wet", "dry", "assay", "cu"]) == "1125.0, 1000, 1.20, 12.00"
+}
+
+fn enter_tenths(office: Office) {
+  expect office.refused("03-02/1", `{"wet":100.55}`) == "400 too_many_places values.wet"
+  office.enter("03-02/1", `{"wet":100.5,"moisture":10}`)
+  office.enter("03-02/2", `{"wet":99.6,"moisture":10}`)
+  expect office.on("03-02", ["wet", "dry"]) == "200.1, 180"
+  expect office.totals(["wet", "dry"], "03-01", "03-02") == "1325.1, 1180"
+}
+
+fn raise_an_assay(office: Office) {
+  expect office.refused("03-02/1", `{"assay":0.085}`) == "400 too_many_places values.assay"
+  expect office.defining("assay", weighted("dry", 3, `,"max":40`)) == "204"
+  expect office.refused("03-02/1", `{"assay":40.001}`) == "400 out_of_range values.assay"
+  office.enter("03-02/1", `{"assay":0.085}`)
+  office.enter("03-02/2", `{"assay":0.09}`)
+  expect office.on("03-01", ["assay", "cu"]) == "1.200, 12.00"
+  expect office.on("03-02", ["assay", "cu"]) == "0.088, 0.16"
+  expect office.totals(["assay", "cu"], "03-01", "03-02") == "1.030, 12.16"
+}
+
+fn lower_a_stock(office: Office) {
+  expect office.on("03-01", ["pile"]) == "5000.000"
+  expect office.defining("pile", stock(0)) == "204"
+  expect office.on("03-01", ["pile"]) == "5000"
+  expect office.refused("03-02/2", `{"pile":4800.5}`) == "400 too_many_places values.pile"
+  office.enter("03-02/2", `{"pile":4800}`)
+}
+
+fn try_other_changes(office: Office) {
+  measures = office.clerk.get("/measures").body
+  expect office.defining("wet", flow(2).replace(`"t"`, `"kg"`)) == "409"
+  expect office.defining("wet", flow(7)) == "400 bad_request"
+  expect office.defining("dry", portion("moisture", 1, rest: true)) == "409"
+  expect office.clerk.put("/measures/wet", flow(2)).status() == 403
+  wet = office.clerk.get("/measures/wet")
+  expect (wet.int_at("places"), wet.text_at("unit")) == (1, "t")
+  expect office.clerk.get("/measures").body == measures
+}
+
+test "places are raised and lowered under a chain of portions, and outlast a restart" {
+  with_server(() => {
+    office = open_mill()
+    raise_a_flow(office)
+    enter_tenths(office)
+    raise_an_assay(office)
+    lower_a_stock(office)
+    try_other_changes(office)
+
+    kill()
+    start([])
+    expect office.totals(["wet", "dry", "assay", "cu", "pile"], "03-01", "03-02")
+      == "1325.1, 1180, 1.030, 12.16, 4800"
+  })
+}
+
+test "places aren't lowered past a stored value, until it's corrected or taken back" {
+  with_server(() => {
+    office = open_mill()
+    (name, finer, coarser) = each(
+      (Text("wet"), flow(3), flow(2)),
+      (Text("pile"), stock(3), stock(2)),
+      (Text("assay"), weighted("dry", 3), weighted("dry", 2, `,"max":40`)),
+    )
+    expect office.defining(name, finer) == "204"
+    office.enter("03-02/1", "\{\"{name}\":0.085\}")
+    office.enter("03-02/2", "\{\"{name}\":7\}")
+
+    definition = office.clerk.get("/measures/{name}").body
+    reply = office.engineer.put("/measures/{name}", coarser)
+    expect reply.status() == 409 and reply.contains("more decimal places")
+    expect office.clerk.get("/measures/{name}").body == definition
+    expect office.sheet("03-02/1").text_at("values.{name}.value") == "0.085"
+
+    office.enter("03-02/1", "\{\"{name}\":{each("0.090", "null")}\}")
+    expect office.defining(name, coarser) == "204"
+    expect office.sheet("03-02/2").text_at("values.{name}.value") == "7.00"
+  })
+}
+
+test "a weighted ratio's total is rounded to its new places, and its portion keeps its own" {
+  with_server(() => {
+    office = open_mill()
+    expect office.on("03-01", ["moisture"]) == "11.1"
+    expect office.defining("moisture", weighted("wet", 6)) == "204"
+    expect office.defining("assay", weighted("dry", 0)) == "204"
+    expect office.on("03-01", ["moisture", "dry", "assay", "cu"]) == "11.111111, 1000, 1, 12.00"
+  })
+}
+
+test "places and a collection change together, or not at all" {
+  with_server(() => {
+    office = open_mill()
+    late = quantity("flow", 1, `{"mill":{"from":"2026-03-02"}}`)
+    expect office.defining("wet", late) == "409"
+    expect office.totals(["wet"], "03-01", "03-02") == "incomplete 1125 at 03-02/1 at 03-02/2"
+    one_day = quantity("flow", 1, `{"mill":{"from":"2026-03-01","through":"2026-03-01"}}`)
+    expect office.defining("wet", one_day) == "204"
+    expect office.totals(["wet"], "03-01", "03-02") == "1125.0"
+  })
+}
