@@ -30,7 +30,15 @@ type Mine {
   rosters: Map<Text, List<Int>> = Map(),  // each day's shifts, from day 0
   starts: Map<Text, Int> = Map(),         // each roster's first day, if it's after day 0
   measures: Map<Text, Definition> = Map(),
-  values: Map<Key, Int> = Map(),
+  values: Map<Key, Int> = Map(),  // in hundredths
+}
+
+// A value as it's written with 0 to 2 places, unless it needs more.
+fn written(hundredths: Int, places: Int) -> Text? {
+  (sign, size) = (if hundredths < 0 { "-" } else { "" }, hundredths.abs())
+  digits = (size % 100).zero_pad(2)
+  if digits[places..] != "0".repeat(2 - places) { return none }
+  if places == 0 { "{sign}{size / 100}" } else { "{sign}{size / 100}.{digits[..places]}" }
 }
 
 // The flow or stock that the measure is entered with.
@@ -61,10 +69,11 @@ fn Mine.is_due(self, key: Key) -> Bool {
 
 // It tries every value, where the server only seeks a few.
 fn Mine.may_become(self, next: Mine) -> Bool {
-  next.measures.all((name, _) => next.is_sound(name)) and @values.all((key, _) => {
+  next.measures.all((name, _) => next.is_sound(name)) and @values.all((key, value) => {
     next.has_sheet(key)
       and next.is_due(key)
       and next.measures[key.measure].fixed == @measures[key.measure].fixed
+      and written(value, next.measures[key.measure].places) is not none
       and next.basis(key.measure)?.fixed.kind == @basis(key.measure)?.fixed.kind
   })
 }
@@ -114,13 +123,14 @@ fn Mine.enter(edit self, client: TestClient, edit rng: random.Rng) {
   is_idle = @rosters.get(key.site)?.get(key.on) == 0
   if (rng.below(8) > 0) == is_idle { key.shift = 0 }
 
-  var value: Int? = rng.below(12) - 1
+  fraction = [0, 0, 10 * rng.below(10), rng.below(100)][rng.below(4)]
+  var value: Int? = 100 * (rng.below(12) - 1) + fraction
   if rng.below(3) == 0 and rng.choice(@values.keys()) is some(entered) {
     key = entered
     if rng.below(2) == 0 { value = none }
   }
 
-  sent = if value is some(number) { "{number}" } else { "null" }
+  sent = (if value is some(number) { written(number, 2) } else { none }) else "null"
   status = client.patch(sheet_path(key), "\{\"values\":\{\"{key.measure}\":{sent}\}\}").status()
   if not @has_sheet(key) {
     expect status == 404
@@ -130,7 +140,8 @@ fn Mine.enter(edit self, client: TestClient, edit rng: random.Rng) {
   fits = @is_due(key)
     and (value is none
       or (value is some(number)
-        and @measures[key.measure].fixed.min <= number <= @measures[key.measure].max))
+        and written(number, @measures[key.measure].places) is not none
+        and 100 * @measures[key.measure].fixed.min <= number <= 100 * @measures[key.measure].max))
   expect status == if fits { 204 } else { 400 }
   if not fits { return }
   if value is some(number) { @values[key] = number } else { _ = @values.swap_remove(key) }
@@ -156,9 +167,9 @@ fn Mine.change_measure(edit self, client: TestClient, edit rng: random.Rng, name
   }
 
   edit it = @measures.get_or_insert(name, collected_everywhere(:flow))
-  match rng.below(10) {
+  match rng.below(13) {
     0 => it.fixed.unit = pick(edit rng, ["t", "kg"])
-    1 => it.places = rng.below(2)
+    1 | 10..=12 => it.places = rng.below(3)
     2 => it.fixed.min = -rng.below(2)
     3 => it.max = 5 + rng.below(10)
     4 | 5 => it.fixed.kind = [Kind.flow, :stock, :weighted("rock"), :weighted("ore")][rng.below(4)]
@@ -186,9 +197,10 @@ fn Mine.check_values_count(self, client: TestClient) {
   for name, definition in @measures {
     own = @values.filter((key, _) => key.measure == name)
     if own.is_empty() { continue }
-    (report, zeros) = (daily_report(client, name), if definition.places == 1 { ".0" } else { "" })
+    report = daily_report(client, name)
     for key, value in own {
-      expect client.get(sheet_path(key)).text_at("values.{name}.value") == "{value}{zeros}"
+      expect client.get(sheet_path(key)).text_at("values.{name}.value")
+        == written(value, definition.places)
 
       // The rows are the total and then the sites. The columns are the total and then the days.
       row = 1 + @rosters.count((site, _) => site < key.site)
@@ -197,6 +209,7 @@ fn Mine.check_values_count(self, client: TestClient) {
       shown = report.text_at(
         if report.int_at("{cell}.missing") > 0 { "{cell}.partial" } else { "{cell}.value" }
       )
+      expect (shown.cut('.').1?.size else 0) == definition.places
       steps = shown.replace(".", "").to_int()
       expect steps == top.mul_div(Int(10).pow(definition.places), bottom, :half_up)
     }
@@ -218,7 +231,7 @@ fn Mine.day_figure(self, key: Key) -> (Int, Int)? {
     }
   }
 
-  if bottom == 0 { none } else { (top, bottom) }
+  if bottom == 0 { none } else { (top, 100 * bottom) }
 }
 
 // A sheet asks for a measure just when it has no value there, and a report needs one. A survey is
@@ -244,13 +257,14 @@ fn Mine.check_what_sheet_asks_for(self, client: TestClient, key: Key) {
   }
 }
 
-fn open_mine(client: TestClient, rock: Kind) -> Mine {
+fn open_mine(client: TestClient, edit rng: random.Rng) -> Mine {
   var mine = Mine {}
   mine.rosters["north"] = [2, 2, 2, 2, 2]
   mine.rosters["south"] = [0, 2, 0, 0, 2]
-  mine.measures["rock"] = collected_everywhere(rock)
+  mine.measures["rock"] = collected_everywhere(if rng.below(2) == 0 { :flow } else { :stock })
   mine.measures["ore"] = collected_everywhere(:flow)
   mine.measures["assay"] = Definition { fixed: Fixed { kind: :weighted("rock") } }
+  for _, edit it in mine.measures { it.places = rng.below(3) }
   for site, shifts in mine.rosters { define(client, "/sites/{site}", roster_body(shifts)) }
   for name, it in mine.measures { define(client, "/measures/{name}", it.body()) }
   define(client, "/calendars/daily", `{"kind":"days","start":"2026-01-01","length":1}`)
@@ -262,7 +276,7 @@ test "a change is accepted just when it keeps every value, and they count as the
   with_server(() => {
     var rng = random.new(seed)
     client = hire("ann", ["engineer", "clerk", "manager"])
-    var mine = open_mine(client, if rng.below(2) == 0 { :flow } else { :stock })
+    var mine = open_mine(client, edit rng)
     entries_in_ten = 1 + rng.below(7)
     for _ in 0..60 {
       if rng.below(10) < entries_in_ten {

@@ -1,4 +1,5 @@
 // Changing a measure's decimal places after it has values.
+import tasks
 import server/scenarios { kill, start, wait }
 import ./scenes { Office, define, from_march, hire, portion, quantity, weighted, with_server }
 
@@ -131,5 +132,37 @@ test "places and a collection change together, or not at all" {
     one_day = quantity("flow", 1, `{"mill":{"from":"2026-03-01","through":"2026-03-01"}}`)
     expect office.defining("wet", one_day) == "204"
     expect office.totals(["wet"], "03-01", "03-02") == "1125.0"
+  })
+}
+
+// The engineer lowers `pile` to 0 places, and gives it a max, as the clerk enters 4800.5.
+fn race(office: Office) -> List<scenarios.Reply> {
+  tasks.map_index(2, turn => if turn == 0 {
+    office.engineer.put("/measures/pile", stock(0).replace(`"unit"`, `"max":9000,"unit"`))
+  } else {
+    office.clerk.patch("/sites/mill/shifts/2026-03-01/2", `{"values":{"pile":4800.5}}`)
+  })
+}
+
+test "fewer places and a value with more that are sent at the same time aren't both accepted" {
+  with_server(() => {
+    office = open_mill()
+    statuses = simulate(only: [], () => race(office)).map(reply => reply.status())
+    expect (statuses, office.on("03-01", ["pile"])) is ([204, 400], "5000")
+      | ([409, 204], "4800.500")
+  })
+}
+
+test "whatever fails, a change of places is saved whole or not at all, and no value is rounded" {
+  with_server(() => {
+    office = open_mill()
+    replies = simulate(() => race(office))
+
+    shown = office.on("03-01", ["pile"])
+    expect shown is "5000" | "5000.000" | "4800.500"
+    expect office.clerk.get("/measures/pile").contains("9000") == (shown == "5000")
+    if replies[0].end is :status(204) { expect shown == "5000" }
+    if replies[0].end is :status(409) { expect shown == "4800.500" }
+    if replies[1].end is :status(204) { expect shown == "4800.500" }
   })
 }
