@@ -5,7 +5,7 @@ import error
 import json { Json }
 import server/saved_state { Tx }
 import server/store
-import ./amounts { Amount }
+import ./amounts { Amount, step }
 import ./calendar { Calendar }
 import ./days { Day, day_numbered, later }
 import ./grouping { Grouping }
@@ -428,13 +428,15 @@ pub State is saved_state.Stored {
     )
     tx.guard_rule("a measure's places are enough for its values", still_exact)
 
-    // No route hides a value, gives it another meaning or leaves it out of range. This never runs.
+    // No route hides a value, gives it another meaning or leaves it out of range or with too many
+    // places. This never runs.
     if not tx.skips_proof {
       proved require if before.hides_nothing() {
         after.hides_nothing() and after.keeps_meanings(before)
       }
 
       proved require if before.hides_nothing() and before.is_in_range() { after.is_in_range() }
+      proved require if before.hides_nothing() and before.is_exact() { after.is_exact() }
     }
 
     tx.guard_rule(

@@ -25,6 +25,7 @@ pub fn State.set_measure(edit self, name: Str, measure: Measure?) {
   }
 
   claim if succeeds and (old self).hides_nothing() and (old self).is_in_range() { @is_in_range() }
+  claim if succeeds and (old self).hides_nothing() and (old self).is_exact() { @is_exact() }
 
   before = copy self
   if measure is some(it) { @measures.put(name, it) } else { @measures.remove(name) }
@@ -44,6 +45,21 @@ pub fn State.set_measure(edit self, name: Str, measure: Measure?) {
 // Whether a measure's new places are enough for each of its values. They fit the old ones, so it
 // only reads them if there are now fewer.
 fn State.keeps_digits(self, name: Str, was: Measure?, now: Measure?) -> Bool {
+  claim every key: ReadingKey {
+    if result
+        and key.0 == name
+        and @readings.row(key) is some(reading)
+        and has_places_for(was, reading.value)
+        and now is some(:flow(_) | :stock(_) | :weighted(_)) {
+      has_places_for(now, reading.value)
+    }
+  }
+
+  // It only refuses for a value that the new places can't show.
+  claim result or any key: ReadingKey {
+    key.0 == name and @readings.row(key) is some(reading) and not has_places_for(now, reading.value)
+  }
+
   (some(had), some(places)) = (was?.places(), now?.places()) else return true
   places >= had or @readings.all().under(name).all(row => amounts.fits(row.value().value, places))
 }

@@ -23,6 +23,23 @@ pub spec fn State.is_in_range_of(self, name: Text, value: Amount) -> Bool {
 
 pub proof fn new_state_is_in_range() { claim State {}.is_in_range() }
 
+// No value has more places than its measure has now, so each is shown in full with just those.
+pub spec fn State.is_exact(self) -> Bool {
+  every key: ReadingKey {
+    if @readings.row(key) is some(reading) { has_places_for(@measures.row(key.0), reading.value) }
+  }
+}
+
+pub proof fn new_state_is_exact() { claim State {}.is_exact() }
+
+pub spec fn has_places_for(measure: Measure?, value: Amount) -> Bool {
+  match measure {
+    some(:flow(it) | :stock(it)) => value.units % step(it.places) == 0
+    some(:weighted(it)) => value.units % step(it.places) == 0
+    some(:ratio(_) | :portion(_)) | none => false
+  }
+}
+
 spec fn State.is_within_scales(self, ratio: Text, value: Amount) -> Bool {
   every name: Text {
     if @measures.row(name) is some(:portion(it)) and it.by == ratio {

@@ -135,6 +135,7 @@ fn save_values(edit state: State, tx: Tx, site: Str, shift: Shift, values: Map<N
   }
 
   claim if succeeds and (old state).is_in_range() { state.is_in_range() }
+  claim if succeeds and (old state).is_exact() { state.is_exact() }
 
   for name, value in values {
     if state.refusal(name, site, shift, value) is some(refusal) {
