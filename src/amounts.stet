@@ -45,6 +45,8 @@ pub spec fn is_numeral(written: [u8], places: Int) -> Bool {
     and every c in parts.whole + parts.fraction { '0' <= c <= '9' }
 }
 
+pub spec fn places_in(written: [u8]) -> Int { numeral(written).fraction.size }
+
 // What such a number comes to.
 pub spec fn millionths_in(written: [u8]) -> Int {
   parts = numeral(written)
@@ -56,6 +58,7 @@ pub spec fn millionths_in(written: [u8]) -> Int {
 // Writes a count of millionths with at least this many places. It never rounds.
 pub fn text(millionths: big.Integer, places: Places) -> Text {
   claim is_numeral(result, places) and millionths_in(result) == millionths.value()
+  claim if millionths.value() % step(places) == 0 { places_in(result) == places }
 
   digits = millionths.abs().decimal().pad_start(7, '0')
   point = digits.size - 6
@@ -75,6 +78,7 @@ pub fn text(millionths: big.Integer, places: Places) -> Text {
   prove digits == repeated_byte('0', padding) + plain
   proof leading_zeros_add_nothing(padding, plain)
   prove every c in digits.bytes { '0' <= c <= '9' }
+  proof whole_steps_end_in_zeros(digits, places)
   prove digits[..point] + digits[point..end] + repeated_byte('0', digits.size - end) == digits
 
   sign = if millionths.negative { "-" } else { "" }
@@ -89,6 +93,19 @@ pub fn text(millionths: big.Integer, places: Places) -> Text {
 proof fn leading_zeros_add_nothing(count: Int, digits: [u8]) {
   require count >= 0
   claim value_of_digits(repeated_byte('0', count) + digits, 10) == value_of_digits(digits, 10)
+}
+
+proof fn whole_steps_end_in_zeros(digits: [u8], places: Places) {
+  require digits.size >= 6 - places, every c in digits { '0' <= c <= '9' }
+  claim if value_of_digits(digits, 10) % step(places) == 0 {
+    every at in digits.size - (6 - places)..digits.size { digits[at] == '0' }
+  } by {
+    cases places
+  }
+
+  if places < 6 {
+    whole_steps_end_in_zeros(digits[..digits.size - 1], places + 1)
+  }
 }
 
 proof fn numeral_reads_back(sign: [u8], whole: [u8], fraction: [u8]) {

@@ -1,12 +1,12 @@
 // Fills in a table for a span of days.
-part report_rules, report_harms, report_totals
+part report_rules, report_harms, report_places, report_totals
 
 import json { Json }
-import ./amounts { Places, is_numeral, millionths_in }
+import ./amounts { Places, is_numeral, millionths_in, places_in, step }
 import ./days { Day, Span, day_numbered }
 import ./grouping { Grouping }
 import ./layout { Layout, days_at, times_counted }
-import ./measure { Formula, Ratio, is_collected }
+import ./measure { Formula, Measure, Ratio, is_collected }
 import ./names { Name }
 import ./series { Series }
 import ./site { Shift, Site, max_shifts_a_day, shift_at, survey_on }

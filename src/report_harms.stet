@@ -41,6 +41,25 @@ spec fn amount_in(state: State, formula: Formula, sites: [Text], period: Span) -
   sites.sum(site => site_sums(state, formula, site, period).amount)
 }
 
+proof fn number_is_its_amount(
+  report: Report,
+  grid: Grid,
+  state: State,
+  name: Text,
+  formula: Formula,
+  row: Int,
+  column: Int,
+) {
+  require report.has_figures(grid, state, name), formula.terms is :quantity(_)
+  require state.formula(name) is some(found) and identical(found, formula)
+  require 0 <= row < grid.rows.size, 0 <= column < grid.columns.size
+  claim report.number_at(name, row, column)
+    == amount_in(state, formula, grid.rows[row].sites, grid.columns[column].span)
+
+  period = grid.columns[column].span
+  added_is_possible(grid.rows[row].sites, site => site_sums(state, formula, site, period))
+}
+
 // In any table, a flow's cells at any depth of rows and of columns add up to the same total. So do
 // those of a portion of a flow.
 pub proof fn flows_add_up(
@@ -174,7 +193,7 @@ pub proof fn stock_is_its_closing_level(
   if build(state, table, span) returns report and state.formula(name) is some(formula) {
     grid = grid_for(state, table, span)
     if grid.rows.get(row) is some(heading) and grid.columns.get(column)?.span is some(period) {
-      added_is_possible(heading.sites, site => site_sums(state, formula, site, period))
+      number_is_its_amount(report, grid, state, name, formula, row, column)
       prove report.number_at(name, row, column) == amount_in(state, formula, heading.sites, period)
       prove every site in heading.sites {
         site_sums(state, formula, site, period).amount

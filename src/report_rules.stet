@@ -94,6 +94,7 @@ pub spec fn Cell.shows(self, sums: Sums, formula: Formula) -> Bool {
       some(text) => has_figure
         and is_numeral(text, formula.places)
         and is_shown_as(millionths_in(text), sums, display)
+        and if millionths_in(text) % step(formula.places) == 0 { places_in(text) == formula.places }
       none => not has_figure
     }
 }
