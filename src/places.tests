@@ -113,6 +113,20 @@ test "places aren't lowered past a stored value, until it's corrected or taken b
   })
 }
 
+test "the largest and smallest values keep every digit, and a seventh place is never rounded" {
+  with_server(() => {
+    office = open_mill()
+    expect office.defining("wet", flow(6)) == "204"
+    expect office.refused("03-02/1", `{"wet":0.0000005}`) == "400 bad_request values.wet"
+    office.enter("03-02/1", `{"wet":999999999999.999999}`)
+    office.enter("03-02/2", `{"wet":0.000001}`)
+
+    // Their total is whole, but the values aren't.
+    expect office.on("03-02", ["wet"]) == "1000000000000.000000"
+    expect office.defining("wet", flow(each(0, 5))) == "409"
+  })
+}
+
 test "a weighted ratio's total is rounded to its new places, and its portion keeps its own" {
   with_server(() => {
     office = open_mill()

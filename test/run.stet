@@ -51,17 +51,20 @@ fn everywhere_from(first: Int) -> Text {
   List.filled_by(site_count, site => "\"s{site}\":\{\"from\":\"{day(first)}\"\}").join(",")
 }
 
+fn define_flow(api: web.Client, name: Str, places: Int) {
+  flow = "\{\"kind\":\"flow\",\"unit\":\"t\",\"places\":{places},"
+  send(api, "PUT", "/measures/{name}", "{flow}\"collected\":\{{everywhere_from(0)}\}\}")
+}
+
 // Flows f0 to f9, and for each of them a ratio to f0.
 fn define_mine(api: web.Client) {
   shutdown = json.object().put("from", day(-idle_days)).put("shifts", 0).finish()
   pit = `{"kind":"pit","roster":[` + shutdown + `,{"from":"2025-01-01","shifts":3}]}`
   for site in 0..site_count { send(api, "PUT", "/sites/s{site}", pit) }
 
-  collected = everywhere_from(0)
   var names = List<Text>()
   for n in 0..flow_count {
-    flow = `{"kind":"flow","unit":"t","places":0,"collected":{` + "{collected}\}\}"
-    send(api, "PUT", "/measures/f{n}", flow)
+    define_flow(api, "f{n}", 0)
     ratio = `{"kind":"ratio","unit":"t/t","places":2,"weight":"f0","numerator":"f` + "{n}\"\}"
     send(api, "PUT", "/measures/r{n}", ratio)
     names.append(["f{n}", "r{n}"])
@@ -199,6 +202,12 @@ fn main() {
   // Nearly 2,000,000 shifts, and then 200,000 cells, that are each worked from eight values.
   check_total(api, "f_chains", 365, "f_chains0", "value", "2.00")
   check_total(api, "k_chains", idle_days, "k_chains0", "value", "2.00", first: -idle_days)
+
+  // Lowering a flow's places reads each of its values.
+  define_flow(api, "f0", 6)
+  check_total(api, "months", 365, "f0", "value", "{year_of_f0}.000000")
+  define_flow(api, "f0", 1)
+  check_total(api, "months", 365, "f0", "value", "{year_of_f0}.0")
 
   if exec.stop(server, :term, 10s) is not :exited(0) { panic("the server didn't stop cleanly") }
 }
