@@ -42,6 +42,7 @@
 - A ratio is rounded once, with halves away from zero.
 - Once a measure has values, only its `places`, `collected` and `max` may change, and it can't be removed. A new `max` only applies to new entries. If it's a `weighted` ratio whose weight is a portion, then that portion and any under it can't change at all, and the entered measures that it rests on may only change those three.
 - `places` can be lowered as far as the measure's stored values allow. Zeros at a value's end don't count, so 5000.000 fits 0 places. A `weighted` ratio's combined figures are rounded to its new places, in old reports too.
+- A value with more than six places can't be read as a number, so it gets 400 `bad_request`, and not `too_many_places`.
 - A roster or a collection can't drop a shift or a survey that has values, until a clerk takes them back.
 - A site's `kind` is only a label, and may change at any time.
 - A group with no sites has no row.

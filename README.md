@@ -79,6 +79,14 @@ A ratio's parts are flows or stocks, or portions of them, and not one of each. A
 
 If a `ratio` has a `max`, a sheet that gives a value to either part, or to anything that a part is worked from, is refused whole when that shift would then have both, and scale × numerator would be above max × weight. That's compared before any rounding. The refusal is 400 `out_of_range`, and names the ratio. Taking a value back is never refused for this. A `max` may be added, changed or removed at any time, and only applies to new entries.
 
+### Changing places
+
+An engineer may raise or lower the `places` of a flow, a stock or a `weighted` ratio at any time, by the usual `PUT`, even if a portion rests on it. `collected` and `max` may change in the same request.
+
+- From then on, an entry with more than the new `places` gets 400 `too_many_places`.
+- Sheets and reports show the measure with its new `places`, for old shifts too. Each value keeps its clerk and time, and the portions and ratios that are made from it keep their own `places`.
+- A stored value is never rounded. So lowering `places` gets 409 while one needs more: 5000.000 can become 5000, but 100.5 has to be corrected or taken back first.
+
 ### Portions
 
 These work out dry tonnes from `wet` ones and their moisture, and then copper from an assay of the dry tonnes:
@@ -94,7 +102,7 @@ api PUT /measures/cu '{"kind": "portion", "unit": "t", "places": 2, "by": "assay
 - It's a flow or a stock as that weight is, and is due where that is. It's missing if the weight or the value is, but a weight of 0 gives 0 without a value. It always follows the values as they stand.
 - A chain may have three portions. A definition that ends a longer one, or is in a loop, gets 400 `too_deep`.
 - While a portion uses a ratio, a value for it below 0 or above the portion's `scale` gets 400 `out_of_range`. Defining or changing a portion gets 409 if such a value is stored.
-- Once a `weighted` ratio has values, its weight can't become a portion. If it's one already, then it and all that it rests on may only change their `collected` and `max`. Otherwise it's 409.
+- Once a `weighted` ratio has values, its weight can't become a portion. If it's one already, then it and any portion under it can't change, and the entered measures that it rests on may only change their `places`, `collected` and `max`. Otherwise it's 409.
 
 ### Surveys
 
@@ -128,14 +136,16 @@ Proved of every report that's made, from the stored rows to the text in its cell
 - A flow's cell counts every value that's stored for its sites and days, once, and a portion of a flow counts each shift's rounded figure once. At any depth of rows and of columns, the cells add up to the same total, whatever the table. An incomplete cell counts for its `partial`.
 - A shift that's due and wasn't entered adds nothing to a sum or to its weight, and no cell that needs it has a value.
 - At each shift, a portion is missing just if its weight is, or if its value is and the weight isn't 0. Otherwise it's the share that Portions gives, which before it's rounded is never below 0 or above that weight.
+- A flow's, a stock's or a `weighted` ratio's figure is written with just the `places` that its measure has now.
 - A row has just the sites that belong under its heading. Each depth of rows has every site once, and each depth of columns has every day once.
 
 Proved of every route, including any that's added later:
 - Only an engineer changes sites and measures, only a clerk values, only a manager groupings, calendars and tables, and only an admin duties.
-- A value that's saved fits its measure, on a rostered shift or a survey where that measure is due. A survey only gets stocks and the `weighted` ratios that they or their portions weigh.
+- A value that's saved fits its measure as it's defined at that moment, on a rostered shift or a survey where that measure is due. A survey only gets stocks and the `weighted` ratios that they or their portions weigh.
 - No value that's saved leaves a ratio above its `max` at that shift, if it's a part of that ratio or a part is worked from it.
 - No stored value is ever below its measure's `min`. Nor is one ever below 0 or above the `scale` of a portion that uses it, whichever came first.
-- A change to a site or a measure edits no value, and leaves each on a rostered shift or a survey where its measure is due. A measure that has values keeps its kind, unit, places, `min` and weight, and that weight stays a flow or a stock, whichever it was. The weight doesn't become a portion. If it's one already, it and all that it rests on only change their `collected` and `max`.
+- No stored value ever has more places than its measure, whichever came first.
+- A change to a site or a measure edits no value, nor its clerk or time, and leaves each on a rostered shift or a survey where its measure is due. A measure that has values keeps its kind, unit, `min` and weight, and that weight stays a flow or a stock, whichever it was. The weight doesn't become a portion. If it's one already, it and any portion under it don't change, and the entered measures that it rests on only change their `places`, `collected` and `max`.
 
 Proved of the function that saves a sheet, once the route has accepted its clerk and shift:
 - It saves each value as it was sent and touches no other. It accepts any sheet whose values are due, and fit their measures and any portion's `scale`, unless one of them would leave a ratio above its `max`.
@@ -145,15 +155,18 @@ Proved of the function that finds a site's missing shifts:
 
 Proved of the functions that save a site or a measure:
 - A change that they accept is made as it was sent, under that name alone.
+- The check on lowering `places` only refuses if a stored value needs more.
 
 Where the proofs stop:
 - They take the word of Stet's libraries for the store, for big numbers and for who is signed in, and they don't cover a request that panics.
-- That values stay in range, and where reports look, is proved of a new server and of each change to it. Nothing checks that of data that was saved some other way. The proofs that a flow, or a `ratio` of flows, counts every stored value rest on it, and so do the proofs about a portion's share, and that a missing stock can be entered.
+- That values stay in range, within their places and where reports look, is proved of a new server and of each change to it. Nothing checks that of data that was saved some other way. The proofs that a flow, or a `ratio` of flows, counts every stored value rest on it, and so do the proofs about a portion's share and a figure's places, and that a missing stock can be entered.
 - They end at the report as a value. Choosing its table and dates from the request, and writing it as JSON, are only tested.
 
 Only tested:
 - Where a calendar's periods begin and what they're called, the order of rows, a report's `units`, and putting together its `missing` list. Reports on generated mines are compared with a separate, plain model, which lays out its own rows and columns.
 - That a fair change to a site or a measure is accepted. Generated runs of entries and changes are compared with a plain model, which also checks that the values count as they did after each change and after a crash. Another model does the same for chains of portions on one sheet, without the crash.
+- That a request that's refused changes no part of a definition. The store discards its edits.
+- That a number is read from a request without rounding.
 - What a shift's sheet shows and asks for, a refusal's code and message, the limits on a report's size, and that a day has begun before it gets values.
 - Whom an admin can disable or give a new password.
 - That an accepted value outlasts a crash, a power cut or a full disk.
