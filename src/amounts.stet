@@ -99,8 +99,6 @@ proof fn whole_steps_end_in_zeros(digits: [u8], places: Places) {
   require digits.size >= 6 - places, every c in digits { '0' <= c <= '9' }
   claim if value_of_digits(digits, 10) % step(places) == 0 {
     every at in digits.size - (6 - places)..digits.size { digits[at] == '0' }
-  } by {
-    cases places
   }
 
   if places < 6 {

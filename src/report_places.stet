@@ -62,7 +62,7 @@ proof fn period_is_whole_steps(series: Series, period: Span) {
 
 proof fn sum_is_whole_steps<T: Exact>(items: [T], amount: fn(T) -> Int, places: Places) {
   require every item in items { amount(item) % step(places) == 0 }
-  claim items.sum(amount) % step(places) == 0 by { cases places }
+  claim items.sum(amount) % step(places) == 0
 
   if items.size > 0 { sum_is_whole_steps(items[..items.size - 1], amount, places) }
 }

@@ -39,7 +39,6 @@ pub proof fn flow_counts_every_value(
     grid = grid_for(state, table, span)
     if grid.rows.get(row)?.sites is some(sites) and grid.columns.get(column)?.span is some(period) {
       number_is_its_amount(report, grid, state, name, formula, row, column)
-      prove report.number_at(name, row, column) == amount_in(state, formula, sites, period)
       prove every site in sites {
         site_sums(state, formula, site, period).amount == entered_at(state, name, site, period)
       } by {
