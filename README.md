@@ -131,21 +131,26 @@ The report's own `missing` names those shifts. It stops at 10,000, and then `mor
 
 Proved of every report that's made, from the stored rows to the text in its cells:
 - Each cell has the status, counts and number that the tables above give for its row's sites and its column's days.
-- A combined grade is total copper over total dry weight, rounded once, with a half going away from zero. For a `ratio` that has a value, those are the totals that its two parts' own cells show, whether they're flows, stocks or portions. Before that rounding, it lies between the grades of its parts, if each has one.
-- A stock, a portion of one or a ratio of those takes just one sheet from each site, and never one from after the period's end. That's the last shift worked, or in a shutdown the latest survey since then that has any of the entered measures that it rests on.
-- A flow's cell counts every value that's stored for its sites and days, once, and a portion of a flow counts each shift's rounded figure once. At any depth of rows and of columns, the cells add up to the same total, whatever the table. An incomplete cell counts for its `partial`.
-- A shift that's due and wasn't entered adds nothing to a sum or to its weight, and no cell that needs it has a value.
-- At each shift, a portion is missing just if its weight is, or if its value is and the weight isn't 0. Otherwise it's the share that Portions gives, which before it's rounded is never below 0 or above that weight.
+- A combined grade is total copper over total weight, rounded once, with a half going away from zero. It's up to the engineer to name a dry weight.
+- When a `ratio` has a value, it's worked from the totals that its numerator's and its weight's own cells show.
+- Before it's rounded, a combined grade lies between the grades of the shifts or sites that it combines, unless one has copper but no weight.
+- A stock, a portion of one or a ratio of those takes just one sheet from each site, and never one from after the period's end. That's the last shift worked, or in a shutdown the survey that Surveys describes.
+- A flow's cell counts every value that's stored for its sites and days, once. A portion of a flow counts each shift's rounded figure once.
+- A flow, or a portion of one, adds up to the same total at any depth of rows and of columns, whatever the table. An incomplete cell counts for its `partial`.
+- A shift that's due and wasn't entered adds nothing to a sum or to its weight, and no cell that needs it has a value. But a shift whose weight is 0 needs no value for a `weighted` ratio, such as an assay.
+- At each shift, a portion is the share that Portions gives, and is missing just when that section says. The share is never below 0 or above its weight, though rounding may then take it above.
 - A flow's, a stock's or a `weighted` ratio's figure is written with just the `places` that its measure has now.
 - A row has just the sites that belong under its heading. Each depth of rows has every site once, and each depth of columns has every day once.
 
 Proved of every route, including any that's added later:
 - Only an engineer changes sites and measures, only a clerk values, only a manager groupings, calendars and tables, and only an admin duties.
-- A value that's saved fits its measure as it's defined at that moment, on a rostered shift or a survey where that measure is due. A survey only gets stocks and the `weighted` ratios that they or their portions weigh.
-- No value that's saved leaves a ratio above its `max` at that shift, if it's a part of that ratio or a part is worked from it.
+- A value that's saved fits its measure's `places`, `min` and `max` as they are at that moment. It's on a rostered shift or a survey where that measure is due. A survey only gets stocks and the `weighted` ratios that they or their portions weigh.
+- A value is never saved if a `ratio` that's worked from it would then be above its `max` at that shift. A later change to a definition can still put that shift above it.
 - No stored value is ever below its measure's `min`. Nor is one ever below 0 or above the `scale` of a portion that uses it, whichever came first.
 - No stored value ever has more places than its measure, whichever came first.
-- A change to a site or a measure edits no value, nor its clerk or time, and leaves each on a rostered shift or a survey where its measure is due. A measure that has values keeps its kind, unit, `min` and weight, and that weight stays a flow or a stock, whichever it was. The weight doesn't become a portion. If it's one already, it and any portion under it don't change, and the entered measures that it rests on only change their `places`, `collected` and `max`.
+- A change to a site or a measure edits no value, nor its clerk or time, and leaves each on a rostered shift or a survey where its measure is due.
+- A measure that has values keeps its kind, unit, `min` and weight. A weight that's a flow stays a flow, and one that's a stock stays a stock.
+- Once a portion weighs a ratio that has values, it and any portion under it don't change. The entered measures that it rests on only change their `places`, `collected` and `max`. Other portions, and a `ratio`, can be redefined, and old reports then change.
 
 Proved of the function that saves a sheet, once the route has accepted its clerk and shift:
 - It saves each value as it was sent and touches no other. It accepts any sheet whose values are due, and fit their measures and any portion's `scale`, unless one of them would leave a ratio above its `max`.
@@ -159,19 +164,20 @@ Proved of the functions that save a site or a measure:
 
 Where the proofs stop:
 - They take the word of Stet's libraries for the store, for big numbers and for who is signed in, and they don't cover a request that panics.
-- That values stay in range, within their places and where reports look, is proved of a new server and of each change to it. Nothing checks that of data that was saved some other way. The proofs that a flow, or a `ratio` of flows, counts every stored value rest on it, and so do the proofs about a portion's share and a figure's places, and that a missing stock can be entered.
+- They assume that the data began empty, and that only this service has changed it. Nothing checks that values saved some other way are in range, within their places and on a shift where they're due. If they aren't, a report could leave them out or get a figure wrong.
 - They end at the report as a value. Choosing its table and dates from the request, and writing it as JSON, are only tested.
 
 Only tested:
 - Where a calendar's periods begin and what they're called, the order of rows, a report's `units`, and putting together its `missing` list. Reports on generated mines are compared with a separate, plain model, which lays out its own rows and columns.
 - That a fair change to a site or a measure is accepted. Generated runs of entries and changes are compared with a plain model, which also checks that the values count as they did after each change and after a crash. Another model does the same for chains of portions on one sheet, without the crash.
-- That a request that's refused changes no part of a definition. The store discards its edits.
-- That a number is read from a request without rounding.
-- What a shift's sheet shows and asks for, a refusal's code and message, the limits on a report's size, and that a day has begun before it gets values.
-- Whom an admin can disable or give a new password.
+- That a refused sheet saves none of its values, and that a refused request changes no part of a definition. The store discards their edits.
+- That a sheet's site, day, shift and numbers are read from the request as they were sent, without rounding.
+- What a shift's sheet shows and asks for, a refusal's code and message, and that a day has begun before it gets values.
+- That a report is made whenever it's within the limits on its size, and refused past them.
+- That strangers can't read the mine's data, that only an admin manages people, and whom an admin can disable or give a new password.
 - That an accepted value outlasts a crash, a power cut or a full disk.
 
 Checked on every change as the service runs, and tested, but not proved:
 - Nothing that's in use is removed, a ratio's or a portion's parts still fit together, no chain is too long or a loop, and there are at most 1,000 definitions of each kind.
 
-The rules about routes are checked as the service runs too.
+What's proved of every route is also checked on every change as the service runs.
