@@ -178,3 +178,18 @@ pub fn Office.defining(self, name: Str, body: Str) -> Text {
   reply = @engineer.put("/measures/{name}", body)
   if reply.status() == 400 { "400 {reply.text_at("error")}" } else { "{reply.status()}" }
 }
+
+pub const mill_and_pit = `{"mill":{"from":"2026-03-01"},"north":{"from":"2026-03-01"}}`
+
+// The mill has two shifts, and the pit `north` has one. The table `t` has just the flow `wet`,
+// which has 1 place, and was 100 at both of the mill's shifts on 03-01.
+pub fn open_mill_and_pit(collected: Str = mill_and_pit) -> Office {
+  (engineer, manager) = (hire("eve", ["engineer"]), hire("meg", ["manager"]))
+  define(engineer, "/sites/mill", `{"kind":"plant","roster":[{"from":"2026-03-01","shifts":2}]}`)
+  define(engineer, "/sites/north", `{"kind":"pit","roster":[{"from":"2026-03-01","shifts":1}]}`)
+  define(engineer, "/measures/wet", quantity("flow", 1, collected))
+  define(manager, "/tables/t", `{"measures":["wet"]}`)
+  office = Office { engineer, clerk: hire("cal", ["clerk"]), manager }
+  for shift in 1..=2 { office.enter("03-01/{shift}", `{"wet":100}`) }
+  office
+}

@@ -1,0 +1,109 @@
+// Changing a definition only if it's still the one that was read.
+import tasks
+import server/scenarios { Reply, TestClient, kill, start }
+import ./scenes {
+  define, from_march, hire, mill_and_pit, open_mill_and_pit, quantity, record, with_server,
+}
+
+with scenarios
+
+const wet = "/measures/wet"
+
+fn capped(places: Int, most: Int = 500) -> Text {
+  quantity("flow", places, mill_and_pit).replace(`"unit"`, "\"max\":{most},\"unit\"")
+}
+
+fn if_match(client: TestClient, tag: Str) -> TestClient { client.with_header("if-match", tag) }
+
+test "an engineer's stale copy doesn't undo another's change" {
+  with_server(() => {
+    office = open_mill_and_pit(from_march)
+    stale = office.engineer.get(wet)
+    define(hire("ed", ["engineer"]), wet, capped(1))
+    current = office.engineer.get(wet).body
+
+    changed = stale.body.replace(`"places":1`, `"places":2`)
+    expect if_match(office.engineer, `"another"`).put(wet, changed).status() == 412
+    expect if_match(office.engineer, stale.header("etag")).put(wet, changed).status() == 412
+    expect office.engineer.get(wet).body == current
+    expect office.on("03-01", ["wet"]) == "incomplete 200.0 at 03-01/1"
+  })
+}
+
+test "a tag outlasts entries and a restart, but not a change" {
+  with_server(() => {
+    office = open_mill_and_pit()
+    define(office.engineer, wet, capped(1))
+    tag = office.engineer.get(wet).header("etag")
+    record(office, "north", "2026-03-01/1", `{"wet":50}`)
+    kill()
+    start([])
+
+    expect if_match(office.engineer, tag).put(wet, capped(2)).status() == 204
+    expect office.on("03-01", ["wet"]) == "250.00"
+    expect if_match(office.engineer, tag).put(wet, capped(3)).status() == 412
+    expect if_match(office.clerk, tag).put(wet, capped(3)).status() == 403
+    define(office.engineer, wet, capped(3))
+  })
+}
+
+// Two changes are sent at once with the current tag. They give `wet` a max of 600 and of 601.
+fn race(engineer: TestClient, tag: Str) -> List<Reply> {
+  tasks.map_index(2, turn => if_match(engineer, tag).put(wet, capped(2, 600 + turn)))
+}
+
+test "of two changes that are sent at once with one tag, just one is accepted" {
+  with_server(() => {
+    engineer = open_mill_and_pit().engineer
+    tag = engineer.get(wet).header("etag")
+    statuses = simulate(only: [], () => race(engineer, tag)).map(reply => reply.status())
+    expect statuses == [204, 412] or statuses == [412, 204]
+    expect engineer.get(wet).contains(if statuses[0] == 204 { `"max":600` } else { `"max":601` })
+  })
+}
+
+test "whatever fails, a change that was accepted isn't undone by another with the same tag" {
+  with_server(() => {
+    engineer = open_mill_and_pit().engineer
+    tag = engineer.get(wet).header("etag")
+    for turn, reply in simulate(() => race(engineer, tag)) {
+      is_saved = engineer.get(wet).contains("\"max\":{600 + turn}")
+      if reply.end is :status(204) { expect is_saved }
+      if reply.end is :status(412) { expect not is_saved }
+    }
+  })
+}
+
+// Each kind of definition, with two bodies that differ in one small part.
+table Kind  | body: Str                                         | from: Str         | to: Str {
+  sites     | `{"kind":"pit","roster":[{"from":"2026-03-01","shifts":2}]}` | `:2`   | `:3`
+  measures  | `{"kind":"flow","unit":"t","places":1,"max":5,"collected":{}}` | `:5` | `:5.000001`
+  groupings | `{"groups":[{"name":"A","sites":["mill","north"]}]}` | `"A"`          | `"a"`
+  calendars | `{"kind":"days","start":"2026-03-01","length":1}` | `days`            | `months`
+  tables    | `{"measures":["wet"],"calendars":[]}`             | `[]`              | `["daily"]`
+}
+
+fn Kind.changed(self) -> Text { @body.replace(@from, @to) }
+
+// Returns someone who may change every kind.
+fn open_office() -> TestClient {
+  define(open_mill_and_pit().manager, "/calendars/daily", Kind.calendars.body)
+  hire("ann", ["engineer", "manager"])
+}
+
+test "each kind of definition is only replaced or removed with its current tag" {
+  kind = each(Kind.all)
+  with_server(() => {
+    (ann, path) = (open_office(), "/{kind}/spare")
+    define(ann, path, kind.body)
+    earlier = if_match(ann, ann.get(path).header("etag"))
+    define(ann, path, kind.changed())
+    expect earlier.put(path, kind.body).status() == 412
+    expect earlier.delete(path).status() == 412
+
+    current = if_match(ann, ann.get(path).header("etag"))
+    expect current.delete(path).status() == 204
+    expect current.put(path, kind.body).status() == 412
+    expect ann.get(path).status() == 404
+  })
+}
