@@ -1,6 +1,7 @@
 // Changing a definition only if it's still the one that was read.
+import random
 import tasks
-import server/scenarios { Reply, TestClient, kill, start }
+import server/scenarios { Reply, TestClient, kill, served_routes, start }
 import ./scenes {
   define, from_march, hire, mill_and_pit, open_mill_and_pit, quantity, record, with_server,
 }
@@ -105,5 +106,108 @@ test "each kind of definition is only replaced or removed with its current tag" 
     expect current.delete(path).status() == 204
     expect current.put(path, kind.body).status() == 412
     expect ann.get(path).status() == 404
+  })
+}
+
+// The next test would miss a kind that's added later.
+test "these are all the kinds of definition" {
+  with_server(() => {
+    for (method, path) in served_routes() {
+      if method is "PUT" | "DELETE" and not path.starts_with("/people/") {
+        expect Kind.all.any(kind => path == "/{kind}/:name")
+      }
+    }
+  })
+}
+
+// A definition as someone once read it.
+data Seen { tag: Text, body: Text }
+
+fn look_up(client: TestClient, path: Str) -> Seen? {
+  reply = client.get(path)
+  if reply.status() == 404 { none } else { Seen { tag: reply.header("etag"), body: reply.body } }
+}
+
+// An If-Match header that's made from what was seen, and whether it stands for what's there now.
+fn any_condition(edit rng: random.Rng, seen: [Seen], now: Seen?) -> (Text, Bool) {
+  (one, other) = (seen[rng.below(seen.size)], seen[rng.below(seen.size)])
+  match rng.below(10) {
+    0 => ("*", now is not none)
+    1 => ("{one.tag}, {other.tag}", now?.body == one.body or now?.body == other.body)
+    2 => ("W/{one.tag}", false)
+    3 => (one.tag.replace(`"`, ""), false)
+    4 => ("", false)
+    else => (one.tag, now?.body == one.body)
+  }
+}
+
+test "a change with If-Match is made just when the definition is as it was read" (seed: u64) {
+  kind = each(Kind.all)
+  with_server(() => {
+    var rng = random.new(seed)
+    (ann, path) = (open_office(), "/{kind}/spare")
+    define(ann, path, kind.body)
+    var seen = List<Seen>()
+    for _ in 0..30 {
+      before = look_up(ann, path)
+      if before is some(now) {
+        expect seen.all(it => (it.tag == now.tag) == (it.body == now.body))
+        seen.push_unique(now)
+      }
+
+      (condition, holds) = any_condition(edit rng, seen, before)
+      has_header = rng.below(4) > 0
+      client = if has_header { if_match(ann, condition) } else { ann }
+      removes = rng.below(5) == 0
+      body: Text = if rng.below(2) == 0 { kind.body } else { kind.changed() }
+      reply = if removes { client.delete(path) } else { client.put(path, body) }
+      if removes and before is none {
+        expect reply.status() == 404
+      } else if has_header and not holds {
+        expect reply.status() == 412 and look_up(ann, path) == before
+      } else {
+        expect reply.status() == 204 and (look_up(ann, path) is none) == removes
+      }
+    }
+  })
+}
+
+test "a tag only changes with its own definition" {
+  with_server(() => {
+    office = open_mill_and_pit()
+    define(office.manager, "/calendars/daily", Kind.calendars.body)
+    define(office.manager, "/groupings/all", Kind.groupings.body)
+
+    // This only changes the order of its sites.
+    pit_first = `{"north":{"from":"2026-03-01"},"mill":{"from":"2026-03-01"}}`
+    define(office.engineer, wet, quantity("flow", 1, pit_first))
+    paths: List<Text> = ["/sites/mill", wet, "/groupings/all", "/calendars/daily", "/tables/t"]
+    before = paths.map(path => look_up(office.clerk, path))
+
+    office.enter("03-02/1", `{"wet":5}`)
+    ann = hire("ann", ["engineer", "manager"])
+    for kind in Kind.all { define(ann, "/{kind}/spare", kind.body) }
+    kill()
+    start([])
+    expect paths.map(path => look_up(office.clerk, path)) == before
+  })
+}
+
+test "without If-Match, other conditions are ignored" {
+  with_server(() => {
+    engineer = open_mill_and_pit().engineer
+    client =
+      engineer.with_header("if-none-match", "*").with_header("if-unmodified-since", "yesterday")
+    expect client.get(wet).status() == 200
+    define(client, wet, capped(2))
+    define(client, "/measures/new", capped(2))
+  })
+}
+
+test "a stale tag is refused ahead of what the change would break" {
+  with_server(() => {
+    stale = if_match(open_mill_and_pit().engineer, `"another"`)
+    expect stale.delete(wet).status() == 412
+    expect stale.put(wet, capped(1).replace("north", "west")).status() == 412
   })
 }
