@@ -14,6 +14,7 @@
 8. Before it's rounded, a portion is never below 0 or above its weight, whatever the order of entries and changes.
 9. A new entry never has more places than its measure has at that moment, and is never rounded to fit.
 10. A request that's refused changes no part of a definition.
+11. A request with `If-Match` never replaces or removes a definition that differs from the one that its tag came with.
 
 ## Other rules
 - Each value belongs to one site, which is a pit or a plant. Ore from one pit to one plant needs a measure of its own.
@@ -44,6 +45,8 @@
 - `places` can be lowered as far as the measure's stored values allow. Zeros at a value's end don't count, so 5000.000 fits 0 places. A `weighted` ratio's combined figures are rounded to its new places, in old reports too.
 - A value with more than six places can't be read as a number, so it gets 400 `bad_request`, and not `too_many_places`.
 - A roster or a collection can't drop a shift or a survey that has values, until a clerk takes them back.
+- An `ETag` stands for what a `GET` shows, so a definition that's changed back has its old tag again. `If-Match` may list several tags, or be `*` for any definition that exists. A weak tag never matches. Sheets and people have no tags, and ignore the header.
+- A body that can't be read (400), a missing duty (403) and a `DELETE` of what isn't there (404) come before 412. Other refusals come after it.
 - A site's `kind` is only a label, and may change at any time.
 - A group with no sites has no row.
 - A report's first and last periods are cut to its dates, and an inner calendar's periods are cut where an outer one's end.

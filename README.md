@@ -53,6 +53,8 @@ Anyone who is signed in may read, apart from `/people`. A refusal has an `error`
 
 Each of those takes `PUT`, `GET` and `DELETE`, and a `GET` without the name lists them all. A name is up to 64 of a-z, 0-9, `_` and `-`.
 
+A `GET` of one gives an `ETag`, which only changes when that definition does. Send it back as `If-Match` on a `PUT` or a `DELETE`, so as not to undo someone else's change. If the definition no longer matches, the request gets 412 `changed` and changes nothing, and so does a `PUT` of one that has been removed. Without the header, the last change wins.
+
 | Route | Who | What it does |
 |-|-|-|
 | `PATCH /sites/:site/shifts/:day/:number` | clerk | Enters or corrects `values`, all or none. A null takes one back |
@@ -170,6 +172,7 @@ Where the proofs stop:
 Only tested:
 - Where a calendar's periods begin and what they're called, the order of rows, a report's `units`, and putting together its `missing` list. Reports on generated mines are compared with a separate, plain model, which lays out its own rows and columns.
 - That a fair change to a site or a measure is accepted. Generated runs of entries and changes are compared with a plain model, which also checks that the values count as they did after each change and after a crash. Another model does the same for chains of portions on one sheet, without the crash.
+- That a request with `If-Match` only replaces or removes the definition that its tag came with. Generated runs try it on each kind, and two changes race with one tag, also under crashes.
 - That a refused sheet saves none of its values, and that a refused request changes no part of a definition. The store discards their edits.
 - That a sheet's site, day, shift and numbers are read from the request as they were sent, without rounding.
 - What a shift's sheet shows and asks for, a refusal's code and message, and that a day has begun before it gets values.

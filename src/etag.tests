@@ -136,7 +136,7 @@ fn any_condition(edit rng: random.Rng, seen: [Seen], now: Seen?) -> (Text, Bool)
     1 => ("{one.tag}, {other.tag}", now?.body == one.body or now?.body == other.body)
     2 => ("W/{one.tag}", false)
     3 => (one.tag.replace(`"`, ""), false)
-    4 => ("", false)
+    4 => (" ", false)  // The client would leave out an empty header.
     else => (one.tag, now?.body == one.body)
   }
 }

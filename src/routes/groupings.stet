@@ -3,6 +3,7 @@ import error
 import server/http { Request, Response, SignedIn }
 import server/verbs { Verbs }
 import /src/access
+import /src/etag
 import /src/grouping { Grouping }
 import /src/names { Name }
 import /src/state { database }
@@ -20,13 +21,14 @@ fn list(_: SignedIn<Text>, request: Request) -> Map<Text, Grouping> {
   database.read(request, state => state.groupings.all().to_map())
 }
 
-fn show(_: SignedIn<Text>, name: Name) -> Grouping {
-  error.found(database.state().groupings.get(name))
+fn show(_: SignedIn<Text>, name: Name) -> Response {
+  etag.reply(error.found(database.state().groupings.get(name)))
 }
 
 fn define(caller: SignedIn<Text>, request: Request, name: Name, grouping: Grouping) -> Response {
   database.write(request, caller, (state, tx) => {
     access.permit(state, tx, :manager)
+    etag.check_match(request, state.groupings.get(name))
     error.check(state.has_sites(grouping.sites()), "there's no such site", code: "unknown_site")
     state.groupings.put(name, grouping)
     http.empty(204)
@@ -37,6 +39,7 @@ fn remove(caller: SignedIn<Text>, request: Request, name: Name) -> Response {
   database.write(request, caller, (state, tx) => {
     access.permit(state, tx, :manager)
     if not state.groupings.has(name) { fail error.not_found() }
+    etag.check_match(request, state.groupings.get(name))
     state.groupings.remove(name)
     http.empty(204)
   })

@@ -3,6 +3,7 @@ import error
 import server/http { Request, Response, SignedIn }
 import server/verbs { Verbs }
 import /src/access
+import /src/etag
 import /src/measure { Measure, formula }
 import /src/names { Name }
 import /src/state { database }
@@ -20,13 +21,14 @@ fn list(_: SignedIn<Text>, request: Request) -> Map<Text, Measure> {
   database.read(request, state => state.measures.all().to_map())
 }
 
-fn show(_: SignedIn<Text>, name: Name) -> Measure {
-  error.found(database.state().measures.get(name))
+fn show(_: SignedIn<Text>, name: Name) -> Response {
+  etag.reply(error.found(database.state().measures.get(name)))
 }
 
 fn define(caller: SignedIn<Text>, request: Request, name: Name, measure: Measure) -> Response {
   database.write(request, caller, (state, tx) => {
     access.permit(state, tx, :engineer)
+    etag.check_match(request, state.measures.get(name))
     _ = formula(name, measure, part => if part == name {
       measure
     } else {
@@ -45,6 +47,7 @@ fn remove(caller: SignedIn<Text>, request: Request, name: Name) -> Response {
   database.write(request, caller, (state, tx) => {
     access.permit(state, tx, :engineer)
     if not state.measures.has(name) { fail error.not_found() }
+    etag.check_match(request, state.measures.get(name))
     state.set_measure(name, none)
     http.empty(204)
   })

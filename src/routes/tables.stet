@@ -4,6 +4,7 @@ import server/http { Request, Response, SignedIn }
 import server/verbs { Verbs }
 import /src/access
 import /src/days { Day, Span }
+import /src/etag
 import /src/layout { Layout }
 import /src/names { Name }
 import /src/report { Report, TooLarge }
@@ -23,11 +24,14 @@ fn list(_: SignedIn<Text>, request: Request) -> Map<Text, Layout> {
   database.read(request, state => state.tables.all().to_map())
 }
 
-fn show(_: SignedIn<Text>, name: Name) -> Layout { error.found(database.state().tables.get(name)) }
+fn show(_: SignedIn<Text>, name: Name) -> Response {
+  etag.reply(error.found(database.state().tables.get(name)))
+}
 
 fn define(caller: SignedIn<Text>, request: Request, name: Name, layout: Layout) -> Response {
   database.write(request, caller, (state, tx) => {
     access.permit(state, tx, :manager)
+    etag.check_match(request, state.tables.get(name))
     error.check(
       state.has_parts_of(layout),
       "a measure, grouping or calendar isn't defined",
@@ -42,6 +46,7 @@ fn remove(caller: SignedIn<Text>, request: Request, name: Name) -> Response {
   database.write(request, caller, (state, tx) => {
     access.permit(state, tx, :manager)
     if not state.tables.has(name) { fail error.not_found() }
+    etag.check_match(request, state.tables.get(name))
     state.tables.remove(name)
     http.empty(204)
   })
