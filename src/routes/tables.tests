@@ -226,3 +226,19 @@ test "shifts outside a report's days don't count toward its limit" {
     expect reply.int_at("rows.0.cells.rock.0.missing") == 3 * 3_653
   })
 }
+
+const first_of_march = "/tables/t/report?from=2026-03-01&through=2026-03-01"
+
+test "a report refuses a parameter that it doesn't know" {
+  with_server(() => {
+    office = scenes.open_mill_and_pit()
+    scenes.define(office.engineer, "/measures/wet", scenes.quantity("flow", 2, scenes.mill_and_pit))
+    record(office, "north", "2026-03-01/1", `{"wet":50}`)
+    for (name, value) in [("site", "mill"), ("thru", "2026-03-02")] {
+      reply = office.manager.get("{first_of_march}&{name}={value}")
+      expect reply.status() == 400 and reply.text_at("field") == name
+    }
+
+    expect cells(office.manager.get(first_of_march), 0, "wet") == ["250.00"]
+  })
+}
