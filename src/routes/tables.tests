@@ -1,3 +1,5 @@
+import json
+import random
 import server/scenarios { Reply }
 import /src/scenes { Office, open_mine, record, with_server }
 
@@ -240,5 +242,36 @@ test "a report refuses a parameter that it doesn't know" {
     }
 
     expect cells(office.manager.get(first_of_march), 0, "wet") == ["250.00"]
+  })
+}
+
+type Parameters = List<(Text, Text)> where it.size <= 3
+
+test "whatever else a report is sent, the refusal names it" (drawn: Parameters, seed: u64) {
+  var rng = random.new(seed), others = drawn.filter(((name, _)) => name is not "from" | "through")
+  near_misses: List<Text> = ["From", "from[]", "from ", "fro", "throughout", "through=", "a&from"]
+  if others.is_empty() { others.push((near_misses[rng.below(near_misses.size)], "")) }
+
+  // They come in any order, and may stand in for a date.
+  var pairs = others.map(((name, value)) => { "{name.percent_encode()}={value.percent_encode()}" })
+
+  for date in ["from", "through"] {
+    if rng.below(4) > 0 { pairs.push("{date}=2026-03-01") }
+  }
+
+  rng.shuffle(edit pairs)
+  with_server(() => {
+    reply = scenes.open_mill_and_pit().manager.get("/tables/t/report?{pairs.join("&")}")
+    expect reply.status() == 400
+    named = json.parse(reply.body).at("field").opt_text() else ""
+    expect others.any(((name, _)) => name == named)
+  })
+}
+
+test "a parameter is known by its name, however that's written" {
+  with_server(() => {
+    manager = scenes.open_mill_and_pit().manager
+    expect manager.get("/tables/t/report?through=2026-03-01&&fro%6D=2026-03-01&").status() == 200
+    expect manager.get("{first_of_march}&%73ite").text_at("field") == "site"
   })
 }
