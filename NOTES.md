@@ -48,6 +48,7 @@
 - An `ETag` stands for what a `GET` shows, so a definition that's changed back has its old tag again. `If-Match` may list several tags, or be `*` for any definition that exists. A weak tag never matches. Sheets and people have no tags, and ignore the header.
 - A body that can't be read (400), a missing duty (403) and a `DELETE` of what isn't there (404) come before 412. Other refusals come after it.
 - A site's `kind` is only a label, and may change at any time.
+- A report's unknown parameter is refused ahead of a missing or bad date, so `thru` in place of `through` is what's named. Other routes take no parameters, and ignore any.
 - A group with no sites has no row.
 - A report's first and last periods are cut to its dates, and an inner calendar's periods are cut where an outer one's end.
 - A repeating calendar's periods are named by their first day. Months that start on a day that a month lacks start on its last day.

@@ -118,6 +118,8 @@ For a period that ends on such a day:
 
 ### Reports
 
+A report takes `from` and `through`. Any other parameter gets 400 `unknown_name`, with its name in `field`.
+
 `columns` has the whole span and then each period, and `rows` has the total, each group and each site. A subtotal comes before its parts. Sites in no group, and days in no period, are gathered under a null name. A row's `cells` has a list for each measure, with a cell for each column. Figures are exact decimals, sent as text.
 
 | A cell's `status` | Means |
@@ -167,7 +169,7 @@ Proved of the functions that save a site or a measure:
 Where the proofs stop:
 - They take the word of Stet's libraries for the store, for big numbers and for who is signed in, and they don't cover a request that panics.
 - They assume that the data began empty, and that only this service has changed it. Nothing checks that values saved some other way are in range, within their places and on a shift where they're due. If they aren't, a report could leave them out or get a figure wrong.
-- They end at the report as a value. Choosing its table and dates from the request, and writing it as JSON, are only tested.
+- They end at the report as a value. Choosing its table and dates from the request, refusing other parameters, and writing it as JSON, are only tested.
 
 Only tested:
 - Where a calendar's periods begin and what they're called, the order of rows, a report's `units`, and putting together its `missing` list. Reports on generated mines are compared with a separate, plain model, which lays out its own rows and columns.

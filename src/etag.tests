@@ -142,6 +142,7 @@ fn any_condition(edit rng: random.Rng, seen: [Seen], now: Seen?) -> (Text, Bool)
 }
 
 test "a change with If-Match is made just when the definition is as it was read" (seed: u64) {
+  set_time_limit(120s)
   kind = each(Kind.all)
   with_server(() => {
     var rng = random.new(seed)

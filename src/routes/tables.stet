@@ -1,5 +1,6 @@
 // The routes for the tables that managers build.
 import error
+import url
 import server/http { Request, Response, SignedIn }
 import server/verbs { Verbs }
 import /src/access
@@ -54,7 +55,21 @@ fn remove(caller: SignedIn<Text>, request: Request, name: Name) -> Response {
 
 data Dates is http.Query { from: Day, through: Day }
 
-fn fill_in(_: SignedIn<Text>, request: Request, name: Name, dates: Dates) -> Report {
+// The library ignores other parameters, so one that was meant as a filter would seem to have
+// worked.
+fn read_dates(request: Request, query: http.Later<Dates>) -> Dates {
+  for param in url.parse_query(request.target().cut('?').1 else "") {
+    if param.name is not "from" | "through" {
+      unknown = error.bad_request("isn't a known parameter", code: "unknown_name")
+      fail error.with_field(unknown, param.name)
+    }
+  }
+
+  query.read()
+}
+
+fn fill_in(_: SignedIn<Text>, request: Request, name: Name, query: http.Later<Dates>) -> Report {
+  dates = read_dates(request, query)
   error.check(dates.from.number <= dates.through.number, "through is before from", code: "no_days")
   span = Span { from: dates.from, through: dates.through }
   database.read(request, state => {

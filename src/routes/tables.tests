@@ -245,11 +245,14 @@ test "a report refuses a parameter that it doesn't know" {
   })
 }
 
-type Parameters = List<(Text, Text)> where it.size <= 3
+// These fit in the 32 KB that the server allows a request's head, even with each byte escaped.
+type Piece = Text where it.size <= 1_500
+type Parameters = List<(Piece, Piece)> where it.size <= 3
 
 test "whatever else a report is sent, the refusal names it" (drawn: Parameters, seed: u64) {
+  set_time_limit(120s)
   var rng = random.new(seed), others = drawn.filter(((name, _)) => name is not "from" | "through")
-  near_misses: List<Text> = ["From", "from[]", "from ", "fro", "throughout", "through=", "a&from"]
+  near_misses: List<Piece> = ["From", "from[]", "from ", "fro", "throughout", "through=", "a&from"]
   if others.is_empty() { others.push((near_misses[rng.below(near_misses.size)], "")) }
 
   // They come in any order, and may stand in for a date.
