@@ -193,3 +193,10 @@ pub fn open_mill_and_pit(collected: Str = mill_and_pit) -> Office {
   for shift in 1..=2 { office.enter("03-01/{shift}", `{"wet":100}`) }
   office
 }
+
+// The value that a 409 says is in the way, as in "wet at mill on 2026-03-02, shift 2", if any.
+pub fn in_the_way(reply: Reply) -> Text? {
+  expect reply.status() == 409
+  message = reply.text_at("message")
+  Text((try message.cut_text(" See ").1).trim_suffix("."))
+}

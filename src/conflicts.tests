@@ -1,0 +1,39 @@
+// A change that's refused because of a stored value says which.
+import server/scenarios
+import ./scenes {
+  define, in_the_way, mill_and_pit, open_mill_and_pit, portion, quantity, record, weighted,
+  with_server,
+}
+
+with scenarios
+
+test "a 409 names the value that fewer places, a collection or a roster would drop" {
+  with_server(() => {
+    office = open_mill_and_pit()
+    office.enter("03-02/2", `{"wet":100.5}`)
+    ended = `{"mill":{"from":"2026-03-01","through":"2026-03-01"},"north":{"from":"2026-03-01"}}`
+    roster = `[{"from":"2026-03-01","shifts":2},{"from":"2026-03-02","shifts":1}]`
+    for reply in [
+      office.engineer.put("/measures/wet", quantity("flow", 0, mill_and_pit)),
+      office.engineer.put("/measures/wet", quantity("flow", 1, ended)),
+      office.engineer.put("/sites/mill", `{"kind":"plant","roster":` + "{roster}\}"),
+    ] {
+      expect in_the_way(reply) == "wet at mill on 2026-03-02, shift 2"
+      expect reply.text_at("error") == "conflict"
+    }
+  })
+}
+
+test "a 409 names the value that's outside a portion's scale" {
+  with_server(() => {
+    office = open_mill_and_pit()
+    define(office.engineer, "/measures/moisture", weighted("wet", 1))
+    office.enter("03-01/1", `{"moisture":10}`)
+    record(office, "north", "2026-03-01/1", `{"moisture":120}`)
+    expect in_the_way(office.engineer.put("/measures/water", portion("moisture")))
+      == "moisture at north on 2026-03-01, shift 1"
+
+    record(office, "north", "2026-03-01/1", `{"moisture":12}`)
+    define(office.engineer, "/measures/water", portion("moisture"))
+  })
+}
