@@ -4,7 +4,7 @@
 import json
 import random
 import server/scenarios { TestClient }
-import ./scenes { define, hire, percent, portion, quantity, weighted, with_server }
+import ./scenes { define, hire, in_the_way, percent, portion, quantity, weighted, with_server }
 
 with scenarios
 
@@ -78,29 +78,33 @@ fn Mine.flaws(self, name: Str) -> List<Text> {
   flaws
 }
 
-fn Mine.is_in_scale(self) -> Bool {
+fn Mine.has_in_scale(self, name: Str) -> Bool {
   @measures.all((_, it) => {
-    if it is :portion(ratio, _, scale) and @values.get(ratio) is some(value) {
-      0 <= value <= scale
+    if it is :portion(ratio, _, scale) and ratio == name {
+      0 <= @values[name] <= scale
     } else {
       true
     }
   })
 }
 
+fn Mine.is_in_scale(self) -> Bool { @values.all((name, _) => @has_in_scale(name)) }
+
+// Whether this measure's value lets the change through.
+fn Mine.value_allows(self, name: Str, next: Mine) -> Bool {
+  if next.measures.get(name) != @measures[name] or not next.has_in_scale(name) { return false }
+  :weighted(weight) = @measures[name] else return true
+  if @is_portion(weight) {
+    return @chain(weight).all(it => next.measures.get(it) == @measures[it])
+  }
+
+  (@measures[weight], next.measures.get(weight)) is (:flow(_), some(:flow(_)))
+    | (:stock(_), some(:stock(_)))
+}
+
 fn Mine.may_become(self, next: Mine) -> Bool {
-  is_kept = @values.all((name, _) => {
-    if next.measures.get(name) != @measures[name] { return false }
-    :weighted(weight) = @measures[name] else return true
-    if @is_portion(weight) {
-      return @chain(weight).all(it => next.measures.get(it) == @measures[it])
-    }
-
-    (@measures[weight], next.measures.get(weight)) is (:flow(_), some(:flow(_)))
-      | (:stock(_), some(:stock(_)))
-  })
-
-  is_kept and next.is_in_scale() and next.measures.all((name, _) => next.flaws(name).is_empty())
+  @values.all((name, _) => @value_allows(name, next))
+    and next.measures.all((name, _) => next.flaws(name).is_empty())
 }
 
 fn Mine.figure(self, name: Str) -> Int? {
@@ -162,8 +166,11 @@ fn Mine.change(edit self, client: TestClient, edit rng: random.Rng) {
   } else if @may_become(next) {
     expect reply.status() == 204
     @measures = next.measures
+  } else if in_the_way(reply) is some(named) {
+    measure = named.cut(' ').0
+    expect @values.has(measure) and not @value_allows(measure, next)
   } else {
-    expect reply.status() == 409
+    expect @values.all((measure, _) => @value_allows(measure, next))
   }
 }
 

@@ -37,3 +37,29 @@ test "a 409 names the value that's outside a portion's scale" {
     define(office.engineer, "/measures/water", portion("moisture"))
   })
 }
+
+// history.tests and chains.tests draw the other changes, but neither has portions on many sheets.
+type Assay = Int where -1 <= it <= 12
+
+test "whichever sheets are outside a scale, the 409 names one of them" (assays: [Assay; 4]) {
+  set_time_limit(120s)
+  sheets = [("mill", "01", 1), ("mill", "02", 2), ("north", "01", 1), ("north", "03", 1)]
+  with_server(() => {
+    office = open_mill_and_pit()
+    define(office.engineer, "/measures/assay", weighted("wet", 0, `,"min":-1`))
+    var outside = List<Text>()
+    for at, (site, day, shift) in sheets {
+      record(office, site, "2026-03-{day}/{shift}", "\{\"assay\":{assays[at]}\}")
+      if not 0 <= assays[at] <= 10 {
+        outside.push("assay at {site} on 2026-03-{day}, shift {shift}")
+      }
+    }
+
+    reply = office.engineer.put("/measures/cu", portion("assay", scale: 10))
+    if outside.is_empty() {
+      expect reply.status() == 204
+    } else {
+      expect in_the_way(reply) is some(named) and outside.has(named)
+    }
+  })
+}

@@ -1,10 +1,11 @@
 // Sends the server a made-up run of entries, corrections, and changes to rosters and measures. A
-// plain model says which it has to accept, and the values have to count as they did after each.
+// plain model says which it has to accept, and which values a 409 may name. The values have to
+// count as they did after each.
 import json
 import random
 import server/scenarios { Reply, TestClient, kill, start }
 import ./samples { day }
-import ./scenes { define, hire, with_server }
+import ./scenes { define, hire, in_the_way, with_server }
 
 with scenarios
 
@@ -48,10 +49,13 @@ fn Mine.basis(self, name: Str) -> Definition? {
   if found.fixed.kind is :weighted(_) { none } else { found }
 }
 
-fn Mine.is_sound(self, name: Str) -> Bool {
+fn Mine.can_be_read(self, name: Str) -> Bool {
   basis = @basis(name) else return false
-  (@measures[name].fixed.kind is not :weighted(_) or basis.fixed.min >= 0)
-    and @measures[name].days.all((site, _) => @rosters.has(site))
+  @measures[name].fixed.kind is not :weighted(_) or basis.fixed.min >= 0
+}
+
+fn Mine.is_sound(self, name: Str) -> Bool {
+  @can_be_read(name) and @measures[name].days.all((site, _) => @rosters.has(site))
 }
 
 fn Mine.has_sheet(self, key: Key) -> Bool {
@@ -68,14 +72,21 @@ fn Mine.is_due(self, key: Key) -> Bool {
 }
 
 // It tries every value, where the server only seeks a few.
-fn Mine.may_become(self, next: Mine) -> Bool {
-  next.measures.all((name, _) => next.is_sound(name)) and @values.all((key, value) => {
-    next.has_sheet(key)
+fn Mine.values_in_way_of(self, next: Mine) -> List<Text> {
+  @values.filter_map((key, value) => {
+    is_kept = next.has_sheet(key)
       and next.is_due(key)
+      and next.can_be_read(key.measure)
       and next.measures[key.measure].fixed == @measures[key.measure].fixed
       and written(value, next.measures[key.measure].places) is not none
       and next.basis(key.measure)?.fixed.kind == @basis(key.measure)?.fixed.kind
+    if is_kept { return none }
+    Text("{key.measure} at {key.site} on {day(key.on)}, shift {key.shift}")
   })
+}
+
+fn Mine.may_become(self, next: Mine) -> Bool {
+  next.measures.all((name, _) => next.is_sound(name)) and @values_in_way_of(next).is_empty()
 }
 
 fn roster_body(shifts: [Int], first: Int = 0) -> Text {
@@ -147,23 +158,23 @@ fn Mine.enter(edit self, client: TestClient, edit rng: random.Rng) {
   if value is some(number) { @values[key] = number } else { _ = @values.swap_remove(key) }
 }
 
-// Each of these makes a change to the model and sends it, and returns the status.
-fn Mine.change_site(edit self, client: TestClient, edit rng: random.Rng) -> Int {
+// Each of these makes a change to the model and sends it, and returns the reply.
+fn Mine.change_site(edit self, client: TestClient, edit rng: random.Rng) -> Reply {
   name = pick(edit rng, site_names)
   if rng.below(8) == 0 and @rosters.swap_remove(name) is not none {
-    return client.delete("/sites/{name}").status()
+    return client.delete("/sites/{name}")
   }
 
   edit shifts = @rosters.get_or_insert(name, List.filled(last_day + 1, 2))
   (first, count) = (rng.below(last_day + 1), rng.below(4))
   for on in first..=min(first + rng.below(3), last_day) { shifts[on] = count }
   if rng.below(4) == 0 { @starts[name] = rng.below(4) }
-  client.put("/sites/{name}", roster_body(shifts, @starts.get(name) else 0)).status()
+  client.put("/sites/{name}", roster_body(shifts, @starts.get(name) else 0))
 }
 
-fn Mine.change_measure(edit self, client: TestClient, edit rng: random.Rng, name: Str) -> Int {
+fn Mine.change_measure(edit self, client: TestClient, edit rng: random.Rng, name: Str) -> Reply {
   if rng.below(8) == 0 and @measures.swap_remove(name) is not none {
-    return client.delete("/measures/{name}").status()
+    return client.delete("/measures/{name}")
   }
 
   edit it = @measures.get_or_insert(name, collected_everywhere(:flow))
@@ -178,7 +189,7 @@ fn Mine.change_measure(edit self, client: TestClient, edit rng: random.Rng, name
   }
 
   if it.fixed.kind is :weighted(_) { it.days.clear() }
-  client.put("/measures/{name}", it.body()).status()
+  client.put("/measures/{name}", it.body())
 }
 
 fn collected_everywhere(kind: Kind) -> Definition {
@@ -286,20 +297,21 @@ test "a change is accepted just when it keeps every value, and they count as the
 
       var next = copy mine
       name = if rng.below(3) == 0 { none } else { some(pick(edit rng, measure_names)) }
-      status = if name is some(it) {
+      reply = if name is some(it) {
         next.change_measure(client, edit rng, it)
       } else {
         next.change_site(client, edit rng)
       }
 
       if name is some(it) and next.measures.has(it) and not next.is_sound(it) {
-        expect status == 400
+        expect reply.status() == 400
       } else if mine.may_become(next) {
-        expect status == 204
+        expect reply.status() == 204
         mine = next
         mine.check_values_count(client)
       } else {
-        expect status == 409
+        values = mine.values_in_way_of(next)
+        expect if in_the_way(reply) is some(named) { values.has(named) } else { values.is_empty() }
       }
     }
 
