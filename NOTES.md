@@ -1,7 +1,7 @@
 # Notes
 
 ## Open questions about the spec
-- Should an engineer be able to lower `places` past a value that's stored, as in 0 places for a flow that has 100.5? The ticket says that `places` may be lowered and that old shifts are then shown with the new ones. But showing 101 would hide what was entered (rule 5), and figures that are rounded for show wouldn't add up (rule 3). So for now that change gets 409, until a clerk corrects such values or takes them back. The other way that keeps both rules is to accept it, and go on showing those values and their totals with their extra places.
+None.
 
 ## Rules that must always hold
 1. A combined grade is total copper over total dry weight, and never an average of grades.
@@ -15,6 +15,7 @@
 9. A new entry never has more places than its measure has at that moment, and is never rounded to fit.
 10. A request that's refused changes no part of a definition.
 11. A request with `If-Match` never replaces or removes a definition that differs from the one that its tag came with.
+12. A shift that a 409 names has a value that's in the way of that change.
 
 ## Other rules
 - Each value belongs to one site, which is a pit or a plant. Ore from one pit to one plant needs a measure of its own.
@@ -42,9 +43,10 @@
 - Sending a part's value again counts as entering it, so that's refused if the ratio's `max` has since been lowered past it. If a sheet puts several ratios too high, its refusal names one.
 - A ratio is rounded once, with halves away from zero.
 - Once a measure has values, only its `places`, `collected` and `max` may change, and it can't be removed. A new `max` only applies to new entries. If it's a `weighted` ratio whose weight is a portion, then that portion and any under it can't change at all, and the entered measures that it rests on may only change those three.
-- `places` can be lowered as far as the measure's stored values allow. Zeros at a value's end don't count, so 5000.000 fits 0 places. A `weighted` ratio's combined figures are rounded to its new places, in old reports too.
+- `places` can't be lowered past a stored value. Zeros at a value's end don't count, so 5000.000 fits 0 places. A `weighted` ratio's combined figures are rounded to its new places, in old reports too.
 - A value with more than six places can't be read as a number, so it gets 400 `bad_request`, and not `too_many_places`.
 - A roster or a collection can't drop a shift or a survey that has values, until a clerk takes them back.
+- A 409 names one value, though others may be in the way too. It may be another measure's, such as an assay whose weight is being changed. If the change is to a unit, or to anything else that values fix, it names any of them.
 - An `ETag` stands for what a `GET` shows, so a definition that's changed back has its old tag again. `If-Match` may list several tags, or be `*` for any definition that exists. A weak tag never matches. Sheets and people have no tags, and ignore the header.
 - A body that can't be read (400), a missing duty (403) and a `DELETE` of what isn't there (404) come before 412. Other refusals come after it.
 - A site's `kind` is only a label, and may change at any time.

@@ -55,6 +55,8 @@ Each of those takes `PUT`, `GET` and `DELETE`, and a `GET` without the name list
 
 A `GET` of one gives an `ETag`, which only changes when that definition does. Send it back as `If-Match` on a `PUT` or a `DELETE`, so as not to undo someone else's change. If the definition no longer matches, the request gets 412 `changed` and changes nothing, and so does a `PUT` of one that has been removed. Without the header, the last change wins.
 
+If a stored value is in the way of a change, the 409's `message` names it, as in "See wet at mill on 2026-03-02, shift 2."
+
 | Route | Who | What it does |
 |-|-|-|
 | `PATCH /sites/:site/shifts/:day/:number` | clerk | Enters or corrects `values`, all or none. A null takes one back |

@@ -10,6 +10,7 @@ import server/config
 import server/http
 import server/members
 import server/saved_state
+import ./conflicts
 import ./routes/calendars
 import ./routes/groupings
 import ./routes/measures
@@ -66,7 +67,7 @@ pub fn main() {
         port,
         http_config,
         sign_in,
-        http.coded_errors,
+        conflicts.error_reply,
         add_routes,
         store: database.upkeep(),
       )

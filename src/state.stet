@@ -1,12 +1,12 @@
 // The stored data, and the rules that every change to it has to pass.
 part state_changes, state_portions, state_surveys, state_values
 
-import error
 import json { Json }
 import server/saved_state { Tx }
 import server/store
 import ./amounts { Amount, step }
 import ./calendar { Calendar }
+import ./conflicts
 import ./days { Day, day_numbered, later }
 import ./grouping { Grouping }
 import ./layout { Layout }
@@ -407,24 +407,26 @@ pub State is saved_state.Stored {
     proved require kept_only_by_entry
 
     still_rostered = after.sites.all_changes(before.sites, (name, was, now) => {
-      after.keeps_entered_shifts(name, was else no_site, now else no_site)
+      after.value_off_roster(name, was else no_site, now else no_site) is none
     })
 
     tx.guard_rule("a roster has every shift that has values", still_rostered)
 
     still_counted = after.measures.all_changes(
       before.measures,
-      (name, _, _) => change_keeps_values(before, after, name),
+      (name, _, _) => value_lost_by_change(before, after, name) is none,
     )
     tx.guard_rule("a measure keeps its values and their meaning", still_counted)
 
-    still_in_scale =
-      after.measures.all_changes(before.measures, (_, _, now) => after.has_values_in_scale(now))
+    still_in_scale = after.measures.all_changes(
+      before.measures,
+      (_, _, now) => after.value_outside_scale(now) is none,
+    )
     tx.guard_rule("a portion's scale covers its ratio's values", still_in_scale)
 
     still_exact = after.measures.all_changes(
       before.measures,
-      (name, was, now) => after.keeps_digits(name, was, now),
+      (name, was, now) => after.value_past_places(name, was, now) is none,
     )
     tx.guard_rule("a measure's places are enough for its values", still_exact)
 

@@ -1,4 +1,5 @@
 // Changes to sites and measures, which are refused if they'd hide a value or change its meaning.
+// Each check returns a value that's in the way, or none if the change may go ahead.
 part of state
 
 // Defines a site, or removes it if it's none.
@@ -9,8 +10,8 @@ pub fn State.set_site(edit self, name: Str, site: Site?) {
     @hides_nothing() and @keeps_meanings(old self)
   }
 
-  if not @keeps_entered_shifts(name, @sites.get(name) else no_site, site else no_site) {
-    fail error.conflict("Values were entered for a shift that this would drop.")
+  if @value_off_roster(name, @sites.get(name) else no_site, site else no_site) is some(key) {
+    fail conflicts.over_value(key, "Values were entered for a shift that this would drop.")
   }
 
   if site is some(it) { @sites.put(name, it) } else { @sites.remove(name) }
@@ -29,24 +30,30 @@ pub fn State.set_measure(edit self, name: Str, measure: Measure?) {
 
   before = copy self
   if measure is some(it) { @measures.put(name, it) } else { @measures.remove(name) }
-  if not change_keeps_values(before, self, name) {
-    fail error.conflict("Values were entered that this would drop, or give another meaning.")
+  if value_lost_by_change(before, self, name) is some(key) {
+    fail conflicts.over_value(
+      key,
+      "Values were entered that this would drop, or give another meaning.",
+    )
   }
 
-  if not @has_values_in_scale(measure) {
-    fail error.conflict("A value was entered that's below 0, or above this portion's scale.")
+  if @value_outside_scale(measure) is some(key) {
+    fail conflicts.over_value(
+      key,
+      "A value was entered that's below 0, or above this portion's scale.",
+    )
   }
 
-  if not @keeps_digits(name, before.measures.get(name), measure) {
-    fail error.conflict("A value was entered that has more decimal places than this.")
+  if @value_past_places(name, before.measures.get(name), measure) is some(key) {
+    fail conflicts.over_value(key, "A value was entered that has more decimal places than this.")
   }
 }
 
-// Whether a measure's new places are enough for each of its values. They fit the old ones, so it
-// only reads them if there are now fewer.
-fn State.keeps_digits(self, name: Str, was: Measure?, now: Measure?) -> Bool {
+// A value that a measure's new places aren't enough for. They all fit the old ones, so it only
+// reads them if there are now fewer.
+fn State.value_past_places(self, name: Str, was: Measure?, now: Measure?) -> ReadingKey? {
   claim every key: ReadingKey {
-    if result
+    if result is none
         and key.0 == name
         and @readings.row(key) is some(reading)
         and has_places_for(was, reading.value)
@@ -56,18 +63,23 @@ fn State.keeps_digits(self, name: Str, was: Measure?, now: Measure?) -> Bool {
   }
 
   // It only refuses for a value that the new places can't show.
-  claim result or any key: ReadingKey {
+  claim if result is some(key) {
     key.0 == name and @readings.row(key) is some(reading) and not has_places_for(now, reading.value)
   }
 
-  (some(had), some(places)) = (was?.places(), now?.places()) else return true
-  places >= had or @readings.all().under(name).all(row => amounts.fits(row.value().value, places))
+  (some(had), some(places)) = (was?.places(), now?.places()) else return none
+  if places >= had { return none }
+  for row in @readings.all().under(name) {
+    if not amounts.fits(row.value().value, places) { return row.key() }
+  }
+
+  none
 }
 
-// Whether a portion allows each value that's stored for its ratio. Any other definition passes.
-fn State.has_values_in_scale(self, measure: Measure?) -> Bool {
+// A value of a portion's ratio that the portion doesn't allow. Any other definition passes.
+fn State.value_outside_scale(self, measure: Measure?) -> ReadingKey? {
   claim every key: ReadingKey {
-    if result
+    if result is none
         and measure is some(:portion(it))
         and key.0 == it.by
         and @readings.row(key) is some(reading) {
@@ -75,18 +87,22 @@ fn State.has_values_in_scale(self, measure: Measure?) -> Bool {
     }
   }
 
-  some(:portion(portion)) = measure else return true
-  @readings.all().under(portion.by).all(row => portion.allows(row.value().value))
+  some(:portion(portion)) = measure else return none
+  for row in @readings.all().under(portion.by) {
+    if not portion.allows(row.value().value) { return row.key() }
+  }
+
+  none
 }
 
 // Stands for a site before it's defined, or after it's removed.
 const no_site = Site { kind: :pit, roster: [] }
 
-// Whether a site's new roster has each of the old one's shifts that has values. It only looks at
-// the days that lose a shift or a survey, so the work doesn't grow with the number of measures.
-fn State.keeps_entered_shifts(self, site: Str, was: Site, now: Site) -> Bool {
+// A value on one of a site's old shifts that its new roster lacks. It only looks at the days that
+// lose a shift or a survey, so the work doesn't grow with the number of measures.
+fn State.value_off_roster(self, site: Str, was: Site, now: Site) -> ReadingKey? {
   claim every key: ReadingKey {
-    if result
+    if result is none
         and key.1 == site
         and @readings.row(key) is not none
         and was.has_sheet(shift_of(key)) {
@@ -94,8 +110,8 @@ fn State.keeps_entered_shifts(self, site: Str, was: Site, now: Site) -> Bool {
     }
   }
 
-  first = @first_entered_day(site) else return true
-  last = @last_entered_day(site) else return true
+  first = @first_entered_day(site) else return none
+  last = @last_entered_day(site) else return none
   for number in first.number..last.number + 1 {
     invariant every key: ReadingKey {
       if key.1 == site
@@ -108,15 +124,15 @@ fn State.keeps_entered_shifts(self, site: Str, was: Site, now: Site) -> Bool {
 
     day = Day { number }
     kept = now.shifts_on(day)
-    if kept < was.shifts_on(day) and @last_entered_shift(site, day) is some(it) and it > kept {
-      return false
+    if kept < was.shifts_on(day) and @last_value_on(site, day) is some(key) and key.3 > kept {
+      return key
     }
 
     loses_survey = was.has_survey(day) and not now.has_survey(day)
-    if loses_survey and @last_entered_shift(site, day) is not none { return false }
+    if loses_survey and @last_value_on(site, day) is some(key) { return key }
   }
 
-  true
+  none
 }
 
 fn State.first_entered_day(self, site: Str) -> Day? {
@@ -139,10 +155,11 @@ fn State.last_entered_day(self, site: Str) -> Day? {
   @readings.all_by(it => it.shift).under(site).reversed().limit(1).keys().first()?.2
 }
 
-fn State.last_entered_shift(self, site: Str, day: Day) -> Int? {
+// A value from the last of the day's shifts that has any.
+fn State.last_value_on(self, site: Str, day: Day) -> ReadingKey? {
   claim every key: ReadingKey {
     if key.1 == site and key.2 == day and @readings.row(key) is not none {
-      result is some(last) and key.3 <= last
+      result is some(last) and key.3 <= last.3
     }
   }
 
@@ -154,13 +171,14 @@ fn State.last_entered_shift(self, site: Str, day: Day) -> Int? {
     }
   }
 
-  keys.first()?.3
+  keys.first()
 }
 
-// Whether a change to this measure keeps its own values, and those whose weight rests on it.
-fn change_keeps_values(before: State, after: State, changed: Str) -> Bool {
+// A value that a change to this measure would drop or give another meaning. It may be its own, or
+// one whose weight rests on it.
+fn value_lost_by_change(before: State, after: State, changed: Str) -> ReadingKey? {
   claim every key: ReadingKey {
-    if result
+    if result is none
         and after.readings.row(key) is not none
         and before.is_rostered(key)
         and before.is_wanted(key)
@@ -175,16 +193,23 @@ fn change_keeps_values(before: State, after: State, changed: Str) -> Bool {
 
   weights = before.resting_on(changed)
   is_alike = means_the_same(before, after, changed)
-  before.measures.all().all(row => {
+  for row in before.measures.all() {
     if row.value() is :weighted(it) and weights.has(it.weight) {
       // A weight that's worked out is part of what these values mean.
-      is_held = (before.is_portion(it.weight) or after.is_portion(it.weight))
-        and after.readings.count_under(row.key()) > 0
-      (is_alike or not is_held) and keeps_values(before, after, row.key())
-    } else {
-      row.key() != changed or keeps_values(before, after, changed)
+      is_held = before.is_portion(it.weight) or after.is_portion(it.weight)
+      if is_held and not is_alike and after.first_value(row.key()) is some(key) { return key }
+    } else if row.key() != changed {
+      continue
     }
-  })
+
+    if value_lost(before, after, row.key()) is some(key) { return key }
+  }
+
+  none
+}
+
+fn State.first_value(self, measure: Str) -> ReadingKey? {
+  @readings.all().under(measure).limit(1).keys().first()
 }
 
 fn State.is_portion(self, name: Str) -> Bool { @measures.get(name) is some(:portion(_)) }
@@ -199,10 +224,10 @@ fn means_the_same(before: State, after: State, name: Str) -> Bool {
     and was.means_the_same(now)
 }
 
-// Whether reports count this measure's values after a change as they did before it.
-fn keeps_values(before: State, after: State, name: Str) -> Bool {
+// A value of this measure that reports don't count after a change as they did before it.
+fn value_lost(before: State, after: State, name: Str) -> ReadingKey? {
   claim every key: ReadingKey {
-    if result
+    if result is none
         and key.0 == name
         and after.readings.row(key) is not none
         and before.is_rostered(key)
@@ -211,13 +236,18 @@ fn keeps_values(before: State, after: State, name: Str) -> Bool {
     }
   }
 
-  if after.readings.count_under(name) == 0 { return true }
-  if not means_the_same(before, after, name) { return false }
+  first = try after.first_value(name)
+  if not means_the_same(before, after, name) { return first }
 
-  formula = after.formula(name) else return false
+  formula = after.formula(name) else return first
+  if before.formula(name)?.timing != formula.timing { return first }
+
   proof due_days_are_one_run(after, name, formula)
-  before.formula(name)?.timing == formula.timing
-    and before.sites.all().keys().all(site => after.stays_due(name, site, formula))
+  for site in before.sites.all().keys() {
+    if after.value_not_due(name, site, formula) is some(key) { return key }
+  }
+
+  none
 }
 
 proof fn due_days_are_one_run(state: State, name: Text, formula: Formula) {
@@ -231,18 +261,19 @@ proof fn due_days_are_one_run(state: State, name: Text, formula: Formula) {
   }
 }
 
-// Whether a measure is due on each day that it has values for at this site. One that's entered is
-// due for one run of days, so the first and the last are enough.
-fn State.stays_due(self, name: Str, site: Str, formula: Formula) -> Bool {
+// A value at this site on a day that its measure isn't due. One that's entered is due for one run
+// of days, so the first and the last are enough to look at.
+fn State.value_not_due(self, name: Str, site: Str, formula: Formula) -> ReadingKey? {
   claim every key: ReadingKey {
-    if result and key.0 == name and key.1 == site and @readings.row(key) is not none {
+    if result is none and key.0 == name and key.1 == site and @readings.row(key) is not none {
       (any day: Day { day.number <= key.2.number and formula.covers(site, day) })
         and any day: Day { key.2.number <= day.number and formula.covers(site, day) }
     }
   }
 
-  [(_, _, first, _)] = @readings.all().under((name, site)).limit(1).keys() else return true
-  [(_, _, last, _)] =
-    @readings.all().under((name, site)).reversed().limit(1).keys() else return true
-  formula.is_due(site, first) and formula.is_due(site, last)
+  [first] = @readings.all().under((name, site)).limit(1).keys() else return none
+  [last] = @readings.all().under((name, site)).reversed().limit(1).keys() else return none
+  if not formula.is_due(site, first.2) { return first }
+  if not formula.is_due(site, last.2) { return last }
+  none
 }

@@ -1,0 +1,20 @@
+// A 409 that names the stored value that's in the way. An error's own message is logged, and can't
+// hold a name that someone chose, so that's carried beside it until the reply is written.
+import error
+import json
+import server/http { Request, Response }
+import ./state { ReadingKey }
+
+pub fn over_value(key: ReadingKey, reason: error.Sentence) -> error.Error {
+  (measure, site, day, shift) = key
+  value = "{measure} at {site} on {day}, shift {shift}"
+  error.with_sentence(error.conflict(reason), `See {value}.`, [("value", value)])
+}
+
+// Writes the reply for any failure.
+pub fn error_reply(request: Request, failure: error.Error) -> Response {
+  some((sentence, [("value", value)])) =
+    failure.sentence() else return http.coded_errors(request, failure)
+  message = "{failure.public_message()} {sentence.replace(`{value}`, value)}"
+  http.json(409, json.object().put("error", "conflict").put("message", message).finish())
+}
