@@ -166,7 +166,7 @@ Proved of the function that finds a site's missing shifts:
 
 Proved of the functions that save a site or a measure:
 - A change that they accept is made as it was sent, under that name alone.
-- The check on lowering `places` only refuses if a stored value needs more.
+- Their checks only refuse a change by finding a stored value that it would drop, give another meaning, or leave outside its `places` or a portion's `scale`. Putting that value's name in the 409 is only tested.
 
 Where the proofs stop:
 - They take the word of Stet's libraries for the store, for big numbers and for who is signed in, and they don't cover a request that panics.

@@ -87,6 +87,13 @@ fn State.value_outside_scale(self, measure: Measure?) -> ReadingKey? {
     }
   }
 
+  claim if result is some(key) {
+    measure is some(:portion(it))
+      and key.0 == it.by
+      and @readings.row(key) is some(reading)
+      and not 0 <= reading.value.units <= it.scale.units
+  }
+
   some(:portion(portion)) = measure else return none
   for row in @readings.all().under(portion.by) {
     if not portion.allows(row.value().value) { return row.key() }
@@ -108,6 +115,12 @@ fn State.value_off_roster(self, site: Str, was: Site, now: Site) -> ReadingKey? 
         and was.has_sheet(shift_of(key)) {
       now.has_sheet(shift_of(key))
     }
+  }
+
+  claim if result is some(key) {
+    key.1 == site
+      and @readings.row(key) is not none
+      and if was.has_sheet(shift_of(key)) { not now.has_sheet(shift_of(key)) }
   }
 
   first = @first_entered_day(site) else return none
@@ -163,6 +176,10 @@ fn State.last_value_on(self, site: Str, day: Day) -> ReadingKey? {
     }
   }
 
+  claim if result is some(key) {
+    key.1 == site and key.2 == day and @readings.row(key) is not none
+  }
+
   keys = @readings.all_by(it => it.shift).under((site, day)).reversed().limit(1).keys()
   prove every key in keys { key.1 == site and key.2 == day }
   prove every key: ReadingKey {
@@ -191,6 +208,15 @@ fn value_lost_by_change(before: State, after: State, changed: Str) -> ReadingKey
     }
   }
 
+  claim if result is some(key) {
+    after.readings.row(key) is not none
+      and if before.is_wanted(key) {
+        not (after.is_wanted(key)
+          and after.keeps_meaning(before, key.0)
+          and after.holds_source(before, key.0, changed))
+      }
+  }
+
   weights = before.resting_on(changed)
   is_alike = means_the_same(before, after, changed)
   for row in before.measures.all() {
@@ -209,6 +235,11 @@ fn value_lost_by_change(before: State, after: State, changed: Str) -> ReadingKey
 }
 
 fn State.first_value(self, measure: Str) -> ReadingKey? {
+  claim if result is some(key) { key.0 == measure and @readings.row(key) is not none }
+  claim every key: ReadingKey {
+    if result is none and key.0 == measure { @readings.row(key) is none }
+  }
+
   @readings.all().under(measure).limit(1).keys().first()
 }
 
@@ -217,6 +248,10 @@ fn State.is_portion(self, name: Str) -> Bool { @measures.get(name) is some(:port
 fn means_the_same(before: State, after: State, name: Str) -> Bool {
   claim if result {
     are_alike(before.measures.row(name), after.measures.row(name))
+  }
+
+  claim if before.measures.row(name) is some(:flow(_) | :stock(_) | :weighted(_) | :portion(_)) {
+    result == are_alike(before.measures.row(name), after.measures.row(name))
   }
 
   before.measures.get(name) is some(was)
@@ -234,6 +269,14 @@ fn value_lost(before: State, after: State, name: Str) -> ReadingKey? {
         and before.is_wanted(key) {
       after.is_wanted(key) and after.keeps_meaning(before, name)
     }
+  }
+
+  claim if result is some(key) {
+    key.0 == name
+      and after.readings.row(key) is not none
+      and if before.is_wanted(key) {
+        not (after.is_wanted(key) and after.keeps_meaning(before, name))
+      }
   }
 
   first = try after.first_value(name)
@@ -269,6 +312,13 @@ fn State.value_not_due(self, name: Str, site: Str, formula: Formula) -> ReadingK
       (any day: Day { day.number <= key.2.number and formula.covers(site, day) })
         and any day: Day { key.2.number <= day.number and formula.covers(site, day) }
     }
+  }
+
+  claim if result is some(key) {
+    key.0 == name
+      and key.1 == site
+      and @readings.row(key) is not none
+      and not formula.covers(site, key.2)
   }
 
   [first] = @readings.all().under((name, site)).limit(1).keys() else return none
