@@ -117,7 +117,7 @@ test "the largest and smallest values keep every digit, and a seventh place is n
   with_server(() => {
     office = open_mill()
     expect office.defining("wet", flow(6)) == "204"
-    expect office.refused("03-02/1", `{"wet":0.0000005}`) == "400 bad_request values.wet"
+    expect office.refused("03-02/1", `{"wet":0.0000005}`) == "400 too_many_places values.wet"
     office.enter("03-02/1", `{"wet":999999999999.999999}`)
     office.enter("03-02/2", `{"wet":0.000001}`)
 

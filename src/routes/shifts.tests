@@ -1,6 +1,8 @@
 import tasks
 import server/scenarios { kill, start }
-import /src/scenes { define, hire, open_idle_pit, open_mine, quantity, record, with_server }
+import /src/scenes {
+  define, hire, open_idle_pit, open_mill_and_pit, open_mine, quantity, record, with_server,
+}
 
 with scenarios
 
@@ -81,7 +83,7 @@ test "one bad value saves none of the sheet" {
       (`"rock":-1`, "out_of_range"),
       (`"assay":100.01`, "out_of_range"),
       (`"rock":1000000000001`, "bad_request"),
-      (`"rock":1.0000001`, "bad_request"),
+      (`"rock":1.0000001`, "too_many_places"),
       (`"rock":""`, "bad_request"),
     ]
 
@@ -188,5 +190,30 @@ test "a value and a change to its measure's collection that drops it are never b
     }))
 
     expect statuses == [204, 409] or statuses == [400, 204]
+  })
+}
+
+const mill_shift = "/sites/mill/shifts/2026-03-02/1"
+
+test "a value with seven or more places is refused as one with three is" {
+  with_server(() => {
+    office = open_mill_and_pit()
+    define(office.engineer, "/measures/wet", quantity("flow", 2, scenes.mill_and_pit))
+    define(office.engineer, "/measures/moisture", scenes.weighted("wet", 1))
+    usual = office.clerk.patch(mill_shift, `{"values":{"moisture":10,"wet":0.123}}`)
+    expect (usual.text_at("error"), usual.text_at("field")) == ("too_many_places", "values.wet")
+    for wet in ["0.1234567", `"0.1234567"`, "0.30000000000000004", "1e-7", `"1e-7"`] {
+      reply = office.clerk.patch(mill_shift, `{"values":{"moisture":10,"wet":` + "{wet}\}\}")
+      expect (reply.status(), reply.body) == (400, usual.body)
+    }
+
+    for wet in [`"abc"`, "1000000000001"] {
+      expect office.refused("03-02/1", `{"moisture":10,"wet":` + "{wet}\}")
+        == "400 bad_request values.wet"
+    }
+
+    expect office.sheet("03-02/1").json_at("values") == "\{\}"
+    office.enter("03-02/1", `{"moisture":10,"wet":0.30000000000}`)
+    expect office.sheet("03-02/1").text_at("values.wet.value") == "0.30"
   })
 }
