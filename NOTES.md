@@ -44,7 +44,7 @@ None.
 - A ratio is rounded once, with halves away from zero.
 - Once a measure has values, only its `places`, `collected` and `max` may change, and it can't be removed. A new `max` only applies to new entries. If it's a `weighted` ratio whose weight is a portion, then that portion and any under it can't change at all, and the entered measures that it rests on may only change those three.
 - `places` can't be lowered past a stored value. Zeros at a value's end don't count, so 5000.000 fits 0 places. A `weighted` ratio's combined figures are rounded to its new places, in old reports too.
-- A value with more than six places can't be read as a number, so it gets 400 `bad_request`, and not `too_many_places`.
+- An entry with seven or more places is answered like any other with too many, however it's written, unless it's beyond 10^12. Any other number in quotes can't have an exponent, so "1e2" gets 400 `bad_request`. So does a `min`, a `max` or a `scale` with seven places.
 - A roster or a collection can't drop a shift or a survey that has values, until a clerk takes them back.
 - A 409 names one value, though others may be in the way too. It may be another measure's, such as an assay whose weight is being changed. If the change is to a unit, or to anything else that values fix, it names any of them.
 - An `ETag` stands for what a `GET` shows, so a definition that's changed back has its old tag again. `If-Match` may list several tags, or be `*` for any definition that exists. A weak tag never matches. Sheets and people have no tags, and ignore the header.

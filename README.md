@@ -161,6 +161,9 @@ Proved of every route, including any that's added later:
 Proved of the function that saves a sheet, once the route has accepted its clerk and shift:
 - It saves each value as it was sent and touches no other. It accepts any sheet whose values are due, and fit their measures and any portion's `scale`, unless one of them would leave a ratio above its `max`.
 
+Proved of the function that judges each value on a sheet:
+- Where its measure is due, a value is refused as `too_many_places` just when it has more than that measure. Seeing that a number has seven or more is only tested.
+
 Proved of the function that finds a site's missing shifts:
 - While a stock, or each stock of a ratio, is collected, the shift that's named for it is on the roster and has it due. The same goes for all that a portion of a stock rests on. So it can be entered there, once that day has begun.
 
@@ -178,7 +181,7 @@ Only tested:
 - That a fair change to a site or a measure is accepted. Generated runs of entries and changes are compared with a plain model, which also checks that the values count as they did after each change and after a crash. Another model does the same for chains of portions on one sheet, without the crash.
 - That a request with `If-Match` only replaces or removes the definition that its tag came with. Generated runs try it on each kind, and two changes race with one tag, also under crashes.
 - That a refused sheet saves none of its values, and that a refused request changes no part of a definition. The store discards their edits.
-- That a sheet's site, day, shift and numbers are read from the request as they were sent, without rounding.
+- That a sheet's site, day, shift and numbers are read from the request as they were sent, without rounding. Generated numbers are sent in each of their spellings.
 - What a shift's sheet shows and asks for, a refusal's code and message, and that a day has begun before it gets values.
 - That a report is made whenever it's within the limits on its size, and refused past them.
 - That strangers can't read the mine's data, that only an admin manages people, and whom an admin can disable or give a new password.

@@ -4,6 +4,7 @@ import ./amounts { Amount, Places, Scale }
 import ./days { Day }
 import ./names { Label, Name }
 import ./portion { Portion }
+import ./sent { Sent }
 
 pub type Measure =
   | flow(Quantity)
@@ -102,8 +103,8 @@ spec fn is_within(value: Amount, places: Places, least: Amount, most: Amount?) -
 }
 
 // Why this value can't be entered, if it can't.
-pub fn Measure.refusal(self, value: Amount) -> Refusal? {
-  claim (result is none) == @takes(value)
+pub fn Measure.refusal(self, sent: Sent) -> Refusal? {
+  claim (result is none) == (sent is :exact(value) and @takes(value))
 
   (places, least, most) = match self {
     :flow(it) | :stock(it) => (it.places, it.min, it.max)
@@ -111,6 +112,7 @@ pub fn Measure.refusal(self, value: Amount) -> Refusal? {
     :ratio(_) | :portion(_) => return :worked_out
   }
 
+  :exact(value) = sent else return :too_many_places
   if not amounts.fits(value, places) { return :too_many_places }
   if value < least or value > (most else value) { return :out_of_range }
   none

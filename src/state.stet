@@ -12,6 +12,7 @@ import ./grouping { Grouping }
 import ./layout { Layout }
 import ./measure { Formula, Measure, Part, Refusal, formula, is_collected, trace_part }
 import ./portion { Portion }
+import ./sent { Sent }
 import ./site { Shift, Site, survey_on }
 
 pub type Duty = engineer | clerk | manager
@@ -225,13 +226,20 @@ pub fn State.last_input_surveyed(self, part: Part, site: Str, day: Day) -> Day? 
 }
 
 // Why this value can't be entered for a rostered shift, or taken back if it's none.
-pub fn State.refusal(self, name: Str, site: Str, shift: Shift, value: Amount?) -> Refusal? {
+pub fn State.refusal(self, name: Str, site: Str, shift: Shift, value: Sent?) -> Refusal? {
   // The rules and the routes both call this, so only this claim would notice a mistake in it.
-  claim if value is some(amount) {
+  claim if value is some(:exact(amount)) {
     (result is none)
       == (@is_wanted((name, site, shift.day, shift.number))
         and @measures.row(name)?.takes(amount) == true
         and @is_within_scales(name, amount))
+  }
+
+  // One with too many places is always refused, and wherever its measure is due, it's for those.
+  claim if value is some(:too_fine) { result is not none }
+  claim if value is some(sent) and @is_wanted((name, site, shift.day, shift.number)) {
+    (result == :too_many_places)
+      == not (sent is :exact(amount) and has_places_for(@measures.row(name), amount))
   }
 
   // Any value that was accepted can be taken back.
@@ -244,9 +252,9 @@ pub fn State.refusal(self, name: Str, site: Str, shift: Shift, value: Amount?) -
     return :not_surveyed
   }
 
-  amount = try value
-  if @measures.get(name)?.refusal(amount) is some(refusal) { return refusal }
-  if @portions_allow(name, amount) { none } else { :outside_scale }
+  sent = try value
+  if @measures.get(name)?.refusal(sent) is some(refusal) { return refusal }
+  if sent is :exact(amount) and @portions_allow(name, amount) { none } else { :outside_scale }
 }
 
 fn State.portions_allow(self, name: Str, value: Amount) -> Bool {
@@ -494,6 +502,6 @@ fn values_fit(before: State, after: State) -> Bool {
     reading = new else return true
     shift = Shift { day, number }
     after.sites.get(site)?.has_sheet(shift) == true
-      and after.refusal(name, site, shift, reading.value) is none
+      and after.refusal(name, site, shift, Sent.exact(reading.value)) is none
   })
 }

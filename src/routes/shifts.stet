@@ -8,10 +8,11 @@ import server/members
 import server/saved_state { Tx }
 import server/verbs { Verbs }
 import /src/access
-import /src/amounts { Amount }
+import /src/amounts
 import /src/days { Day }
 import /src/names { Name }
 import /src/report { Cell }
+import /src/sent { Sent }
 import /src/series { Series }
 import /src/site { Shift, Site }
 import /src/state { database, Reading, ReadingKey, State, reading_key }
@@ -85,7 +86,7 @@ fn Sheet.with_names(take self, people: members.Members) -> Sheet {
 }
 
 // A null takes a value back, so that it's missing again.
-data Entries is Json { values: Map<Name, Amount?> }
+data Entries is Json { values: Map<Name, Sent?> }
 
 fn enter(
   caller: SignedIn<Text>,
@@ -110,7 +111,7 @@ fn enter(
 }
 
 // If this fails, the caller has to discard the edit.
-fn save_values(edit state: State, tx: Tx, site: Str, shift: Shift, values: Map<Name, Amount?>) {
+fn save_values(edit state: State, tx: Tx, site: Str, shift: Shift, values: Map<Name, Sent?>) {
   // A sheet is only refused for a value that can't be entered, or that puts a ratio above its max.
   claim succeeds
     == (each_fits(old state, site, shift, values) and every name, value in values {
@@ -122,7 +123,7 @@ fn save_values(edit state: State, tx: Tx, site: Str, shift: Shift, values: Map<N
   // Each value is saved as it was sent, under the clerk's name, and no other is touched.
   claim every name, value in values {
     if each_fits(old state, site, shift, values) {
-      state.value_of(name, site, shift) == value
+      state.value_of(name, site, shift).map(it => Sent.exact(it)) == value
         and if state.readings.row(reading_key(name, site, shift)) is some(saved) {
           saved.entered_by == tx.user_id
         }
@@ -147,17 +148,18 @@ fn save_values(edit state: State, tx: Tx, site: Str, shift: Shift, values: Map<N
   }
 
   prove every name, value in values {
-    if value is some(amount) { state.is_in_range_of(name, amount) }
+    if value is some(:exact(amount)) { state.is_in_range_of(name, amount) }
   }
 
   for name, value in values {
     key = reading_key(name, site, shift)
     match value {
-      some(amount) => state.readings.put(key, Reading {
+      some(:exact(amount)) => state.readings.put(key, Reading {
         value: amount,
         entered_by: tx.user_id,
         entered_at: tx.now,
       })
+      some(:too_fine) => panic("it has been refused")
       none => state.readings.remove(key)
     }
   }
@@ -173,6 +175,6 @@ fn save_values(edit state: State, tx: Tx, site: Str, shift: Shift, values: Map<N
   }
 }
 
-spec fn each_fits(state: State, site: Text, shift: Shift, values: Map<Name, Amount?>) -> Bool {
+spec fn each_fits(state: State, site: Text, shift: Shift, values: Map<Name, Sent?>) -> Bool {
   every name, value in values { state.refusal(name, site, shift, value) is none }
 }
