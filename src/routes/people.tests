@@ -1,4 +1,4 @@
-import server/scenarios { anonymous, as_user, kill, start }
+import server/scenarios { anonymous, as_user, checkpoint, kill, start }
 import /src/scenes { add_person, admin, hire, log_in, try_login, with_server }
 
 with scenarios
@@ -84,5 +84,29 @@ test "an admin can shut out anyone but themselves and later admins" {
     expect (reply.status(), other.get("/sites").status())
       == if may { (204, 401) } else { (403, 200) }
     expect (try_login(other_name, "{other_name} password").status() == 200) == not may
+  })
+}
+
+// Restarts the server with this admin's name, and returns whether it warns about that.
+fn is_warned_of(name: Str, password: Str) -> Bool {
+  since = checkpoint()
+  start(["ADMIN_NAME={name}", "ADMIN_PASSWORD={password}"])
+  since.was_logged("no working admin")
+}
+
+const disabled = `{"duties":[],"disabled":true}`
+
+test "a restart only warns if the admin's name isn't a working admin's" {
+  with_server(() => {
+    _ = add_person("cal", ["clerk"])
+    expect not is_warned_of("root", "root password")
+    expect not is_warned_of("ida", "ida password")
+    expect not is_warned_of("root", "root password")
+
+    ids = ["root", "ida"].map(name => try_login(name, "{name} password").text_at("id"))
+    expect admin().put("/people/{ids[1]}", disabled).status() == 403
+    expect log_in("ida").put("/people/{ids[0]}", disabled).status() == 204
+    expect is_warned_of("root", "root password")
+    expect is_warned_of("cal", "cal password")
   })
 }
