@@ -110,3 +110,51 @@ test "a restart only warns if the admin's name isn't a working admin's" {
     expect is_warned_of("cal", "cal password")
   })
 }
+
+// The member library treats a name that looks like an address apart from the others.
+table Who | login: Str {
+  root    | "root"
+  ida     | "ida"
+  ops     | "ops@mine.example"
+  cal     | "cal"
+}
+
+type Step = restart(Who, in_capitals: Bool) | disable(by: Who, whom: Who)
+type Steps = List<Step> where it.size <= 8
+
+test "in any run of restarts, the warning is true, and nobody's password or rank changes" (
+  steps: Steps,
+) {
+  set_time_limit(120s)
+  with_server(() => {
+    var ids = Map<Who, Text>(), admins: List<Who> = [:root], shut_out = Set<Who>()
+    ids[:root] = try_login("root", "root password").text_at("id")
+    ids[:cal] = add_person("cal", ["clerk"])
+    for step in steps + Who.all.map(who => Step.restart(who, false)) {
+      match step {
+        :restart(who, in_capitals) if ids.has(who) => {
+          name: Text = if in_capitals { " {who.login.upper_ascii()}" } else { who.login }
+          expect is_warned_of(name, "another password")
+            == (shut_out.has(who) or not admins.has(who))
+          expect try_login(who.login, "{who.login} password").status()
+            == if shut_out.has(who) { 403 } else { 200 }
+        }
+        :restart(who, _) => {
+          expect not is_warned_of(who.login, "{who.login} password")
+          ids[who] = try_login(who.login, "{who.login} password").text_at("id")
+          admins.push(who)
+        }
+        :disable(by, whom) => {
+          if not ids.has(by) or not ids.has(whom) or shut_out.has_any(Set.of([by, whom])) {
+            continue
+          }
+
+          may = admins.find(by) is some(rank) and rank > (admins.find(whom) else -1)
+          expect log_in(by.login).put("/people/{ids[whom]}", disabled).status()
+            == if may { 204 } else { 403 }
+          if may { shut_out.add(whom) }
+        }
+      }
+    }
+  })
+}
