@@ -7,7 +7,7 @@ An HTTP service where a copper mine defines its own shift figures and how each c
     stet build
     ADMIN_NAME=root ADMIN_PASSWORD='a long password' tmp/main
 
-It listens on `HOST` and `PORT` (127.0.0.1:8080), and keeps its data in the folder `DATA` (data/). The two `ADMIN_` settings add the first admin. To replace one, restart with a new name and password. An admin can disable earlier admins or replace their passwords, but can't do either to themselves or a later one.
+It listens on `HOST` and `PORT` (127.0.0.1:8080), and keeps its data in the folder `DATA` (data/). The two `ADMIN_` settings add the first admin. To replace one, restart with a new name and password. A name that's in use changes nothing, and the log only warns if it isn't a working admin's. An admin can disable earlier admins or replace their passwords, but can't do either to themselves or a later one.
 
 ## An example
 
@@ -184,7 +184,7 @@ Only tested:
 - That a sheet's site, day, shift and numbers are read from the request as they were sent, without rounding. Generated numbers are sent in each of their spellings.
 - What a shift's sheet shows and asks for, a refusal's code and message, and that a day has begun before it gets values.
 - That a report is made whenever it's within the limits on its size, and refused past them.
-- That strangers can't read the mine's data, that only an admin manages people, and whom an admin can disable or give a new password.
+- That strangers can't read the mine's data, that only an admin manages people, whom an admin can disable or give a new password, and when a restart warns about the admin's name.
 - That an accepted value outlasts a crash, a power cut or a full disk.
 
 Checked on every change as the service runs, and tested, but not proved:

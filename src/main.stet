@@ -40,9 +40,16 @@ fn sign_in(request: http.SignInRequest) -> auth.SignIn<Text> {
   members.identify_caller(request, database.members())
 }
 
-// An admin can only shut out people with a lower role, so each new one outranks all the others.
-fn next_admin_role() -> Int {
-  highest = database.members().list().items.map(member => member.role).max() else return admin_role
+// The role for whoever ADMIN_NAME names. An admin can only shut out people with a lower role, so a
+// new one outranks all the others. A name that's in use adds nobody, and the library warns unless
+// it's a working member's who has at least this role, so there any admin's has to be enough.
+fn named_admin_role() -> Int {
+  people = database.members()
+  if settings.text("ADMIN_NAME") is some(name) and people.by_name(name) is not none {
+    return admin_role
+  }
+
+  highest = people.list().items.map(member => member.role).max() else return admin_role
   highest + 1
 }
 
@@ -60,7 +67,7 @@ pub fn main() {
   // Check the settings first, since opening the data may upgrade it, and that can't be undone.
   http_config.validate(host)
   with saved_state.Store = database.open() {
-    members.add_admin_from_env("ADMIN_NAME", "ADMIN_PASSWORD", database, next_admin_role())
+    members.add_admin_from_env("ADMIN_NAME", "ADMIN_PASSWORD", database, named_admin_role())
     cores.each(config.core_count(port), _ => {
       http.serve(
         host,
