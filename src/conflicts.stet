@@ -8,13 +8,13 @@ import ./state { ReadingKey }
 pub fn over_value(key: ReadingKey, reason: error.Sentence) -> error.Error {
   (measure, site, day, shift) = key
   value = "{measure} at {site} on {day}, shift {shift}"
-  error.with_sentence(error.conflict(reason), `See {value}.`, [("value", value)])
+  error.with_sentence(error.conflict(reason), `See {in_the_way}.`, [("in_the_way", value)])
 }
 
 // Writes the reply for any failure.
 pub fn error_reply(request: Request, failure: error.Error) -> Response {
-  some((sentence, [("value", value)])) =
+  some((sentence, [("in_the_way", value)])) =
     failure.sentence() else return http.coded_errors(request, failure)
-  message = "{failure.public_message()} {sentence.replace(`{value}`, value)}"
+  message = "{failure.public_message()} {sentence.replace(`{in_the_way}`, value)}"
   http.json(409, json.object().put("error", "conflict").put("message", message).finish())
 }
