@@ -4,7 +4,8 @@
 import json
 import random
 import server/scenarios { TestClient }
-import ./scenes { define, hire, in_the_way, percent, portion, quantity, weighted, with_server }
+import ./bodies { percent, portion, quantity, weighted }
+import ./scenes { define, hire, in_the_way, with_server }
 
 with scenarios
 
@@ -23,11 +24,11 @@ type Mine { measures: Map<Text, Definition> = Map(), values: Map<Text, Int> = Ma
 fn Definition.body(self, places: Int = 0) -> Text {
   collected = `{"north":{"from":"2027-01-01"}}`
   match self {
-    :flow(unit) => quantity("flow", places, collected).replace(`"t"`, "\"{unit}\"")
-    :stock(unit) => quantity("stock", places, collected).replace(`"t"`, "\"{unit}\"")
-    :weighted(weight) => weighted(weight, places, `,"min":-1`)
+    :flow(unit) => quantity("flow", places, collected, unit)
+    :stock(unit) => quantity("stock", places, collected, unit)
+    :weighted(weight) => weighted(weight, places, min: "-1")
     :portion(ratio, rest, scale) => portion(ratio, 0, rest, scale)
-    :ratio(numerator, weight, most) => percent(numerator, weight, ",\"max\":{most}")
+    :ratio(numerator, weight, most) => percent(numerator, weight, max: "{most}")
   }
 }
 

@@ -1,9 +1,8 @@
 // A change that's refused because of a stored value says which.
 import server/scenarios
-import ./scenes {
-  define, in_the_way, mill_and_pit, open_mill_and_pit, portion, quantity, record, weighted,
-  with_server,
-}
+import ./bodies { portion, quantity, weighted }
+import ./mines { mill_and_pit, open_mill_and_pit }
+import ./scenes { define, in_the_way, record, with_server }
 
 with scenarios
 
@@ -46,7 +45,7 @@ test "whichever sheets are outside a scale, the 409 names one of them" (assays: 
   sheets = [("mill", "01", 1), ("mill", "02", 2), ("north", "01", 1), ("north", "03", 1)]
   with_server(() => {
     office = open_mill_and_pit()
-    define(office.engineer, "/measures/assay", weighted("wet", 0, `,"min":-1`))
+    define(office.engineer, "/measures/assay", weighted("wet", 0, min: "-1"))
     var outside = List<Text>()
     for at, (site, day, shift) in sheets {
       record(office, site, "2026-03-{day}/{shift}", "\{\"assay\":{assays[at]}\}")

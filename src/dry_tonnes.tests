@@ -2,35 +2,26 @@
 import json
 import tasks
 import server/scenarios { kill, start }
-import ./scenes {
-  Office, define, from_march, hire, percent, portion, quantity, weighted, with_server,
-}
+import ./bodies { percent, portion, quantity, weighted }
+import ./mines { define_chain, from_march, open_mill }
+import ./scenes { Office, define, with_server }
 
 with scenarios
 
-// It works two shifts on 03-01 and 03-02, and then shuts down.
-fn open_mill() -> Office {
-  (engineer, manager) = (hire("eve", ["engineer"]), hire("meg", ["manager"]))
-  roster = `[{"from":"2026-03-01","shifts":2},{"from":"2026-03-03","shifts":0}]`
-  define(engineer, "/sites/mill", `{"kind":"plant","roster":` + "{roster}\}")
-  for (base, kind, prefix) in [("wet", "flow", ""), ("pile", "stock", "pile_")] {
-    define(engineer, "/measures/{base}", quantity(kind, 0, from_march))
-    define(engineer, "/measures/{prefix}moisture", weighted(base, 1))
-    define(engineer, "/measures/{prefix}dry", portion("{prefix}moisture", 0, rest: true))
-    define(engineer, "/measures/{prefix}assay", weighted("{prefix}dry"))
-    define(engineer, "/measures/{prefix}cu", portion("{prefix}assay"))
-  }
-
+// The mill also has a stockpile with a chain of its own, and a concentrate.
+fn mill_with_recovery() -> Office {
+  office = open_mill()
+  engineer = office.engineer
+  define_chain(engineer, "pile", "stock", "pile_")
   define(engineer, "/measures/conc", quantity("flow", 0, from_march))
   define(engineer, "/measures/conc_assay", weighted("conc", 1))
   define(engineer, "/measures/conc_cu", portion("conc_assay"))
-  recovery = percent("conc_cu", "cu", `,"max":100`).replace(`"places":2`, `"places":1`)
-  define(engineer, "/measures/recovery", recovery)
-  Office { engineer, clerk: hire("cal", ["clerk"]), manager }
+  define(engineer, "/measures/recovery", percent("conc_cu", "cu", 1, max: "100"))
+  office
 }
 
 fn after_first_day() -> Office {
-  office = open_mill()
+  office = mill_with_recovery()
   office.enter("03-01/1", `{"wet":1000,"moisture":10,"assay":1,"conc":30,"conc_assay":27}`)
   office.enter("03-01/2", `{"wet":125,"moisture":20,"assay":3,"conc":10,"conc_assay":24}`)
   office
@@ -97,7 +88,7 @@ test "a portion is rounded at each shift, and its totals add up the rounded figu
 
 test "a sheet refuses a portion as it does a ratio" {
   with_server(() => {
-    office = open_mill()
+    office = mill_with_recovery()
     expect office.refused("03-02/1", `{"dry":95}`) == "400 worked_out values.dry"
     expect office.refused("03-04/0", `{"pile_dry":95}`) == "400 not_due values.pile_dry"
     expect office.refused("03-04/0", `{"assay":1}`) == "400 not_due values.assay"
@@ -107,7 +98,7 @@ test "a sheet refuses a portion as it does a ratio" {
 
 test "a portion is by a weighted ratio, and has a scale above 0" {
   with_server(() => {
-    office = open_mill()
+    office = mill_with_recovery()
     for name in ["wet", "dry", "recovery", "new", "nothing"] {
       expect office.defining("new", portion(name)) == "400 unknown_part"
     }
@@ -155,8 +146,8 @@ test "a ratio's values stay from 0 to the scale of each portion that uses it" {
 
 test "a ratio's own min doesn't let in a value below 0, and one that's stored keeps a portion out" {
   with_server(() => {
-    office = open_mill()
-    expect office.defining("drift", weighted("wet", 0, `,"min":-5`)) == "204"
+    office = mill_with_recovery()
+    expect office.defining("drift", weighted("wet", 0, min: "-5")) == "204"
     office.enter("03-01/1", `{"drift":-1}`)
     expect office.defining("lost", portion("drift")) == "409"
     expect office.defining("conc_cu", portion("drift")) == "409"
@@ -169,7 +160,7 @@ test "a ratio's own min doesn't let in a value below 0, and one that's stored ke
 
 test "a portion and a value above its scale that are sent at the same time aren't both accepted" {
   with_server(() => {
-    office = open_mill()
+    office = mill_with_recovery()
     statuses = simulate(only: [], () => tasks.map_index(2, turn => if turn == 0 {
       office.engineer.put("/measures/fine", portion("conc_assay", scale: 25)).status()
     } else {
@@ -182,7 +173,7 @@ test "a portion and a value above its scale that are sent at the same time aren'
 
 test "a stockpile's portions are read from the latest survey with anything that they rest on" {
   with_server(() => {
-    office = open_mill()
+    office = mill_with_recovery()
     both: List<Text> = ["pile_dry", "pile_cu"]
     office.enter("03-02/2", `{"pile":5000,"pile_moisture":4,"pile_assay":1}`)
     office.enter("03-04/0", `{"pile":1000}`)
@@ -207,7 +198,7 @@ test "a stockpile's portions are read from the latest survey with anything that 
 
 test "a survey of moisture alone leaves every ratio that rests on it missing" {
   with_server(() => {
-    office = open_mill()
+    office = mill_with_recovery()
     expect office.defining("copper_in_wet", percent("pile_cu", "pile")) == "204"
     names: List<Text> = ["pile", "pile_assay", "copper_in_wet"]
     office.enter("03-03/0", `{"pile":5000,"pile_moisture":4,"pile_assay":1}`)
@@ -243,7 +234,7 @@ test "a max is kept through the longest chain, and only for what the ratio rests
     expect office.defining("a", weighted("cu")) == "204"
     expect office.defining("p", portion("a")) == "204"
     office.enter("03-01/1", `{"a":50}`)
-    expect office.defining("limited", percent("p", "conc", `,"max":10`)) == "204"
+    expect office.defining("limited", percent("p", "conc", max: "10")) == "204"
     for values in [`{"wet":1000}`, `{"moisture":10}`, `{"assay":1}`, `{"a":50}`, `{"conc":30}`] {
       expect office.refused("03-01/1", values) == "400 out_of_range ratios.limited"
     }
@@ -268,11 +259,11 @@ test "a portion may be changed or removed, unless it weighs values or is in use"
 
 test "an assay's values hold all that its dry weight rests on, though those have none" {
   with_server(() => {
-    office = open_mill()
+    office = mill_with_recovery()
     changes: List<(Text, Text)> = [
-      ("wet", quantity("flow", 0, from_march).replace(`"t"`, `"kg"`)),
+      ("wet", quantity("flow", 0, from_march, unit: "kg")),
       ("wet", quantity("flow", 0, `{"mill":{"from":"2026-03-02"}}`)),
-      ("moisture", weighted("wet", 1, `,"min":1`)),
+      ("moisture", weighted("wet", 1, min: "1")),
       ("moisture", weighted("conc", 1)),
       ("dry", portion("conc_assay", 0, rest: true)),
       ("dry", quantity("flow", 0, from_march)),
@@ -282,7 +273,7 @@ test "an assay's values hold all that its dry weight rests on, though those have
     for (name, body) in changes { expect office.defining(name, body) == "409" }
     one_day = `{"mill":{"from":"2026-03-01","through":"2026-03-01"}}`
     expect office.defining("wet", quantity("flow", 0, one_day)) == "204"
-    expect office.defining("moisture", weighted("wet", 1, `,"max":50`)) == "204"
+    expect office.defining("moisture", weighted("wet", 1, max: "50")) == "204"
     expect office.defining("wet", quantity("flow", 1, from_march)) == "204"
     expect office.defining("moisture", weighted("wet", 2)) == "204"
 
@@ -293,7 +284,7 @@ test "an assay's values hold all that its dry weight rests on, though those have
 
 test "the weight of a ratio that has values can't become a portion" {
   with_server(() => {
-    office = open_mill()
+    office = mill_with_recovery()
     office.enter("03-01/1", `{"conc_assay":27}`)
     expect office.defining("conc", portion("moisture", 0)) == "409"
     expect office.defining("conc", quantity("flow", 1, from_march)) == "204"

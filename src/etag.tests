@@ -2,16 +2,16 @@
 import random
 import tasks
 import server/scenarios { Reply, TestClient, kill, served_routes, start }
-import ./scenes {
-  define, from_march, hire, mill_and_pit, open_mill_and_pit, quantity, record, with_server,
-}
+import ./bodies { quantity }
+import ./mines { from_march, mill_and_pit, open_mill_and_pit }
+import ./scenes { define, hire, record, with_server }
 
 with scenarios
 
 const wet = "/measures/wet"
 
 fn capped(places: Int, most: Int = 500) -> Text {
-  quantity("flow", places, mill_and_pit).replace(`"unit"`, "\"max\":{most},\"unit\"")
+  quantity("flow", places, mill_and_pit, max: "{most}")
 }
 
 fn if_match(client: TestClient, tag: Str) -> TestClient { client.with_header("if-match", tag) }

@@ -3,7 +3,9 @@ import json
 import random
 import tasks
 import server/scenarios { TestClient, kill, start }
-import ./scenes { Office, define, open_idle_pit, percent, record, with_server }
+import ./bodies { percent, quantity }
+import ./mines { open_idle_pit }
+import ./scenes { Office, define, record, with_server }
 
 with scenarios
 
@@ -12,7 +14,7 @@ const too_rich: (Int, Text) = (400, "out_of_range")
 
 fn limited_pit() -> Office {
   office = open_idle_pit()
-  define(office.engineer, "/measures/grade", percent("cu", "rock", `,"max":40`))
+  define(office.engineer, "/measures/grade", percent("cu", "rock", max: "40"))
   office
 }
 
@@ -55,7 +57,7 @@ test "a new max only applies to new entries, and a value can always be taken bac
     expect office.refusal(shift, `{"rock":100}`) == too_rich
     record(office, "north", shift, `{"rock":2000}`)
 
-    define(office.engineer, "/measures/grade", percent("cu", "rock", `,"max":10`))
+    define(office.engineer, "/measures/grade", percent("cu", "rock", max: "10"))
     expect office.clerk.get("/measures/grade").json_at("max") == "10.000000"
     expect office.figure("grade", "02-26") == "25.00"
     record(office, "north", shift, `{"pile":5000}`)
@@ -70,7 +72,7 @@ test "a new max only applies to new entries, and a value can always be taken bac
 test "a stockpile's grade has its max at a survey too" {
   with_server(() => {
     office = open_idle_pit()
-    define(office.engineer, "/measures/pile_grade", percent("pile_cu", "pile", `,"max":"2.5"`))
+    define(office.engineer, "/measures/pile_grade", percent("pile_cu", "pile", max: `"2.5"`))
     record(office, "north", "2026-03-03/0", `{"pile":1000,"pile_cu":25}`)
     expect office.refusal("2026-03-03/0", `{"pile":999}`) == too_rich
     record(office, "north", "2026-03-04/0", `{"pile":999}`)
@@ -107,9 +109,9 @@ test "a sheet is refused just when it enters a part of a ratio that's then too h
     var rng = random.new(seed), ratios = Map<Text, PlainRatio>()
     office = open_idle_pit()
     for name in parts {
-      stock = scenes.quantity("stock", 0, `{"north":{"from":"2026-02-26"}}`)
-      signed = stock.replace(`"unit"`, `"min":-1,"unit"`)
-      define(office.engineer, "/measures/{name}", if name == "a" { signed } else { stock })
+      least = if name == "a" { "-1" } else { "" }
+      stock = quantity("stock", 0, `{"north":{"from":"2026-02-26"}}`, min: least)
+      define(office.engineer, "/measures/{name}", stock)
     }
 
     var sheets = Map.of(

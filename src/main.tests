@@ -4,7 +4,9 @@ import tasks
 import server/access_test { Customer }
 import server/request_search
 import server/scenarios { Reply, TestClient }
-import ./scenes { Office, add_person, admin, define, hire, log_in, open_mine, with_server }
+import ./bodies { portion, quantity }
+import ./mines { define_mine, open_mine }
+import ./scenes { Office, add_person, admin, define, hire, log_in, with_server }
 
 with scenarios
 
@@ -45,11 +47,11 @@ test "a duty that's taken away stops working at once" {
 
 // One of each definition, and a spare that nothing uses, so that it can be removed.
 fn define_everything(office: Office) {
-  scenes.define_mine(office.engineer)
+  define_mine(office.engineer)
   days = `{"mill":{"from":"2027-01-01","through":"2027-12-31"}}`
-  fuel = `{"kind":"flow","unit":"l","places":1,"min":-5,"max":5,"collected":` + "{days}\}"
+  fuel = quantity("flow", 1, days, unit: "l", min: "-5", max: "5")
   define(office.engineer, "/measures/spare", fuel)
-  define(office.engineer, "/measures/metal", scenes.portion("assay"))
+  define(office.engineer, "/measures/metal", portion("assay"))
   define(office.engineer, "/sites/spare", `{"kind":"plant","roster":[]}`)
   for name in ["used", "spare"] {
     define(office.manager, "/groupings/{name}", `{"groups":[{"name":"A","sites":["north"]}]}`)

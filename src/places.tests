@@ -1,24 +1,19 @@
 // Changing a measure's decimal places after it has values.
 import tasks
 import server/scenarios { kill, start, wait }
-import ./scenes { Office, define, from_march, hire, portion, quantity, weighted, with_server }
+import ./bodies { portion, quantity, weighted }
+import ./mines { from_march, open_mill }
+import ./scenes { Office, define, with_server }
 
 with scenarios
 
 fn flow(places: Int) -> Text { quantity("flow", places, from_march) }
 fn stock(places: Int) -> Text { quantity("stock", places, from_march) }
 
-// A mill on two shifts, with the values for 03-01.
-fn open_mill() -> Office {
-  engineer = hire("eve", ["engineer"])
-  define(engineer, "/sites/mill", `{"kind":"plant","roster":[{"from":"2026-03-01","shifts":2}]}`)
-  define(engineer, "/measures/wet", flow(0))
-  define(engineer, "/measures/pile", stock(3))
-  define(engineer, "/measures/moisture", weighted("wet", 1))
-  define(engineer, "/measures/dry", portion("moisture", 0, rest: true))
-  define(engineer, "/measures/assay", weighted("dry", 2))
-  define(engineer, "/measures/cu", portion("assay", 2))
-  office = Office { engineer, clerk: hire("cal", ["clerk"]), manager: hire("meg", ["manager"]) }
+// The mill also has the stock `pile`.
+fn after_first_day() -> Office {
+  office = open_mill()
+  define(office.engineer, "/measures/pile", stock(3))
   office.enter("03-01/1", `{"wet":1000,"moisture":10,"assay":1}`)
   office.enter("03-01/2", `{"wet":125,"moisture":20,"assay":3,"pile":5000}`)
   office
@@ -45,7 +40,7 @@ fn enter_tenths(office: Office) {
 
 fn raise_an_assay(office: Office) {
   expect office.refused("03-02/1", `{"assay":0.085}`) == "400 too_many_places values.assay"
-  expect office.defining("assay", weighted("dry", 3, `,"max":40`)) == "204"
+  expect office.defining("assay", weighted("dry", 3, max: "40")) == "204"
   expect office.refused("03-02/1", `{"assay":40.001}`) == "400 out_of_range values.assay"
   office.enter("03-02/1", `{"assay":0.085}`)
   office.enter("03-02/2", `{"assay":0.09}`)
@@ -64,7 +59,7 @@ fn lower_a_stock(office: Office) {
 
 fn try_other_changes(office: Office) {
   measures = office.clerk.get("/measures").body
-  expect office.defining("wet", flow(2).replace(`"t"`, `"kg"`)) == "409"
+  expect office.defining("wet", quantity("flow", 2, from_march, unit: "kg")) == "409"
   expect office.defining("wet", flow(7)) == "400 bad_request"
   expect office.defining("dry", portion("moisture", 1, rest: true)) == "409"
   expect office.clerk.put("/measures/wet", flow(2)).status() == 403
@@ -75,7 +70,7 @@ fn try_other_changes(office: Office) {
 
 test "places are raised and lowered under a chain of portions, and outlast a restart" {
   with_server(() => {
-    office = open_mill()
+    office = after_first_day()
     raise_a_flow(office)
     enter_tenths(office)
     raise_an_assay(office)
@@ -91,11 +86,11 @@ test "places are raised and lowered under a chain of portions, and outlast a res
 
 test "places aren't lowered past a stored value, until it's corrected or taken back" {
   with_server(() => {
-    office = open_mill()
+    office = after_first_day()
     (name, finer, coarser) = each(
       (Text("wet"), flow(3), flow(2)),
       (Text("pile"), stock(3), stock(2)),
-      (Text("assay"), weighted("dry", 3), weighted("dry", 2, `,"max":40`)),
+      (Text("assay"), weighted("dry", 3), weighted("dry", 2, max: "40")),
     )
     expect office.defining(name, finer) == "204"
     office.enter("03-02/1", "\{\"{name}\":0.085\}")
@@ -115,7 +110,7 @@ test "places aren't lowered past a stored value, until it's corrected or taken b
 
 test "the largest and smallest values keep every digit, and a seventh place is never rounded" {
   with_server(() => {
-    office = open_mill()
+    office = after_first_day()
     expect office.defining("wet", flow(6)) == "204"
     expect office.refused("03-02/1", `{"wet":0.0000005}`) == "400 too_many_places values.wet"
     office.enter("03-02/1", `{"wet":999999999999.999999}`)
@@ -129,7 +124,7 @@ test "the largest and smallest values keep every digit, and a seventh place is n
 
 test "a weighted ratio's total is rounded to its new places, and its portion keeps its own" {
   with_server(() => {
-    office = open_mill()
+    office = after_first_day()
     expect office.on("03-01", ["moisture"]) == "11.1"
     expect office.defining("moisture", weighted("wet", 6)) == "204"
     expect office.defining("assay", weighted("dry", 0)) == "204"
@@ -139,7 +134,7 @@ test "a weighted ratio's total is rounded to its new places, and its portion kee
 
 test "places and a collection change together, or not at all" {
   with_server(() => {
-    office = open_mill()
+    office = after_first_day()
     late = quantity("flow", 1, `{"mill":{"from":"2026-03-02"}}`)
     expect office.defining("wet", late) == "409"
     expect office.totals(["wet"], "03-01", "03-02") == "incomplete 1125 at 03-02/1 at 03-02/2"
@@ -152,7 +147,7 @@ test "places and a collection change together, or not at all" {
 // The engineer lowers `pile` to 0 places, and gives it a max, as the clerk enters 4800.5.
 fn race(office: Office) -> List<scenarios.Reply> {
   tasks.map_index(2, turn => if turn == 0 {
-    office.engineer.put("/measures/pile", stock(0).replace(`"unit"`, `"max":9000,"unit"`))
+    office.engineer.put("/measures/pile", quantity("stock", 0, from_march, max: "9000"))
   } else {
     office.clerk.patch("/sites/mill/shifts/2026-03-01/2", `{"values":{"pile":4800.5}}`)
   })
@@ -160,7 +155,7 @@ fn race(office: Office) -> List<scenarios.Reply> {
 
 test "fewer places and a value with more that are sent at the same time aren't both accepted" {
   with_server(() => {
-    office = open_mill()
+    office = after_first_day()
     statuses = simulate(only: [], () => race(office)).map(reply => reply.status())
     expect (statuses, office.on("03-01", ["pile"])) is ([204, 400], "5000")
       | ([409, 204], "4800.500")
@@ -169,7 +164,7 @@ test "fewer places and a value with more that are sent at the same time aren't b
 
 test "whatever fails, a change of places is saved whole or not at all, and no value is rounded" {
   with_server(() => {
-    office = open_mill()
+    office = after_first_day()
     replies = simulate(() => race(office))
 
     shown = office.on("03-01", ["pile"])

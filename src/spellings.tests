@@ -1,7 +1,9 @@
 // Sends made-up numbers, each written in one of its many ways. The answer goes by the number alone.
 import random
 import server/scenarios
-import ./scenes { Office, define, from_march, open_mill_and_pit, quantity, with_server }
+import ./bodies { percent, quantity }
+import ./mines { from_march, open_mill_and_pit }
+import ./scenes { Office, define, with_server }
 
 with scenarios
 
@@ -49,7 +51,7 @@ test "a number is saved as it is or refused for its size or places, however it's
   with_server(() => {
     var rng = random.new(seed)
     (office, places) = (open_mill_and_pit(), rng.below(7))
-    net = quantity("flow", places, from_march).replace(`"unit"`, "\"min\":-{largest},\"unit\"")
+    net = quantity("flow", places, from_march, min: "-{largest}")
     define(office.engineer, "/measures/net", net)
     for _ in 0..40 {
       number = any_number(edit rng)
@@ -89,7 +91,7 @@ test "the largest exponents are read too, and text that isn't a number is refuse
 test "wherever it's sent, a seventh place gets the answer that a third does" {
   with_server(() => {
     office = open_mill_and_pit(from_march)
-    define(office.engineer, "/measures/one", scenes.percent("wet", "wet"))
+    define(office.engineer, "/measures/one", percent("wet", "wet"))
     for (client, sheet, values) in [
       (office.manager, "mill/shifts/2026-03-02/1", `"wet":0.123`),
       (office.clerk, "mill/shifts/2026-03-02/3", `"wet":0.123`),

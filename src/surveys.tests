@@ -1,6 +1,8 @@
 // Stocks that are read in a shutdown, from the clerk's sheet to the manager's report.
 import server/scenarios { kill, start }
-import ./scenes { Office, define, idle_until, open_idle_pit, quantity, record, with_server }
+import ./bodies { quantity, weighted }
+import ./mines { idle_until, open_idle_pit }
+import ./scenes { Office, define, record, with_server }
 
 with scenarios
 
@@ -93,8 +95,7 @@ test "a survey takes stocks and their assays, on an idle day of the roster" {
   with_server(() => {
     office = open_idle_pit()
     for weight in ["rock", "pile"] {
-      assay = `{"kind":"weighted","unit":"%","places":2,"weight":"` + weight + `"}`
-      define(office.engineer, "/measures/{weight}_assay", assay)
+      define(office.engineer, "/measures/{weight}_assay", weighted(weight))
     }
 
     record(office, "north", "2026-03-03/0", `{"pile_assay":1.5}`)

@@ -1,5 +1,6 @@
 import server/scenarios
-import /src/scenes { open_mine, with_server }
+import /src/mines { open_mine }
+import /src/scenes { with_server }
 
 with scenarios
 

@@ -1,11 +1,9 @@
 import server/scenarios
-import /src/scenes { open_mine, quantity, with_server }
+import /src/bodies { percent, quantity, weighted }
+import /src/mines { open_mine }
+import /src/scenes { with_server }
 
 with scenarios
-
-fn ratio_of(numerator: Str, weight: Str) -> Text {
-  `{"kind":"ratio","unit":"%","places":2,"numerator":"` + numerator + `","weight":"` + weight + `"}`
-}
 
 test "an engineer defines measures, and the others can only read them" {
   with_server(() => {
@@ -22,15 +20,14 @@ test "an engineer defines measures, and the others can only read them" {
 test "a definition that couldn't be combined is refused" {
   with_server(() => {
     engineer = open_mine().engineer
-    signed = `{"kind":"flow","unit":"t","places":0,"min":-5,"collected":{}}`
-    scenes.define(engineer, "/measures/survey", signed)
+    scenes.define(engineer, "/measures/survey", quantity("flow", 0, `{}`, min: "-5"))
     cases: List<(Text, Text)> = [
-      (ratio_of("copper", "nothing"), "unknown_part"),
-      (ratio_of("grade", "rock"), "unknown_part"),
-      (ratio_of("new", "rock"), "unknown_part"),
-      (ratio_of("copper", "pile"), "mixed_parts"),
-      (ratio_of("copper", "survey"), "negative_weight"),
-      (`{"kind":"weighted","unit":"%","places":2,"weight":"rock","max":-1}`, "empty_range"),
+      (percent("copper", "nothing"), "unknown_part"),
+      (percent("grade", "rock"), "unknown_part"),
+      (percent("new", "rock"), "unknown_part"),
+      (percent("copper", "pile"), "mixed_parts"),
+      (percent("copper", "survey"), "negative_weight"),
+      (weighted("rock", max: "-1"), "empty_range"),
       (quantity("flow", 0, `{"north":{"from":"2027-01-02","through":"2027-01-01"}}`), "no_days"),
       (quantity("flow", 0, `{"west":{"from":"2027-01-01"}}`), "unknown_site"),
       (quantity("average", 0), "bad_request"),

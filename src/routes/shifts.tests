@@ -1,8 +1,8 @@
 import tasks
 import server/scenarios { kill, start }
-import /src/scenes {
-  define, hire, open_idle_pit, open_mill_and_pit, open_mine, quantity, record, with_server,
-}
+import /src/bodies { quantity, weighted }
+import /src/mines { mill_and_pit, open_idle_pit, open_mill_and_pit, open_mine }
+import /src/scenes { define, hire, record, with_server }
 
 with scenarios
 
@@ -45,8 +45,7 @@ test "a sheet only asks for a stock at the day's last shift, and takes it at any
     expect office.clerk.get("{day}/1").json_at("missing") == `["cu","rock"]`
     expect office.clerk.get("{day}/2").json_at("missing") == `["cu","pile","pile_cu","rock"]`
 
-    assay = `{"kind":"weighted","unit":"%","places":2,"weight":"pile"}`
-    define(office.engineer, "/measures/assay", assay)
+    define(office.engineer, "/measures/assay", weighted("pile"))
     record(office, "north", "2026-02-26/1", `{"rock":1,"cu":0,"pile":9}`)
     expect office.clerk.get("{day}/1").json_at("missing") == "[]"
     expect office.clerk.get("{day}/1").text_at("values.pile.value") == "9"
@@ -136,7 +135,7 @@ test "a measure can be redefined until it has values, and then keeps them and th
     cases: List<(Text, Int)> = [
       (quantity("stock", 1), 409),
       (quantity("flow", 0), 409),
-      (quantity("flow", 1).replace(`"t"`, `"kg"`), 409),
+      (quantity("flow", 1, unit: "kg"), 409),
       (quantity("flow", 1, `{"south":{"from":"2027-01-01"}}`), 409),
       (quantity("flow", 1, `{"north":{"from":"2027-01-03"}}`), 409),
       (quantity("flow", 1, `{"north":{"from":"2027-01-01","through":"2027-01-05"}}`), 409),
@@ -198,8 +197,8 @@ const mill_shift = "/sites/mill/shifts/2026-03-02/1"
 test "a value with seven or more places is refused as one with three is" {
   with_server(() => {
     office = open_mill_and_pit()
-    define(office.engineer, "/measures/wet", quantity("flow", 2, scenes.mill_and_pit))
-    define(office.engineer, "/measures/moisture", scenes.weighted("wet", 1))
+    define(office.engineer, "/measures/wet", quantity("flow", 2, mill_and_pit))
+    define(office.engineer, "/measures/moisture", weighted("wet", 1))
     usual = office.clerk.patch(mill_shift, `{"values":{"moisture":10,"wet":0.123}}`)
     expect (usual.text_at("error"), usual.text_at("field")) == ("too_many_places", "values.wet")
     for wet in ["0.1234567", `"0.1234567"`, "0.30000000000000004", "1e-7", `"1e-7"`] {

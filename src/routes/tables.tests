@@ -1,7 +1,9 @@
 import json
 import random
 import server/scenarios { Reply }
-import /src/scenes { Office, open_mine, record, with_server }
+import /src/bodies { percent, quantity }
+import /src/mines { mill_and_pit, open_mill_and_pit, open_mine }
+import /src/scenes { Office, record, with_server }
 
 with scenarios
 
@@ -175,7 +177,7 @@ test "a stock that's first collected in a shutdown can be read by collecting its
     scenes.define(
       office.engineer,
       "/measures/pile",
-      scenes.quantity("stock", 0, `{"south":{"from":"2026-12-23"}}`),
+      quantity("stock", 0, `{"south":{"from":"2026-12-23"}}`),
     )
     record(office, "south", "2026-12-23/1", `{"pile":7}`)
     expect cells(office.manager.get(two_days), 3, "pile") == ["7", "7", "7"]
@@ -188,9 +190,8 @@ test "in a shutdown, a grade doesn't go on using a stock whose collection has en
     roster = `[{"from":"2027-01-01","shifts":1},{"from":"2027-01-02","shifts":0}]`
     scenes.define(office.engineer, "/sites/south", `{"kind":"pit","roster":` + "{roster}\}")
     days = `{"north":{"from":"2027-01-01"},"south":{"from":"2027-01-01","through":"2027-01-01"}}`
-    scenes.define(office.engineer, "/measures/held", scenes.quantity("stock", 0, days))
-    grade = `{"kind":"ratio","unit":"%","places":2,"numerator":"held","weight":"pile","scale":100}`
-    scenes.define(office.engineer, "/measures/grade", grade)
+    scenes.define(office.engineer, "/measures/held", quantity("stock", 0, days))
+    scenes.define(office.engineer, "/measures/grade", percent("held", "pile"))
     scenes.define(office.manager, "/tables/daily", `{"measures":["held","pile","grade"]}`)
     record(office, "south", "2027-01-01/1", `{"held":5,"pile":100}`)
     record(office, "north", "2027-01-02/2", `{"held":1,"pile":100}`)
@@ -233,8 +234,8 @@ const first_of_march = "/tables/t/report?from=2026-03-01&through=2026-03-01"
 
 test "a report refuses a parameter that it doesn't know" {
   with_server(() => {
-    office = scenes.open_mill_and_pit()
-    scenes.define(office.engineer, "/measures/wet", scenes.quantity("flow", 2, scenes.mill_and_pit))
+    office = open_mill_and_pit()
+    scenes.define(office.engineer, "/measures/wet", quantity("flow", 2, mill_and_pit))
     record(office, "north", "2026-03-01/1", `{"wet":50}`)
     for (name, value) in [("site", "mill"), ("thru", "2026-03-02")] {
       reply = office.manager.get("{first_of_march}&{name}={value}")
@@ -264,7 +265,7 @@ test "whatever else a report is sent, the refusal names it" (drawn: Parameters, 
 
   rng.shuffle(edit pairs)
   with_server(() => {
-    reply = scenes.open_mill_and_pit().manager.get("/tables/t/report?{pairs.join("&")}")
+    reply = open_mill_and_pit().manager.get("/tables/t/report?{pairs.join("&")}")
     expect reply.status() == 400
     named = json.parse(reply.body).at("field").opt_text() else ""
     expect others.any(((name, _)) => name == named)
@@ -273,7 +274,7 @@ test "whatever else a report is sent, the refusal names it" (drawn: Parameters, 
 
 test "a parameter is known by its name, however that's written" {
   with_server(() => {
-    manager = scenes.open_mill_and_pit().manager
+    manager = open_mill_and_pit().manager
     expect manager.get("/tables/t/report?through=2026-03-01&&fro%6D=2026-03-01&").status() == 200
     expect manager.get("{first_of_march}&%73ite").text_at("field") == "site"
   })
