@@ -2,14 +2,14 @@
 import server/scenarios
 import ./bodies { portion, quantity, weighted }
 import ./mines { mill_and_pit, open_mill_and_pit }
-import ./scenes { define, in_the_way, record, with_server }
+import ./scenes { define, in_the_way, with_server }
 
 with scenarios
 
 test "a 409 names the value that fewer places, a collection or a roster would drop" {
   with_server(() => {
     office = open_mill_and_pit()
-    office.enter("03-02/2", `{"wet":100.5}`)
+    office.enter("mill", "2026-03-02/2", `{"wet":100.5}`)
     ended = `{"mill":{"from":"2026-03-01","through":"2026-03-01"},"north":{"from":"2026-03-01"}}`
     roster = `[{"from":"2026-03-01","shifts":2},{"from":"2026-03-02","shifts":1}]`
     for reply in [
@@ -27,12 +27,12 @@ test "a 409 names the value that's outside a portion's scale" {
   with_server(() => {
     office = open_mill_and_pit()
     define(office.engineer, "/measures/moisture", weighted("wet", 1))
-    office.enter("03-01/1", `{"moisture":10}`)
-    record(office, "north", "2026-03-01/1", `{"moisture":120}`)
+    office.enter("mill", "2026-03-01/1", `{"moisture":10}`)
+    office.enter("north", "2026-03-01/1", `{"moisture":120}`)
     expect in_the_way(office.engineer.put("/measures/water", portion("moisture")))
       == "moisture at north on 2026-03-01, shift 1"
 
-    record(office, "north", "2026-03-01/1", `{"moisture":12}`)
+    office.enter("north", "2026-03-01/1", `{"moisture":12}`)
     define(office.engineer, "/measures/water", portion("moisture"))
   })
 }
@@ -48,7 +48,7 @@ test "whichever sheets are outside a scale, the 409 names one of them" (assays: 
     define(office.engineer, "/measures/assay", weighted("wet", 0, min: "-1"))
     var outside = List<Text>()
     for at, (site, day, shift) in sheets {
-      record(office, site, "2026-03-{day}/{shift}", "\{\"assay\":{assays[at]}\}")
+      office.enter(site, "2026-03-{day}/{shift}", "\{\"assay\":{assays[at]}\}")
       if not 0 <= assays[at] <= 10 {
         outside.push("assay at {site} on 2026-03-{day}, shift {shift}")
       }

@@ -4,7 +4,7 @@ import tasks
 import server/scenarios { Reply, TestClient, kill, served_routes, start }
 import ./bodies { quantity }
 import ./mines { from_march, mill_and_pit, open_mill_and_pit }
-import ./scenes { define, hire, record, with_server }
+import ./scenes { define, hire, with_server }
 
 with scenarios
 
@@ -27,7 +27,7 @@ test "an engineer's stale copy doesn't undo another's change" {
     expect if_match(office.engineer, `"another"`).put(wet, changed).status() == 412
     expect if_match(office.engineer, stale.header("etag")).put(wet, changed).status() == 412
     expect office.engineer.get(wet).body == current
-    expect office.on("03-01", ["wet"]) == "incomplete 200.0 at 03-01/1"
+    expect office.totals(["wet"], "2026-03-01") == "incomplete 200.0 at 2026-03-01/1"
   })
 }
 
@@ -36,12 +36,12 @@ test "a tag outlasts entries and a restart, but not a change" {
     office = open_mill_and_pit()
     define(office.engineer, wet, capped(1))
     tag = office.engineer.get(wet).header("etag")
-    record(office, "north", "2026-03-01/1", `{"wet":50}`)
+    office.enter("north", "2026-03-01/1", `{"wet":50}`)
     kill()
     start([])
 
     expect if_match(office.engineer, tag).put(wet, capped(2)).status() == 204
-    expect office.on("03-01", ["wet"]) == "250.00"
+    expect office.totals(["wet"], "2026-03-01") == "250.00"
     expect if_match(office.engineer, tag).put(wet, capped(3)).status() == 412
     expect if_match(office.clerk, tag).put(wet, capped(3)).status() == 403
     define(office.engineer, wet, capped(3))
@@ -185,7 +185,7 @@ test "a tag only changes with its own definition" {
     paths: List<Text> = ["/sites/mill", wet, "/groupings/all", "/calendars/daily", "/tables/t"]
     before = paths.map(path => look_up(office.clerk, path))
 
-    office.enter("03-02/1", `{"wet":5}`)
+    office.enter("mill", "2026-03-02/1", `{"wet":5}`)
     ann = hire("ann", ["engineer", "manager"])
     for kind in Kind.all { define(ann, "/{kind}/spare", kind.body) }
     kill()

@@ -5,12 +5,12 @@ import tasks
 import server/scenarios { TestClient, kill, start }
 import ./bodies { percent, quantity }
 import ./mines { open_idle_pit }
-import ./scenes { Office, define, record, with_server }
+import ./scenes { Office, answer, define, with_server }
 
 with scenarios
 
-const accepted: (Int, Text) = (204, "")
-const too_rich: (Int, Text) = (400, "out_of_range")
+const accepted = "204"
+const too_rich = "400 out_of_range ratios.grade"
 
 fn limited_pit() -> Office {
   office = open_idle_pit()
@@ -20,11 +20,11 @@ fn limited_pit() -> Office {
 
 test "a sheet that puts a grade above its max is refused whole, by the grade's name" {
   with_server(() => {
-    (clerk, path) = (limited_pit().clerk, "/sites/north/shifts/2026-02-26/1")
-    reply = clerk.patch(path, `{"values":{"pile":7,"rock":100,"cu":500}}`)
-    expect (reply.status(), reply.text_at("error")) == too_rich
+    office = limited_pit()
+    reply = office.send_sheet("north", "2026-02-26/1", `{"pile":7,"rock":100,"cu":500}`)
+    expect answer(reply) == too_rich
     expect reply.text_at("message") == "ratios.grade: would be above its max"
-    expect clerk.get(path).json_at("values") == "\{\}"
+    expect office.sheet("north", "2026-02-26/1").json_at("values") == "\{\}"
   })
 }
 
@@ -45,27 +45,30 @@ test "a grade is compared exactly, and one part may have been entered earlier" {
       (`{"cu":500,"rock":null}`, accepted),
     ]
 
-    for (values, answer) in cases { expect office.refusal("2026-02-26/1", values) == answer }
+    for (values, wanted) in cases {
+      expect answer(office.send_sheet("north", "2026-02-26/1", values)) == wanted
+    }
   })
 }
 
 test "a new max only applies to new entries, and a value can always be taken back" {
   with_server(() => {
     (office, shift) = (limited_pit(), "2026-02-26/2")
-    record(office, "north", "2026-02-26/1", `{"rock":0,"cu":0}`)
-    record(office, "north", shift, `{"cu":500}`)
-    expect office.refusal(shift, `{"rock":100}`) == too_rich
-    record(office, "north", shift, `{"rock":2000}`)
+    office.enter("north", "2026-02-26/1", `{"rock":0,"cu":0}`)
+    office.enter("north", shift, `{"cu":500}`)
+    expect answer(office.send_sheet("north", shift, `{"rock":100}`)) == too_rich
+    office.enter("north", shift, `{"rock":2000}`)
 
     define(office.engineer, "/measures/grade", percent("cu", "rock", max: "10"))
     expect office.clerk.get("/measures/grade").json_at("max") == "10.000000"
-    expect office.figure("grade", "02-26") == "25.00"
-    record(office, "north", shift, `{"pile":5000}`)
-    expect office.refusal(shift, each(`{"rock":2001}`, `{"rock":2000}`)) == too_rich
-    record(office, "north", shift, `{"rock":null}`)
+    expect office.totals(["grade"], "2026-02-26") == "25.00"
+    office.enter("north", shift, `{"pile":5000}`)
+    expect answer(office.send_sheet("north", shift, each(`{"rock":2001}`, `{"rock":2000}`)))
+      == too_rich
+    office.enter("north", shift, `{"rock":null}`)
 
     define(office.engineer, "/measures/grade", percent("cu", "rock"))
-    record(office, "north", shift, `{"rock":1}`)
+    office.enter("north", shift, `{"rock":1}`)
   })
 }
 
@@ -73,9 +76,10 @@ test "a stockpile's grade has its max at a survey too" {
   with_server(() => {
     office = open_idle_pit()
     define(office.engineer, "/measures/pile_grade", percent("pile_cu", "pile", max: `"2.5"`))
-    record(office, "north", "2026-03-03/0", `{"pile":1000,"pile_cu":25}`)
-    expect office.refusal("2026-03-03/0", `{"pile":999}`) == too_rich
-    record(office, "north", "2026-03-04/0", `{"pile":999}`)
+    office.enter("north", "2026-03-03/0", `{"pile":1000,"pile_cu":25}`)
+    expect answer(office.send_sheet("north", "2026-03-03/0", `{"pile":999}`))
+      == "400 out_of_range ratios.pile_grade"
+    office.enter("north", "2026-03-04/0", `{"pile":999}`)
   })
 }
 
@@ -83,8 +87,10 @@ test "two clerks who each enter one part at the same time aren't both accepted" 
   with_server(() => {
     office = limited_pit()
     sheets = [`{"cu":500}`, `{"rock":100}`]
-    answers =
-      simulate(only: [], () => tasks.map_index(2, i => office.refusal("2026-02-26/1", sheets[i])))
+    answers = simulate(
+      only: [],
+      () => tasks.map_index(2, i => answer(office.send_sheet("north", "2026-02-26/1", sheets[i]))),
+    )
     expect answers == [accepted, too_rich] or answers == [too_rich, accepted]
   })
 }
@@ -149,17 +155,15 @@ test "a sheet is refused just when it enters a part of a ratio that's then too h
           and it.scale * top > most * bottom
       })
 
-      path = "/sites/north/shifts/{shift}"
-      reply = office.clerk.patch(path, "\{\"values\":\{{sent.join(",")}\}\}")
+      reply = office.send_sheet("north", shift, "\{{sent.join(",")}\}")
       if too_high.is_empty() {
         expect reply.status() == 204
         sheets[shift] = next
       } else {
-        expect (reply.status(), reply.text_at("error")) == too_rich
-        expect too_high.any((name, _) => reply.text_at("field") == "ratios.{name}")
+        expect too_high.any((name, _) => answer(reply) == "400 out_of_range ratios.{name}")
       }
 
-      shown = office.clerk.get(path)
+      shown = office.sheet("north", shift)
       for name in parts {
         if sheets[shift].get(name) is some(value) {
           expect shown.text_at("values.{name}.value") == "{value}"

@@ -58,7 +58,7 @@ pub fn open_mill_and_pit(collected: Str = mill_and_pit) -> Office {
   define(engineer, "/sites/north", `{"kind":"pit","roster":[{"from":"2026-03-01","shifts":1}]}`)
   define(engineer, "/measures/wet", quantity("flow", 1, collected))
   define(office.manager, "/tables/t", `{"measures":["wet"]}`)
-  for shift in 1..=2 { office.enter("03-01/{shift}", `{"wet":100}`) }
+  for shift in 1..=2 { office.enter("mill", "2026-03-01/{shift}", `{"wet":100}`) }
   office
 }
 

@@ -44,71 +44,53 @@ pub fn define(client: TestClient, path: Str, body: Str) {
   expect (reply.status(), reply.body) == (204, "")
 }
 
-// `shift` is a day and a number, as in "2027-01-01/2".
-pub fn record(office: Office, site: Str, shift: Str, values: Str) {
-  reply = office.clerk.patch("/sites/{site}/shifts/{shift}", "\{\"values\":{values}\}")
+// A reply's status, and any error's code and field, as in "400 not_due values.rock".
+pub fn answer(reply: Reply) -> Text {
+  if reply.status() < 400 { return "{reply.status()}" }
+  field = json.parse(reply.body).at("field").opt_text() else ""
+  "{reply.status()} {reply.text_at("error")} {field}".trim_end()
+}
+
+pub fn Office.defining(self, measure: Str, body: Str) -> Text {
+  answer(@engineer.put("/measures/{measure}", body))
+}
+
+// In all of these, `shift` is a day and a number, as in "2027-01-01/2".
+pub fn Office.sheet(self, site: Str, shift: Str) -> Reply {
+  @clerk.get("/sites/{site}/shifts/{shift}")
+}
+
+pub fn Office.send_sheet(self, site: Str, shift: Str, values: Str) -> Reply {
+  @clerk.patch("/sites/{site}/shifts/{shift}", "\{\"values\":{values}\}")
+}
+
+// Sends a sheet that has to be accepted.
+pub fn Office.enter(self, site: Str, shift: Str, values: Str) {
+  reply = @send_sheet(site, shift, values)
   expect (reply.status(), reply.body) == (204, "")
 }
 
-// The idle pit's total from 02-26 through a day such as "03-07". If it isn't complete, this is its
-// status and the shifts that the report names as missing.
-pub fn Office.figure(self, measure: Str, through: Str) -> Text {
-  report = @manager.get("/tables/all/report?from=2026-02-26&through=2026-{through}")
-  cell = "rows.0.cells.{measure}.0"
-  var text = report.text_at("{cell}.status")
-  if text == "complete" { return report.text_at("{cell}.value") }
-  for at in 0..report.int_at("missing.size") {
-    if report.text_at("missing.{at}.measure") != measure { continue }
-    day = report.text_at("missing.{at}.day")
-    text.add(" {day.trim_prefix("2026-")}/{report.int_at("missing.{at}.shift")}")
-  }
-
-  text
-}
-
-// The status and the error's code for a sheet that's sent to the north pit.
-pub fn Office.refusal(self, shift: Str, values: Str) -> (Int, Text) {
-  reply = @clerk.patch("/sites/north/shifts/{shift}", "\{\"values\":{values}\}")
-  (reply.status(), if reply.status() == 204 { "" } else { reply.text_at("error") })
-}
-
-// Each measure's total over days such as "03-01". If it isn't complete, this is its status, any
-// partial figure, and the shifts that the report names as missing.
-pub fn Office.totals(self, names: List<Text>, from: Str, through: Str) -> Text {
-  define(@manager, "/tables/some", json.object().put("measures", names).finish())
-  report = @manager.get("/tables/some/report?from=2026-{from}&through=2026-{through}")
+// Each measure's total for the whole mine, on one day or `through` another. If it isn't complete,
+// this is its status, any partial figure, and the shifts that the report names as missing.
+pub fn Office.totals(self, measures: List<Text>, from: Str, through: Str = "") -> Text {
+  last = if through.is_empty() { from } else { through }
+  define(@manager, "/tables/some", json.object().put("measures", measures).finish())
+  report = @manager.get("/tables/some/report?from={from}&through={last}")
   expect @manager.delete("/tables/some").status() == 204
-  names.map(name => total_in(report, name)).join(", ")
+  measures.map(measure => total_in(report, measure)).join(", ")
 }
 
-fn total_in(report: Reply, name: Str) -> Text {
-  cell = "rows.0.cells.{name}.0"
+fn total_in(report: Reply, measure: Str) -> Text {
+  cell = "rows.0.cells.{measure}.0"
   var text = report.text_at("{cell}.status")
   if text == "complete" { return report.text_at("{cell}.value") }
   if report.json_at("{cell}.partial") != "null" { text.add(" {report.text_at("{cell}.partial")}") }
   for at in 0..report.int_at("missing.size") {
-    if report.text_at("missing.{at}.measure") != name { continue }
-    day = report.text_at("missing.{at}.day")
-    text.add(" at {day.trim_prefix("2026-")}/{report.int_at("missing.{at}.shift")}")
+    if report.text_at("missing.{at}.measure") != measure { continue }
+    text.add(" at {report.text_at("missing.{at}.day")}/{report.int_at("missing.{at}.shift")}")
   }
 
   text
-}
-
-pub fn Office.on(self, day: Str, names: List<Text>) -> Text { @totals(names, day, day) }
-pub fn Office.sheet(self, shift: Str) -> Reply { @clerk.get("/sites/mill/shifts/2026-{shift}") }
-pub fn Office.enter(self, shift: Str, values: Str) { record(self, "mill", "2026-{shift}", values) }
-
-// The status, the error's code and the field that it names.
-pub fn Office.refused(self, shift: Str, values: Str) -> Text {
-  reply = @clerk.patch("/sites/mill/shifts/2026-{shift}", "\{\"values\":{values}\}")
-  "{reply.status()} {reply.text_at("error")} {reply.text_at("field")}"
-}
-
-// The status, and for a 400 its code.
-pub fn Office.defining(self, name: Str, body: Str) -> Text {
-  reply = @engineer.put("/measures/{name}", body)
-  if reply.status() == 400 { "400 {reply.text_at("error")}" } else { "{reply.status()}" }
 }
 
 // The value that a 409 says is in the way, as in "wet at mill on 2026-03-02, shift 2", if any.

@@ -38,8 +38,11 @@ expect Number { sign: "-", whole: 12, fraction: "5" }.written(0, 3) == "-0.01250
 
 // The value that the sheet then shows, or else the refusal's code.
 fn Office.outcome(self, sent: Str) -> Text {
-  reply = @clerk.patch("/sites/mill/shifts/2026-03-02/1", "\{\"values\":\{\"net\":{sent}\}\}")
-  if reply.status() == 204 { return @sheet("03-02/1").text_at("values.net.value") }
+  reply = @send_sheet("mill", "2026-03-02/1", "\{\"net\":{sent}\}")
+  if reply.status() == 204 {
+    return @sheet("mill", "2026-03-02/1").text_at("values.net.value")
+  }
+
   expect (reply.status(), reply.text_at("field")) == (400, "values.net")
   reply.text_at("error")
 }

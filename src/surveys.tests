@@ -2,28 +2,33 @@
 import server/scenarios { kill, start }
 import ./bodies { quantity, weighted }
 import ./mines { idle_until, open_idle_pit }
-import ./scenes { Office, define, record, with_server }
+import ./scenes { Office, answer, define, with_server }
 
 with scenarios
 
+const last_worked = "2026-02-26"
+
 fn surveyed_pit() -> Office {
   office = open_idle_pit()
-  record(office, "north", "2026-02-26/2", `{"pile":5000,"pile_cu":50}`)
-  record(office, "north", "2026-03-03/0", `{"pile":1000,"pile_cu":20}`)
+  office.enter("north", "2026-02-26/2", `{"pile":5000,"pile_cu":50}`)
+  office.enter("north", "2026-03-03/0", `{"pile":1000,"pile_cu":20}`)
   office
 }
 
 fn check_first_survey_stands(office: Office) {
-  expect (office.figure("pile", "03-02"), office.figure("pile_grade", "03-02")) == ("5000", "1.00")
-  for day in ["03-03", "03-07"] {
-    expect (office.figure("pile", day), office.figure("pile_grade", day)) == ("1000", "2.00")
-    report = office.manager.get("/tables/all/report?from=2026-02-26&through=2026-{day}")
+  expect office.totals(["pile", "pile_grade"], last_worked, "2026-03-02") == "5000, 1.00"
+  for day in ["2026-03-03", "2026-03-07"] {
+    expect office.totals(["pile", "pile_grade"], last_worked, day) == "1000, 2.00"
+    report = office.manager.get("/tables/all/report?from={last_worked}&through={day}")
     for name in ["pile", "pile_grade"] {
       expect report.int_at("rows.0.cells.{name}.0.reported") == 1
     }
   }
 
-  for name in ["pile", "pile_grade"] { expect office.figure(name, "03-09") == "incomplete 03-09/2" }
+  for name in ["pile", "pile_grade"] {
+    expect office.totals([name], last_worked, "2026-03-09") == "incomplete at 2026-03-09/2"
+  }
+
   idle = office.manager.get("/tables/all/report?from=2026-02-27&through=2026-03-08")
   expect idle.text_at("rows.0.cells.rock.0.status") == "not_due"
 }
@@ -33,7 +38,7 @@ test "a survey's sheet has just the stocks, and their ratios" {
     (office, path) = (open_idle_pit(), "/sites/north/shifts/2026-03-03/0")
     expect office.clerk.get(path).json_at("missing") == `["late","pile","pile_cu"]`
 
-    record(office, "north", "2026-03-03/0", `{"pile":1000,"pile_cu":20}`)
+    office.enter("north", "2026-03-03/0", `{"pile":1000,"pile_cu":20}`)
     sheet = office.manager.get(path)
     expect sheet.json_at("missing") == `["late"]` and sheet.text_at("values.pile.value") == "1000"
     expect sheet.json_at("ratios")
@@ -54,14 +59,14 @@ test "a stock is at its latest survey until work starts again, even after a cras
 test "a stockpile's grade needs both parts from one survey" {
   with_server(() => {
     office = surveyed_pit()
-    record(office, "north", "2026-03-05/0", `{"pile":800}`)
-    expect (office.figure("pile", "03-07"), office.figure("pile_cu", "03-07")) == ("800", "20.00")
-    expect office.figure("pile_grade", "03-07") == "incomplete 03-05/0"
+    office.enter("north", "2026-03-05/0", `{"pile":800}`)
+    expect office.totals(["pile", "pile_cu"], last_worked, "2026-03-07") == "800, 20.00"
+    expect office.totals(["pile_grade"], last_worked, "2026-03-07") == "incomplete at 2026-03-05/0"
 
-    record(office, "north", "2026-03-05/0", `{"pile_cu":4}`)
-    expect office.figure("pile_grade", "03-07") == "0.50"
+    office.enter("north", "2026-03-05/0", `{"pile_cu":4}`)
+    expect office.totals(["pile_grade"], last_worked, "2026-03-07") == "0.50"
 
-    record(office, "north", "2026-03-05/0", `{"pile":null,"pile_cu":null}`)
+    office.enter("north", "2026-03-05/0", `{"pile":null,"pile_cu":null}`)
     check_first_survey_stands(office)
   })
 }
@@ -69,10 +74,10 @@ test "a stockpile's grade needs both parts from one survey" {
 test "a stock that's first collected in a shutdown is missing until it's surveyed" {
   with_server(() => {
     office = surveyed_pit()
-    expect office.figure("late", "03-07") == "incomplete 03-07/0"
-    record(office, "north", "2026-03-04/0", `{"late":300}`)
-    expect office.figure("late", "03-07") == "300"
-    expect office.figure("late", "03-03") == "incomplete 03-03/0"
+    expect office.totals(["late"], last_worked, "2026-03-07") == "incomplete at 2026-03-07/0"
+    office.enter("north", "2026-03-04/0", `{"late":300}`)
+    expect office.totals(["late"], last_worked, "2026-03-07") == "300"
+    expect office.totals(["late"], last_worked, "2026-03-03") == "incomplete at 2026-03-03/0"
   })
 }
 
@@ -81,13 +86,13 @@ test "a site that has never worked is missing its stocks from its roster's first
     office = open_idle_pit()
     roster = `{"kind":"pit","roster":[{"from":"2026-03-01","shifts":0}]}`
     define(office.engineer, "/sites/north", roster)
-    expect office.figure("pile", "02-28") == "not_due"
-    expect office.figure("pile", "03-01") == "incomplete 03-01/0"
-    expect office.figure("pile_grade", "03-07") == "incomplete 03-07/0"
+    expect office.totals(["pile"], last_worked, "2026-02-28") == "not_due"
+    expect office.totals(["pile"], last_worked, "2026-03-01") == "incomplete at 2026-03-01/0"
+    expect office.totals(["pile_grade"], last_worked, "2026-03-07") == "incomplete at 2026-03-07/0"
 
-    record(office, "north", "2026-03-01/0", `{"pile":70}`)
-    expect office.figure("pile", "03-07") == "70"
-    expect office.figure("pile_grade", "03-07") == "incomplete 03-01/0"
+    office.enter("north", "2026-03-01/0", `{"pile":70}`)
+    expect office.totals(["pile"], last_worked, "2026-03-07") == "70"
+    expect office.totals(["pile_grade"], last_worked, "2026-03-07") == "incomplete at 2026-03-01/0"
   })
 }
 
@@ -98,16 +103,19 @@ test "a survey takes stocks and their assays, on an idle day of the roster" {
       define(office.engineer, "/measures/{weight}_assay", weighted(weight))
     }
 
-    record(office, "north", "2026-03-03/0", `{"pile_assay":1.5}`)
+    office.enter("north", "2026-03-03/0", `{"pile_assay":1.5}`)
     for name in ["rock", "rock_assay", "grade", "pile_grade"] {
-      expect office.refusal("2026-03-03/0", "\{\"{name}\":1\}") == (400, "not_due")
+      expect answer(office.send_sheet("north", "2026-03-03/0", "\{\"{name}\":1\}"))
+        == "400 not_due values.{name}"
     }
 
-    expect office.refusal("2026-02-28/0", `{"late":1}`) == (400, "not_due")
-    expect office.refusal("2026-03-03/0", `{"fuel":1}`) == (400, "unknown_measure")
+    expect answer(office.send_sheet("north", "2026-02-28/0", `{"late":1}`))
+      == "400 not_due values.late"
+    expect answer(office.send_sheet("north", "2026-03-03/0", `{"fuel":1}`))
+      == "400 unknown_measure values.fuel"
     for shift in ["2026-02-25/0", "2026-02-26/0", "2026-03-03/1", "2026-03-03/-1"] {
-      expect office.refusal(shift, `{"pile":1}`) == (404, "not_rostered")
-      expect office.clerk.get("/sites/north/shifts/{shift}").status() == 404
+      expect answer(office.send_sheet("north", shift, `{"pile":1}`)) == "404 not_rostered"
+      expect office.sheet("north", shift).status() == 404
     }
   })
 }
@@ -120,11 +128,11 @@ test "a roster or a collection can't drop a survey that has values" {
     expect office.engineer.put("/measures/pile", ended).status() == 409
     define(office.engineer, "/sites/north", idle_until("2026-03-04"))
 
-    record(office, "north", "2026-02-26/2", `{"pile":null,"pile_cu":null}`)
+    office.enter("north", "2026-02-26/2", `{"pile":null,"pile_cu":null}`)
     later = `{"kind":"pit","roster":[{"from":"2026-03-04","shifts":0}]}`
     expect office.engineer.put("/sites/north", later).status() == 409
 
-    record(office, "north", "2026-03-03/0", `{"pile":null,"pile_cu":null}`)
+    office.enter("north", "2026-03-03/0", `{"pile":null,"pile_cu":null}`)
     define(office.engineer, "/sites/north", later)
     define(office.engineer, "/measures/pile", ended)
   })

@@ -2,7 +2,7 @@ import tasks
 import server/scenarios { kill, start }
 import /src/bodies { quantity, weighted }
 import /src/mines { mill_and_pit, open_idle_pit, open_mill_and_pit, open_mine }
-import /src/scenes { define, hire, record, with_server }
+import /src/scenes { answer, define, hire, with_server }
 
 with scenarios
 
@@ -12,8 +12,8 @@ const last_shift = "/sites/north/shifts/2027-01-01/2"
 test "a clerk enters, corrects and takes back values, which outlast a crash" {
   with_server(() => {
     office = open_mine()
-    record(office, "north", "2027-01-01/2", `{"rock":1000,"copper":"12.5","pile":0}`)
-    record(office, "north", "2027-01-01/2", `{"rock":1100,"pile":null}`)
+    office.enter("north", "2027-01-01/2", `{"rock":1000,"copper":"12.5","pile":0}`)
+    office.enter("north", "2027-01-01/2", `{"rock":1100,"pile":null}`)
     kill()
     start([])
 
@@ -29,10 +29,10 @@ test "a sheet works out its ratios, and asks for no assay of no rock" {
   with_server(() => {
     office = open_mine()
     expect office.clerk.get(first_shift).text_at("ratios.grade.status") == "incomplete"
-    record(office, "north", "2027-01-01/1", `{"rock":900,"copper":9}`)
+    office.enter("north", "2027-01-01/1", `{"rock":900,"copper":9}`)
     expect office.clerk.get(first_shift).text_at("ratios.grade.value") == "1.00"
 
-    record(office, "north", "2027-01-01/1", `{"rock":0,"copper":0}`)
+    office.enter("north", "2027-01-01/1", `{"rock":0,"copper":0}`)
     sheet = office.clerk.get(first_shift)
     expect sheet.text_at("ratios.grade.status") == "no_weight"
     expect sheet.json_at("missing") == "[]"
@@ -46,7 +46,7 @@ test "a sheet only asks for a stock at the day's last shift, and takes it at any
     expect office.clerk.get("{day}/2").json_at("missing") == `["cu","pile","pile_cu","rock"]`
 
     define(office.engineer, "/measures/assay", weighted("pile"))
-    record(office, "north", "2026-02-26/1", `{"rock":1,"cu":0,"pile":9}`)
+    office.enter("north", "2026-02-26/1", `{"rock":1,"cu":0,"pile":9}`)
     expect office.clerk.get("{day}/1").json_at("missing") == "[]"
     expect office.clerk.get("{day}/1").text_at("values.pile.value") == "9"
     expect office.clerk.get("{day}/2").json_at("missing")
@@ -109,9 +109,9 @@ fn north_with(roster: Str) -> Text { `{"kind":"pit","roster":[` + roster + "]\}"
 test "a roster can change, unless it would drop a shift that has values" {
   with_server(() => {
     office = open_mine()
-    record(office, "north", "2027-01-01/1", `{"rock":1,"pile":1}`)
-    record(office, "north", "2027-01-05/2", `{"rock":1}`)
-    record(office, "south", "2027-01-09/1", `{"rock":1}`)
+    office.enter("north", "2027-01-01/1", `{"rock":1,"pile":1}`)
+    office.enter("north", "2027-01-05/2", `{"rock":1}`)
+    office.enter("south", "2027-01-09/1", `{"rock":1}`)
     two_shifts = `{"from":"2027-01-01","shifts":2}`
     cases: List<(Text, Int)> = [
       ("", 409),
@@ -131,7 +131,7 @@ test "a measure can be redefined until it has values, and then keeps them and th
   with_server(() => {
     office = open_mine()
     define(office.engineer, "/measures/pile", quantity("flow", 1))
-    for day in ["02", "04", "06"] { record(office, "north", "2027-01-{day}/1", `{"pile":1.5}`) }
+    for day in ["02", "04", "06"] { office.enter("north", "2027-01-{day}/1", `{"pile":1.5}`) }
     cases: List<(Text, Int)> = [
       (quantity("stock", 1), 409),
       (quantity("flow", 0), 409),
@@ -154,7 +154,7 @@ test "an assay isn't dropped or changed by way of its weight" {
   with_server(() => {
     office = open_mine()
     expect office.engineer.delete("/measures/grade").status() == 204
-    record(office, "north", "2027-01-01/1", `{"assay":0.8}`)
+    office.enter("north", "2027-01-01/1", `{"assay":0.8}`)
     later = quantity("flow", 0, `{"north":{"from":"2027-01-02"}}`)
     expect office.engineer.put("/measures/rock", later).status() == 409
     expect office.engineer.put("/measures/rock", quantity("stock", 0)).status() == 409
@@ -166,7 +166,7 @@ test "a value and a roster change that drops its shift are never both accepted" 
     office = open_mine()
     statuses = simulate(only: [], () => tasks.map_index(2, i => {
       if i == 0 {
-        office.clerk.patch(first_shift, `{"values":{"rock":5}}`).status()
+        office.send_sheet("north", "2027-01-01/1", `{"rock":5}`).status()
       } else {
         office.engineer.put("/sites/north", north_with("")).status()
       }
@@ -182,7 +182,7 @@ test "a value and a change to its measure's collection that drops it are never b
     later = quantity("stock", 0, `{"north":{"from":"2027-01-02"}}`)
     statuses = simulate(only: [], () => tasks.map_index(2, i => {
       if i == 0 {
-        office.clerk.patch(first_shift, `{"values":{"pile":5}}`).status()
+        office.send_sheet("north", "2027-01-01/1", `{"pile":5}`).status()
       } else {
         office.engineer.put("/measures/pile", later).status()
       }
@@ -192,27 +192,25 @@ test "a value and a change to its measure's collection that drops it are never b
   })
 }
 
-const mill_shift = "/sites/mill/shifts/2026-03-02/1"
-
 test "a value with seven or more places is refused as one with three is" {
   with_server(() => {
     office = open_mill_and_pit()
     define(office.engineer, "/measures/wet", quantity("flow", 2, mill_and_pit))
     define(office.engineer, "/measures/moisture", weighted("wet", 1))
-    usual = office.clerk.patch(mill_shift, `{"values":{"moisture":10,"wet":0.123}}`)
+    usual = office.send_sheet("mill", "2026-03-02/1", `{"moisture":10,"wet":0.123}`)
     expect (usual.text_at("error"), usual.text_at("field")) == ("too_many_places", "values.wet")
     for wet in ["0.1234567", `"0.1234567"`, "0.30000000000000004", "1e-7", `"1e-7"`] {
-      reply = office.clerk.patch(mill_shift, `{"values":{"moisture":10,"wet":` + "{wet}\}\}")
+      reply = office.send_sheet("mill", "2026-03-02/1", `{"moisture":10,"wet":` + "{wet}\}")
       expect (reply.status(), reply.body) == (400, usual.body)
     }
 
     for wet in [`"abc"`, "1000000000001"] {
-      expect office.refused("03-02/1", `{"moisture":10,"wet":` + "{wet}\}")
+      expect answer(office.send_sheet("mill", "2026-03-02/1", `{"moisture":10,"wet":` + "{wet}\}"))
         == "400 bad_request values.wet"
     }
 
-    expect office.sheet("03-02/1").json_at("values") == "\{\}"
-    office.enter("03-02/1", `{"moisture":10,"wet":0.30000000000}`)
-    expect office.sheet("03-02/1").text_at("values.wet.value") == "0.30"
+    expect office.sheet("mill", "2026-03-02/1").json_at("values") == "\{\}"
+    office.enter("mill", "2026-03-02/1", `{"moisture":10,"wet":0.30000000000}`)
+    expect office.sheet("mill", "2026-03-02/1").text_at("values.wet.value") == "0.30"
   })
 }

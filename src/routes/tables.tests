@@ -3,7 +3,7 @@ import random
 import server/scenarios { Reply }
 import /src/bodies { percent, quantity }
 import /src/mines { mill_and_pit, open_mill_and_pit, open_mine }
-import /src/scenes { Office, record, with_server }
+import /src/scenes { Office, with_server }
 
 with scenarios
 
@@ -64,12 +64,12 @@ const two_days = "/tables/daily/report?from=2027-01-01&through=2027-01-02"
 
 fn worked_two_days() -> Office {
   office = mine_with_table()
-  record(office, "north", "2027-01-01/1", `{"rock":900,"copper":9,"assay":1,"pile":999}`)
-  record(office, "north", "2027-01-01/2", `{"rock":100,"copper":3,"assay":3,"pile":50}`)
-  record(office, "south", "2027-01-01/1", `{"rock":1000,"copper":5,"assay":0.5,"pile":7}`)
-  record(office, "north", "2027-01-02/1", `{"rock":0,"copper":0}`)
-  record(office, "north", "2027-01-02/2", `{"rock":0,"copper":0,"pile":40}`)
-  record(office, "south", "2027-01-02/1", `{"rock":500,"copper":10,"assay":2,"pile":8}`)
+  office.enter("north", "2027-01-01/1", `{"rock":900,"copper":9,"assay":1,"pile":999}`)
+  office.enter("north", "2027-01-01/2", `{"rock":100,"copper":3,"assay":3,"pile":50}`)
+  office.enter("south", "2027-01-01/1", `{"rock":1000,"copper":5,"assay":0.5,"pile":7}`)
+  office.enter("north", "2027-01-02/1", `{"rock":0,"copper":0}`)
+  office.enter("north", "2027-01-02/2", `{"rock":0,"copper":0,"pile":40}`)
+  office.enter("south", "2027-01-02/1", `{"rock":500,"copper":10,"assay":2,"pile":8}`)
   office
 }
 
@@ -102,7 +102,7 @@ test "flows add up, stocks are read at the end, and grades are weighed" {
 test "a missing shift leaves each figure that needs it without a value" {
   with_server(() => {
     office = worked_two_days()
-    record(office, "north", "2027-01-01/2", `{"rock":null,"pile":null}`)
+    office.enter("north", "2027-01-01/2", `{"rock":null,"pile":null}`)
     reply = office.manager.get(two_days)
     expect cells(reply, 0, "rock") == ["incomplete", "incomplete", "500"]
     expect cells(reply, 0, "grade") == ["incomplete", "incomplete", "2.00"]
@@ -118,8 +118,8 @@ test "a report lists the missing shifts that its figures need" {
     office = worked_two_days()
     expect office.manager.get(two_days).json_at("missing") == "[]"
 
-    record(office, "north", "2027-01-01/1", `{"copper":null,"pile":null}`)
-    record(office, "south", "2027-01-02/1", `{"pile":null}`)
+    office.enter("north", "2027-01-01/1", `{"copper":null,"pile":null}`)
+    office.enter("south", "2027-01-02/1", `{"pile":null}`)
     reply = office.manager.get(two_days)
     expect reply.int_at("missing.size") == 2 and reply.json_at("more_missing") == "false"
     expect reply.json_at("missing.0")
@@ -160,7 +160,7 @@ test "a shift that's added after a stock's reading makes it missing, and the rea
     )
     expect cells(office.manager.get(two_days), 3, "pile")
       == ["incomplete", "incomplete", "incomplete"]
-    expect office.clerk.get("/sites/south/shifts/2027-01-02/1").text_at("values.pile.value") == "8"
+    expect office.sheet("south", "2027-01-02/1").text_at("values.pile.value") == "8"
   })
 }
 
@@ -171,7 +171,7 @@ test "a stock that's first collected in a shutdown can be read by collecting its
     scenes.define(office.engineer, "/sites/south", `{"kind":"pit","roster":` + "{roster}\}")
     expect cells(office.manager.get(two_days), 3, "pile")
       == ["incomplete", "incomplete", "incomplete"]
-    refused = office.clerk.patch("/sites/south/shifts/2026-12-23/1", `{"values":{"pile":7}}`)
+    refused = office.send_sheet("south", "2026-12-23/1", `{"pile":7}`)
     expect refused.text_at("error") == "not_due"
 
     scenes.define(
@@ -179,7 +179,7 @@ test "a stock that's first collected in a shutdown can be read by collecting its
       "/measures/pile",
       quantity("stock", 0, `{"south":{"from":"2026-12-23"}}`),
     )
-    record(office, "south", "2026-12-23/1", `{"pile":7}`)
+    office.enter("south", "2026-12-23/1", `{"pile":7}`)
     expect cells(office.manager.get(two_days), 3, "pile") == ["7", "7", "7"]
   })
 }
@@ -193,8 +193,8 @@ test "in a shutdown, a grade doesn't go on using a stock whose collection has en
     scenes.define(office.engineer, "/measures/held", quantity("stock", 0, days))
     scenes.define(office.engineer, "/measures/grade", percent("held", "pile"))
     scenes.define(office.manager, "/tables/daily", `{"measures":["held","pile","grade"]}`)
-    record(office, "south", "2027-01-01/1", `{"held":5,"pile":100}`)
-    record(office, "north", "2027-01-02/2", `{"held":1,"pile":100}`)
+    office.enter("south", "2027-01-01/1", `{"held":5,"pile":100}`)
+    office.enter("north", "2027-01-02/2", `{"held":1,"pile":100}`)
 
     reply = office.manager.get(two_days)
     expect cells(reply, 0, "held") == ["1"] and cells(reply, 0, "pile") == ["200"]
@@ -236,7 +236,7 @@ test "a report refuses a parameter that it doesn't know" {
   with_server(() => {
     office = open_mill_and_pit()
     scenes.define(office.engineer, "/measures/wet", quantity("flow", 2, mill_and_pit))
-    record(office, "north", "2026-03-01/1", `{"wet":50}`)
+    office.enter("north", "2026-03-01/1", `{"wet":50}`)
     for (name, value) in [("site", "mill"), ("thru", "2026-03-02")] {
       reply = office.manager.get("{first_of_march}&{name}={value}")
       expect reply.status() == 400 and reply.text_at("field") == name
