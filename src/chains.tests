@@ -1,5 +1,5 @@
 // Sends the server a made-up run of entries and definitions, which build chains of portions and
-// break them. A plain model, written from the ticket, says how each is answered and what the sheet
+// break them. A plain model, written from README.md, says how each is answered and what the sheet
 // then shows. There's one sheet, and every number is whole.
 import json
 import random

@@ -19,7 +19,7 @@ fn after_first_day() -> Office {
   office
 }
 
-// The ticket's cases each go on from the one before.
+// These five are the steps of the first test, and each goes on from the one before.
 fn raise_a_flow(office: Office) {
   entry = office.sheet("mill", "2026-03-01/1").json_at("values.wet")
   wait(1m)

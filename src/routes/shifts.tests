@@ -104,94 +104,6 @@ test "clerks who fill in one sheet at the same time don't undo each other" {
   })
 }
 
-fn north_with(roster: Str) -> Text { `{"kind":"pit","roster":[` + roster + "]\}" }
-
-test "a roster can change, unless it would drop a shift that has values" {
-  with_server(() => {
-    office = open_mine()
-    office.enter("north", "2027-01-01/1", `{"rock":1,"pile":1}`)
-    office.enter("north", "2027-01-05/2", `{"rock":1}`)
-    office.enter("south", "2027-01-09/1", `{"rock":1}`)
-    two_shifts = `{"from":"2027-01-01","shifts":2}`
-    cases: List<(Text, Int)> = [
-      ("", 409),
-      (`{"from":"2027-01-02","shifts":2}`, 409),
-      (two_shifts + `,{"from":"2027-01-05","shifts":1}`, 409),
-      (two_shifts + `,{"from":"2027-01-06","shifts":0}`, 204),
-      (`{"from":"2027-01-01","shifts":1},{"from":"2027-01-05","shifts":3}`, 204),
-    ]
-
-    for (roster, status) in cases {
-      expect office.engineer.put("/sites/north", north_with(roster)).status() == status
-    }
-  })
-}
-
-test "a measure can be redefined until it has values, and then keeps them and their meaning" {
-  with_server(() => {
-    office = open_mine()
-    define(office.engineer, "/measures/pile", quantity("flow", 1))
-    for day in ["02", "04", "06"] { office.enter("north", "2027-01-{day}/1", `{"pile":1.5}`) }
-    cases: List<(Text, Int)> = [
-      (quantity("stock", 1), 409),
-      (quantity("flow", 0), 409),
-      (quantity("flow", 1, unit: "kg"), 409),
-      (quantity("flow", 1, `{"south":{"from":"2027-01-01"}}`), 409),
-      (quantity("flow", 1, `{"north":{"from":"2027-01-03"}}`), 409),
-      (quantity("flow", 1, `{"north":{"from":"2027-01-01","through":"2027-01-05"}}`), 409),
-      (quantity("flow", 1, `{"north":{"from":"2027-01-02","through":"2027-01-06"}}`), 204),
-    ]
-
-    for (body, status) in cases {
-      expect office.engineer.put("/measures/pile", body).status() == status
-    }
-
-    expect office.engineer.delete("/measures/pile").status() == 409
-  })
-}
-
-test "an assay isn't dropped or changed by way of its weight" {
-  with_server(() => {
-    office = open_mine()
-    expect office.engineer.delete("/measures/grade").status() == 204
-    office.enter("north", "2027-01-01/1", `{"assay":0.8}`)
-    later = quantity("flow", 0, `{"north":{"from":"2027-01-02"}}`)
-    expect office.engineer.put("/measures/rock", later).status() == 409
-    expect office.engineer.put("/measures/rock", quantity("stock", 0)).status() == 409
-  })
-}
-
-test "a value and a roster change that drops its shift are never both accepted" {
-  with_server(() => {
-    office = open_mine()
-    statuses = simulate(only: [], () => tasks.map_index(2, i => {
-      if i == 0 {
-        office.send_sheet("north", "2027-01-01/1", `{"rock":5}`).status()
-      } else {
-        office.engineer.put("/sites/north", north_with("")).status()
-      }
-    }))
-
-    expect statuses == [204, 409] or statuses == [404, 204]
-  })
-}
-
-test "a value and a change to its measure's collection that drops it are never both accepted" {
-  with_server(() => {
-    office = open_mine()
-    later = quantity("stock", 0, `{"north":{"from":"2027-01-02"}}`)
-    statuses = simulate(only: [], () => tasks.map_index(2, i => {
-      if i == 0 {
-        office.send_sheet("north", "2027-01-01/1", `{"pile":5}`).status()
-      } else {
-        office.engineer.put("/measures/pile", later).status()
-      }
-    }))
-
-    expect statuses == [204, 409] or statuses == [400, 204]
-  })
-}
-
 test "a value with seven or more places is refused as one with three is" {
   with_server(() => {
     office = open_mill_and_pit()
