@@ -56,8 +56,8 @@ fn Grouping.position_of(self, site: Str) -> Int {
   @groups.find_where(group => group.sites.any(listed => listed == site)) else @groups.size
 }
 
-// The name is none for the sites that no group lists.
-pub data Part { name: Text?, sites: List<Text> }
+// The sites that fall in one group. The name is none for those that no group lists.
+pub data GroupSites { name: Text?, sites: List<Text> }
 
 // Whether the site belongs under this name.
 pub spec fn Grouping.puts(self, site: Text, name: Text?) -> Bool {
@@ -69,7 +69,7 @@ pub spec fn Grouping.puts(self, site: Text, name: Text?) -> Bool {
 
 // Shares these sites out among the groups, in the groups' order. A group that gets none is left
 // out.
-pub fn Grouping.split(self, sites: [Text]) -> List<Part> {
+pub fn Grouping.split(self, sites: [Text]) -> List<GroupSites> {
   // Each site is in exactly one part, which has the name of the group that lists it.
   claim every site: Text {
     result.sum(part => part.sites.count_of(site)) == sites.count_of(site)
@@ -113,7 +113,7 @@ pub fn Grouping.split(self, sites: [Text]) -> List<Part> {
     )
   }
 
-  entries.map(entry => Part { name: @groups.get(entry.key)?.name, sites: entry.value })
+  entries.map(entry => GroupSites { name: @groups.get(entry.key)?.name, sites: entry.value })
 }
 
 fn Grouping.by_position(self, sites: [Text]) -> Map<Int, List<Text>> {

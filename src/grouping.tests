@@ -8,9 +8,9 @@ test "sites follow their groups' order, and those that are left come last" {
   }
 
   expect grouping.split(["east", "mill", "north", "south"]) == [
-    Part { name: "Plants", sites: ["mill"] },
-    Part { name: "Pits", sites: ["north", "south"] },
-    Part { name: none, sites: ["east"] },
+    GroupSites { name: "Plants", sites: ["mill"] },
+    GroupSites { name: "Pits", sites: ["north", "south"] },
+    GroupSites { name: none, sites: ["east"] },
   ]
   expect grouping.split([]).is_empty()
 }

@@ -131,11 +131,11 @@ const max_portions = 3
 
 // A flow, a stock or a portion, traced to the flow or stock that's entered. The first of `portions`
 // is its own, and each is taken from the next. The last is taken from `base`.
-pub data Part { base: Text, portions: List<Portion> = [] }
+pub data Chain { base: Text, portions: List<Portion> = [] }
 
 // It stops after the longest chain that's allowed, so a longer one or a loop has a portion as base.
-pub fn trace_part(name: Str, find: fn(Str) -> Measure?) -> Part {
-  var found = Part { base: name }
+pub fn trace_chain(name: Str, find: fn(Str) -> Measure?) -> Chain {
+  var found = Chain { base: name }
   for _ in 0..max_portions {
     some(:portion(portion)) = find(found.base) else break
     some(:weighted(ratio)) = find(portion.by) else break
@@ -148,9 +148,9 @@ pub fn trace_part(name: Str, find: fn(Str) -> Measure?) -> Part {
 
 // What's read for each shift.
 pub type Terms =
-  | quantity(Part)
-  | ratio(numerator: Part, weight: Part, scale: Amount)
-  | weighted(value: Text, weight: Part)
+  | quantity(Chain)
+  | ratio(numerator: Chain, weight: Chain, scale: Amount)
+  | weighted(value: Text, weight: Chain)
 
 // A measure whose parts have been looked up and found to fit together.
 pub type Formula {
@@ -161,8 +161,14 @@ pub type Formula {
   collections: List<Map<Name, Collection>>,
 }
 
-pub fn Formula.is_ratio(self) -> Bool { @terms is :ratio(_, _, _) }
-pub fn Formula.is_portion(self) -> Bool { @terms is :quantity(own) and own.portions.size > 0 }
+// Whether a clerk gives its values. A `ratio` and a portion are worked out from other measures.
+pub fn Formula.is_entered(self) -> Bool {
+  match @terms {
+    :quantity(own) => own.portions.is_empty()
+    :ratio(_, _, _) => false
+    :weighted(_, _) => true
+  }
+}
 
 // A ratio is due wherever either of its parts is. So it's never shown for less rock than the copper
 // and the dry weight beside it cover.
@@ -226,7 +232,7 @@ pub fn formula(name: Str, measure: Measure, find: fn(Str) -> Measure?) -> Formul
       if numerator.timing != weight.timing { fail Flaw.mixed_parts }
       Formula {
         timing: weight.timing,
-        terms: :ratio(numerator.traced, weight.traced, ratio.scale),
+        terms: :ratio(numerator.chain, weight.chain, ratio.scale),
         unit: ratio.unit,
         places: ratio.places,
         collections: [numerator.base.collected, weight.base.collected],
@@ -237,7 +243,7 @@ pub fn formula(name: Str, measure: Measure, find: fn(Str) -> Measure?) -> Formul
       check_range(weighted.min, weighted.max)
       Formula {
         timing: weight.timing,
-        terms: :weighted(name, weight.traced),
+        terms: :weighted(name, weight.chain),
         unit: weighted.unit,
         places: weighted.places,
         collections: [weight.base.collected],
@@ -248,7 +254,7 @@ pub fn formula(name: Str, measure: Measure, find: fn(Str) -> Measure?) -> Formul
       own = as_weight(name, find)
       Formula {
         timing: own.timing,
-        terms: :quantity(own.traced),
+        terms: :quantity(own.chain),
         unit: portion.unit,
         places: portion.places,
         collections: [own.base.collected],
@@ -265,7 +271,7 @@ fn quantity_formula(name: Str, timing: Timing, quantity: Quantity) -> Formula {
 
   Formula {
     timing,
-    terms: :quantity(Part { base: name }),
+    terms: :quantity(Chain { base: name }),
     unit: quantity.unit,
     places: quantity.places,
     collections: [quantity.collected],
@@ -277,14 +283,14 @@ fn check_range(least: Amount, most: Amount?) {
 }
 
 // A part that can be used, and the flow or stock that says when it's due.
-data SoundPart { traced: Part, timing: Timing, base: Quantity }
+data SoundPart { chain: Chain, timing: Timing, base: Quantity }
 
 fn as_part(name: Str, find: fn(Str) -> Measure?) -> SoundPart {
-  traced = trace_part(name, find)
-  match find(traced.base) {
-    some(:flow(base)) => SoundPart { traced, timing: :whole_period, base }
-    some(:stock(base)) => SoundPart { traced, timing: :period_end, base }
-    some(:ratio(_) | :weighted(_)) | none if traced.portions.is_empty() => fail Flaw.unknown_part
+  chain = trace_chain(name, find)
+  match find(chain.base) {
+    some(:flow(base)) => SoundPart { chain, timing: :whole_period, base }
+    some(:stock(base)) => SoundPart { chain, timing: :period_end, base }
+    some(:ratio(_) | :weighted(_)) | none if chain.portions.is_empty() => fail Flaw.unknown_part
     // What's saved is sound, so its chains only end badly if they're too long, or lead back to the
     // measure that's being defined.
     else => fail Flaw.too_deep

@@ -3,17 +3,17 @@
 // finding the due shifts could be in both.
 part of report
 
-spec fn entered_in(state: State, name: Text, sites: [Text], period: Span) -> Int {
-  sites.sum(site => entered_at(state, name, site, period))
+spec fn stored_total(state: State, name: Text, sites: [Text], period: Span) -> Int {
+  sites.sum(site => site_total(state, name, site, period))
 }
 
-spec fn entered_at(state: State, name: Text, site: Text, period: Span) -> Int {
+spec fn site_total(state: State, name: Text, site: Text, period: Span) -> Int {
   period.numbers()
-    .sum(number => entered_on(state, name, site, day_numbered(number), max_shifts_a_day))
+    .sum(number => day_total(state, name, site, day_numbered(number), max_shifts_a_day))
 }
 
 // The total of a day's first `count` shifts.
-spec fn entered_on(state: State, name: Text, site: Text, day: Day, count: Int) -> Int {
+spec fn day_total(state: State, name: Text, site: Text, day: Day, count: Int) -> Int {
   range_list(0, count).sum(at => state.figure_of(name, site, shift_at(day, at))?.units else 0)
 }
 
@@ -31,7 +31,7 @@ pub proof fn flow_counts_every_value(
   claim if build(state, table, span) returns report {
     grid = grid_for(state, table, span)
     if grid.rows.get(row)?.sites is some(sites) and grid.columns.get(column)?.span is some(period) {
-      report.number_at(name, row, column) == entered_in(state, name, sites, period)
+      report.number_at(name, row, column) == stored_total(state, name, sites, period)
     }
   }
 
@@ -40,7 +40,7 @@ pub proof fn flow_counts_every_value(
     if grid.rows.get(row)?.sites is some(sites) and grid.columns.get(column)?.span is some(period) {
       number_is_its_amount(report, grid, state, name, formula, row, column)
       prove every site in sites {
-        site_sums(state, formula, site, period).amount == entered_at(state, name, site, period)
+        site_sums(state, formula, site, period).amount == site_total(state, name, site, period)
       } by {
         flow_at_site(state, name, formula, site, period)
       }
@@ -54,12 +54,12 @@ proof fn flow_at_site(state: State, name: Text, formula: Formula, site_name: Tex
     state.base_row(name) is some(:flow(_))
   require state.formula(name) is some(found) and identical(found, formula)
   claim site_sums(state, formula, site_name, period).amount
-    == entered_at(state, name, site_name, period)
+    == site_total(state, name, site_name, period)
 
   if state.sites.row(site_name) is some(site) {
     series = Series { state, formula, site_name, site }
     prove every day: Day {
-      series.day_sums(day).amount == entered_on(state, name, site_name, day, max_shifts_a_day)
+      series.day_sums(day).amount == day_total(state, name, site_name, day, max_shifts_a_day)
     } by {
       shifts = series.due_shifts(day)
       only_due_shifts_have_values(series, name, day)
@@ -68,7 +68,7 @@ proof fn flow_at_site(state: State, name: Text, formula: Formula, site_name: Tex
           == (state.figure_of(name, site_name, shift_at(day, at))?.units else 0)
       }
 
-      prove series.day_sums(day).amount == entered_on(state, name, site_name, day, shifts.size)
+      prove series.day_sums(day).amount == day_total(state, name, site_name, day, shifts.size)
     }
   }
 }
@@ -81,8 +81,8 @@ proof fn only_due_shifts_have_values(series: Series, name: Text, day: Day) {
     series.formula.covers(series.site_name, day)
   }
 
-  claim entered_on(series.state, name, series.site_name, day, series.due_shifts(day).size)
-    == entered_on(series.state, name, series.site_name, day, max_shifts_a_day)
+  claim day_total(series.state, name, series.site_name, day, series.due_shifts(day).size)
+    == day_total(series.state, name, series.site_name, day, max_shifts_a_day)
 
   prove every at in series.due_shifts(day).size..max_shifts_a_day {
     series.state.value_of(series.state.base_of(name), series.site_name, shift_at(day, at)) is none
@@ -111,8 +111,8 @@ pub proof fn grade_is_copper_over_rock(
     if grid.rows.get(row)?.sites is some(sites)
         and grid.columns.get(column)?.span is some(period)
         and report.cell_at(name, row, column)?.value is some(text) {
-      copper = entered_in(state, grade.numerator, sites, period)
-      rock = entered_in(state, grade.weight, sites, period)
+      copper = stored_total(state, grade.numerator, sites, period)
+      rock = stored_total(state, grade.weight, sites, period)
       is_shown_as(
         millionths_in(text),
         Sums { amount: grade.scale.units * copper, weight: rock },
@@ -130,9 +130,9 @@ pub proof fn grade_is_copper_over_rock(
       added_is_possible(sites, site => site_sums(state, formula, site, period))
       prove every site in sites {
         site_sums(state, formula, site, period).amount
-            == grade.scale.units * entered_at(state, grade.numerator, site, period)
+            == grade.scale.units * site_total(state, grade.numerator, site, period)
           and site_sums(state, formula, site, period).weight
-            == entered_at(state, grade.weight, site, period)
+            == site_total(state, grade.weight, site, period)
       } by {
         grade_at_site(state, name, grade, formula, site, period)
       }
@@ -140,11 +140,11 @@ pub proof fn grade_is_copper_over_rock(
       scaled_sum(
         sites,
         site => site_sums(state, formula, site, period).amount,
-        site => entered_at(state, grade.numerator, site, period),
+        site => site_total(state, grade.numerator, site, period),
         grade.scale.units,
       )
       prove added(sites, site => site_sums(state, formula, site, period)).weight
-        == entered_in(state, grade.weight, sites, period)
+        == stored_total(state, grade.weight, sites, period)
     }
   }
 }
@@ -184,9 +184,9 @@ proof fn grade_at_site(
   require state.formula(name) is some(found) and identical(found, formula)
   require site_sums(state, formula, site_name, period).missing == 0
   claim site_sums(state, formula, site_name, period).amount
-    == grade.scale.units * entered_at(state, grade.numerator, site_name, period)
+    == grade.scale.units * site_total(state, grade.numerator, site_name, period)
   claim site_sums(state, formula, site_name, period).weight
-    == entered_at(state, grade.weight, site_name, period)
+    == site_total(state, grade.weight, site_name, period)
 
   if state.sites.row(site_name) is some(site) {
     series = Series { state, formula, site_name, site }
@@ -195,9 +195,9 @@ proof fn grade_at_site(
     added_is_possible(period.numbers(), number => series.day_sums(day_numbered(number)))
     prove every number in period.numbers() {
       series.day_sums(day_numbered(number)).amount
-          == scale * entered_on(state, copper, site_name, day_numbered(number), max_shifts_a_day)
+          == scale * day_total(state, copper, site_name, day_numbered(number), max_shifts_a_day)
         and series.day_sums(day_numbered(number)).weight
-          == entered_on(state, rock, site_name, day_numbered(number), max_shifts_a_day)
+          == day_total(state, rock, site_name, day_numbered(number), max_shifts_a_day)
     } by {
       day = day_numbered(number)
       only_due_shifts_have_values(series, copper, day)
@@ -208,7 +208,7 @@ proof fn grade_at_site(
     scaled_sum(
       period.numbers(),
       number => series.day_sums(day_numbered(number)).amount,
-      number => entered_on(state, copper, site_name, day_numbered(number), max_shifts_a_day),
+      number => day_total(state, copper, site_name, day_numbered(number), max_shifts_a_day),
       scale,
     )
   }
@@ -217,19 +217,14 @@ proof fn grade_at_site(
 proof fn grade_on_day(series: Series, grade: Ratio, day: Day) {
   require series.formula.timing is :whole_period, series.day_sums(day).missing == 0
   require series.formula.terms is :ratio(copper, rock, scale)
-    and series.state.is_part(copper, grade.numerator)
-    and series.state.is_part(rock, grade.weight)
+    and series.state.is_chain_of(copper, grade.numerator)
+    and series.state.is_chain_of(rock, grade.weight)
     and scale == grade.scale
   claim series.day_sums(day).amount
-    == grade.scale.units * entered_on(
-      series.state,
-      grade.numerator,
-      series.site_name,
-      day,
-      series.due_shifts(day).size,
-    )
+    == grade.scale.units
+      * day_total(series.state, grade.numerator, series.site_name, day, series.due_shifts(day).size)
   claim series.day_sums(day).weight
-    == entered_on(series.state, grade.weight, series.site_name, day, series.due_shifts(day).size)
+    == day_total(series.state, grade.weight, series.site_name, day, series.due_shifts(day).size)
 
   shifts = series.due_shifts(day)
   added_is_possible(shifts, shift => series.sample(shift).sums())

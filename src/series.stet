@@ -1,7 +1,7 @@
 // One measure at one site: which of its shifts count, and what was entered for them.
 import ./amounts { Amount }
 import ./days { Day, Span, day_numbered, later }
-import ./measure { Formula, Part }
+import ./measure { Formula, Chain }
 import ./site { Shift, Site, shift_at, survey_on }
 import ./state { State }
 import ./tally { Sample, Sums, Tally, added, added_alike, added_is_possible }
@@ -69,12 +69,12 @@ pub spec fn Series.may_read(self, sheet: Shift) -> Bool {
   }
 }
 
-spec fn Series.has_input(self, part: Part, sheet: Shift) -> Bool {
-  @state.has_input(part.base, part.portions, @site_name, sheet)
+spec fn Series.has_input(self, chain: Chain, sheet: Shift) -> Bool {
+  @state.has_input(chain.base, chain.portions, @site_name, sheet)
 }
 
-spec fn Series.latest_input(self, part: Part, day: Day) -> Day? {
-  @state.latest_input(part.base, part.portions, @site_name, day)
+spec fn Series.latest_input(self, chain: Chain, day: Day) -> Day? {
+  @state.latest_input(chain.base, chain.portions, @site_name, day)
 }
 
 // Whether it's the last such sheet by the day's end, or that day's survey if there are none.
@@ -105,8 +105,8 @@ spec fn Series.stored(self, measure: Text, shift: Shift) -> Amount? {
   @state.value_of(measure, @site_name, shift)
 }
 
-spec fn Series.worked_out(self, part: Part, shift: Shift) -> Amount? {
-  @state.worked_out(part.base, part.portions, @site_name, shift)
+spec fn Series.worked_out(self, chain: Chain, shift: Shift) -> Amount? {
+  @state.worked_out(chain.base, chain.portions, @site_name, shift)
 }
 
 // In a shutdown, a stock is read from the latest survey with anything that it rests on, or else the
@@ -129,8 +129,8 @@ fn Series.closing_sheet(self, day: Day) -> Shift? {
   survey_on(surveyed else day)
 }
 
-fn Series.last_surveyed(self, part: Part, day: Day) -> Day? {
-  @state.last_input_surveyed(part, @site_name, day)
+fn Series.last_surveyed(self, chain: Chain, day: Day) -> Day? {
+  @state.last_input_surveyed(chain, @site_name, day)
 }
 
 // The shifts that a day's figure is made from. A stock that isn't on the day's closing sheet is
@@ -155,8 +155,8 @@ fn Series.entered(self, measure: Str, shift: Shift) -> Amount? {
   @state.entered(measure, @site_name, shift)
 }
 
-fn Series.figure(self, part: Part, shift: Shift) -> Amount? {
-  @state.figure(part, @site_name, shift)
+fn Series.figure(self, chain: Chain, shift: Shift) -> Amount? {
+  @state.figure(chain, @site_name, shift)
 }
 
 pub fn Series.shift_tally(self, shift: Shift) -> Tally {

@@ -10,7 +10,7 @@ import ./conflicts
 import ./days { Day, day_numbered, later }
 import ./grouping { Grouping }
 import ./layout { Layout }
-import ./measure { Formula, Measure, Part, Refusal, formula, is_collected, trace_part }
+import ./measure { Formula, Measure, Chain, Refusal, formula, is_collected, trace_chain }
 import ./portion { Portion }
 import ./sent { Sent }
 import ./site { Shift, Site, survey_on }
@@ -169,12 +169,12 @@ pub fn State.entered(self, measure: Str, site: Str, shift: Shift) -> Amount? {
 }
 
 // What was entered for a flow or a stock, or what a portion comes to.
-pub fn State.figure(self, part: Part, site: Str, shift: Shift) -> Amount? {
-  claim result == @worked_out(part.base, part.portions, site, shift)
+pub fn State.figure(self, chain: Chain, site: Str, shift: Shift) -> Amount? {
+  claim result == @worked_out(chain.base, chain.portions, site, shift)
 
-  var figure = @entered(part.base, site, shift)
-  for at, portion in reverse part.portions {
-    invariant figure == @worked_out(part.base, part.portions[at..], site, shift)
+  var figure = @entered(chain.base, site, shift)
+  for at, portion in reverse chain.portions {
+    invariant figure == @worked_out(chain.base, chain.portions[at..], site, shift)
 
     figure = portion.of(figure, @entered(portion.by, site, shift))
   }
@@ -211,13 +211,13 @@ pub fn State.last_surveyed(self, measure: Str, site: Str, day: Day) -> Day? {
   keys.first()?.2
 }
 
-// The same for any of the entered measures that a part rests on.
-pub fn State.last_input_surveyed(self, part: Part, site: Str, day: Day) -> Day? {
-  claim result == @latest_input(part.base, part.portions, site, day)
+// The same for any of the entered measures that a chain rests on.
+pub fn State.last_input_surveyed(self, chain: Chain, site: Str, day: Day) -> Day? {
+  claim result == @latest_input(chain.base, chain.portions, site, day)
 
-  var last = @last_surveyed(part.base, site, day)
-  for at, portion in reverse part.portions {
-    invariant last == @latest_input(part.base, part.portions[at..], site, day)
+  var last = @last_surveyed(chain.base, site, day)
+  for at, portion in reverse chain.portions {
+    invariant last == @latest_input(chain.base, chain.portions[at..], site, day)
 
     last = later(last, @last_surveyed(portion.by, site, day))
   }
@@ -230,25 +230,24 @@ pub fn State.refusal(self, name: Str, site: Str, shift: Shift, value: Sent?) -> 
   // The rules and the routes both call this, so only this claim would notice a mistake in it.
   claim if value is some(:exact(amount)) {
     (result is none)
-      == (@is_wanted((name, site, shift.day, shift.number))
+      == (@is_entry_due((name, site, shift.day, shift.number))
         and @measures.row(name)?.takes(amount) == true
         and @is_within_scales(name, amount))
   }
 
   // One with too many places is always refused, and wherever its measure is due, it's for those.
   claim if value is some(:too_fine) { result is not none }
-  claim if value is some(sent) and @is_wanted((name, site, shift.day, shift.number)) {
+  claim if value is some(sent) and @is_entry_due((name, site, shift.day, shift.number)) {
     (result == :too_many_places)
       == not (sent is :exact(amount) and has_places_for(@measures.row(name), amount))
   }
 
   // Any value that was accepted can be taken back.
-  claim if value is none and @is_wanted((name, site, shift.day, shift.number)) { result is none }
+  claim if value is none and @is_entry_due((name, site, shift.day, shift.number)) { result is none }
 
   formula = @formula(name) else return :unknown_measure
   if not formula.is_due(site, shift.day) { return :not_due }
-  is_worked_out = formula.is_ratio() or formula.is_portion()
-  if shift.is_survey() and (formula.timing is :whole_period or is_worked_out) {
+  if shift.is_survey() and (formula.timing is :whole_period or not formula.is_entered()) {
     return :not_surveyed
   }
 
@@ -357,7 +356,7 @@ fn State.ratio_of_part_above_max(self, part: Str, site: Str, shift: Shift) -> Te
 fn State.named_figure(self, name: Str, site: Str, shift: Shift) -> Amount? {
   claim result == @figure_of(name, site, shift)
 
-  @figure(trace_part(name, part => @measures.get(part)), site, shift)
+  @figure(trace_chain(name, part => @measures.get(part)), site, shift)
 }
 
 pub State is saved_state.Stored {

@@ -198,11 +198,11 @@ fn value_lost_by_change(before: State, after: State, changed: Str) -> ReadingKey
     if result is none
         and after.readings.row(key) is not none
         and before.is_rostered(key)
-        and before.is_wanted(key)
+        and before.is_entry_due(key)
         and (key.0 == changed
           or (before.measures.row(key.0) is some(:weighted(it))
             and before.rests_on(it.weight, changed))) {
-      after.is_wanted(key)
+      after.is_entry_due(key)
         and after.keeps_meaning(before, key.0)
         and after.holds_source(before, key.0, changed)
     }
@@ -210,8 +210,8 @@ fn value_lost_by_change(before: State, after: State, changed: Str) -> ReadingKey
 
   claim if result is some(key) {
     after.readings.row(key) is not none
-      and if before.is_wanted(key) {
-        not (after.is_wanted(key)
+      and if before.is_entry_due(key) {
+        not (after.is_entry_due(key)
           and after.keeps_meaning(before, key.0)
           and after.holds_source(before, key.0, changed))
       }
@@ -266,16 +266,16 @@ fn value_lost(before: State, after: State, name: Str) -> ReadingKey? {
         and key.0 == name
         and after.readings.row(key) is not none
         and before.is_rostered(key)
-        and before.is_wanted(key) {
-      after.is_wanted(key) and after.keeps_meaning(before, name)
+        and before.is_entry_due(key) {
+      after.is_entry_due(key) and after.keeps_meaning(before, name)
     }
   }
 
   claim if result is some(key) {
     key.0 == name
       and after.readings.row(key) is not none
-      and if before.is_wanted(key) {
-        not (after.is_wanted(key) and after.keeps_meaning(before, name))
+      and if before.is_entry_due(key) {
+        not (after.is_entry_due(key) and after.keeps_meaning(before, name))
       }
   }
 

@@ -4,7 +4,7 @@ part of state
 // Every value is where sheets and reports look: its shift is rostered, and its measure is due then.
 pub spec fn State.hides_nothing(self) -> Bool {
   every key: ReadingKey {
-    if @readings.row(key) is not none { @is_rostered(key) and @is_wanted(key) }
+    if @readings.row(key) is not none { @is_rostered(key) and @is_entry_due(key) }
   }
 }
 
@@ -59,13 +59,17 @@ spec fn State.min_of(self, name: Text) -> Amount {
 spec fn shift_of(key: ReadingKey) -> Shift { Shift { day: key.2, number: key.3 } }
 
 // Whether a clerk may enter a value here.
-pub spec fn State.is_open(self, key: ReadingKey) -> Bool { @is_rostered(key) and @is_wanted(key) }
+pub spec fn State.is_open(self, key: ReadingKey) -> Bool {
+  @is_rostered(key) and @is_entry_due(key)
+}
 
 spec fn State.is_rostered(self, key: ReadingKey) -> Bool {
   @sites.row(key.1) is some(site) and site.has_sheet(shift_of(key))
 }
 
-spec fn State.is_wanted(self, key: ReadingKey) -> Bool {
+// Whether its measure is one that's entered, and is due there. A survey only takes stocks and the
+// ratios that they weigh.
+spec fn State.is_entry_due(self, key: ReadingKey) -> Bool {
   @is_sound(key.0)
     and is_collected(@basis(key.0), key.1, key.2)
     and if key.3 == 0 { @basis(key.0) is some(:stock(_)) }

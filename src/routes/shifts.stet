@@ -54,9 +54,9 @@ fn show(_: SignedIn<Text>, request: Request, site: Name, day: Day, number: Int) 
         if not formula.is_due(site, day) { continue }
         if shift.is_survey() and formula.timing is :whole_period { continue }
         tally = Series { state, formula, site_name: site, site: found }.shift_tally(shift)
-        if formula.is_ratio() {
+        if formula.terms is :ratio(_, _, _) {
           sheet.ratios[name] = report.cell(tally, formula)
-        } else if formula.is_portion() {
+        } else if not formula.is_entered() {
           sheet.portions[name] = report.cell(tally, formula)
         } else if state.readings.get(reading_key(name, site, shift)) is some(reading) {
           sheet.values[name] = Entry {
