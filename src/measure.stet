@@ -173,13 +173,13 @@ pub fn Formula.is_entered(self) -> Bool {
 // A ratio is due wherever either of its parts is. So it's never shown for less rock than the copper
 // and the dry weight beside it cover.
 pub fn Formula.is_due(self, site: Str, day: Day) -> Bool {
-  claim result == @covers(site, day)
+  claim result == @is_due_spec(site, day)
 
   @collections.any(collected => is_collecting(collected, site, day))
 }
 
 pub fn Formula.has_every_part(self, site: Str, day: Day) -> Bool {
-  claim result == @covers_fully(site, day)
+  claim result == @has_every_part_spec(site, day)
 
   @collections.all(collected => is_collecting(collected, site, day))
 }
@@ -193,15 +193,15 @@ fn is_collecting(collected: Map<Name, Collection>, site: Str, day: Day) -> Bool 
   collected.get(site) is some(days) and days.from <= day and day <= (days.through else day)
 }
 
-pub spec fn Formula.covers(self, site: Str, day: Day) -> Bool {
-  any collected in @collections { has_day(collected, site, day) }
+pub spec fn Formula.is_due_spec(self, site: Str, day: Day) -> Bool {
+  any collected in @collections { is_collecting_spec(collected, site, day) }
 }
 
-pub spec fn Formula.covers_fully(self, site: Str, day: Day) -> Bool {
-  every collected in @collections { has_day(collected, site, day) }
+pub spec fn Formula.has_every_part_spec(self, site: Str, day: Day) -> Bool {
+  every collected in @collections { is_collecting_spec(collected, site, day) }
 }
 
-spec fn has_day(collected: Map<Name, Collection>, site: Str, day: Day) -> Bool {
+spec fn is_collecting_spec(collected: Map<Name, Collection>, site: Str, day: Day) -> Bool {
   collected.get(site) is some(days)
     and days.from.number <= day.number
     and if days.through is some(last) { day.number <= last.number }
@@ -209,7 +209,7 @@ spec fn has_day(collected: Map<Name, Collection>, site: Str, day: Day) -> Bool {
 
 // Whether this is a flow or a stock that's collected at the site on that day.
 pub spec fn is_collected(measure: Measure?, site: Str, day: Day) -> Bool {
-  measure is some(:flow(it) | :stock(it)) and has_day(it.collected, site, day)
+  measure is some(:flow(it) | :stock(it)) and is_collecting_spec(it.collected, site, day)
 }
 
 pub table Flaw    | message: Literal {

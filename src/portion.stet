@@ -25,7 +25,7 @@ pub spec fn Portion.rounds_to(self, weight: Amount, value: Amount, figure: Amoun
 type Units = Int where 0 <= it <= 1_000_000_000_000_000_000
 
 // Its figure for one shift, from that shift's weight and value. A none is missing.
-pub spec fn Portion.figure(self, weight: Amount?, value: Amount?) -> Amount? {
+pub spec fn Portion.figure_spec(self, weight: Amount?, value: Amount?) -> Amount? {
   opaque
 
   claim if weight is none or (value is none and weight != 0) { result is none }
@@ -44,8 +44,8 @@ pub spec fn Portion.figure(self, weight: Amount?, value: Amount?) -> Amount? {
   Millionths.units(try Units.of(steps * step(@places)))
 }
 
-pub fn Portion.of(self, weight: Amount?, value: Amount?) -> Amount? {
-  claim result == @figure(weight, value)
+pub fn Portion.figure(self, weight: Amount?, value: Amount?) -> Amount? {
+  claim result == @figure_spec(weight, value)
 
   whole = try weight
   if whole == 0 { return 0 }

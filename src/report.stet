@@ -113,7 +113,7 @@ pub fn build(state: State, table: Layout, span: Span) -> Report {
       invariant identical(report.rows, headed.rows) and identical(report.columns, headed.columns)
 
       series = Series { state, formula, site_name, site }
-      tallies = series.tallies(span, periods)
+      tallies = series.period_tallies(span, periods)
       if not report.more_missing and tallies.any(it => it.missing > 0) {
         report.mark_missing(name, site_name, series.missing_shifts(span, periods))
       }

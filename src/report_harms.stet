@@ -208,13 +208,13 @@ spec fn closing_level(state: State, name: Text, site: Text, day: Day) -> Int {
   roster = state.sites.row(site) else return 0
   worked = roster.closing_shift(day)
   if roster.has_survey(day)
-      and state.latest_input(state.base_of(name), state.portions_of(name), site, day)
+      and state.latest_input_survey_spec(state.base_of(name), state.portions_of(name), site, day)
         is some(surveyed)
       and (if worked is some(shift) { shift.day.number < surveyed.number }) {
-    return state.figure_of(name, site, survey_on(surveyed))?.units else 0
+    return state.figure_of_spec(name, site, survey_on(surveyed))?.units else 0
   }
 
-  if worked is some(shift) { state.figure_of(name, site, shift)?.units else 0 } else { 0 }
+  if worked is some(shift) { state.figure_of_spec(name, site, shift)?.units else 0 } else { 0 }
 }
 
 // A stockpile's grade is the copper over the rock that those stocks' own cells show, rounded once.
@@ -314,7 +314,7 @@ pub proof fn gap_leaves_no_value(
   require state.base_row(flow) is some(:flow(_)),
     is_collected(state.base_row(flow), site_name, shift.day)
   require state.sites.row(site_name)?.works(shift) == true,
-    state.figure_of(flow, site_name, shift) is none
+    state.figure_of_spec(flow, site_name, shift) is none
   claim if build(state, table, span) returns report {
     grid = grid_for(state, table, span)
     if grid.rows.get(row)?.sites.has(site_name) == true
@@ -343,7 +343,7 @@ pub proof fn missing_stock_can_be_entered(series: Series, name: Text, day: Day, 
   require series.state.hides_nothing(), series.formula.timing is :period_end
   require series.state.formula(name) is some(found) and identical(found, series.formula)
   require series.state.sites.row(series.site_name) is some(site) and identical(site, series.site)
-  require series.formula.covers_fully(series.site_name, day), series.misses(day, shift)
+  require series.formula.has_every_part_spec(series.site_name, day), series.misses(day, shift)
   claim every part in series.state.parts_of(name) {
     every source: Text {
       if series.state.rests_on(part, source)
@@ -367,8 +367,9 @@ pub proof fn missing_stock_can_be_entered(series: Series, name: Text, day: Day, 
 proof fn named_shift_has_a_sheet(series: Series, day: Day, shift: Shift) {
   require series.state.hides_nothing(), series.formula.timing is :period_end
   require series.state.sites.row(series.site_name) is some(site) and identical(site, series.site)
-  require series.formula.covers_fully(series.site_name, day), series.misses(day, shift)
-  claim series.site.has_sheet(shift) and series.formula.covers_fully(series.site_name, shift.day)
+  require series.formula.has_every_part_spec(series.site_name, day), series.misses(day, shift)
+  claim series.site.has_sheet(shift)
+    and series.formula.has_every_part_spec(series.site_name, shift.day)
 }
 
 // What a site adds to a stock, a portion of one or either kind of stockpile grade is all from one

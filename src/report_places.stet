@@ -50,7 +50,11 @@ proof fn period_is_whole_steps(series: Series, period: Span) {
 
   places = series.formula.places
   prove every day: Day { series.day_sums(day).amount % step(places) == 0 } by {
-    sum_is_whole_steps(series.due_shifts(day), shift => series.sample(shift).sums().amount, places)
+    sum_is_whole_steps(
+      series.due_shifts_spec(day),
+      shift => series.sample(shift).sums().amount,
+      places,
+    )
   }
 
   sum_is_whole_steps(

@@ -14,7 +14,7 @@ spec fn site_total(state: State, name: Text, site: Text, period: Span) -> Int {
 
 // The total of a day's first `count` shifts.
 spec fn day_total(state: State, name: Text, site: Text, day: Day, count: Int) -> Int {
-  range_list(0, count).sum(at => state.figure_of(name, site, shift_at(day, at))?.units else 0)
+  range_list(0, count).sum(at => state.figure_of_spec(name, site, shift_at(day, at))?.units else 0)
 }
 
 // A flow's cell counts every value that's stored for its sites and days, once. A portion's counts
@@ -61,11 +61,11 @@ proof fn flow_at_site(state: State, name: Text, formula: Formula, site_name: Tex
     prove every day: Day {
       series.day_sums(day).amount == day_total(state, name, site_name, day, max_shifts_a_day)
     } by {
-      shifts = series.due_shifts(day)
+      shifts = series.due_shifts_spec(day)
       only_due_shifts_have_values(series, name, day)
       prove every at, shift in shifts {
         series.sample(shift).sums().amount
-          == (state.figure_of(name, site_name, shift_at(day, at))?.units else 0)
+          == (state.figure_of_spec(name, site_name, shift_at(day, at))?.units else 0)
       }
 
       prove series.day_sums(day).amount == day_total(state, name, site_name, day, shifts.size)
@@ -78,18 +78,18 @@ proof fn only_due_shifts_have_values(series: Series, name: Text, day: Day) {
   require series.state.sites.row(series.site_name) is some(site) and identical(site, series.site)
   require series.state.base_row(name) is some(:flow(_))
   require if is_collected(series.state.base_row(name), series.site_name, day) {
-    series.formula.covers(series.site_name, day)
+    series.formula.is_due_spec(series.site_name, day)
   }
 
-  claim day_total(series.state, name, series.site_name, day, series.due_shifts(day).size)
+  claim day_total(series.state, name, series.site_name, day, series.due_shifts_spec(day).size)
     == day_total(series.state, name, series.site_name, day, max_shifts_a_day)
 
-  prove every at in series.due_shifts(day).size..max_shifts_a_day {
-    series.state.value_of(series.state.base_of(name), series.site_name, shift_at(day, at)) is none
+  prove every at in series.due_shifts_spec(day).size..max_shifts_a_day {
+    series.state.value_spec(series.state.base_of(name), series.site_name, shift_at(day, at)) is none
   }
 
-  prove every at in series.due_shifts(day).size..max_shifts_a_day {
-    series.state.figure_of(name, series.site_name, shift_at(day, at)) is none
+  prove every at in series.due_shifts_spec(day).size..max_shifts_a_day {
+    series.state.figure_of_spec(name, series.site_name, shift_at(day, at)) is none
   }
 }
 
@@ -221,12 +221,22 @@ proof fn grade_on_day(series: Series, grade: Ratio, day: Day) {
     and series.state.is_chain_of(rock, grade.weight)
     and scale == grade.scale
   claim series.day_sums(day).amount
-    == grade.scale.units
-      * day_total(series.state, grade.numerator, series.site_name, day, series.due_shifts(day).size)
-  claim series.day_sums(day).weight
-    == day_total(series.state, grade.weight, series.site_name, day, series.due_shifts(day).size)
+    == grade.scale.units * day_total(
+      series.state,
+      grade.numerator,
+      series.site_name,
+      day,
+      series.due_shifts_spec(day).size,
+    )
+  claim series.day_sums(day).weight == day_total(
+    series.state,
+    grade.weight,
+    series.site_name,
+    day,
+    series.due_shifts_spec(day).size,
+  )
 
-  shifts = series.due_shifts(day)
+  shifts = series.due_shifts_spec(day)
   added_is_possible(shifts, shift => series.sample(shift).sums())
   prove every at, shift in shifts {
     shift == shift_at(day, at) and series.sample(shift).sums().missing == 0
@@ -237,7 +247,7 @@ proof fn grade_on_day(series: Series, grade: Ratio, day: Day) {
   scaled_sum(
     range_list(0, shifts.size),
     at => series.sample(shift_at(day, at)).sums().amount,
-    at => series.state.figure_of(grade.numerator, series.site_name, shift_at(day, at))?.units
+    at => series.state.figure_of_spec(grade.numerator, series.site_name, shift_at(day, at))?.units
       else 0,
     grade.scale.units,
   )

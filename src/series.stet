@@ -23,31 +23,32 @@ pub spec fn Series.period_sums(self, period: Span) -> Sums {
 pub spec fn Series.day_sums(self, day: Day) -> Sums {
   claim result.is_possible()
 
-  proof added_is_possible(@due_shifts(day), shift => @sample(shift).sums())
+  proof added_is_possible(@due_shifts_spec(day), shift => @sample(shift).sums())
 
-  if @lacks_a_part(day) { return Sums { missing: @due_shifts(day).size } }
-  added(@due_shifts(day), shift => @sample(shift).sums())
+  if @lacks_a_part(day) { return Sums { missing: @due_shifts_spec(day).size } }
+  added(@due_shifts_spec(day), shift => @sample(shift).sums())
 }
 
-pub spec fn Series.due_shifts(self, day: Day) -> [Shift] {
-  if not @formula.covers(@site_name, day) { return [] }
+pub spec fn Series.due_shifts_spec(self, day: Day) -> [Shift] {
+  if not @formula.is_due_spec(@site_name, day) { return [] }
   match @formula.timing {
     :whole_period => range_list(0, @site.shifts_on(day)).map(at => shift_at(day, at))
-    :period_end => if @due_sheet(day) is some(shift) { [shift] } else { [] }
+    :period_end => if @closing_sheet_spec(day) is some(shift) { [shift] } else { [] }
   }
 }
 
 // The one sheet that a stock, or a ratio of stocks, is read from as this day ends.
-pub spec fn Series.due_sheet(self, day: Day) -> Shift? {
+pub spec fn Series.closing_sheet_spec(self, day: Day) -> Shift? {
   claim if @site.has_survey(day) { result is some(sheet) and @is_latest_by(day, sheet) }
 
   worked = @site.closing_shift(day)
   if not @site.has_survey(day) { return worked }
   surveyed = match @formula.terms {
-    :quantity(own) => @latest_input(own, day)
-    :ratio(copper, rock, _) => later(@latest_input(copper, day), @latest_input(rock, day))
+    :quantity(own) => @latest_input_survey_spec(own, day)
+    :ratio(copper, rock, _) =>
+      later(@latest_input_survey_spec(copper, day), @latest_input_survey_spec(rock, day))
     :weighted(grade, rock) =>
-      later(@state.latest_survey(grade, @site_name, day), @latest_input(rock, day))
+      later(@state.latest_survey_spec(grade, @site_name, day), @latest_input_survey_spec(rock, day))
   }
 
   match (surveyed, worked) {
@@ -65,7 +66,7 @@ pub spec fn Series.may_read(self, sheet: Shift) -> Bool {
   match @formula.terms {
     :quantity(own) => @has_input(own, sheet)
     :ratio(copper, rock, _) => @has_input(copper, sheet) or @has_input(rock, sheet)
-    :weighted(grade, rock) => @stored(grade, sheet) is not none or @has_input(rock, sheet)
+    :weighted(grade, rock) => @value_spec(grade, sheet) is not none or @has_input(rock, sheet)
   }
 }
 
@@ -73,8 +74,8 @@ spec fn Series.has_input(self, chain: Chain, sheet: Shift) -> Bool {
   @state.has_input(chain.base, chain.portions, @site_name, sheet)
 }
 
-spec fn Series.latest_input(self, chain: Chain, day: Day) -> Day? {
-  @state.latest_input(chain.base, chain.portions, @site_name, day)
+spec fn Series.latest_input_survey_spec(self, chain: Chain, day: Day) -> Day? {
+  @state.latest_input_survey_spec(chain.base, chain.portions, @site_name, day)
 }
 
 // Whether it's the last such sheet by the day's end, or that day's survey if there are none.
@@ -94,49 +95,49 @@ pub spec fn Series.is_latest_by(self, day: Day, sheet: Shift) -> Bool {
 
 pub spec fn Series.sample(self, shift: Shift) -> Sample {
   match @formula.terms {
-    :quantity(own) => :quantity(@worked_out(own, shift))
+    :quantity(own) => :quantity(@figure_spec(own, shift))
     :ratio(copper, rock, scale) =>
-      :ratio(@worked_out(copper, shift), @worked_out(rock, shift), scale)
-    :weighted(grade, rock) => :weighted(@stored(grade, shift), @worked_out(rock, shift))
+      :ratio(@figure_spec(copper, shift), @figure_spec(rock, shift), scale)
+    :weighted(grade, rock) => :weighted(@value_spec(grade, shift), @figure_spec(rock, shift))
   }
 }
 
-spec fn Series.stored(self, measure: Text, shift: Shift) -> Amount? {
-  @state.value_of(measure, @site_name, shift)
+spec fn Series.value_spec(self, measure: Text, shift: Shift) -> Amount? {
+  @state.value_spec(measure, @site_name, shift)
 }
 
-spec fn Series.worked_out(self, chain: Chain, shift: Shift) -> Amount? {
-  @state.worked_out(chain.base, chain.portions, @site_name, shift)
+spec fn Series.figure_spec(self, chain: Chain, shift: Shift) -> Amount? {
+  @state.figure_spec(chain.base, chain.portions, @site_name, shift)
 }
 
 // In a shutdown, a stock is read from the latest survey with anything that it rests on, or else the
 // last shift worked. A site that has neither is waiting for the day's own survey.
 fn Series.closing_sheet(self, day: Day) -> Shift? {
-  claim result == @due_sheet(day)
+  claim result == @closing_sheet_spec(day)
 
   worked = @site.closing_shift(day)
   if not @site.has_survey(day) { return worked }
 
   surveyed = match @formula.terms {
-    :quantity(own) => @last_surveyed(own, day)
+    :quantity(own) => @latest_input_survey(own, day)
     :ratio(numerator, weight, _) =>
-      later(@last_surveyed(numerator, day), @last_surveyed(weight, day))
+      later(@latest_input_survey(numerator, day), @latest_input_survey(weight, day))
     :weighted(name, weight) =>
-      later(@state.last_surveyed(name, @site_name, day), @last_surveyed(weight, day))
+      later(@state.latest_survey(name, @site_name, day), @latest_input_survey(weight, day))
   }
 
   if worked is some(shift) and (surveyed else shift.day) <= shift.day { return shift }
   survey_on(surveyed else day)
 }
 
-fn Series.last_surveyed(self, chain: Chain, day: Day) -> Day? {
-  @state.last_input_surveyed(chain, @site_name, day)
+fn Series.latest_input_survey(self, chain: Chain, day: Day) -> Day? {
+  @state.latest_input_survey(chain, @site_name, day)
 }
 
 // The shifts that a day's figure is made from. A stock that isn't on the day's closing sheet is
 // missing, and an earlier reading never stands in for it.
-fn Series.shifts_for(self, day: Day) -> List<Shift> {
-  claim result == @due_shifts(day)
+fn Series.due_shifts(self, day: Day) -> List<Shift> {
+  claim result == @due_shifts_spec(day)
 
   if not @formula.is_due(@site_name, day) { return [] }
   match @formula.timing {
@@ -151,8 +152,8 @@ fn Series.lacks_a_part(self, day: Day) -> Bool {
   @formula.timing is :period_end and not @formula.has_every_part(@site_name, day)
 }
 
-fn Series.entered(self, measure: Str, shift: Shift) -> Amount? {
-  @state.entered(measure, @site_name, shift)
+fn Series.value(self, measure: Str, shift: Shift) -> Amount? {
+  @state.value(measure, @site_name, shift)
 }
 
 fn Series.figure(self, chain: Chain, shift: Shift) -> Amount? {
@@ -166,7 +167,7 @@ pub fn Series.shift_tally(self, shift: Shift) -> Tally {
     :quantity(own) => :quantity(@figure(own, shift))
     :ratio(numerator, weight, scale) =>
       :ratio(@figure(numerator, shift), @figure(weight, shift), scale)
-    :weighted(name, weight) => :weighted(@entered(name, shift), @figure(weight, shift))
+    :weighted(name, weight) => :weighted(@value(name, shift), @figure(weight, shift))
   }
 
   tally.of_shift(sample)
@@ -175,14 +176,15 @@ pub fn Series.shift_tally(self, shift: Shift) -> Tally {
 fn Series.day_tally(self, day: Day) -> Tally {
   claim result.sums() == @day_sums(day)
 
-  shifts = @shifts_for(day)
+  shifts = @due_shifts(day)
   if @lacks_a_part(day) { return tally.of_missing(shifts.size) }
   parts = shifts.map(shift => @shift_tally(shift))
   proof added_alike(parts, part => part.sums(), shifts, shift => @sample(shift).sums())
   tally.sum(parts)
 }
 
-// How many shifts `tallies` may read for this span. A day with none is work too, and counts as one.
+// How many shifts `period_tallies` may read for this span. A day with none is work too, and counts
+// as one.
 pub fn Series.cost(self, whole: Span) -> Int {
   if @formula.timing is :period_end { return whole.day_count() }
   whole.days().sum(day => {
@@ -191,7 +193,7 @@ pub fn Series.cost(self, whole: Span) -> Int {
 }
 
 // A tally for each period, all of which are within `whole`.
-pub fn Series.tallies(self, whole: Span, periods: [Span]) -> List<Tally> {
+pub fn Series.period_tallies(self, whole: Span, periods: [Span]) -> List<Tally> {
   claim result.size == periods.size
   claim every at, period in periods { result[at].sums() == @period_sums(period) }
 
@@ -221,7 +223,7 @@ pub spec fn Series.needs(self, whole: Span, periods: [Span], day: Day) -> Bool {
 
 // Whether the day's figure needs a shift that it has nothing from, and asks for this one.
 pub spec fn Series.misses(self, day: Day, shift: Shift) -> Bool {
-  any due in @due_shifts(day) {
+  any due in @due_shifts_spec(day) {
     (@lacks_a_part(day) or @sample(due).sums().missing > 0) and shift == @asked_for(day, due)
   }
 }
@@ -236,7 +238,7 @@ fn Series.asked_for(self, day: Day, missing: Shift) -> Shift {
 fn Series.missing_on(self, day: Day) -> List<Shift> {
   claim every shift: Shift { result.has(shift) == @misses(day, shift) }
 
-  @shifts_for(day)
+  @due_shifts(day)
     .filter(shift => @lacks_a_part(day) or @shift_tally(shift).missing > 0)
     .map(shift => @asked_for(day, shift))
 }
@@ -280,14 +282,14 @@ pub fn Series.missing_shifts(self, whole: Span, periods: [Span]) -> List<Shift> 
 
 pub proof fn Series.gap_is_counted(self, period: Span, shift: Shift) {
   require @formula.timing is :whole_period,
-    @formula.covers(@site_name, shift.day),
+    @formula.is_due_spec(@site_name, shift.day),
     @site.works(shift)
   require period.from.number <= shift.day.number <= period.through.number
   claim @period_sums(period).missing >= @sample(shift).sums().missing
 
-  prove @due_shifts(shift.day)[shift.number - 1] == shift
+  prove @due_shifts_spec(shift.day)[shift.number - 1] == shift
 
-  added_is_possible(@due_shifts(shift.day), it => @sample(it).sums())
+  added_is_possible(@due_shifts_spec(shift.day), it => @sample(it).sums())
   prove day_numbered(period.numbers()[shift.day.number - period.from.number]) == shift.day
   added_is_possible(period.numbers(), number => @day_sums(day_numbered(number)))
 }

@@ -115,14 +115,14 @@ pub fn State.formula(self, name: Str) -> Formula? {
   // It's due wherever one of its parts is collected.
   claim every site: Text, day: Day {
     if result is some(found) {
-      found.covers(site, day)
+      found.is_due_spec(site, day)
         == any part in @parts_of(name) { is_collected(@base_row(part), site, day) }
     }
   }
 
   claim every site: Text, day: Day {
     if result is some(found) {
-      found.covers_fully(site, day)
+      found.has_every_part_spec(site, day)
         == every part in @parts_of(name) { is_collected(@base_row(part), site, day) }
     }
   }
@@ -160,31 +160,31 @@ pub spec fn State.parts_of(self, name: Text) -> [Text] {
 }
 
 // What was entered, if anything.
-pub spec fn State.value_of(self, measure: Text, site: Text, shift: Shift) -> Amount? {
+pub spec fn State.value_spec(self, measure: Text, site: Text, shift: Shift) -> Amount? {
   @readings.row((measure, site, shift.day, shift.number))?.value
 }
 
-pub fn State.entered(self, measure: Str, site: Str, shift: Shift) -> Amount? {
+pub fn State.value(self, measure: Str, site: Str, shift: Shift) -> Amount? {
   @readings.read(reading_key(measure, site, shift), reading => reading.value)
 }
 
 // What was entered for a flow or a stock, or what a portion comes to.
 pub fn State.figure(self, chain: Chain, site: Str, shift: Shift) -> Amount? {
-  claim result == @worked_out(chain.base, chain.portions, site, shift)
+  claim result == @figure_spec(chain.base, chain.portions, site, shift)
 
-  var figure = @entered(chain.base, site, shift)
+  var figure = @value(chain.base, site, shift)
   for at, portion in reverse chain.portions {
-    invariant figure == @worked_out(chain.base, chain.portions[at..], site, shift)
+    invariant figure == @figure_spec(chain.base, chain.portions[at..], site, shift)
 
-    figure = portion.of(figure, @entered(portion.by, site, shift))
+    figure = portion.figure(figure, @value(portion.by, site, shift))
   }
 
   figure
 }
 
 // The latest day, up to this one, whose survey has a value for the measure.
-pub fn State.last_surveyed(self, measure: Str, site: Str, day: Day) -> Day? {
-  claim result == @latest_survey(measure, site, day)
+pub fn State.latest_survey(self, measure: Str, site: Str, day: Day) -> Day? {
+  claim result == @latest_survey_spec(measure, site, day)
 
   surveys = @readings.all_by(it => it.survey).under((measure, site)).through((measure, site, day))
   keys = surveys.reversed().limit(1).keys()
@@ -212,14 +212,14 @@ pub fn State.last_surveyed(self, measure: Str, site: Str, day: Day) -> Day? {
 }
 
 // The same for any of the entered measures that a chain rests on.
-pub fn State.last_input_surveyed(self, chain: Chain, site: Str, day: Day) -> Day? {
-  claim result == @latest_input(chain.base, chain.portions, site, day)
+pub fn State.latest_input_survey(self, chain: Chain, site: Str, day: Day) -> Day? {
+  claim result == @latest_input_survey_spec(chain.base, chain.portions, site, day)
 
-  var last = @last_surveyed(chain.base, site, day)
+  var last = @latest_survey(chain.base, site, day)
   for at, portion in reverse chain.portions {
-    invariant last == @latest_input(chain.base, chain.portions[at..], site, day)
+    invariant last == @latest_input_survey_spec(chain.base, chain.portions[at..], site, day)
 
-    last = later(last, @last_surveyed(portion.by, site, day))
+    last = later(last, @latest_survey(portion.by, site, day))
   }
 
   last
@@ -232,7 +232,7 @@ pub fn State.refusal(self, name: Str, site: Str, shift: Shift, value: Sent?) -> 
     (result is none)
       == (@is_entry_due((name, site, shift.day, shift.number))
         and @measures.row(name)?.takes(amount) == true
-        and @is_within_scales(name, amount))
+        and @is_within_scales_spec(name, amount))
   }
 
   // One with too many places is always refused, and wherever its measure is due, it's for those.
@@ -253,11 +253,11 @@ pub fn State.refusal(self, name: Str, site: Str, shift: Shift, value: Sent?) -> 
 
   sent = try value
   if @measures.get(name)?.refusal(sent) is some(refusal) { return refusal }
-  if sent is :exact(amount) and @portions_allow(name, amount) { none } else { :outside_scale }
+  if sent is :exact(amount) and @is_within_scales(name, amount) { none } else { :outside_scale }
 }
 
-fn State.portions_allow(self, name: Str, value: Amount) -> Bool {
-  claim result == @is_within_scales(name, value)
+fn State.is_within_scales(self, name: Str, value: Amount) -> Bool {
+  claim result == @is_within_scales_spec(name, value)
 
   @portions_by(name).all(portion => {
     @measures.get(portion) is some(:portion(it)) and it.allows(value)
@@ -305,14 +305,14 @@ fn State.portions_by(self, ratio: Text) -> List<Text> {
 pub spec fn State.exceeds_max(self, ratio: Text, entered: Text, site: Text, shift: Shift) -> Bool {
   @measures.row(ratio) is some(:ratio(it))
     and (@rests_on(it.numerator, entered) or @rests_on(it.weight, entered))
-    and @is_above_max(ratio, site, shift)
+    and @is_above_max_spec(ratio, site, shift)
 }
 
-spec fn State.is_above_max(self, ratio: Text, site: Text, shift: Shift) -> Bool {
+spec fn State.is_above_max_spec(self, ratio: Text, site: Text, shift: Shift) -> Bool {
   @measures.row(ratio) is some(:ratio(it))
     and it.max is some(most)
-    and @figure_of(it.numerator, site, shift) is some(copper)
-    and @figure_of(it.weight, site, shift) is some(rock)
+    and @figure_of_spec(it.numerator, site, shift) is some(copper)
+    and @figure_of_spec(it.weight, site, shift) is some(rock)
     and it.scale.units * copper.units > most.units * rock.units
 }
 
@@ -334,17 +334,17 @@ pub fn State.ratio_above_max(self, entered: Str, site: Str, shift: Shift) -> Tex
 
 fn State.ratio_of_part_above_max(self, part: Str, site: Str, shift: Shift) -> Text? {
   claim if result is some(ratio) {
-    @parts_of(ratio).has(part) and @is_above_max(ratio, site, shift)
+    @parts_of(ratio).has(part) and @is_above_max_spec(ratio, site, shift)
   }
 
   claim every ratio: Text {
-    if result is none and @parts_of(ratio).has(part) { not @is_above_max(ratio, site, shift) }
+    if result is none and @parts_of(ratio).has(part) { not @is_above_max_spec(ratio, site, shift) }
   }
 
   for name in @measures.all_with_key(it => it.limited_part, part).keys() {
     if @measures.get(name) is some(:ratio(ratio))
-        and @named_figure(ratio.numerator, site, shift) is some(numerator)
-        and @named_figure(ratio.weight, site, shift) is some(weight)
+        and @figure_of(ratio.numerator, site, shift) is some(numerator)
+        and @figure_of(ratio.weight, site, shift) is some(weight)
         and ratio.is_above_max(numerator, weight) {
       return name
     }
@@ -353,8 +353,8 @@ fn State.ratio_of_part_above_max(self, part: Str, site: Str, shift: Shift) -> Te
   none
 }
 
-fn State.named_figure(self, name: Str, site: Str, shift: Shift) -> Amount? {
-  claim result == @figure_of(name, site, shift)
+fn State.figure_of(self, name: Str, site: Str, shift: Shift) -> Amount? {
+  claim result == @figure_of_spec(name, site, shift)
 
   @figure(trace_chain(name, part => @measures.get(part)), site, shift)
 }

@@ -247,11 +247,11 @@ fn State.is_portion(self, name: Str) -> Bool { @measures.get(name) is some(:port
 
 fn means_the_same(before: State, after: State, name: Str) -> Bool {
   claim if result {
-    are_alike(before.measures.row(name), after.measures.row(name))
+    means_the_same_spec(before.measures.row(name), after.measures.row(name))
   }
 
   claim if before.measures.row(name) is some(:flow(_) | :stock(_) | :weighted(_) | :portion(_)) {
-    result == are_alike(before.measures.row(name), after.measures.row(name))
+    result == means_the_same_spec(before.measures.row(name), after.measures.row(name))
   }
 
   before.measures.get(name) is some(was)
@@ -297,8 +297,12 @@ proof fn due_days_are_one_run(state: State, name: Text, formula: Formula) {
   require state.formula(name) is some(found) and identical(found, formula)
   claim every site: Text, day: Day {
     if state.basis(name) is not none
-        and (any first: Day { first.number <= day.number and formula.covers(site, first) })
-        and any last: Day { day.number <= last.number and formula.covers(site, last) } {
+        and (any first: Day {
+          first.number <= day.number and formula.is_due_spec(site, first)
+        })
+        and any last: Day {
+          day.number <= last.number and formula.is_due_spec(site, last)
+        } {
       is_collected(state.basis(name), site, day)
     }
   }
@@ -309,8 +313,12 @@ proof fn due_days_are_one_run(state: State, name: Text, formula: Formula) {
 fn State.value_not_due(self, name: Str, site: Str, formula: Formula) -> ReadingKey? {
   claim every key: ReadingKey {
     if result is none and key.0 == name and key.1 == site and @readings.row(key) is not none {
-      (any day: Day { day.number <= key.2.number and formula.covers(site, day) })
-        and any day: Day { key.2.number <= day.number and formula.covers(site, day) }
+      (any day: Day {
+        day.number <= key.2.number and formula.is_due_spec(site, day)
+      })
+        and any day: Day {
+          key.2.number <= day.number and formula.is_due_spec(site, day)
+        }
     }
   }
 
@@ -318,7 +326,7 @@ fn State.value_not_due(self, name: Str, site: Str, formula: Formula) -> ReadingK
     key.0 == name
       and key.1 == site
       and @readings.row(key) is not none
-      and not formula.covers(site, key.2)
+      and not formula.is_due_spec(site, key.2)
   }
 
   [first] = @readings.all().under((name, site)).limit(1).keys() else return none

@@ -72,22 +72,25 @@ pub spec fn State.is_formula_of(self, found: Formula, name: Text, measure: Measu
 }
 
 // What these portions of a flow or a stock come to, from the values on one sheet.
-pub spec fn State.worked_out(
+pub spec fn State.figure_spec(
   self,
   base: Text,
   portions: [Portion],
   site: Text,
   shift: Shift,
 ) -> Amount? {
-  claim if @value_of(base, site, shift) is none { result is none }
+  claim if @value_spec(base, site, shift) is none { result is none }
 
-  outer = portions.first() else return @value_of(base, site, shift)
-  outer.figure(@worked_out(base, portions[1..], site, shift), @value_of(outer.by, site, shift))
+  outer = portions.first() else return @value_spec(base, site, shift)
+  outer.figure_spec(
+    @figure_spec(base, portions[1..], site, shift),
+    @value_spec(outer.by, site, shift),
+  )
 }
 
 // A flow's, a stock's or a portion's figure for one shift, unless it's missing.
-pub spec fn State.figure_of(self, name: Text, site: Text, shift: Shift) -> Amount? {
-  @worked_out(@base_of(name), @portions_of(name), site, shift)
+pub spec fn State.figure_of_spec(self, name: Text, site: Text, shift: Shift) -> Amount? {
+  @figure_spec(@base_of(name), @portions_of(name), site, shift)
 }
 
 // The harms, which are stated of a portion's own weight and value, and not of the chain.
@@ -104,19 +107,21 @@ pub proof fn State.portion_is_a_share(
 ) {
   require @is_in_range(), @is_sound(name), @measures.row(name) == :portion(portion)
   require @measures.row(portion.by) is some(:weighted(ratio)) and ratio.weight == weight
-  claim match (@figure_of(weight, site, shift), @value_of(portion.by, site, shift)) {
+  claim match (@figure_of_spec(weight, site, shift), @value_spec(portion.by, site, shift)) {
     (some(whole), some(value)) => {
       0 <= whole.units * portion.share(value) <= whole.units * portion.scale.units
-        and @figure_of(name, site, shift) is some(figure)
+        and @figure_of_spec(name, site, shift) is some(figure)
         and portion.rounds_to(whole, value, figure)
     }
-    (some(whole), none) if whole == 0 => @figure_of(name, site, shift) == 0
-    else => @figure_of(name, site, shift) is none
+    (some(whole), none) if whole == 0 => @figure_of_spec(name, site, shift) == 0
+    else => @figure_of_spec(name, site, shift) is none
   }
 
   prove @base_of(name) == @base_of(weight) and @portions_of(name)[1..] == @portions_of(weight)
-  prove @figure_of(name, site, shift)
-    == portion.figure(@figure_of(weight, site, shift), @value_of(portion.by, site, shift))
-  prove if @figure_of(weight, site, shift) is some(whole) { whole >= 0 }
-  prove if @value_of(portion.by, site, shift) is some(value) { portion.allows(value) }
+  prove @figure_of_spec(name, site, shift) == portion.figure_spec(
+    @figure_of_spec(weight, site, shift),
+    @value_spec(portion.by, site, shift),
+  )
+  prove if @figure_of_spec(weight, site, shift) is some(whole) { whole >= 0 }
+  prove if @value_spec(portion.by, site, shift) is some(value) { portion.allows(value) }
 }

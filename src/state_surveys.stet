@@ -1,13 +1,13 @@
 // Which survey is the latest, said without the index that finds it.
 part of state
 
-pub spec fn State.latest_survey(self, measure: Text, site: Text, day: Day) -> Day? {
+pub spec fn State.latest_survey_spec(self, measure: Text, site: Text, day: Day) -> Day? {
   claim if result is some(last) {
-    last.number <= day.number and @value_of(measure, site, survey_on(last)) is not none
+    last.number <= day.number and @value_spec(measure, site, survey_on(last)) is not none
   }
 
   claim every other: Day {
-    if other.number <= day.number and @value_of(measure, site, survey_on(other)) is not none {
+    if other.number <= day.number and @value_spec(measure, site, survey_on(other)) is not none {
       result is some(last) and other.number <= last.number
     }
   }
@@ -19,7 +19,7 @@ pub spec fn State.latest_survey(self, measure: Text, site: Text, day: Day) -> Da
   }
 
   at = numbers.find_last_where(
-    number => @value_of(measure, site, survey_on(day_numbered(number))) is not none
+    number => @value_spec(measure, site, survey_on(day_numbered(number))) is not none
   ) else return none
   day_numbered(numbers[at])
 }
@@ -32,12 +32,12 @@ pub spec fn State.has_input(
   site: Text,
   sheet: Shift,
 ) -> Bool {
-  @value_of(base, site, sheet) is not none
-    or any portion in portions { @value_of(portion.by, site, sheet) is not none }
+  @value_spec(base, site, sheet) is not none
+    or any portion in portions { @value_spec(portion.by, site, sheet) is not none }
 }
 
 // The latest survey that has any of those.
-pub spec fn State.latest_input(
+pub spec fn State.latest_input_survey_spec(
   self,
   base: Text,
   portions: [Portion],
@@ -54,8 +54,11 @@ pub spec fn State.latest_input(
     }
   }
 
-  outer = portions.first() else return @latest_survey(base, site, day)
-  later(@latest_input(base, portions[1..], site, day), @latest_survey(outer.by, site, day))
+  outer = portions.first() else return @latest_survey_spec(base, site, day)
+  later(
+    @latest_input_survey_spec(base, portions[1..], site, day),
+    @latest_survey_spec(outer.by, site, day),
+  )
 }
 
 // Whether a walk of the surveys `through` this end has that key, in the store's own terms.

@@ -18,7 +18,7 @@ pub spec fn State.is_in_range(self) -> Bool {
 }
 
 pub spec fn State.is_in_range_of(self, name: Text, value: Amount) -> Bool {
-  @min_of(name) <= value and @is_within_scales(name, value)
+  @min_of(name) <= value and @is_within_scales_spec(name, value)
 }
 
 pub proof fn new_state_is_in_range() { claim State {}.is_in_range() }
@@ -40,7 +40,7 @@ pub spec fn has_places_for(measure: Measure?, value: Amount) -> Bool {
   }
 }
 
-spec fn State.is_within_scales(self, ratio: Text, value: Amount) -> Bool {
+spec fn State.is_within_scales_spec(self, ratio: Text, value: Amount) -> Bool {
   every name: Text {
     if @measures.row(name) is some(:portion(it)) and it.by == ratio {
       0 <= value.units <= it.scale.units
@@ -116,12 +116,12 @@ spec fn State.holds_source(self, before: State, name: Text, source: Text) -> Boo
       and before.rests_on(it.weight, source)
       and (before.measures.row(it.weight) is some(:portion(_))
         or @measures.row(it.weight) is some(:portion(_))) {
-    are_alike(before.measures.row(source), @measures.row(source))
+    means_the_same_spec(before.measures.row(source), @measures.row(source))
   }
 }
 
 // Whether they only differ in `collected`, `max` and an entered measure's `places`.
-spec fn are_alike(was: Measure?, now: Measure?) -> Bool {
+spec fn means_the_same_spec(was: Measure?, now: Measure?) -> Bool {
   match (was, now) {
     (some(:flow(a)), some(:flow(b))) | (some(:stock(a)), some(:stock(b))) =>
       (a.unit, a.min) == (b.unit, b.min)

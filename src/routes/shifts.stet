@@ -123,7 +123,7 @@ fn save_values(edit state: State, tx: Tx, site: Str, shift: Shift, values: Map<N
   // Each value is saved as it was sent, under the clerk's name, and no other is touched.
   claim every name, value in values {
     if each_fits(old state, site, shift, values) {
-      state.value_of(name, site, shift).map(it => Sent.exact(it)) == value
+      state.value_spec(name, site, shift).map(it => Sent.exact(it)) == value
         and if state.readings.row(reading_key(name, site, shift)) is some(saved) {
           saved.entered_by == tx.user_id
         }
