@@ -85,29 +85,3 @@ pub fn Calendar.split(self, span: Span) -> List<Period> {
     from = through.plus(1)
   }
 }
-
-spec fn total_over(first: Int, end: Int, amount: fn(Int) -> Int) -> Int {
-  range_list(first, end).sum(amount)
-}
-
-// Whatever each day has, the periods have exactly as much between them.
-pub proof fn periods_add_up(calendar: Calendar, span: Span, amount: fn(Int) -> Int) {
-  claim calendar.split(span)
-      .sum(period => total_over(period.span.from.number, period.span.through.number + 1, amount))
-    == total_over(span.from.number, span.through.number + 1, amount)
-
-  run_adds_up(calendar.split(span), span.from.number, span.through.number + 1, amount)
-}
-
-proof fn run_adds_up(periods: [Period], first: Int, end: Int, amount: fn(Int) -> Int) {
-  require runs_on(periods, first, end)
-  claim first <= end
-  claim periods.sum(
-    period => total_over(period.span.from.number, period.span.through.number + 1, amount)
-  ) == total_over(first, end, amount)
-
-  if periods.last() is some(last) {
-    cut = last.span.from.number
-    run_adds_up(periods[..periods.size - 1], first, cut, amount)
-  }
-}

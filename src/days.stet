@@ -30,10 +30,6 @@ pub data Span { from: Day, through: Day } where from.number <= through.number
 pub fn Span.day_count(self) -> Int { @through.number - @from.number + 1 }
 pub fn Span.days(self) -> List<Day> { List.filled_by(@day_count(), at => @from.plus(at)) }
 
-pub spec fn Span.contains(self, other: Span) -> Bool {
-  @from.number <= other.from.number and other.through.number <= @through.number
-}
-
 // The numbers of its days, for a claim to add up over.
 pub spec fn Span.numbers(self) -> [Int] { range_list(@from.number, @through.number + 1) }
 pub spec fn day_numbered(number: Int) -> Day { Day { number: DayNumber.of(number) else 0 } }

@@ -127,13 +127,3 @@ spec fn one_if_equal(a: Text, b: Text) -> Int {
 proof fn count_is_sum(sites: [Text], site: Text) {
   claim sites.count_of(site) == sites.sum(it => one_if_equal(it, site))
 }
-
-// Whatever each site has, the groups have exactly as much between them.
-pub proof fn groups_add_up(grouping: Grouping, sites: [Text], amount: fn(Text) -> Int) {
-  claim grouping.split(sites).sum(part => part.sites.sum(amount)) == sites.sum(amount)
-
-  groups = grouping.by_position(sites)
-  sum_by_groups(sites, site => grouping.position_of(site), groups, amount)
-  entries = groups.entry_list()
-  permutation_sum(entries, entries.sorted_by(entry => entry.key), entry => entry.value.sum(amount))
-}

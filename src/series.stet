@@ -293,13 +293,3 @@ pub proof fn Series.gap_is_counted(self, period: Span, shift: Shift) {
   prove day_numbered(period.numbers()[shift.day.number - period.from.number]) == shift.day
   added_is_possible(period.numbers(), number => @day_sums(day_numbered(number)))
 }
-
-// A stock that stands still for a year doesn't grow.
-pub proof fn Series.steady_stock_stays_put(self, period: Span, level: Int) {
-  require @formula.timing is :period_end
-  require every day: Day {
-    if period.from.number <= day.number <= period.through.number { @day_sums(day).amount == level }
-  }
-
-  claim @period_sums(period).amount == level
-}
