@@ -1,5 +1,7 @@
 // Fills in a table for a span of days.
-part report_rules, report_harms, report_places, report_totals
+part report/cells_spec, report/totals_spec
+part report/flow_proofs, report/grade_proofs, report/missing_proofs
+part report/places_proofs, report/stock_proofs
 
 import json { Json }
 import ./amounts { Places, is_numeral, millionths_in, places_in, step }
@@ -11,7 +13,9 @@ import ./names { Name }
 import ./series { Series }
 import ./site { Shift, Site, max_shifts_a_day, shift_at, survey_on }
 import ./state { State }
-import ./tally { Display, Sums, Tally, added, added_alike, added_is_possible, is_shown_as }
+import ./tally {
+  Display, Sums, Tally, added, added_alike, added_is_possible, amount_of, is_shown_as, weight_of,
+}
 
 pub type Status = complete | incomplete | no_weight | not_due
 

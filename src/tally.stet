@@ -183,34 +183,3 @@ fn rounded_ratio(tally: Tally, places: Places) -> Integer? {
   steps = try tally.amount.div_rounded(tally.weight.mul_int(step(places)), :half_up)
   steps.mul_int(step(places))
 }
-
-// The harms, which are stated without the rules above.
-
-// One missing shift anywhere leaves a total without a value.
-pub proof fn gap_reaches_the_total(parts: [Tally], at: Int, display: Display) {
-  require 0 <= at < parts.size
-  claim if figure(parts[at], display) is :incomplete(_) {
-    figure(sum(parts), display) is :incomplete(_)
-  }
-}
-
-// Blending can't make rock richer than its richest part, or poorer than its poorest.
-pub proof fn blend_is_between_its_parts(parts: [Tally], low: Int, high: Int) {
-  require every part in parts {
-    low * weight_of(part) <= amount_of(part) <= high * weight_of(part)
-  }
-
-  claim low * weight_of(sum(parts)) <= amount_of(sum(parts)) <= high * weight_of(sum(parts))
-
-  sums_stay_between(parts, low, high)
-}
-
-proof fn sums_stay_between(parts: [Tally], low: Int, high: Int) {
-  require every part in parts {
-    low * weight_of(part) <= amount_of(part) <= high * weight_of(part)
-  }
-
-  claim low * parts.sum(weight_of) <= parts.sum(amount_of) <= high * parts.sum(weight_of)
-
-  if parts.size > 0 { sums_stay_between(parts[..parts.size - 1], low, high) }
-}

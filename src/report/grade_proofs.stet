@@ -1,97 +1,5 @@
-// A report's flows and grades against plain totals of the stored values, and of the portions that
-// each shift's values come to. Those totals know nothing of rosters or collections, so no slip in
-// finding the due shifts could be in both.
+// A combined grade is total copper over total weight, both for flows and for stocks.
 part of report
-
-spec fn stored_total(state: State, name: Text, sites: [Text], period: Span) -> Int {
-  sites.sum(site => site_total(state, name, site, period))
-}
-
-spec fn site_total(state: State, name: Text, site: Text, period: Span) -> Int {
-  period.numbers()
-    .sum(number => day_total(state, name, site, day_numbered(number), max_shifts_a_day))
-}
-
-// The total of a day's first `count` shifts.
-spec fn day_total(state: State, name: Text, site: Text, day: Day, count: Int) -> Int {
-  range_list(0, count).sum(at => state.figure_of_spec(name, site, shift_at(day, at))?.units else 0)
-}
-
-// A flow's cell counts every value that's stored for its sites and days, once. A portion's counts
-// each shift's rounded figure in the same way.
-pub proof fn flow_counts_every_value(
-  state: State,
-  table: Layout,
-  span: Span,
-  name: Name,
-  row: Int,
-  column: Int,
-) {
-  require state.hides_nothing(), table.measures.has(name), state.base_row(name) is some(:flow(_))
-  claim if build(state, table, span) returns report {
-    grid = grid_for(state, table, span)
-    if grid.rows.get(row)?.sites is some(sites) and grid.columns.get(column)?.span is some(period) {
-      report.number_at(name, row, column) == stored_total(state, name, sites, period)
-    }
-  }
-
-  if build(state, table, span) returns report and state.formula(name) is some(formula) {
-    grid = grid_for(state, table, span)
-    if grid.rows.get(row)?.sites is some(sites) and grid.columns.get(column)?.span is some(period) {
-      number_is_its_amount(report, grid, state, name, formula, row, column)
-      prove every site in sites {
-        site_sums(state, formula, site, period).amount == site_total(state, name, site, period)
-      } by {
-        flow_at_site(state, name, formula, site, period)
-      }
-    }
-  }
-}
-
-proof fn flow_at_site(state: State, name: Text, formula: Formula, site_name: Text, period: Span) {
-  require state.hides_nothing(),
-    state.sites.row(site_name) is not none,
-    state.base_row(name) is some(:flow(_))
-  require state.formula(name) is some(found) and identical(found, formula)
-  claim site_sums(state, formula, site_name, period).amount
-    == site_total(state, name, site_name, period)
-
-  if state.sites.row(site_name) is some(site) {
-    series = Series { state, formula, site_name, site }
-    prove every day: Day {
-      series.day_sums(day).amount == day_total(state, name, site_name, day, max_shifts_a_day)
-    } by {
-      shifts = series.due_shifts_spec(day)
-      only_due_shifts_have_values(series, name, day)
-      prove every at, shift in shifts {
-        series.sample(shift).sums().amount
-          == (state.figure_of_spec(name, site_name, shift_at(day, at))?.units else 0)
-      }
-
-      prove series.day_sums(day).amount == day_total(state, name, site_name, day, shifts.size)
-    }
-  }
-}
-
-proof fn only_due_shifts_have_values(series: Series, name: Text, day: Day) {
-  require series.state.hides_nothing(), series.formula.timing is :whole_period
-  require series.state.sites.row(series.site_name) is some(site) and identical(site, series.site)
-  require series.state.base_row(name) is some(:flow(_))
-  require if is_collected(series.state.base_row(name), series.site_name, day) {
-    series.formula.is_due_spec(series.site_name, day)
-  }
-
-  claim day_total(series.state, name, series.site_name, day, series.due_shifts_spec(day).size)
-    == day_total(series.state, name, series.site_name, day, max_shifts_a_day)
-
-  prove every at in series.due_shifts_spec(day).size..max_shifts_a_day {
-    series.state.value_spec(series.state.base_of(name), series.site_name, shift_at(day, at)) is none
-  }
-
-  prove every at in series.due_shifts_spec(day).size..max_shifts_a_day {
-    series.state.figure_of_spec(name, series.site_name, shift_at(day, at)) is none
-  }
-}
 
 // A grade's value is the total of the stored copper over the total of the stored rock, rounded
 // once.
@@ -253,7 +161,110 @@ proof fn grade_on_day(series: Series, grade: Ratio, day: Day) {
   )
 }
 
+// A stockpile's grade is the copper over the rock that those stocks' own cells show, rounded once.
+pub proof fn stock_grade_is_copper_over_rock(
+  state: State,
+  table: Layout,
+  span: Span,
+  name: Name,
+  grade: Ratio,
+  row: Int,
+  column: Int,
+) {
+  require table.measures.has(name), state.measures.row(name) == :ratio(grade)
+  require state.base_row(grade.weight) is some(:stock(_))
+  claim if build(state, table, span) returns report {
+    grid = grid_for(state, table, span)
+    if grid.rows.get(row)?.sites is some(sites)
+        and grid.columns.get(column)?.span is some(period)
+        and report.cell_at(name, row, column)?.value is some(text) {
+      copper = sites.sum(site => closing_level(state, grade.numerator, site, period.through))
+      rock = sites.sum(site => closing_level(state, grade.weight, site, period.through))
+      is_shown_as(
+        millionths_in(text),
+        Sums { amount: grade.scale.units * copper, weight: rock },
+        :ratio(grade.places),
+      )
+    }
+  }
+
+  if build(state, table, span) returns report and state.formula(name) is some(formula) {
+    grid = grid_for(state, table, span)
+    if grid.rows.get(row)?.sites is some(sites)
+        and grid.columns.get(column)?.span is some(period)
+        and report.cell_at(name, row, column)?.value is not none {
+      added_is_possible(sites, site => site_sums(state, formula, site, period))
+      prove every site in sites {
+        site_sums(state, formula, site, period).amount
+            == grade.scale.units * closing_level(state, grade.numerator, site, period.through)
+          and site_sums(state, formula, site, period).weight
+            == closing_level(state, grade.weight, site, period.through)
+      } by {
+        stock_grade_at_site(state, name, grade, formula, site, period)
+      }
+
+      scaled_sum(
+        sites,
+        site => site_sums(state, formula, site, period).amount,
+        site => closing_level(state, grade.numerator, site, period.through),
+        grade.scale.units,
+      )
+      prove added(sites, site => site_sums(state, formula, site, period)).weight
+        == sites.sum(site => closing_level(state, grade.weight, site, period.through))
+      sums = added(sites, site => site_sums(state, formula, site, period))
+      prove sums.amount
+        == grade.scale.units
+          * sites.sum(site => closing_level(state, grade.numerator, site, period.through))
+      prove report.cell_at(name, row, column)?.value is some(text)
+        and is_shown_as(millionths_in(text), sums, :ratio(grade.places))
+    }
+  }
+}
+
+proof fn stock_grade_at_site(
+  state: State,
+  name: Text,
+  grade: Ratio,
+  formula: Formula,
+  site: Text,
+  period: Span,
+) {
+  require state.measures.row(name) == :ratio(grade)
+  require state.base_row(grade.weight) is some(:stock(_))
+  require state.formula(name) is some(found) and identical(found, formula)
+  require site_sums(state, formula, site, period).missing == 0
+  claim site_sums(state, formula, site, period).amount
+    == grade.scale.units * closing_level(state, grade.numerator, site, period.through)
+  claim site_sums(state, formula, site, period).weight
+    == closing_level(state, grade.weight, site, period.through)
+
+  prove formula.timing is :period_end and state.base_row(grade.numerator) is some(:stock(_))
+}
+
 proof fn scaled_sum<T: Exact>(items: [T], scaled: fn(T) -> Int, plain: fn(T) -> Int, scale: Int) {
   require every item in items { scaled(item) == scale * plain(item) }
   claim items.sum(scaled) == scale * items.sum(plain)
+}
+
+// Blending can't make rock richer than its richest part, or poorer than its poorest.
+pub proof fn blend_is_between_its_parts(parts: [Tally], low: Int, high: Int) {
+  require every part in parts {
+    low * weight_of(part) <= amount_of(part) <= high * weight_of(part)
+  }
+
+  claim low * weight_of(tally.sum(parts))
+    <= amount_of(tally.sum(parts))
+    <= high * weight_of(tally.sum(parts))
+
+  sums_stay_between(parts, low, high)
+}
+
+proof fn sums_stay_between(parts: [Tally], low: Int, high: Int) {
+  require every part in parts {
+    low * weight_of(part) <= amount_of(part) <= high * weight_of(part)
+  }
+
+  claim low * parts.sum(weight_of) <= parts.sum(amount_of) <= high * parts.sum(weight_of)
+
+  if parts.size > 0 { sums_stay_between(parts[..parts.size - 1], low, high) }
 }

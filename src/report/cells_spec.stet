@@ -98,3 +98,36 @@ pub spec fn Cell.shows(self, sums: Sums, formula: Formula) -> Bool {
       none => not has_figure
     }
 }
+
+spec fn Report.cell_at(self, name: Text, row: Int, column: Int) -> Cell? {
+  @rows.get(row)?.cells.get(name)?.get(column)
+}
+
+// The number in a cell, in millionths. That's its value, or what has been reported so far.
+spec fn Report.number_at(self, name: Text, row: Int, column: Int) -> Int {
+  found = @cell_at(name, row, column) else return 0
+  if (found.value else found.partial) is some(text) { millionths_in(text) } else { 0 }
+}
+
+spec fn amount_in(state: State, formula: Formula, sites: [Text], period: Span) -> Int {
+  sites.sum(site => site_sums(state, formula, site, period).amount)
+}
+
+proof fn number_is_its_amount(
+  report: Report,
+  grid: Grid,
+  state: State,
+  name: Text,
+  formula: Formula,
+  row: Int,
+  column: Int,
+) {
+  require report.has_figures(grid, state, name), formula.terms is :quantity(_)
+  require state.formula(name) is some(found) and identical(found, formula)
+  require 0 <= row < grid.rows.size, 0 <= column < grid.columns.size
+  claim report.number_at(name, row, column)
+    == amount_in(state, formula, grid.rows[row].sites, grid.columns[column].span)
+
+  period = grid.columns[column].span
+  added_is_possible(grid.rows[row].sites, site => site_sums(state, formula, site, period))
+}
