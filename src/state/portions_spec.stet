@@ -46,31 +46,6 @@ pub spec fn State.rests_on(self, name: Text, source: Text) -> Bool {
     or @is_taken_from(@under(@under(name)), source)
 }
 
-pub spec fn State.is_chain_of(self, found: Chain, name: Text) -> Bool {
-  found.base == @base_of(name) and found.portions == @portions_of(name)
-}
-
-// Whether the formula reads what this definition names, and shows the result as it says.
-pub spec fn State.is_formula_of(self, found: Formula, name: Text, measure: Measure) -> Bool {
-  match measure {
-    :flow(it) | :stock(it) => found.terms is :quantity(own)
-      and @is_chain_of(own, name)
-      and (found.unit, found.places) == (it.unit, it.places)
-    :portion(it) => found.terms is :quantity(own)
-      and @is_chain_of(own, name)
-      and (found.unit, found.places) == (it.unit, it.places)
-    :ratio(it) => found.terms is :ratio(numerator, weight, scale)
-      and @is_chain_of(numerator, it.numerator)
-      and @is_chain_of(weight, it.weight)
-      and scale == it.scale
-      and (found.unit, found.places) == (it.unit, it.places)
-    :weighted(it) => found.terms is :weighted(own, weight)
-      and own == name
-      and @is_chain_of(weight, it.weight)
-      and (found.unit, found.places) == (it.unit, it.places)
-  }
-}
-
 // What these portions of a flow or a stock come to, from the values on one sheet.
 pub spec fn State.figure_spec(
   self,

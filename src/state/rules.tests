@@ -1,9 +1,9 @@
 // These tests break each rule in `State.rules` on purpose, since the routes never do.
-import ./calendar { Cycle }
-import ./measure { Collection, Quantity, Ratio, Weighted }
-import ./names { Name }
-import ./samples { day }
-import ./site { Stretch }
+import /src/calendar { Cycle }
+import /src/measure { Collection, Quantity, Ratio, Weighted }
+import /src/names { Name }
+import /src/samples { day }
+import /src/site { Stretch }
 
 fn is_allowed(before: State, user_id: Str, make_edit: fn(edit State)) -> Bool {
   var after = copy before, tx = saved_state.fake_tx(user_id, Moment.epoch())
