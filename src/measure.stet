@@ -127,7 +127,8 @@ pub fn Ratio.is_above_max(self, numerator: Amount, weight: Amount) -> Bool {
 // Which shifts of a period count: all of them, or just the last.
 pub type Timing = whole_period | period_end
 
-const max_portions = 3
+// How many portions a chain may have. state/portions_spec.stet spells out this many steps.
+pub const max_portions = 3
 
 // A flow, a stock or a portion, traced to the flow or stock that's entered. The first of `portions`
 // is its own, and each is taken from the next. The last is taken from `base`.

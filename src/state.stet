@@ -16,7 +16,9 @@ import ./conflicts
 import ./days { Day, day_numbered, later }
 import ./grouping { Grouping }
 import ./layout { Layout }
-import ./measure { Formula, Measure, Chain, Refusal, formula, is_collected, trace_chain }
+import ./measure {
+  Formula, Measure, Chain, Refusal, formula, is_collected, max_portions, trace_chain,
+}
 import ./portion { Portion }
 import ./sent { Sent }
 import ./site { Shift, Site, survey_on }

@@ -25,9 +25,13 @@ fn State.figure_of(self, name: Str, site: Str, shift: Shift) -> Amount? {
 fn State.resting_on(self, source: Str) -> List<Text> {
   claim every name: Text { result.has(name) == @rests_on(name, source) }
 
-  first = @portions_from([source])
-  second = @portions_from(first)
-  [Text(source)] + first + second + @portions_from(second)
+  var found: List<Text> = [source], deepest: List<Text> = [source]
+  for _ in 0..max_portions {
+    deepest = @portions_from(deepest)
+    found.extend(deepest)
+  }
+
+  found
 }
 
 fn State.portions_from(self, sources: [Text]) -> List<Text> {

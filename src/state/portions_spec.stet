@@ -1,5 +1,5 @@
-// What a portion rests on, said straight from the stored definitions. A chain has at most three
-// portions, so these spell out each of them, and the proofs about definitions need no induction.
+// What a portion rests on, said straight from the stored definitions. These spell out a step for
+// each of the three that `max_portions` allows, so the proofs about definitions need no induction.
 part of state
 
 // A portion's definition, if its ratio is one that's entered.
