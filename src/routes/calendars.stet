@@ -1,12 +1,10 @@
 // The routes for production calendars.
-import error
 import server/http { Request, Response, SignedIn }
 import server/verbs { Verbs }
-import /src/access
 import /src/calendar { Calendar }
-import /src/etag
+import /src/definitions
 import /src/names { Name }
-import /src/state { database }
+import /src/state { State, database }
 
 pub fn add_routes(edit router: http.Router<Text>) {
   router.read("GET /calendars", list)
@@ -21,25 +19,24 @@ fn list(_: SignedIn<Text>, request: Request) -> Map<Text, Calendar> {
   database.read(request, state => state.calendars.all().to_map())
 }
 
-fn show(_: SignedIn<Text>, name: Name) -> Response {
-  etag.reply(error.found(database.state().calendars.get(name)))
-}
+fn show(_: SignedIn<Text>, name: Name) -> Response { definitions.show<Calendars>(name) }
 
 fn define(caller: SignedIn<Text>, request: Request, name: Name, calendar: Calendar) -> Response {
-  database.write(request, caller, (state, tx) => {
-    access.permit(state, tx, :manager)
-    etag.check_match(request, state.calendars.get(name))
-    state.calendars.put(name, calendar)
-    http.empty(204)
-  })
+  definitions.change<Calendars>(caller, request, name, calendar)
 }
 
 fn remove(caller: SignedIn<Text>, request: Request, name: Name) -> Response {
-  database.write(request, caller, (state, tx) => {
-    access.permit(state, tx, :manager)
-    if not state.calendars.has(name) { fail error.not_found() }
-    etag.check_match(request, state.calendars.get(name))
-    state.calendars.remove(name)
-    http.empty(204)
-  })
+  definitions.change<Calendars>(caller, request, name, none)
+}
+
+type Calendars {}
+
+Calendars is definitions.Kind {
+  Definition = Calendar
+  duty = :manager
+  fn stored(state: State, name: Str) -> Calendar? { state.calendars.get(name) }
+
+  fn save(edit state: State, name: Str, calendar: Calendar?) {
+    if calendar is some(it) { state.calendars.put(name, it) } else { state.calendars.remove(name) }
+  }
 }

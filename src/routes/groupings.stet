@@ -2,11 +2,10 @@
 import error
 import server/http { Request, Response, SignedIn }
 import server/verbs { Verbs }
-import /src/access
-import /src/etag
+import /src/definitions
 import /src/grouping { Grouping }
 import /src/names { Name }
-import /src/state { database }
+import /src/state { State, database }
 
 pub fn add_routes(edit router: http.Router<Text>) {
   router.read("GET /groupings", list)
@@ -21,26 +20,29 @@ fn list(_: SignedIn<Text>, request: Request) -> Map<Text, Grouping> {
   database.read(request, state => state.groupings.all().to_map())
 }
 
-fn show(_: SignedIn<Text>, name: Name) -> Response {
-  etag.reply(error.found(database.state().groupings.get(name)))
-}
+fn show(_: SignedIn<Text>, name: Name) -> Response { definitions.show<Groupings>(name) }
 
 fn define(caller: SignedIn<Text>, request: Request, name: Name, grouping: Grouping) -> Response {
-  database.write(request, caller, (state, tx) => {
-    access.permit(state, tx, :manager)
-    etag.check_match(request, state.groupings.get(name))
-    error.check(state.has_sites(grouping.sites()), "there's no such site", code: "unknown_site")
-    state.groupings.put(name, grouping)
-    http.empty(204)
-  })
+  definitions.change<Groupings>(caller, request, name, grouping)
 }
 
 fn remove(caller: SignedIn<Text>, request: Request, name: Name) -> Response {
-  database.write(request, caller, (state, tx) => {
-    access.permit(state, tx, :manager)
-    if not state.groupings.has(name) { fail error.not_found() }
-    etag.check_match(request, state.groupings.get(name))
-    state.groupings.remove(name)
-    http.empty(204)
-  })
+  definitions.change<Groupings>(caller, request, name, none)
+}
+
+type Groupings {}
+
+Groupings is definitions.Kind {
+  Definition = Grouping
+  duty = :manager
+  fn stored(state: State, name: Str) -> Grouping? { state.groupings.get(name) }
+
+  fn save(edit state: State, name: Str, grouping: Grouping?) {
+    if grouping is some(it) {
+      error.check(state.has_sites(it.sites()), "there's no such site", code: "unknown_site")
+      state.groupings.put(name, it)
+    } else {
+      state.groupings.remove(name)
+    }
+  }
 }

@@ -2,11 +2,10 @@
 import error
 import server/http { Request, Response, SignedIn }
 import server/verbs { Verbs }
-import /src/access
-import /src/etag
+import /src/definitions
 import /src/measure { Measure, formula }
 import /src/names { Name }
-import /src/state { database }
+import /src/state { State, database }
 
 pub fn add_routes(edit router: http.Router<Text>) {
   router.read("GET /measures", list)
@@ -21,34 +20,36 @@ fn list(_: SignedIn<Text>, request: Request) -> Map<Text, Measure> {
   database.read(request, state => state.measures.all().to_map())
 }
 
-fn show(_: SignedIn<Text>, name: Name) -> Response {
-  etag.reply(error.found(database.state().measures.get(name)))
-}
+fn show(_: SignedIn<Text>, name: Name) -> Response { definitions.show<Measures>(name) }
 
 fn define(caller: SignedIn<Text>, request: Request, name: Name, measure: Measure) -> Response {
-  database.write(request, caller, (state, tx) => {
-    access.permit(state, tx, :engineer)
-    etag.check_match(request, state.measures.get(name))
-    _ = formula(name, measure, part => if part == name {
-      measure
-    } else {
-      state.measures.get(part)
-    }) catch flaw {
-      fail error.bad_request("{flaw.message}", code: "{flaw}")
-    }
-
-    error.check(state.has_sites(measure.sites()), "there's no such site", code: "unknown_site")
-    state.set_measure(name, measure)
-    http.empty(204)
-  })
+  definitions.change<Measures>(caller, request, name, measure)
 }
 
 fn remove(caller: SignedIn<Text>, request: Request, name: Name) -> Response {
-  database.write(request, caller, (state, tx) => {
-    access.permit(state, tx, :engineer)
-    if not state.measures.has(name) { fail error.not_found() }
-    etag.check_match(request, state.measures.get(name))
-    state.set_measure(name, none)
-    http.empty(204)
-  })
+  definitions.change<Measures>(caller, request, name, none)
+}
+
+type Measures {}
+
+Measures is definitions.Kind {
+  Definition = Measure
+  duty = :engineer
+  fn stored(state: State, name: Str) -> Measure? { state.measures.get(name) }
+
+  fn save(edit state: State, name: Str, measure: Measure?) {
+    if measure is some(it) {
+      _ = formula(name, it, part => if part == name {
+        it
+      } else {
+        state.measures.get(part)
+      }) catch flaw {
+        fail error.bad_request("{flaw.message}", code: "{flaw}")
+      }
+
+      error.check(state.has_sites(it.sites()), "there's no such site", code: "unknown_site")
+    }
+
+    state.set_measure(name, measure)
+  }
 }

@@ -1,12 +1,10 @@
 // The routes for pits and plants.
-import error
 import server/http { Request, Response, SignedIn }
 import server/verbs { Verbs }
-import /src/access
-import /src/etag
+import /src/definitions
 import /src/names { Name }
 import /src/site { Site }
-import /src/state { database }
+import /src/state { State, database }
 
 pub fn add_routes(edit router: http.Router<Text>) {
   router.read("GET /sites", list)
@@ -21,25 +19,22 @@ fn list(_: SignedIn<Text>, request: Request) -> Map<Text, Site> {
   database.read(request, state => state.sites.all().to_map())
 }
 
-fn show(_: SignedIn<Text>, name: Name) -> Response {
-  etag.reply(error.found(database.state().sites.get(name)))
-}
+fn show(_: SignedIn<Text>, name: Name) -> Response { definitions.show<Sites>(name) }
 
 fn define(caller: SignedIn<Text>, request: Request, name: Name, site: Site) -> Response {
-  database.write(request, caller, (state, tx) => {
-    access.permit(state, tx, :engineer)
-    etag.check_match(request, state.sites.get(name))
-    state.set_site(name, site)
-    http.empty(204)
-  })
+  definitions.change<Sites>(caller, request, name, site)
 }
 
 fn remove(caller: SignedIn<Text>, request: Request, name: Name) -> Response {
-  database.write(request, caller, (state, tx) => {
-    access.permit(state, tx, :engineer)
-    if not state.sites.has(name) { fail error.not_found() }
-    etag.check_match(request, state.sites.get(name))
-    state.set_site(name, none)
-    http.empty(204)
-  })
+  definitions.change<Sites>(caller, request, name, none)
+}
+
+type Sites {}
+
+Sites is definitions.Kind {
+  Definition = Site
+  duty = :engineer
+  fn stored(state: State, name: Str) -> Site? { state.sites.get(name) }
+
+  fn save(edit state: State, name: Str, site: Site?) { state.set_site(name, site) }
 }

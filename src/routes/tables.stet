@@ -3,13 +3,12 @@ import error
 import url
 import server/http { Request, Response, SignedIn }
 import server/verbs { Verbs }
-import /src/access
 import /src/days { Day, Span }
-import /src/etag
+import /src/definitions
 import /src/layout { Layout }
 import /src/names { Name }
 import /src/report { Report, TooLarge }
-import /src/state { database }
+import /src/state { State, database }
 
 pub fn add_routes(edit router: http.Router<Text>) {
   router.read("GET /tables", list)
@@ -25,32 +24,35 @@ fn list(_: SignedIn<Text>, request: Request) -> Map<Text, Layout> {
   database.read(request, state => state.tables.all().to_map())
 }
 
-fn show(_: SignedIn<Text>, name: Name) -> Response {
-  etag.reply(error.found(database.state().tables.get(name)))
-}
+fn show(_: SignedIn<Text>, name: Name) -> Response { definitions.show<Tables>(name) }
 
 fn define(caller: SignedIn<Text>, request: Request, name: Name, layout: Layout) -> Response {
-  database.write(request, caller, (state, tx) => {
-    access.permit(state, tx, :manager)
-    etag.check_match(request, state.tables.get(name))
-    error.check(
-      state.has_parts_of(layout),
-      "a measure, grouping or calendar isn't defined",
-      code: "unknown_part",
-    )
-    state.tables.put(name, layout)
-    http.empty(204)
-  })
+  definitions.change<Tables>(caller, request, name, layout)
 }
 
 fn remove(caller: SignedIn<Text>, request: Request, name: Name) -> Response {
-  database.write(request, caller, (state, tx) => {
-    access.permit(state, tx, :manager)
-    if not state.tables.has(name) { fail error.not_found() }
-    etag.check_match(request, state.tables.get(name))
-    state.tables.remove(name)
-    http.empty(204)
-  })
+  definitions.change<Tables>(caller, request, name, none)
+}
+
+type Tables {}
+
+Tables is definitions.Kind {
+  Definition = Layout
+  duty = :manager
+  fn stored(state: State, name: Str) -> Layout? { state.tables.get(name) }
+
+  fn save(edit state: State, name: Str, layout: Layout?) {
+    if layout is some(it) {
+      error.check(
+        state.has_parts_of(it),
+        "a measure, grouping or calendar isn't defined",
+        code: "unknown_part",
+      )
+      state.tables.put(name, it)
+    } else {
+      state.tables.remove(name)
+    }
+  }
 }
 
 data Dates is http.Query { from: Day, through: Day }
