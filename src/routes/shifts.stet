@@ -1,19 +1,15 @@
 // The routes for a shift's sheet, which has what was entered for one shift at one site.
-import big
 import error
 import json { Json }
 import time
 import server/http { Request, Response, SignedIn }
-import server/members
 import server/saved_state { Tx }
 import server/verbs { Verbs }
 import /src/access
-import /src/amounts
 import /src/days { Day }
 import /src/names { Name }
-import /src/report { Cell }
 import /src/sent { Sent }
-import /src/series { Series }
+import /src/sheet { Sheet }
 import /src/site { Shift, Site }
 import /src/state { database, Reading, ReadingKey, State, reading_key }
 
@@ -31,58 +27,11 @@ fn site_with_sheet(state: State, name: Str, shift: Shift) -> Site {
   site
 }
 
-data Entry { value: Text, entered_by: Text, entered_at: Moment }
-
-// `missing` is what's left to enter, which only includes stocks as the day ends. `ratios` and
-// `portions` are worked out from `values`.
-data Sheet is Json {
-  values: Map<Text, Entry> = Map(),
-  missing: List<Text> = [],
-  ratios: Map<Text, Cell> = Map(),
-  portions: Map<Text, Cell> = Map(),
-}
-
 fn show(_: SignedIn<Text>, request: Request, site: Name, day: Day, number: Int) -> Sheet {
+  shift = Shift { day, number }
   database
-    .read(request, state => {
-      shift = Shift { day, number }
-      found = site_with_sheet(state, site, shift)
-      ends_the_day = number == found.shifts_on(day)  // A survey is shift 0 of 0.
-      var sheet = Sheet {}
-      for name in state.measures.all().keys() {
-        formula = state.formula(name) else panic("a saved measure has a formula")
-        if not formula.is_due(site, day) { continue }
-        if shift.is_survey() and formula.timing is :whole_period { continue }
-        tally = Series { state, formula, site_name: site, site: found }.shift_tally(shift)
-        if formula.terms is :ratio(_, _, _) {
-          sheet.ratios[name] = report.cell(tally, formula)
-        } else if not formula.is_entered() {
-          sheet.portions[name] = report.cell(tally, formula)
-        } else if state.readings.get(reading_key(name, site, shift)) is some(reading) {
-          sheet.values[name] = Entry {
-            value: amounts.text(big.Integer.from_int(reading.value.units), formula.places),
-            entered_by: reading.entered_by,
-            entered_at: reading.entered_at,
-          }
-        } else if tally.missing > 0 and (formula.timing is :whole_period or ends_the_day) {
-          sheet.missing.push(name)
-        }
-      }
-
-      sheet
-    })
+    .read(request, state => sheet.build(state, site, site_with_sheet(state, site, shift), shift))
     .with_names(database.members())
-}
-
-// Replaces each clerk's id by their name. `people` has to be read after the values, or it could
-// lack a clerk who has just been added.
-fn Sheet.with_names(take self, people: members.Members) -> Sheet {
-  var named = self
-  for _, edit entry in named.values {
-    entry.entered_by = people.get(entry.entered_by)?.name else panic("people aren't removed")
-  }
-
-  named
 }
 
 // A null takes a value back, so that it's missing again.
