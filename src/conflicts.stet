@@ -3,11 +3,10 @@
 import error
 import json
 import server/http { Request, Response }
-import ./state { ReadingKey }
+import ./state { Slot }
 
-pub fn over_value(key: ReadingKey, reason: error.Sentence) -> error.Error {
-  (measure, site, day, shift) = key
-  value = "{measure} at {site} on {day}, shift {shift}"
+pub fn over_value(slot: Slot, reason: error.Sentence) -> error.Error {
+  value = "{slot.measure} at {slot.site} on {slot.shift.day}, shift {slot.shift.number}"
   error.with_sentence(error.conflict(reason), `See {in_the_way}.`, [("in_the_way", value)])
 }
 

@@ -12,7 +12,7 @@ import ./measure { Formula, Measure, Ratio, is_collected }
 import ./names { Name }
 import ./series { Series }
 import ./site { Shift, Site, max_shifts_a_day, shift_at, survey_on }
-import ./state { State }
+import ./state { Slot, State }
 import ./tally {
   Display, Sums, Tally, added, added_alike, added_is_possible, amount_of, is_shown_as, weight_of,
 }

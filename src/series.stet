@@ -1,9 +1,9 @@
 // One measure at one site: which of its shifts count, and what was entered for them.
 import ./amounts { Amount }
 import ./days { Day, Span, day_numbered, later }
-import ./measure { Formula, Chain }
+import ./measure { Chain, Formula }
 import ./site { Shift, Site, shift_at, survey_on }
-import ./state { State }
+import ./state { Slot, State }
 import ./tally { Sample, Sums, Tally, added, added_alike, added_is_possible }
 
 pub data Series { state: read State, formula: read Formula, site_name: Str, site: read Site }
@@ -103,7 +103,7 @@ pub spec fn Series.sample(self, shift: Shift) -> Sample {
 }
 
 spec fn Series.value_spec(self, measure: Text, shift: Shift) -> Amount? {
-  @state.value_spec(measure, @site_name, shift)
+  @state.value_spec(Slot { measure, site: @site_name, shift })
 }
 
 spec fn Series.figure_spec(self, chain: Chain, shift: Shift) -> Amount? {
@@ -153,7 +153,7 @@ fn Series.lacks_a_part(self, day: Day) -> Bool {
 }
 
 fn Series.value(self, measure: Str, shift: Shift) -> Amount? {
-  @state.value(measure, @site_name, shift)
+  @state.value(Slot { measure, site: @site_name, shift })
 }
 
 fn Series.figure(self, chain: Chain, shift: Shift) -> Amount? {

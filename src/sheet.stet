@@ -6,7 +6,7 @@ import ./amounts
 import ./report { Cell }
 import ./series { Series }
 import ./site { Shift, Site }
-import ./state { State, reading_key }
+import ./state { Slot, State }
 
 pub data Entry { value: Text, entered_by: Text, entered_at: Moment }
 
@@ -28,11 +28,12 @@ pub fn build(state: State, site_name: Str, site: Site, shift: Shift) -> Sheet {
     if not formula.is_due(site_name, shift.day) { continue }
     if shift.is_survey() and formula.timing is :whole_period { continue }
     tally = Series { state, formula, site_name, site }.shift_tally(shift)
+    slot = Slot { measure: name, site: site_name, shift }
     if formula.terms is :ratio(_, _, _) {
       sheet.ratios[name] = report.cell(tally, formula)
     } else if not formula.is_entered() {
       sheet.portions[name] = report.cell(tally, formula)
-    } else if state.readings.get(reading_key(name, site_name, shift)) is some(reading) {
+    } else if state.readings.get(slot.key()) is some(reading) {
       sheet.values[name] = Entry {
         value: amounts.text(big.Integer.from_int(reading.value.units), formula.places),
         entered_by: reading.entered_by,

@@ -17,7 +17,7 @@ import ./days { Day, day_numbered, later }
 import ./grouping { Grouping }
 import ./layout { Layout }
 import ./measure {
-  Formula, Measure, Chain, Refusal, formula, is_collected, max_portions, trace_chain,
+  Chain, Formula, Measure, Refusal, formula, is_collected, max_portions, trace_chain,
 }
 import ./portion { Portion }
 import ./sent { Sent }
@@ -31,18 +31,33 @@ pub const admin_role = 1
 
 // One measure's value for one shift. A shift that's missing has no row.
 pub data Reading { value: Amount, entered_by: Text, entered_at: Moment }
-pub type ReadingKey = (Text, Text, Day, Int)
 
-pub fn reading_key(measure: Str, site: Str, shift: Shift) -> ReadingKey {
+// Where a value goes: one measure, on one site's sheet for a shift.
+pub data Slot { measure: Text, site: Text, shift: Shift }
+
+// A slot as it's saved. It's a flat tuple so that a walk can name its first parts, as in
+// `under((measure, site))`. To read one, make it a Slot.
+type ReadingKey = (Text, Text, Day, Int)
+
+pub fn Slot.key(take self) -> ReadingKey {
+  Slot { measure, site, shift } = take self
   (measure, site, shift.day, shift.number)
 }
+
+fn slot_of(take key: ReadingKey) -> Slot {
+  (measure, site, day, number) = take key
+  Slot { measure, site, shift: Shift { day, number } }
+}
+
+fn first_slot(keys: [ReadingKey]) -> Slot? { slot_of(try keys.first()) }
 
 data ReadingIndexes { shift: store.Index<(Text, Day, Int)>, survey: store.Index<(Text, Text, Day)> }
 
 ReadingIndexes is store.Indexes<ReadingKey, Reading> {
   fn add_keys(edit self, key: ReadingKey, _reading: Reading) {
-    @shift.add((key.1, key.2, key.3))
-    if key.3 == 0 { @survey.add((key.0, key.1, key.2)) }
+    (measure, site, day, number) = key
+    @shift.add((site, day, number))
+    if (Shift { day, number }).is_survey() { @survey.add((measure, site, day)) }
   }
 }
 
@@ -98,11 +113,12 @@ pub fn State.has_parts_of(self, layout: Layout) -> Bool {
     and layout.calendars.all(name => @calendars.has(name))
 }
 
+pub spec fn State.reading_at(self, slot: Slot) -> Reading? { @readings.row(slot.key()) }
+spec fn State.has_value(self, slot: Slot) -> Bool { @reading_at(slot) is not none }
+
 // What was entered, if anything.
-pub spec fn State.value_spec(self, measure: Text, site: Text, shift: Shift) -> Amount? {
-  @readings.row((measure, site, shift.day, shift.number))?.value
+pub fn State.value(self, take slot: Slot) -> Amount? {
+  @readings.read(slot.key(), reading => reading.value)
 }
 
-pub fn State.value(self, measure: Str, site: Str, shift: Shift) -> Amount? {
-  @readings.read(reading_key(measure, site, shift), reading => reading.value)
-}
+pub spec fn State.value_spec(self, slot: Slot) -> Amount? { @reading_at(slot)?.value }

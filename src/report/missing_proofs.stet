@@ -62,13 +62,13 @@ pub proof fn missing_stock_can_be_entered(series: Series, name: Text, day: Day, 
       if series.state.rests_on(part, source)
           and series.state.is_sound(source)
           and series.state.measures.row(source) is not some(:portion(_)) {
-        series.state.is_open((source, series.site_name, shift.day, shift.number))
+        series.state.is_open(Slot { measure: source, site: series.site_name, shift })
       }
     }
   }
 
   claim if series.formula.terms is :weighted(_, _) {
-    series.state.is_open((name, series.site_name, shift.day, shift.number))
+    series.state.is_open(Slot { measure: name, site: series.site_name, shift })
   }
 
   named_shift_has_a_sheet(series, day, shift)

@@ -30,7 +30,11 @@ proof fn only_due_shifts_have_values(series: Series, name: Text, day: Day) {
     == day_total(series.state, name, series.site_name, day, max_shifts_a_day)
 
   prove every at in series.due_shifts_spec(day).size..max_shifts_a_day {
-    series.state.value_spec(series.state.base_of(name), series.site_name, shift_at(day, at)) is none
+    series.state.value_spec(Slot {
+      measure: series.state.base_of(name),
+      site: series.site_name,
+      shift: shift_at(day, at),
+    }) is none
   }
 
   prove every at in series.due_shifts_spec(day).size..max_shifts_a_day {

@@ -11,7 +11,7 @@ import /src/names { Name }
 import /src/sent { Sent }
 import /src/sheet { Sheet }
 import /src/site { Shift, Site }
-import /src/state { database, Reading, ReadingKey, State, reading_key }
+import /src/state { Reading, Slot, State, database }
 
 pub fn add_routes(edit router: http.Router<Text>) {
   router.read("GET /sites/:site/shifts/:day/:number", show)
@@ -63,45 +63,45 @@ fn enter(
 fn save_values(edit state: State, tx: Tx, site: Str, shift: Shift, values: Map<Name, Sent?>) {
   // A sheet is only refused for a value that can't be entered, or that puts a ratio above its max.
   claim succeeds
-    == (each_fits(old state, site, shift, values) and every name, value in values {
+    == (each_fits(old state, site, shift, values) and every measure, value in values {
       every ratio: Text {
-        value is none or not state.exceeds_max(ratio, name, site, shift)
+        value is none or not state.exceeds_max(ratio, Slot { measure, site, shift })
       }
     })
 
   // Each value is saved as it was sent, under the clerk's name, and no other is touched.
-  claim every name, value in values {
+  claim every measure, value in values {
     if each_fits(old state, site, shift, values) {
-      state.value_spec(name, site, shift).map(it => Sent.exact(it)) == value
-        and if state.readings.row(reading_key(name, site, shift)) is some(saved) {
+      state.value_spec(Slot { measure, site, shift }).map(it => Sent.exact(it)) == value
+        and if state.reading_at(Slot { measure, site, shift }) is some(saved) {
           saved.entered_by == tx.user_id
         }
     }
   }
 
-  claim every key: ReadingKey {
-    (any name, _ in values { key == reading_key(name, site, shift) })
-      or state.readings.row(key) == (old state).readings.row(key)
+  claim every slot: Slot {
+    (any measure, _ in values { slot == Slot { measure, site, shift } })
+      or state.reading_at(slot) == (old state).reading_at(slot)
   }
 
   claim if succeeds and (old state).is_in_range() { state.is_in_range() }
   claim if succeeds and (old state).is_exact() { state.is_exact() }
 
-  for name, value in values {
-    if state.refusal(name, site, shift, value) is some(refusal) {
+  for measure, value in values {
+    if state.refusal(Slot { measure, site, shift }, value) is some(refusal) {
       fail error.with_field(
         error.bad_request("{refusal.message}", code: "{refusal.code}"),
-        "values.{name}",
+        "values.{measure}",
       )
     }
   }
 
-  prove every name, value in values {
-    if value is some(:exact(amount)) { state.is_in_range_of(name, amount) }
+  prove every measure, value in values {
+    if value is some(:exact(amount)) { state.is_in_range_of(measure, amount) }
   }
 
-  for name, value in values {
-    key = reading_key(name, site, shift)
+  for measure, value in values {
+    key = Slot { measure, site, shift }.key()
     match value {
       some(:exact(amount)) => state.readings.put(key, Reading {
         value: amount,
@@ -114,8 +114,8 @@ fn save_values(edit state: State, tx: Tx, site: Str, shift: Shift, values: Map<N
   }
 
   // This comes last, since a ratio's other part may be on this sheet or saved already.
-  for name, value in values {
-    if value is not none and state.ratio_above_max(name, site, shift) is some(ratio) {
+  for measure, value in values {
+    if value is not none and state.ratio_above_max(Slot { measure, site, shift }) is some(ratio) {
       fail error.with_field(
         error.bad_request("would be above its max", code: "out_of_range"),
         "ratios.{ratio}",
@@ -125,5 +125,5 @@ fn save_values(edit state: State, tx: Tx, site: Str, shift: Shift, values: Map<N
 }
 
 spec fn each_fits(state: State, site: Text, shift: Shift, values: Map<Name, Sent?>) -> Bool {
-  every name, value in values { state.refusal(name, site, shift, value) is none }
+  every measure, value in values { state.refusal(Slot { measure, site, shift }, value) is none }
 }

@@ -2,34 +2,38 @@
 part of state
 
 // Why this value can't be entered for a rostered shift, or taken back if it's none.
-pub fn State.refusal(self, name: Str, site: Str, shift: Shift, value: Sent?) -> Refusal? {
+pub fn State.refusal(self, slot: Slot, value: Sent?) -> Refusal? {
   // The rules and the routes both call this, so only this claim would notice a mistake in it.
   claim if value is some(:exact(amount)) {
     (result is none)
-      == (@is_entry_due((name, site, shift.day, shift.number))
-        and @measures.row(name)?.takes(amount) == true
-        and @is_within_scales_spec(name, amount))
+      == (@is_entry_due(slot)
+        and @measures.row(slot.measure)?.takes(amount) == true
+        and @is_within_scales_spec(slot.measure, amount))
   }
 
   // One with too many places is always refused, and wherever its measure is due, it's for those.
   claim if value is some(:too_fine) { result is not none }
-  claim if value is some(sent) and @is_entry_due((name, site, shift.day, shift.number)) {
+  claim if value is some(sent) and @is_entry_due(slot) {
     (result == :too_many_places)
-      == not (sent is :exact(amount) and has_places_for(@measures.row(name), amount))
+      == not (sent is :exact(amount) and has_places_for(@measures.row(slot.measure), amount))
   }
 
   // Any value that was accepted can be taken back.
-  claim if value is none and @is_entry_due((name, site, shift.day, shift.number)) { result is none }
+  claim if value is none and @is_entry_due(slot) { result is none }
 
-  formula = @formula(name) else return :unknown_measure
-  if not formula.is_due(site, shift.day) { return :not_due }
-  if shift.is_survey() and (formula.timing is :whole_period or not formula.is_entered()) {
+  formula = @formula(slot.measure) else return :unknown_measure
+  if not formula.is_due(slot.site, slot.shift.day) { return :not_due }
+  if slot.shift.is_survey() and (formula.timing is :whole_period or not formula.is_entered()) {
     return :not_surveyed
   }
 
   sent = try value
-  if @measures.get(name)?.refusal(sent) is some(refusal) { return refusal }
-  if sent is :exact(amount) and @is_within_scales(name, amount) { none } else { :outside_scale }
+  if @measures.get(slot.measure)?.refusal(sent) is some(refusal) { return refusal }
+  if sent is :exact(amount) and @is_within_scales(slot.measure, amount) {
+    none
+  } else {
+    :outside_scale
+  }
 }
 
 fn State.is_within_scales(self, name: Str, value: Amount) -> Bool {
@@ -40,17 +44,17 @@ fn State.is_within_scales(self, name: Str, value: Amount) -> Bool {
   })
 }
 
-// The name of a ratio that rests on this measure and is above its max at the shift, if there is
-// one.
-pub fn State.ratio_above_max(self, entered: Str, site: Str, shift: Shift) -> Text? {
+// The name of a ratio that rests on this slot's measure and is above its max on that sheet, if
+// there is one.
+pub fn State.ratio_above_max(self, entered: Slot) -> Text? {
   // The rules and the routes both call this, so only these claims would notice a mistake in it.
-  claim if result is some(ratio) { @exceeds_max(ratio, entered, site, shift) }
+  claim if result is some(ratio) { @exceeds_max(ratio, entered) }
   claim every ratio: Text {
-    if result is none { not @exceeds_max(ratio, entered, site, shift) }
+    if result is none { not @exceeds_max(ratio, entered) }
   }
 
-  for part in @resting_on(entered) {
-    if @ratio_of_part_above_max(part, site, shift) is some(ratio) { return ratio }
+  for part in @resting_on(entered.measure) {
+    if @ratio_of_part_above_max(part, entered.site, entered.shift) is some(ratio) { return ratio }
   }
 
   none

@@ -1,23 +1,19 @@
 // Where a value may be entered and what it has to fit, said without the checks that see to it.
 part of state
 
-spec fn shift_of(key: ReadingKey) -> Shift { Shift { day: key.2, number: key.3 } }
-
 // Whether a clerk may enter a value here.
-pub spec fn State.is_open(self, key: ReadingKey) -> Bool {
-  @is_rostered(key) and @is_entry_due(key)
-}
+pub spec fn State.is_open(self, slot: Slot) -> Bool { @is_rostered(slot) and @is_entry_due(slot) }
 
-spec fn State.is_rostered(self, key: ReadingKey) -> Bool {
-  @sites.row(key.1) is some(site) and site.has_sheet(shift_of(key))
+spec fn State.is_rostered(self, slot: Slot) -> Bool {
+  @sites.row(slot.site) is some(site) and site.has_sheet(slot.shift)
 }
 
 // Whether its measure is one that's entered, and is due there. A survey only takes stocks and the
 // ratios that they weigh.
-spec fn State.is_entry_due(self, key: ReadingKey) -> Bool {
-  @is_sound(key.0)
-    and is_collected(@basis(key.0), key.1, key.2)
-    and if key.3 == 0 { @basis(key.0) is some(:stock(_)) }
+spec fn State.is_entry_due(self, slot: Slot) -> Bool {
+  @is_sound(slot.measure)
+    and is_collected(@basis(slot.measure), slot.site, slot.shift.day)
+    and if slot.shift.is_survey() { @basis(slot.measure) is some(:stock(_)) }
 }
 
 // The flow or stock that says when a measure is entered, and how it combines over time.
@@ -45,11 +41,12 @@ spec fn State.is_within_scales_spec(self, ratio: Text, value: Amount) -> Bool {
   }
 }
 
-// Whether this ratio has a part that rests on that measure, and the shift puts it above its max.
-pub spec fn State.exceeds_max(self, ratio: Text, entered: Text, site: Text, shift: Shift) -> Bool {
+// Whether this ratio has a part that rests on the slot's measure, and is above its max on that
+// sheet.
+pub spec fn State.exceeds_max(self, ratio: Text, entered: Slot) -> Bool {
   @measures.row(ratio) is some(:ratio(it))
-    and (@rests_on(it.numerator, entered) or @rests_on(it.weight, entered))
-    and @is_above_max_spec(ratio, site, shift)
+    and (@rests_on(it.numerator, entered.measure) or @rests_on(it.weight, entered.measure))
+    and @is_above_max_spec(ratio, entered.site, entered.shift)
 }
 
 spec fn State.is_above_max_spec(self, ratio: Text, site: Text, shift: Shift) -> Bool {

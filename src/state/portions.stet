@@ -5,11 +5,11 @@ part of state
 pub fn State.figure(self, chain: Chain, site: Str, shift: Shift) -> Amount? {
   claim result == @figure_spec(chain.base, chain.portions, site, shift)
 
-  var figure = @value(chain.base, site, shift)
+  var figure = @value(Slot { measure: chain.base, site, shift })
   for at, portion in reverse chain.portions {
     invariant figure == @figure_spec(chain.base, chain.portions[at..], site, shift)
 
-    figure = portion.figure(figure, @value(portion.by, site, shift))
+    figure = portion.figure(figure, @value(Slot { measure: portion.by, site, shift }))
   }
 
   figure

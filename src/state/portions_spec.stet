@@ -54,12 +54,12 @@ pub spec fn State.figure_spec(
   site: Text,
   shift: Shift,
 ) -> Amount? {
-  claim if @value_spec(base, site, shift) is none { result is none }
+  claim if @value_spec(Slot { measure: base, site, shift }) is none { result is none }
 
-  outer = portions.first() else return @value_spec(base, site, shift)
+  outer = portions.first() else return @value_spec(Slot { measure: base, site, shift })
   outer.figure_spec(
     @figure_spec(base, portions[1..], site, shift),
-    @value_spec(outer.by, site, shift),
+    @value_spec(Slot { measure: outer.by, site, shift }),
   )
 }
 
@@ -82,7 +82,10 @@ pub proof fn State.portion_is_a_share(
 ) {
   require @is_in_range(), @is_sound(name), @measures.row(name) == :portion(portion)
   require @measures.row(portion.by) is some(:weighted(ratio)) and ratio.weight == weight
-  claim match (@figure_of_spec(weight, site, shift), @value_spec(portion.by, site, shift)) {
+  claim match (
+    @figure_of_spec(weight, site, shift),
+    @value_spec(Slot { measure: portion.by, site, shift }),
+  ) {
     (some(whole), some(value)) => {
       0 <= whole.units * portion.share(value) <= whole.units * portion.scale.units
         and @figure_of_spec(name, site, shift) is some(figure)
@@ -95,8 +98,10 @@ pub proof fn State.portion_is_a_share(
   prove @base_of(name) == @base_of(weight) and @portions_of(name)[1..] == @portions_of(weight)
   prove @figure_of_spec(name, site, shift) == portion.figure_spec(
     @figure_of_spec(weight, site, shift),
-    @value_spec(portion.by, site, shift),
+    @value_spec(Slot { measure: portion.by, site, shift }),
   )
   prove if @figure_of_spec(weight, site, shift) is some(whole) { whole >= 0 }
-  prove if @value_spec(portion.by, site, shift) is some(value) { portion.allows(value) }
+  prove if @value_spec(Slot { measure: portion.by, site, shift }) is some(value) {
+    portion.allows(value)
+  }
 }

@@ -15,9 +15,10 @@ spec fn State.meaning_of(self, name: Text) -> Meaning? {
 
 // Whether each measure that has values means what it did in the earlier state.
 spec fn State.keeps_meanings(self, before: State) -> Bool {
-  every key: ReadingKey {
-    if before.readings.row(key) is not none {
-      @keeps_meaning(before, key.0) and every source: Text { @holds_source(before, key.0, source) }
+  every slot: Slot {
+    if before.has_value(slot) {
+      @keeps_meaning(before, slot.measure)
+        and every source: Text { @holds_source(before, slot.measure, source) }
     }
   }
 }

@@ -109,21 +109,20 @@ inline fn keep_entries(before: State, after: State, edit tx: Tx) {
   proved require kept_all_fit
 
   // A portion can only be worked out from values that fit.
-  within_max = not all_fit
-    or after.readings.all_changes(before.readings, ((name, site, day, number), _, new) => {
-      new is none or after.ratio_above_max(name, site, Shift { day, number }) is none
-    })
+  within_max = not all_fit or after.readings.all_changes(before.readings, (key, _, new) => {
+    new is none or after.ratio_above_max(slot_of(key)) is none
+  })
 
   kept_within_max = tx.keeps_rule("no entry puts a ratio above its max", within_max)
   proved require kept_within_max
 }
 
 fn values_fit(before: State, after: State) -> Bool {
-  after.readings.all_changes(before.readings, ((name, site, day, number), _, new) => {
+  after.readings.all_changes(before.readings, (key, _, new) => {
     reading = new else return true
-    shift = Shift { day, number }
-    after.sites.get(site)?.has_sheet(shift) == true
-      and after.refusal(name, site, shift, Sent.exact(reading.value)) is none
+    slot = slot_of(key)
+    after.sites.get(slot.site)?.has_sheet(slot.shift) == true
+      and after.refusal(slot, Sent.exact(reading.value)) is none
   })
 }
 

@@ -48,22 +48,26 @@ fn producing() -> State {
   state
 }
 
-fn may_enter(user_id: Str, key: ReadingKey, value: Amount) -> Bool {
+fn slot_at(measure: Str, site: Str, on: Day, number: Int) -> Slot {
+  Slot { measure, site, shift: Shift { day: on, number } }
+}
+
+fn may_enter(user_id: Str, entered: Slot, value: Amount) -> Bool {
   reading = Reading { value, entered_by: user_id, entered_at: Moment.epoch() }
-  is_allowed(producing(), user_id, state => state.readings.put(key, reading))
+  is_allowed(producing(), user_id, state => state.readings.put(entered.key(), reading))
 }
 
 test "only a clerk enters values" {
   duty = each(Duty.all)
-  expect may_enter(duty.name, ("m", "a", day(2), 1), 5) == (duty is :clerk)
+  expect may_enter(duty.name, slot_at("m", "a", day(2), 1), 5) == (duty is :clerk)
 }
 
 test "a value fits its measure and a rostered shift" {
-  expect not may_enter("clerk", ("m", "a", day(2), 1), 5.5)
-  expect not may_enter("clerk", ("m", "a", day(2), 2), 5)
-  expect not may_enter("clerk", ("m", "a", day(1), 1), 5)
-  expect not may_enter("clerk", ("m", "b", day(2), 1), 5)
-  expect not may_enter("clerk", ("n", "a", day(2), 1), 5)
+  expect not may_enter("clerk", slot_at("m", "a", day(2), 1), 5.5)
+  expect not may_enter("clerk", slot_at("m", "a", day(2), 2), 5)
+  expect not may_enter("clerk", slot_at("m", "a", day(1), 1), 5)
+  expect not may_enter("clerk", slot_at("m", "b", day(2), 1), 5)
+  expect not may_enter("clerk", slot_at("n", "a", day(2), 1), 5)
 }
 
 test "no entry puts a ratio above its max" {
@@ -72,8 +76,11 @@ test "no entry puts a ratio above its max" {
   ratio = Ratio { unit: "t", places: 0, numerator: "m", weight: "m", scale: 2, max: Amount(most) }
   state.measures.put("twice", :ratio(ratio))
   reading = Reading { value: Amount(value), entered_by: "clerk", entered_at: Moment.epoch() }
-  expect is_allowed(state, "clerk", after => after.readings.put(("m", "a", day(2), 1), reading))
-    == (most == 2 or value == 0)
+  expect is_allowed(
+    state,
+    "clerk",
+    after => after.readings.put(slot_at("m", "a", day(2), 1).key(), reading),
+  ) == (most == 2 or value == 0)
 }
 
 test "only a manager lays out reports" {
@@ -92,7 +99,7 @@ test "only a manager lays out reports" {
 fn with_a_value() -> State {
   var state = producing()
   state.duties.put("both", [:engineer, :clerk])
-  state.readings.put(("m", "a", day(2), 1), Reading {
+  state.readings.put(slot_at("m", "a", day(2), 1).key(), Reading {
     value: 5,
     entered_by: "clerk",
     entered_at: Moment.epoch(),
@@ -127,7 +134,7 @@ test "a measure's places are enough for its values, whichever of them comes firs
   var state = producing()
   state.measures.put("m", :flow(Quantity { ..whole, places: 2 }))
   changed: Measure = :flow(Quantity { ..whole, places })
-  key: ReadingKey = ("m", "a", day(2), 1)
+  key = slot_at("m", "a", day(2), 1).key()
   reading = Reading { value, entered_by: "clerk", entered_at: Moment.epoch() }
   fits = value == 5 or places > 0
   if each(false, true) {
@@ -142,7 +149,7 @@ test "a measure's places are enough for its values, whichever of them comes firs
 test "a value can't be removed along with its measure, even by someone who may do either" {
   with_measure = each(false, true)
   is_saved = is_allowed(with_a_value(), "both", state => {
-    state.readings.remove(("m", "a", day(2), 1))
+    state.readings.remove(slot_at("m", "a", day(2), 1).key())
     if with_measure { state.measures.remove("m") }
   })
 
@@ -154,7 +161,7 @@ test "a portion's ratio has no value above its scale, whichever of them comes fi
   var state = producing()
   state.measures.put("assay", :weighted(Weighted { unit: "%", places: 0, weight: "m" }))
   portion: Measure = :portion(Portion { unit: "t", places: 0, by: "assay", scale: 10 })
-  key: ReadingKey = ("assay", "a", day(2), 1)
+  key = slot_at("assay", "a", day(2), 1).key()
   reading = Reading { value, entered_by: "clerk", entered_at: Moment.epoch() }
   if each(false, true) {
     state.measures.put("cu", portion)

@@ -3,8 +3,8 @@ part of state
 
 // Every value is where sheets and reports look: its shift is rostered, and its measure is due then.
 pub spec fn State.hides_nothing(self) -> Bool {
-  every key: ReadingKey {
-    if @readings.row(key) is not none { @is_rostered(key) and @is_entry_due(key) }
+  every slot: Slot {
+    if @has_value(slot) { @is_rostered(slot) and @is_entry_due(slot) }
   }
 }
 
@@ -12,8 +12,8 @@ pub proof fn new_state_hides_nothing() { claim State {}.hides_nothing() }
 
 // No value is below its measure's min, or outside the scale of a portion that uses it.
 pub spec fn State.is_in_range(self) -> Bool {
-  every key: ReadingKey {
-    if @readings.row(key) is some(reading) { @is_in_range_of(key.0, reading.value) }
+  every slot: Slot {
+    if @reading_at(slot) is some(reading) { @is_in_range_of(slot.measure, reading.value) }
   }
 }
 
@@ -25,8 +25,10 @@ pub proof fn new_state_is_in_range() { claim State {}.is_in_range() }
 
 // No value has more places than its measure has now, so each is shown in full with just those.
 pub spec fn State.is_exact(self) -> Bool {
-  every key: ReadingKey {
-    if @readings.row(key) is some(reading) { has_places_for(@measures.row(key.0), reading.value) }
+  every slot: Slot {
+    if @reading_at(slot) is some(reading) {
+      has_places_for(@measures.row(slot.measure), reading.value)
+    }
   }
 }
 

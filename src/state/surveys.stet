@@ -6,17 +6,22 @@ pub fn State.latest_survey(self, measure: Str, site: Str, day: Day) -> Day? {
   claim result == @latest_survey_spec(measure, site, day)
 
   surveys = @readings.all_by(it => it.survey).under((measure, site)).through((measure, site, day))
-  keys = surveys.reversed().limit(1).keys()
-  prove every key in keys { key.3 == 0 and @readings.row(key) is not none }
-  prove every key in keys { key.0 == measure and key.1 == site }
-  prove every key in keys { is_through((measure, site, day), (key.0, key.1, key.2)) }
-  prove every key: ReadingKey {
-    if key.0 == measure
-        and key.1 == site
-        and is_through((measure, site, day), (key.0, key.1, key.2))
-        and key.3 == 0
-        and @readings.row(key) is not none {
-      keys.size > 0 and (key.0, key.1, key.2) <= (keys[0].0, keys[0].1, keys[0].2)
+  last = first_slot(surveys.reversed().limit(1).keys())
+  prove if last is some(found) { found.shift.is_survey() and @has_value(found) }
+  prove if last is some(found) { found.measure == measure and found.site == site }
+  prove if last is some(found) {
+    is_through((measure, site, day), (found.measure, found.site, found.shift.day))
+  }
+
+  prove every slot: Slot {
+    if slot.measure == measure
+        and slot.site == site
+        and is_through((measure, site, day), (slot.measure, slot.site, slot.shift.day))
+        and slot.shift.is_survey()
+        and @has_value(slot) {
+      last is some(found)
+        and (slot.measure, slot.site, slot.shift.day)
+          <= (found.measure, found.site, found.shift.day)
     }
   }
 
@@ -26,8 +31,8 @@ pub fn State.latest_survey(self, measure: Str, site: Str, day: Day) -> Day? {
     surveys_are_in_order_of_date(measure, site, day, other)
   }
 
-  prove every key in keys { key.2.number <= day.number }
-  keys.first()?.2
+  prove if last is some(found) { found.shift.day.number <= day.number }
+  last?.shift.day
 }
 
 // The same for any of the entered measures that a chain rests on.

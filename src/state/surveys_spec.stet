@@ -3,11 +3,13 @@ part of state
 
 pub spec fn State.latest_survey_spec(self, measure: Text, site: Text, day: Day) -> Day? {
   claim if result is some(last) {
-    last.number <= day.number and @value_spec(measure, site, survey_on(last)) is not none
+    last.number <= day.number
+      and @value_spec(Slot { measure, site, shift: survey_on(last) }) is not none
   }
 
   claim every other: Day {
-    if other.number <= day.number and @value_spec(measure, site, survey_on(other)) is not none {
+    if other.number <= day.number
+        and @value_spec(Slot { measure, site, shift: survey_on(other) }) is not none {
       result is some(last) and other.number <= last.number
     }
   }
@@ -19,7 +21,8 @@ pub spec fn State.latest_survey_spec(self, measure: Text, site: Text, day: Day) 
   }
 
   at = numbers.find_last_where(
-    number => @value_spec(measure, site, survey_on(day_numbered(number))) is not none
+    number => @value_spec(Slot { measure, site, shift: survey_on(day_numbered(number)) })
+      is not none
   ) else return none
   day_numbered(numbers[at])
 }
@@ -32,8 +35,9 @@ pub spec fn State.has_input(
   site: Text,
   sheet: Shift,
 ) -> Bool {
-  @value_spec(base, site, sheet) is not none
-    or any portion in portions { @value_spec(portion.by, site, sheet) is not none }
+  @value_spec(Slot { measure: base, site, shift: sheet }) is not none or any portion in portions {
+    @value_spec(Slot { measure: portion.by, site, shift: sheet }) is not none
+  }
 }
 
 // The latest survey that has any of those.
