@@ -83,4 +83,10 @@ proof fn named_shift_has_a_sheet(series: Series, day: Day, shift: Shift) {
   require series.formula.has_every_part_spec(series.site_name, day), series.misses(day, shift)
   claim series.site.has_sheet(shift)
     and series.formula.has_every_part_spec(series.site_name, shift.day)
+
+  prove every measure: Text, sheet: Shift {
+    if series.state.value_spec(Slot { measure, site: series.site_name, shift: sheet }) is not none {
+      series.site.has_sheet(sheet)
+    }
+  }
 }
